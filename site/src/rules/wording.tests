@@ -1,0 +1,55 @@
+fn months(from: Edge, until: Edge) -> Ages { Ages { from, until } }
+
+test "ages are read as forms write them" {
+  expect read_ages("") == all_ages
+  expect read_ages("Under 5") == months(0, 60)
+  expect read_ages("< 6 months") == months(0, 6)
+  expect read_ages("0-5 years") == months(0, 72)
+  expect read_ages(" 10 to 19 yrs ") == months(120, 240)
+  expect read_ages("6–59 months") == months(6, 60)
+  expect read_ages("6m-2y") == months(6, 36)
+  expect read_ages("1 to under 5 years") == months(12, 60)
+  expect read_ages("9 months") == months(9, 10)
+  expect read_ages("60+") == months(720, no_limit)
+  expect read_ages("18 months and above") == months(18, no_limit)
+}
+
+test "what can't be read for certain is refused" {
+  expect read_ages("up to 5") fails Misread.ambiguous
+  expect read_ages("above 60") fails Misread.ambiguous
+  expect read_ages("0-28 days") fails Misread.too_fine
+  expect read_ages("19-10") fails Misread.backward
+  expect read_ages("under 0") fails Misread.backward
+  expect read_ages("5-200") fails Misread.too_old
+  expect read_ages(
+    each("children", "1.5 years", "5-", "-5", "1-2-3", "6+0", "५")
+  ) fails Misread.unknown
+}
+
+test "ranges are worded with both ends included" {
+  expect ages_label(months(0, 12)) == "Under 1 year"
+  expect ages_label(months(6, 12)) == "6–11 months"
+  expect ages_label(months(12, 24)) == "12–23 months"
+  expect ages_label(months(12, 60)) == "1–4 years"
+  expect ages_label(months(60, 72)) == "5 years"
+  expect ages_label(months(6, 180)) == "6 months–14 years"
+  expect ages_label(months(720, no_limit)) == "60+ years"
+  expect spell_out(months(120, 240))
+    == "From the day they turn 10 years old until the day before they turn 20 years old."
+}
+
+test "every label reads back as the range that it names" {
+  for from in 0..=oldest_years * 12 {
+    expect read_ages(ages_label(months(from, no_limit))) == months(from, no_limit)
+  }
+
+  for from in 0..150 {
+    for until in from + 1..=260 {
+      expect read_ages(ages_label(months(from, until))) == months(from, until)
+    }
+  }
+}
+
+test "no typing makes the reader panic" (typed: Text) {
+  _ = read_ages(typed) catch _ { return }
+}
