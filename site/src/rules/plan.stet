@@ -97,7 +97,9 @@ pub fn Plan.block(self, id: Id) -> read Block? { @blocks.first_where(it => it.id
 pub fn Plan.activity(self, id: Id) -> read Activity? { @activities.first_where(it => it.id == id) }
 
 // This is none if the activity isn't on the sheet.
-pub fn Plan.block_of(self, activity: Activity) -> read Block? { @block(try activity.block) }
+pub fn Plan.block_of(self, activity: Id) -> read Block? {
+  @block(try (try @activity(activity)).block)
+}
 
 pub fn Plan.totals_counting(self, activity: Id) -> List<Total> {
   @totals.filter(total => total.activities.has(activity))
