@@ -1,0 +1,188 @@
+// Works out a plan's boxes, and which of them add up to each total.
+import ./bands
+import ./obstacles { Obstacle, is_obtainable, obstacles }
+import ./people { Group, Person, no_limit }
+import ./plan { Activity, Id, Plan, Total }
+
+// One thing that the worker did for one person, which gets one mark.
+pub data Event { activity: Id, person: Person }
+
+pub fn is_counted(total: Total, event: Event) -> Bool {
+  total.activities.has(event.activity) and total.group.has(event.person)
+}
+
+pub data TallyBox { name: Text, activity: Id, group: Group }
+
+pub fn TallyBox.holds(self, event: Event) -> Bool {
+  @activity == event.activity and @group.has(event.person)
+}
+
+pub type Answer = sum(List<TallyBox>) | impossible(List<Obstacle>)
+
+// Whether the boxes hold each thing that the total counts just once, and nothing else.
+pub spec fn is_exact(boxes: [TallyBox], total: Total) -> Bool {
+  every event: Event {
+    boxes.count(box => box.holds(event)) == Int(is_counted(total, event))
+  }
+}
+
+// The totals that an activity's boxes have to serve. One that's impossible anyway gets no say.
+pub fn totals_served(plan: Plan, activity: Id) -> List<Total> {
+  plan.totals.filter(total => total.activities.has(activity) and obstacles(plan, total).is_empty())
+}
+
+// I and O are left out, since they look like 1 and 0.
+const letters = "ABCDEFGHJKLMNPQRSTUVWXYZ"
+
+// Rows are lettered A to Z, and then AA, AB and so on.
+pub fn row_letters(row: Size) -> Text {
+  last = letters[row % letters.size..row % letters.size + 1]
+  if row < letters.size { last } else { row_letters(row / letters.size - 1) + last }
+}
+
+fn row_boxes(plan: Plan, activity: Id, row: Size) -> List<TallyBox> {
+  claim every event: Event {
+    result.count(box => box.holds(event)) == Int(event.activity == activity)
+  }
+
+  claim every box in result {
+    box.activity == activity and is_needed(plan, box) and serves_all(plan, box)
+  }
+
+  groups = bands.cut(totals_served(plan, activity).map(total => total.group))
+  var boxes = List<TallyBox>()
+  for at, group in groups {
+    boxes.push(TallyBox { name: "{row_letters(row)}{at + 1}", activity, group })
+  }
+
+  boxes
+}
+
+// Whether a total that can be obtained, and counts this activity, starts or stops at this age.
+spec fn needs_edge(plan: Plan, activity: Id, edge: Int) -> Bool {
+  any total in plan.totals {
+    total.activities.has(activity)
+      and is_obtainable(plan, total)
+      and total.group.ages.has_edge(edge)
+  }
+}
+
+spec fn is_needed(plan: Plan, box: TallyBox) -> Bool {
+  (box.group.ages.from == 0 or needs_edge(plan, box.activity, box.group.ages.from))
+    and (box.group.ages.until == no_limit or needs_edge(plan, box.activity, box.group.ages.until))
+}
+
+spec fn serves_all(plan: Plan, box: TallyBox) -> Bool {
+  every total in plan.totals {
+    if is_obtainable(plan, total) {
+      every event: Event {
+        if box.holds(event) { is_counted(total, event) == is_part(box, total) }
+      }
+    }
+  }
+}
+
+pub fn is_part(box: TallyBox, total: Total) -> Bool {
+  total.activities.has(box.activity) and total.group.covers(box.group)
+}
+
+// The activities that are on the sheet, from its top to its bottom.
+pub fn rows(plan: Plan) -> List<Activity> {
+  claim every id: Id {
+    result.count(row => row.id == id) == Int(plan.block_of(id) is not none)
+  }
+
+  var listed = List<Activity>()
+  for at, activity in plan.activities {
+    invariant every id: Id {
+      listed.count(row => row.id == id)
+        == Int(plan.block_of(id) is not none and plan.activities[..at].any(it => it.id == id))
+    }
+
+    if plan.block_of(activity.id) is not none { listed.push(activity) }
+  }
+
+  listed.sorted_by(activity => plan.blocks.find_where(block => block.id == activity.block) else 0)
+}
+
+// Whatever is done for anyone belongs in exactly one box, if its activity is on the sheet.
+pub spec fn has_one_box_each(plan: Plan, boxes: [TallyBox]) -> Bool {
+  every event: Event {
+    boxes.count(box => box.holds(event)) == Int(plan.block_of(event.activity) is not none)
+  }
+}
+
+pub fn boxes(plan: Plan) -> List<TallyBox> {
+  claim has_one_box_each(plan, result)
+
+  // An age band is split only where some report needs the boundary.
+  claim every box in result { is_needed(plan, box) }
+  claim every box in result { serves_all(plan, box) }
+
+  listed = rows(plan)
+  var all = List<TallyBox>()
+  for at, activity in listed {
+    invariant every event: Event {
+      all.count(box => box.holds(event)) == listed[..at].count(row => row.id == event.activity)
+    }
+
+    all.append(row_boxes(plan, activity.id, at))
+  }
+
+  all
+}
+
+// A line of the adding-up guide.
+pub data Line { total: Total, answer: Answer }
+
+pub data Tally { boxes: List<TallyBox>, lines: List<Line> }
+
+pub fn tally(plan: Plan) -> Tally {
+  claim result.boxes == boxes(plan)
+  claim result.lines.map(line => line.total) == plan.totals
+
+  // Every total is an exact sum of the sheet's boxes, or is flagged because it can't be had.
+  claim every line in result.lines {
+    match line.answer {
+      :sum(parts) => is_exact(parts, line.total) and parts.all(box => result.boxes.has(box))
+      :impossible(reasons) => not reasons.is_empty() and not is_obtainable(plan, line.total)
+    }
+  }
+
+  claim every line in result.lines { (line.answer is :sum(_)) == is_obtainable(plan, line.total) }
+
+  all = boxes(plan)
+  Tally {
+    boxes: all,
+    lines: plan.totals.map(total => Line { total, answer: answer(plan, all, total) }),
+  }
+}
+
+fn answer(plan: Plan, all: [TallyBox], total: Total) -> Answer {
+  proved require has_one_box_each(plan, all), plan.totals.has(total)
+  proved require every box in all { serves_all(plan, box) }
+  claim if result is :sum(parts) { is_exact(parts, total) }
+
+  found = obstacles(plan, total)
+  if found.is_empty() { :sum(all.filter(box => is_part(box, total))) } else { :impossible(found) }
+}
+
+// However the month goes, the marks in the boxes add up to just what the total asks for.
+pub proof fn marks_add_up(parts: [TallyBox], total: Total, month: [Event]) {
+  require is_exact(parts, total)
+  claim parts.sum(box => month.count(event => box.holds(event)))
+    == month.count(event => is_counted(total, event))
+
+  if month.is_empty() { return }
+  marks_add_up(parts, total, month[..month.size - 1])
+  one_more_mark(parts, month)
+}
+
+proof fn one_more_mark(parts: [TallyBox], month: [Event]) {
+  require month.size > 0
+  claim parts.sum(box => month.count(event => box.holds(event)))
+    == parts.sum(box => month[..month.size - 1].count(event => box.holds(event)))
+      + parts.count(box => box.holds(month[month.size - 1]))
+
+  if parts.size > 0 { one_more_mark(parts[..parts.size - 1], month) }
+}

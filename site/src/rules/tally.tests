@@ -1,0 +1,49 @@
+import ./example { example }
+import ./wording { group_label }
+
+fn written(answer: Answer) -> Text {
+  match answer {
+    :sum(parts) => parts.map(box => box.name).join("+")
+    :impossible(_) => "impossible"
+  }
+}
+
+test "the example's boxes are the ones worked out by hand" {
+  expect boxes(example).map(box => "{box.name} {group_label(box.group)}") == [
+    "A1 Under 6 months", "A2 6–11 months", "A3 1–2 years", "A4 3–4 years", "A5 5 years",
+    "A6 6+ years",
+    "B1 Under 1 year", "B2 1–4 years", "B3 5–14 years", "B4 15+ years",
+    "C1 Under 20 years", "C2 20+ years",
+    "D1 All ages", "E1 All ages",
+    // The total for young babies is impossible, so it doesn't split this row.
+    "F1 All ages",
+    "G1 Under 10 years", "G2 10–19 years, female", "G3 10–19 years, male / other", "G4 20+ years",
+  ]
+}
+
+test "the example's sums are the ones worked out by hand" {
+  expect tally(example).lines.map(line => written(line.answer)) == [
+    "A1+A2+A3+A4", "A1+A2+B1", "C1+C2", "F1", "D1+E1", "A2+A3", "A4+A5", "G2", "impossible",
+    "B1+B2", "B4", "C1", "impossible",
+  ]
+}
+
+test "rows are lettered down the sheet, block by block" {
+  var plan = example
+  plan.shift_block(13, -1)
+  plan.move_activity(22, none)
+  expect rows(plan).map(row => row.id) == [21, 23, 26, 27, 24, 25]
+}
+
+test "an activity that a total names twice is still counted once" {
+  var plan = example
+  expect plan.put_total(Total { id: 31, office: 1, name: "Twice", activities: [24, 24] })
+  expect written(tally(plan).lines[0].answer) == "D1"
+}
+
+test "no two rows have the same letters, so no two boxes have the same name" {
+  expect [0, 7, 8, 23, 24, 25].map(row => row_letters(row)) == ["A", "H", "J", "Z", "AA", "AB"]
+  expect Set.of(List.filled_by(2000, row => row_letters(row))).size == 2000
+}
+
+test "an empty plan has an empty tally" { expect tally(Plan()) == Tally { boxes: [], lines: [] } }
