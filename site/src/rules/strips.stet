@@ -1,0 +1,91 @@
+// Lays an activity's boxes side by side, in strips that run across the page.
+import ./plan { Marks }
+import ./sizing { Cells }
+import ./tally { TallyBox }
+
+pub const page_columns = 20
+pub const most_lines = 20
+
+// These heights are in millimetres. A box has its ages above its grid, and its name and count
+// below.
+pub const cell_height = 8
+pub const labels_height = 14
+
+pub type Columns = Int where 1 <= it <= page_columns
+pub type Lines = Int where 1 <= it <= most_lines
+
+// A box, and the least room that its marks and its label need.
+pub data Need { box: TallyBox, expected: Marks, cells: Cells, least_columns: Columns }
+
+pub data Slot { need: Need, columns: Int }
+
+pub type Strip { pub readonly slots: List<Slot>, pub readonly lines: Lines }
+  claim @slots.sum(slot => slot.columns) <= page_columns
+  claim every slot in @slots { slot.columns * @lines >= slot.need.cells }
+  claim every slot in @slots { slot.columns >= slot.need.least_columns }
+
+pub fn Strip.height(self) -> Int { labels_height + @lines * cell_height }
+
+// The lowest strip that has room for all of these, if there is one.
+fn fit(needs: [Need]) -> Strip? {
+  claim if result is some(strip) { strip.slots.map(slot => slot.need) == needs }
+
+  for lines in 1..=most_lines {
+    slots =
+      needs.map(need => Slot { need, columns: max(need.least_columns, need.cells.ceil_div(lines)) })
+    if slots.sum(slot => slot.columns) <= page_columns {
+      return Strip { slots: widen(slots), lines }
+    }
+  }
+
+  none
+}
+
+// Gives each column that's left over to whichever box is the most crowded.
+fn widen(take slots: List<Slot>) -> List<Slot> {
+  claim result.size == old slots.size
+  claim every at, slot in result {
+    slot.need == old slots[at].need and slot.columns >= old slots[at].columns
+  }
+
+  claim result.sum(slot => slot.columns) <= max(page_columns, old slots.sum(slot => slot.columns))
+
+  while slots.sum(slot => slot.columns) < page_columns and not slots.is_empty() {
+    var crowded = 0
+    for at, slot in slots {
+      if slot.need.cells * slots[crowded].columns > slots[crowded].need.cells * slot.columns {
+        crowded = at
+      }
+    }
+
+    slots[crowded].columns += 1
+  }
+
+  slots
+}
+
+// Breaks the row wherever that makes it lowest. `best[n]` is the best layout of the first n boxes.
+pub fn lay_out(needs: [Need]) -> List<Strip> {
+  claim result.flat_map(strip => strip.slots.map(slot => slot.need)) == needs
+
+  var best: List<List<Strip>> = [[]]
+  for end in 1..=needs.size {
+    invariant best.size == end
+    invariant every n, strips in best {
+      strips.flat_map(strip => strip.slots.map(slot => slot.need)) == needs[..n]
+    }
+
+    alone = fit(needs[end - 1..end]) else panic("the largest box fills just one strip")
+    var lowest = best[end - 1] + [alone]
+    for start in reverse 0..end - 1 {
+      invariant lowest.flat_map(strip => strip.slots.map(slot => slot.need)) == needs[..end]
+
+      other = best[start] + [fit(needs[start..end]) else break]
+      if other.sum(strip => strip.height()) < lowest.sum(strip => strip.height()) { lowest = other }
+    }
+
+    best.push(lowest)
+  }
+
+  best[needs.size]
+}
