@@ -6,9 +6,9 @@ import ./tally { TallyBox }
 pub const page_columns = 20
 pub const most_lines = 20
 
-// These heights are in millimetres. A box has its ages above its grid, and its name and count
+// These are in millimetres. A box has its ages above its grid, and its name and count
 // below.
-pub const cell_height = 8
+pub const cell_side = 8
 pub const labels_height = 14
 
 pub type Columns = Int where 1 <= it <= page_columns
@@ -24,7 +24,7 @@ pub type Strip { pub readonly slots: List<Slot>, pub readonly lines: Lines }
   claim every slot in @slots { slot.columns * @lines >= slot.need.cells }
   claim every slot in @slots { slot.columns >= slot.need.least_columns }
 
-pub fn Strip.height(self) -> Int { labels_height + @lines * cell_height }
+pub fn Strip.height(self) -> Int { labels_height + @lines * cell_side }
 
 // The lowest strip that has room for all of these, if there is one.
 fn fit(needs: [Need]) -> Strip? {

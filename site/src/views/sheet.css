@@ -1,0 +1,110 @@
+.sheet {
+  display: flex;
+  flex-direction: column;
+  height: calc(297 * var(--mm));
+}
+
+.sheet > * { flex: none }
+
+header {
+  height: calc(29 * var(--mm));
+  display: flex;
+  flex-direction: column;
+  justify-content: space-between;
+}
+
+footer {
+  display: flex;
+  justify-content: space-between;
+  margin-top: auto;
+  font-size: calc(2.8 * var(--mm));
+}
+
+.block-heading {
+  display: flex;
+  align-items: end;
+  justify-content: space-between;
+  gap: calc(4 * var(--mm));
+  height: calc(10 * var(--mm));
+  padding-bottom: var(--mm);
+  white-space: nowrap;
+}
+
+.block-heading h3 {
+  overflow: hidden;
+  text-overflow: ellipsis;
+  font-size: calc(4.2 * var(--mm));
+}
+
+/* Outlines take no room, so each strip is just as high as the layout says. */
+.strip {
+  display: flex;
+  height: calc(var(--height) * var(--mm));
+}
+
+.strip > * {
+  flex: none;
+  outline: var(--rule) solid var(--ink);
+  outline-offset: calc(var(--rule) / -2);
+}
+
+h4 {
+  display: flex;
+  align-items: center;
+  width: calc(30 * var(--mm));
+  padding: calc(1.5 * var(--mm));
+  font-size: calc(3.4 * var(--mm));
+  overflow-wrap: anywhere;
+}
+
+h4.long { font-size: calc(2.6 * var(--mm)) }
+
+.box {
+  width: calc(var(--columns) * 8 * var(--mm));
+  transition: background-color 150ms;
+}
+
+.who {
+  display: flex;
+  flex-direction: column;
+  justify-content: center;
+  height: calc(8 * var(--mm));
+  padding-inline: var(--mm);
+  font-size: calc(2.7 * var(--mm));
+  white-space: nowrap;
+}
+
+svg {
+  display: block;
+  width: 100%;
+  overflow: visible;
+  fill: none;
+}
+
+.grid {
+  stroke: #9a9a9a;
+  stroke-width: 0.18;
+}
+
+.foot {
+  display: flex;
+  align-items: center;
+  justify-content: end;
+  gap: calc(1.2 * var(--mm));
+  height: calc(6 * var(--mm));
+  padding-inline: var(--mm);
+}
+
+.count {
+  width: calc(11 * var(--mm));
+  height: calc(4.6 * var(--mm));
+  border: 1px solid var(--ink);
+  border-radius: calc(0.8 * var(--mm));
+  text-align: center;
+}
+
+@media print {
+  /* A millimetre short of the page, so that rounding never spills a blank one. */
+  .sheet { height: 276mm }
+  .sheet + .sheet { break-before: page }
+}

@@ -1,0 +1,72 @@
+// The tally sheet, as it's printed. Its measurements have to agree with those in rules/paper.stet.
+import ../rules/paper { Row }
+import ../rules/plan { Block }
+import ../rules/strips { Slot, cell_side }
+import ../rules/wording
+import ../workbench
+
+pub view Sheet() {
+  for at, rows in workbench.pages key at {
+    <article class="paper sheet" aria-label="Tally sheet, page {at + 1}">
+      <Masthead/>
+      for line, row in rows key line {
+        if row.has_heading { <BlockHeading block={row.block}/> }
+        <BoxRow row={row}/>
+      }
+      <footer>
+        <span>"Write no one’s name on this sheet."</span>
+        <span>"Edition {workbench.edition} · Page {at + 1} of {workbench.pages.size}"</span>
+      </footer>
+    </article>
+  }
+}
+
+view Masthead() {
+  <header>
+    <h2 class.long={workbench.plan.title.char_count() > 45}>{workbench.plan.title}</h2>
+    <div class="blanks"><span>"Village"</span><span>"Month"</span></div>
+    <p>
+      "Make one mark for each thing that you do, in just one box, with five marks to a square. "
+      "“1–4 years” lasts until the fifth birthday. "
+      "At the end of the month, write each box’s count beside its name."
+    </p>
+  </header>
+}
+
+view BlockHeading(block: Block) {
+  <div class="block-heading">
+    <h3>{block.name}</h3>
+    <span>"One mark for each {block.kind.one}"</span>
+  </div>
+}
+
+view BoxRow(row: Row) {
+  <div class="strip" style.--height={row.strip.height()}>
+    <h4 class.long={row.activity.name.char_count() > 36}>{row.activity.name}</h4>
+    for slot in row.strip.slots key slot.need.box.name {
+      <PrintedBox slot={slot} lines={row.strip.lines}/>
+    }
+  </div>
+}
+
+view PrintedBox(slot: Slot, lines: Int) {
+  live box = slot.need.box
+
+  <div class="box" style.--columns={slot.columns}>
+    <div class="who">
+      <b>{wording.ages_label(@box.group.ages)}</b>
+      if @box.group.sexes != :everyone { <span>{wording.sexes_label(@box.group.sexes)}</span> }
+    </div>
+    <svg viewBox="0 0 {slot.columns * cell_side} {lines * cell_side}" aria-hidden="true">
+      <path class="grid" d={grid_path(slot.columns, lines)}/>
+    </svg>
+    <div class="foot"><b class="name">{@box.name}</b><span class="count"></span></div>
+  </div>
+}
+
+fn grid_path(columns: Int, lines: Int) -> Text {
+  var path = ""
+  for column in 1..columns { path.add("M{column * cell_side} 0v{lines * cell_side}") }
+  for line in 0..=lines { path.add("M0 {line * cell_side}h{columns * cell_side}") }
+  path
+}

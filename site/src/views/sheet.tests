@@ -1,0 +1,27 @@
+import test_tabs { css, open_tab }
+
+with test_tabs
+
+test "the sheet shows each box's name with the people that it's for" {
+  tab = open_tab("/")
+  expect tab.texts(css(".sheet h3")) == ["Home visits", "Meetings", "Supplies"]
+  expect tab.texts(css(".sheet .name")).join(" ")
+    == "A1 A2 A3 A4 A5 A6 B1 B2 B3 B4 C1 C2 D1 E1 F1 G1 G2 G3 G4"
+  expect tab.texts(css(".sheet .who b"))[..6]
+    == ["Under 6 months", "6–11 months", "1–2 years", "3–4 years", "5 years", "6+ years"]
+  expect tab.texts(css(".sheet .who span")) == ["Female", "Male / other"]
+}
+
+test "in print, a square is 8 mm and the boxes end above the footer" {
+  tab = open_tab("/")
+  tab.set_printing(true)
+  pixels_per_mm = 96.0 / 25.4
+
+  // 110 packets and a quarter more take 28 squares, which is two lines of twenty.
+  grid = tab.bounding_boxes(css(".sheet svg"))[14]
+  expect (grid.width / pixels_per_mm).round() == 160.0
+  expect (grid.height / pixels_per_mm).round() == 16.0
+
+  footer = tab.bounding_box(css(".sheet footer"))
+  expect tab.bounding_boxes(css(".sheet .box")).all(box => box.y + box.height <= footer.y)
+}
