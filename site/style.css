@@ -8,6 +8,33 @@
   --desk: light-dark(#e9e2d4, #26231e);
 }
 
+.preview { background: var(--desk) }
+
+.pane-bar {
+  display: flex;
+  align-items: center;
+  justify-content: space-between;
+  gap: 0.75rem;
+  min-height: 3.5rem;
+  padding: 0.5rem 1.5rem 0;
+}
+
+.pane-bar [role=tablist] { flex: 1; min-width: 0; margin: 0 }
+.pane-bar > button { flex: none }
+.pane-body { margin: 0; padding: 1.25rem 1.5rem 3rem }
+
+.blank-paper {
+  display: grid;
+  place-content: center;
+  aspect-ratio: 210 / 297;
+  max-height: 70dvh;
+  width: 100%;
+  padding: 2rem;
+  border: 2px dashed var(--input);
+  color: var(--muted-foreground);
+  text-align: center;
+}
+
 /* Paper is measured in --mm, which scales it to fit the screen and is a true millimetre in print. */
 .papers {
   container-type: inline-size;
@@ -43,6 +70,8 @@
 @page { size: A4; margin: 10mm }
 
 @media print {
+  .pane-bar { display: none }
+  .preview, .pane-body { padding: 0; background: none }
   .papers { display: block; max-width: none }
   .paper { --mm: 1mm; width: 190mm; padding: 0; box-shadow: none }
 }

@@ -1,8 +1,8 @@
 import site
-import ./views/sheet { Sheet }
+import ./views/preview { Preview }
 
 const config = site.Config { base: "./" }
 
 view Page() {
-  <main class="desk"><div class="papers"><Sheet/></div></main>
+  <div class="app"><main class="workspace"><Preview/></main></div>
 }

@@ -2,7 +2,8 @@
 import storage
 import ./rules/example { example }
 import ./rules/paper
-import ./rules/tally
+import ./rules/plan { Id }
+import ./rules/tally { Line }
 
 live saved = storage.slot("plan", example)
 
@@ -10,3 +11,7 @@ pub live plan = @saved.value
 pub live worked_out = tally.tally(@plan)
 pub live pages = paper.pages(@plan, @worked_out.boxes)
 pub live edition = paper.edition(@plan, @worked_out.boxes)
+
+pub fn lines_for(office: Id) -> List<Line> {
+  @worked_out.lines.filter(line => line.total.office == office)
+}

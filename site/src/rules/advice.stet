@@ -1,0 +1,38 @@
+// Explains a total, and the obstacles to it.
+import ./obstacles { Obstacle }
+import ./plan { Id, Plan, Total }
+
+fn block_name(plan: Plan, id: Id) -> Text { plan.block(id)?.name else panic("no such block") }
+
+pub fn activity_name(plan: Plan, id: Id) -> Text {
+  plan.activity(id)?.name else panic("no such activity")
+}
+
+// Two activities in one block can meet the same obstacle, which needs saying only once.
+pub fn distinct(obstacles: [Obstacle]) -> List<Obstacle> {
+  var kept = List<Obstacle>()
+  for obstacle in obstacles {
+    if not kept.has(obstacle) { kept.push(obstacle) }
+  }
+
+  kept
+}
+
+pub fn reason(plan: Plan, obstacle: Obstacle) -> Text {
+  match obstacle {
+    :counts_people => "Marks have no names, so someone who is seen twice would be counted twice. This needs a register."
+    :off_sheet(id) => "“{activity_name(plan, id)}” isn’t on the sheet."
+    :no_ages(id) => "Ages aren’t known in “{block_name(plan, id)}”."
+    :only_years(id) => "Ages are known only in whole years in “{block_name(plan, id)}”."
+    :no_sex(id) => "Sex isn’t known in “{block_name(plan, id)}”."
+  }
+}
+
+pub fn reasons(plan: Plan, obstacles: [Obstacle]) -> Text {
+  distinct(obstacles).map(obstacle => reason(plan, obstacle)).join(" ")
+}
+
+// What a total counts, such as "Diarrhoea + Fever".
+pub fn counted_names(plan: Plan, total: Total) -> Text {
+  total.activities.map(id => activity_name(plan, id)).join(" + ")
+}

@@ -1,0 +1,66 @@
+@media screen {
+  .guide { min-height: calc(297 * var(--mm)) }
+}
+
+header {
+  display: grid;
+  gap: calc(4 * var(--mm));
+}
+
+.office {
+  display: flex;
+  align-items: baseline;
+  justify-content: space-between;
+  gap: calc(4 * var(--mm));
+  padding-block: calc(6 * var(--mm)) var(--mm);
+  border-bottom: 2px solid var(--ink);
+  break-after: avoid;
+}
+
+.office h3 { font-size: calc(4.2 * var(--mm)) }
+.office span { flex: none; font-size: calc(2.8 * var(--mm)) }
+
+.line {
+  display: grid;
+  grid-template-columns: calc(62 * var(--mm)) minmax(0, 1fr);
+  align-items: center;
+  gap: calc(3 * var(--mm));
+  padding-block: calc(1.4 * var(--mm));
+  border-bottom: 1px solid #aaa;
+  overflow-wrap: anywhere;
+  break-inside: avoid;
+}
+
+h4 { font-size: calc(3.4 * var(--mm)) }
+
+.sum {
+  display: flex;
+  flex-wrap: wrap;
+  justify-content: end;
+  row-gap: var(--mm);
+}
+
+.term { display: flex; align-items: end }
+
+.sign {
+  width: calc(6 * var(--mm));
+  font-size: calc(4.4 * var(--mm));
+  line-height: calc(7 * var(--mm));
+  text-align: center;
+}
+
+.blank { display: grid; text-align: center }
+
+.blank span {
+  width: calc(13 * var(--mm));
+  height: calc(7 * var(--mm));
+  border: 1px solid var(--ink);
+  border-radius: calc(0.8 * var(--mm));
+}
+
+.answer span { width: calc(18 * var(--mm)); border-width: 2px }
+
+.impossible {
+  padding: calc(1.5 * var(--mm));
+  border: 1px dashed var(--ink);
+}

@@ -1,0 +1,63 @@
+// The adding-up guide, as it's printed.
+import ../rules/advice
+import ../rules/plan { Office }
+import ../rules/tally { Line, TallyBox }
+import ../rules/wording
+import ../workbench
+
+pub view Guide() {
+  <article class="paper guide" aria-label="Adding-up guide">
+    <header>
+      <h2>"Adding-up guide"</h2>
+      <div class="blanks"><span>"Village"</span><span>"Month"</span></div>
+      <p>
+        "For “{workbench.plan.title}”. First check that your sheet says "
+        <b>"Edition {workbench.edition}"</b>
+        " at its foot. Then copy each box’s count under its name, and add along the line."
+      </p>
+    </header>
+    for office in workbench.plan.offices { <Report office={office}/> }
+  </article>
+}
+
+view Report(office: Office) {
+  live lines = workbench.lines_for(office.id)
+
+  if not @lines.is_empty() {
+    <section>
+      <div class="office"><h3>{office.name}</h3><span>"Edition {workbench.edition}"</span></div>
+      for line in @lines key line.total.id { <GuideLine line={line}/> }
+    </section>
+  }
+}
+
+view GuideLine(line: Line) {
+  <div class="line">
+    <div>
+      <h4>{line.total.name}</h4>
+      <p class="group">{wording.group_label(line.total.group)}</p>
+    </div>
+    match line.answer {
+      :sum(parts) => <Sum parts={parts}/>
+      :impossible(obstacles) => <p class="impossible">
+        <b>"Can’t be obtained from this sheet. "</b>
+        {advice.reasons(workbench.plan, obstacles)}
+      </p>
+    }
+  </div>
+}
+
+view Sum(parts: [TallyBox]) {
+  <div class="sum">
+    for at, box in parts key box.name {
+      <span class="term">
+        if at > 0 { <span class="sign">" + "</span> }
+        <span class="blank"><b>{box.name}</b><span></span></span>
+      </span>
+    }
+    <span class="term">
+      <span class="sign">" = "</span>
+      <span class="blank answer"><b>"Total"</b><span></span></span>
+    </span>
+  </div>
+}
