@@ -8,6 +8,14 @@
   --desk: light-dark(#e9e2d4, #26231e);
 }
 
+/* On a wide screen the plan and the paper are side by side, and each scrolls by itself. */
+@media screen and (width >= 60rem) {
+  .app { display: grid; grid-template-rows: auto minmax(0, 1fr); height: 100dvh }
+  .workspace { display: grid; grid-template-columns: minmax(0, 1fr) minmax(0, 1fr) }
+  .editor, .preview { display: grid; grid-template-rows: auto minmax(0, 1fr); min-height: 0 }
+  .pane-body { position: relative; overflow-y: auto }
+}
+
 .preview { background: var(--desk) }
 
 .pane-bar {
@@ -22,6 +30,34 @@
 .pane-bar [role=tablist] { flex: 1; min-width: 0; margin: 0 }
 .pane-bar > button { flex: none }
 .pane-body { margin: 0; padding: 1.25rem 1.5rem 3rem }
+
+.editor .pane-body > * + * { margin-top: 1.25rem }
+
+.intro h2 { margin: 0; font-family: var(--font-heading); font-size: 1.5rem }
+.intro p { margin: 0.35rem 0 0; color: var(--muted-foreground) }
+
+.group-card {
+  border: 1px solid var(--border);
+  border-radius: var(--radius);
+  background: var(--card);
+}
+
+.group-card > header {
+  display: flex;
+  align-items: center;
+  gap: 0.25rem;
+  min-height: 3rem;
+  padding: 0.4rem 0.5rem 0.4rem 1rem;
+}
+
+.group-card > header > :first-child { flex: 1; min-width: 0 }
+.group-card h3 { margin: 0; font-size: 1rem; overflow-wrap: anywhere }
+
+.box-names { color: var(--primary-text); font-weight: 650 }
+
+@media screen and (width < 60rem) {
+  .pane-bar, .pane-body { padding-inline: 1rem }
+}
 
 .blank-paper {
   display: grid;
@@ -70,7 +106,7 @@
 @page { size: A4; margin: 10mm }
 
 @media print {
-  .pane-bar { display: none }
+  .editor, .pane-bar { display: none }
   .preview, .pane-body { padding: 0; background: none }
   .papers { display: block; max-width: none }
   .paper { --mm: 1mm; width: 190mm; padding: 0; box-shadow: none }

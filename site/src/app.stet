@@ -1,8 +1,13 @@
 import site
+import ./views/editor { Editor }
 import ./views/preview { Preview }
+import ./views/top_bar { TopBar }
 
 const config = site.Config { base: "./" }
 
 view Page() {
-  <div class="app"><main class="workspace"><Preview/></main></div>
+  <div class="app">
+    <TopBar/>
+    <main class="workspace"><Editor/><Preview/></main>
+  </div>
 }

@@ -64,6 +64,10 @@ h4.long { font-size: calc(2.6 * var(--mm)) }
   transition: background-color 150ms;
 }
 
+@media screen {
+  .box.lit { background: var(--marigold) }
+}
+
 .who {
   display: flex;
   flex-direction: column;

@@ -3,6 +3,7 @@ import ../rules/paper { Row }
 import ../rules/plan { Block }
 import ../rules/strips { Slot, cell_side }
 import ../rules/wording
+import ../spotlight
 import ../workbench
 
 pub view Sheet() {
@@ -52,7 +53,7 @@ view BoxRow(row: Row) {
 view PrintedBox(slot: Slot, lines: Int) {
   live box = slot.need.box
 
-  <div class="box" style.--columns={slot.columns}>
+  <div class="box" class.lit={spotlight.is_lit(@box)} style.--columns={slot.columns}>
     <div class="who">
       <b>{wording.ages_label(@box.group.ages)}</b>
       if @box.group.sexes != :everyone { <span>{wording.sexes_label(@box.group.sexes)}</span> }

@@ -1,0 +1,21 @@
+import ../workbench
+
+pub view TopBar() {
+  <header class="top-bar">
+    <svg class="logo" viewBox="0 0 32 32" aria-hidden="true">
+      <rect width="32" height="32" rx="7"/>
+      <path d="M9.5 9v14M14 9v14M18.5 9v14M23 9v14M6 21L26 11"/>
+    </svg>
+    <h1>"Village Tally Sheet Builder"</h1>
+    <Summary/>
+  </header>
+}
+
+view Summary() {
+  live totals = workbench.plan.totals.size.with_noun("total", "totals")
+  live offices = workbench.plan.offices.size.with_noun("office", "offices")
+  live boxes = workbench.worked_out.boxes.size.with_noun("box", "boxes")
+  live pages = workbench.pages.size.with_noun("page", "pages")
+
+  <p class="summary">"{@totals} for {@offices} → {@boxes} on {@pages}"</p>
+}
