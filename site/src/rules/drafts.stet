@@ -1,0 +1,96 @@
+// What's typed in the forms, and the checks that it passes on its way into the plan.
+import unicode
+import ./people { Group, Sexes, all_ages }
+import ./plan { Activity, Counting, Id, Name, Plan, Total, longest_name }
+import ./wording
+
+pub data Mistake { message: Text }
+
+// `what` finishes the sentence "Give … a name", as in "the total".
+pub fn read_name(typed: Str, what: Str) -> Name {
+  name = unicode.trim(typed)
+  if name.is_empty() { fail Mistake { message: "Give {what} a name." } }
+  Name.of(name)
+    else fail Mistake { message: "Shorten the name of {what} to {longest_name} letters." }
+}
+
+pub fn is_same_name(one: Str, other: Str) -> Bool {
+  unicode.name_key(one) == unicode.name_key(other)
+}
+
+pub data GroupDraft { ages: Text = "", sexes: Sexes = :everyone }
+
+pub fn GroupDraft.of(group: Group) -> GroupDraft {
+  GroupDraft {
+    ages: if group.ages == all_ages { "" } else { wording.ages_label(group.ages) },
+    sexes: group.sexes,
+  }
+}
+
+pub fn GroupDraft.read(self) -> Group {
+  ages = wording.read_ages(@ages) catch misread {
+    fail Mistake { message: "The ages “{@ages}” can’t be used. {misread.advice}" }
+  }
+
+  Group { ages, sexes: @sexes }
+}
+
+// An activity that was picked from the plan, or else just typed.
+pub data Choice { id: Id?, name: Text }
+
+pub data TotalDraft {
+  id: Id,
+  office: Id,
+  name: Text = "",
+  activities: List<Choice> = [],
+  group: GroupDraft = GroupDraft {},
+  counting: Counting = :times,
+}
+
+pub fn TotalDraft.of(plan: Plan, total: Total) -> TotalDraft {
+  TotalDraft {
+    id: total.id,
+    office: total.office,
+    name: total.name,
+    activities: total.activities.filter_map(id => Choice {
+      id,
+      name: (try plan.activity(id)).name,
+    }),
+    group: GroupDraft.of(total.group),
+    counting: total.counting,
+  }
+}
+
+// Returns the plan with this total in it. A name that the plan doesn't have becomes a new activity,
+// off the sheet, and those get their ids by counting up from `first_new_id`.
+pub fn TotalDraft.put_in(self, take plan: Plan, first_new_id: Id) -> Plan {
+  name = read_name(@name, "the total")
+  if @activities.is_empty() {
+    fail Mistake { message: "Choose at least one activity to count." }
+  }
+
+  group = @group.read()
+
+  var activities = List<Id>()
+  for at, choice in @activities {
+    id = find_or_add(edit plan, choice, first_new_id + at)
+    if not activities.has(id) { activities.push(id) }
+  }
+
+  total = Total { id: @id, office: @office, name, activities, group, counting: @counting }
+  if not plan.put_total(total) {
+    fail Mistake { message: "That office has been deleted. Choose another." }
+  }
+
+  plan
+}
+
+fn find_or_add(edit plan: Plan, choice: Choice, new_id: Id) -> Id {
+  if choice.id is some(id) and plan.activity(id) is not none { return id }
+  if plan.activities.first_where(it => is_same_name(it.name, choice.name)) is some(known) {
+    return known.id
+  }
+
+  plan.put_activity(Activity { id: new_id, name: read_name(choice.name, "the activity") })
+  new_id
+}

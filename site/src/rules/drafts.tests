@@ -1,0 +1,40 @@
+import ./example { example }
+
+fn typed(names: [Str]) -> TotalDraft {
+  TotalDraft {
+    id: 50,
+    office: 1,
+    name: " Coughs ",
+    activities: names.map(name => Choice { id: none, name }),
+  }
+}
+
+test "a total that's opened and saved again is unchanged" {
+  for total in example.totals {
+    expect TotalDraft.of(example, total).put_in(example, 100) == example
+  }
+}
+
+test "a typed name finds the activity that has it, or else adds one off the sheet" {
+  plan = typed(["FEVER", "Cough", "cough ", "Fever"]).put_in(example, 100)
+  expect plan.total(50) == Total { id: 50, office: 1, name: "Coughs", activities: [22, 101] }
+  expect plan.activities.size == example.activities.size + 1
+  expect plan.block_of(101) is none
+}
+
+test "a draft that's incomplete says what it lacks" {
+  expect typed([]).put_in(example, 100) fails Mistake {
+    message: "Choose at least one activity to count.",
+  }
+
+  expect TotalDraft { ..typed(["Fever"]), name: " " }.put_in(example, 100) fails Mistake {
+    message: "Give the total a name.",
+  }
+
+  expect TotalDraft { ..typed(["Fever"]), office: 9 }.put_in(example, 100) fails Mistake { .. }
+}
+
+test "a name is measured in letters, whatever its script" {
+  expect read_name("क".repeat(70), "it").char_count() == 70
+  expect read_name("a".repeat(71), "it") fails Mistake { .. }
+}
