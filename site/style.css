@@ -53,6 +53,21 @@
 .group-card > header > :first-child { flex: 1; min-width: 0 }
 .group-card h3 { margin: 0; font-size: 1rem; overflow-wrap: anywhere }
 
+.row-buttons { display: flex; justify-content: end }
+
+.form-dialog { width: min(38rem, 100vw - 1.5rem); max-width: none }
+.field { display: grid; gap: 0.35rem }
+.field small, .field-pair > small { color: var(--muted-foreground) }
+
+.field-pair {
+  display: grid;
+  grid-template-columns: minmax(0, 3fr) minmax(0, 2fr);
+  align-items: end;
+  gap: 0.35rem 0.75rem;
+}
+
+.field-pair > small { grid-column: 1 / -1 }
+
 .box-names { color: var(--primary-text); font-weight: 650 }
 
 @media screen and (width < 60rem) {

@@ -1,17 +1,47 @@
 // The plan that's being worked on, and all that follows from it.
 import storage
+import extra/undo
 import ./rules/example { example }
 import ./rules/paper
-import ./rules/plan { Id }
+import ./rules/plan { Id, Plan }
 import ./rules/tally { Line }
 
-live saved = storage.slot("plan", example)
+var history = undo.History<Plan>.new(max_steps: 200)
+
+// Undo would erase the work of another tab, so that tab's change ends this one's history.
+live saved = storage.slot("plan", example, on.outside_change: @history.clear())
 
 pub live plan = @saved.value
 pub live worked_out = tally.tally(@plan)
 pub live pages = paper.pages(@plan, @worked_out.boxes)
 pub live edition = paper.edition(@plan, @worked_out.boxes)
 
+pub live can_undo = @history.can_undo()
+pub live can_redo = @history.can_redo()
+
 pub fn lines_for(office: Id) -> List<Line> {
   @worked_out.lines.filter(line => line.total.office == office)
+}
+
+// Ids are random, so that two tabs don't give the same one to different things.
+pub fn new_id() -> Id { Random.below(1 << 48) }
+
+// Makes one step that can be undone. If `make` fails, nothing changes.
+pub fn change<E>(make: fn(edit Plan) fails E) fails E {
+  @saved.read_again()
+  var next = copy @plan
+  make(edit next)
+  if next == @plan { return }
+  @history.record(@plan)
+  @saved.set(next)
+}
+
+pub fn step_back() {
+  var earlier = copy @plan
+  if @history.undo(edit earlier) { @saved.set(earlier) }
+}
+
+pub fn step_forward() {
+  var later = copy @plan
+  if @history.redo(edit later) { @saved.set(later) }
 }

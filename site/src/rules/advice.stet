@@ -1,6 +1,7 @@
 // Explains a total, and the obstacles to it.
 import ./obstacles { Obstacle }
 import ./plan { Id, Plan, Total }
+import ./tally { TallyBox }
 
 fn block_name(plan: Plan, id: Id) -> Text { plan.block(id)?.name else panic("no such block") }
 
@@ -36,3 +37,5 @@ pub fn reasons(plan: Plan, obstacles: [Obstacle]) -> Text {
 pub fn counted_names(plan: Plan, total: Total) -> Text {
   total.activities.map(id => activity_name(plan, id)).join(" + ")
 }
+
+pub fn sum_text(parts: [TallyBox]) -> Text { parts.map(box => box.name).join(" + ") }

@@ -1,3 +1,4 @@
+import icons { Icon }
 import ../workbench
 
 pub view TopBar() {
@@ -8,6 +9,22 @@ pub view TopBar() {
     </svg>
     <h1>"Village Tally Sheet Builder"</h1>
     <Summary/>
+    <button
+      class="ghost"
+      disabled={not workbench.can_undo}
+      aria-label="Undo"
+      on.click={workbench.step_back()}
+    >
+      <Icon name={icons.undo_2}/><span class="wide-only">"Undo"</span>
+    </button>
+    <button
+      class="ghost"
+      disabled={not workbench.can_redo}
+      aria-label="Redo"
+      on.click={workbench.step_forward()}
+    >
+      <Icon name={icons.redo_2}/><span class="wide-only">"Redo"</span>
+    </button>
   </header>
 }
 

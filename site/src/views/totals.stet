@@ -1,12 +1,17 @@
 // The totals that each office wants, and the boxes that give them.
 import fields
+import icons { Icon }
 import extra/data_table
+import widgets/menus
+import widgets/toasts
 import ../rules/advice
+import ../rules/drafts { TotalDraft }
 import ../rules/plan { Id, Office }
 import ../rules/tally { Line }
 import ../rules/wording
 import ../spotlight
 import ../workbench
+import ./forms
 
 // `sum` is empty if the total is impossible.
 pub data TotalRow { id: Id, name: Text, counts: Text, group: Text, sum: Text }
@@ -14,8 +19,9 @@ pub TotalRow is fields.Fields
 
 const columns = [
   data_table.column("name", "Total"),
-  data_table.column("group", "Who", sortable: false, width: 140),
-  data_table.column("sum", "Add up", sortable: false, width: 160),
+  data_table.column("group", "Who", sortable: false, width: 130),
+  data_table.column("sum", "Add up", sortable: false, width: 150),
+  data_table.actions_column("Actions", width: 84),
 ]
 
 fn row_of(line: Line) -> TotalRow {
@@ -24,8 +30,23 @@ fn row_of(line: Line) -> TotalRow {
     name: line.total.name,
     counts: advice.counted_names(workbench.plan, line.total),
     group: wording.group_label(line.total.group),
-    sum: if line.answer is :sum(parts) { parts.map(box => box.name).join(" + ") } else { "" },
+    sum: if line.answer is :sum(parts) { advice.sum_text(parts) } else { "" },
   }
+}
+
+pub fn change_total(id: Id) {
+  total = workbench.plan.total(id) else return
+  forms.open(:total(TotalDraft.of(workbench.plan, total)))
+}
+
+fn delete_total(row: TotalRow) {
+  toasts.show("Deleted “{row.name}”. Undo brings it back.")
+  workbench.change(plan => plan.remove_total(row.id))
+}
+
+fn delete_office(office: Office) {
+  toasts.show("Deleted “{office.name}” and its totals. Undo brings them back.")
+  workbench.change(plan => plan.remove_office(office.id))
 }
 
 pub view Totals() {
@@ -36,6 +57,12 @@ pub view Totals() {
     </p>
   </header>
   for office in workbench.plan.offices { <OfficeTotals office={office}/> }
+  <button
+    class.primary={workbench.plan.offices.is_empty()}
+    on.click={forms.open(:office(workbench.new_id()))}
+  >
+    <Icon name={icons.plus}/>"Add an office"
+  </button>
 }
 
 view OfficeTotals(office: Office) {
@@ -43,7 +70,21 @@ view OfficeTotals(office: Office) {
   live table = data_table.table(@rows, row => "{row.id}", columns, is_paged: false)
 
   <section class="group-card" aria-label={office.name}>
-    <header><h3>{office.name}</h3></header>
+    <header>
+      <h3>{office.name}</h3>
+      <button
+        class="small"
+        aria-label="Add a total for {office.name}"
+        on.click={forms.open(:total(TotalDraft { id: workbench.new_id(), office: office.id }))}
+      >
+        <Icon name={icons.plus}/>"Add a total"
+      </button>
+      <menus.Menu class="ghost icon small" aria-label="More for {office.name}">
+        view label() { <Icon name={icons.ellipsis}/> }
+        <menus.MenuItem on.click={forms.open(:office(office.id))}>"Rename"</menus.MenuItem>
+        <menus.MenuItem on.click={delete_office(office)}>"Delete, with its totals"</menus.MenuItem>
+      </menus.Menu>
+    </header>
     <data_table.Table table={@table} label="Totals for {office.name}" empty="No totals yet.">
       view row(index, row) {
         <data_table.TableRow
@@ -65,6 +106,18 @@ view TotalCell(row: TotalRow, field: Text) {
   match field {
     "name" => <div class="total"><b>{row.name}</b><small>{row.counts}</small></div>
     "group" => <span class="group">{row.group}</span>
+    "actions" => <div class="row-buttons">
+      <button
+        class="ghost icon small"
+        aria-label="Change {row.name}"
+        on.click={change_total(row.id)}
+      >
+        <Icon name={icons.pencil}/>
+      </button>
+      <button class="ghost icon small" aria-label="Delete {row.name}" on.click={delete_total(row)}>
+        <Icon name={icons.trash_2}/>
+      </button>
+    </div>
     "sum" if row.sum.is_empty() => <span class="sum badge warning">"Impossible"</span>
     else => <span class="sum box-names">{row.sum}</span>
   }

@@ -1,0 +1,68 @@
+// The pieces that the forms share.
+import widgets/combobox
+import widgets/dialog
+import ../rules/drafts { GroupDraft }
+import ../rules/people { Sex, Sexes }
+import ../rules/wording
+import ../workbench
+
+// A click outside doesn't close it, since that would throw away what has been typed.
+pub view FormDialog(title: Str, mistake: Str, children: view(), on.save, on.close) {
+  <dialog.AlertDialog class="form-dialog" aria-label={title} on.close={on.close()}>
+    <form on.submit={on.save()}>
+      <h2>{title}</h2>
+      children()
+      if not mistake.is_empty() { <p class="alert danger" role="alert">{mistake}</p> }
+      <footer>
+        <button type="button" on.click={on.close()}>"Cancel"</button>
+        <button class="primary">"Save"</button>
+      </footer>
+    </form>
+  </dialog.AlertDialog>
+}
+
+const sex_choices: List<Sexes> =
+  [Sexes.everyone] + Sex.all.map(sex => Sexes.only(sex)) + Sex.all.map(sex => Sexes.all_but(sex))
+
+pub view SexField(edit sexes: Sexes, ...select) {
+  <select
+    value={wording.sexes_label(@sexes)}
+    ...
+    on.change={@sexes = sex_choices.first_where(it => wording.sexes_label(it) == value) else return}
+  >
+    for at, choice in sex_choices key at {
+      <option value={wording.sexes_label(choice)}>{wording.sexes_label(choice)}</option>
+    }
+  </select>
+}
+
+// It suggests the ranges that are in use already, since those need no new bands.
+pub view AgesField(edit ages: Text, label: Str) {
+  live in_use = workbench.plan.totals
+    .map(total => total.group.ages)
+    .sorted_by(it => (it.from, it.until))
+    .map(wording.ages_label)
+  live options =
+    Set.of(@in_use).keys().filter(it => it.lower_ascii().starts_with(@ages.lower_ascii()))
+
+  <combobox.Combobox
+    aria-label={label}
+    placeholder="All ages"
+    text={@ages}
+    options={@options}
+    on.input={@ages = value}
+    on.pick={@ages = value}
+  >
+    view row(option) { {option} }
+  </combobox.Combobox>
+}
+
+pub view GroupFields(edit group: GroupDraft) {
+  live meaning = wording.spell_out(wording.read_ages(@group.ages)) catch misread { misread.advice }
+
+  <div class="field-pair">
+    <label>"Ages" <AgesField label="Ages" ages={edit @group.ages}/></label>
+    <label>"Sex" <SexField sexes={edit @group.sexes}/></label>
+    <small class="meaning" aria-live="polite">{@meaning}</small>
+  </div>
+}

@@ -1,0 +1,21 @@
+// Which form is open, if any.
+import ../rules/drafts { TotalDraft }
+import ../rules/plan { Id }
+import ./office_form { OfficeForm }
+import ./total_form { TotalForm }
+
+pub type Form = office(Id) | total(TotalDraft)
+
+var current: Form? = none
+
+pub fn open(form: Form) { @current = form }
+
+fn close() { @current = none }
+
+pub view OpenForm() {
+  match @current {
+    some(:office(id)) => <OfficeForm id={id} on.close={close()}/>
+    some(:total(draft)) => <TotalForm initial={draft} on.close={close()}/>
+    none => {}
+  }
+}

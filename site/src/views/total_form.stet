@@ -1,0 +1,112 @@
+// The form that adds or changes a total.
+import text_search
+import widgets/combobox { Option }
+import ../rules/advice
+import ../rules/drafts { Choice, TotalDraft }
+import ../rules/plan { Id, Plan }
+import ../rules/tally
+import ../workbench
+import ./form_parts { FormDialog, GroupFields }
+
+pub view TotalForm(initial: TotalDraft, on.close) {
+  var draft = initial
+  var mistake = ""
+  var first_new_id = workbench.new_id()
+
+  fn save() {
+    workbench.change(plan => plan = @draft.put_in(plan, @first_new_id)) catch e {
+      @mistake = e.message
+      return
+    }
+
+    on.close()
+  }
+
+  <FormDialog
+    title={if initial.name.is_empty() { "Add a total" } else { "Change a total" }}
+    mistake={@mistake}
+    on.save={save()}
+    on.close={on.close()}
+  >
+    <div class="field-pair">
+      <label>"Name on the office’s form" <input autofocus value={edit @draft.name}/></label>
+      <label>
+        "Office"
+        <select value={edit @draft.office}>
+          for office in workbench.plan.offices { <option value={office.id}>{office.name}</option> }
+        </select>
+      </label>
+    </div>
+    <ActivitiesField chosen={edit @draft.activities}/>
+    <GroupFields group={edit @draft.group}/>
+    <label>
+      "The office wants"
+      <select value={edit @draft.counting}>
+        <option value="times">"How many times it was done"</option>
+        <option value="people">"How many different people it was done for"</option>
+      </select>
+    </label>
+    <Forecast draft={@draft} first_new_id={@first_new_id}/>
+  </FormDialog>
+}
+
+// An option that was typed has its text as its value, and one that was picked has an id.
+fn option_of(choice: Choice) -> Option {
+  Option { value: if choice.id is some(id) { "{id}" } else { choice.name }, label: choice.name }
+}
+
+fn choice_of(option: Option) -> Choice {
+  Choice {
+    id: if option.value == option.label { none } else { option.value.to_int() },
+    name: option.label,
+  }
+}
+
+view ActivitiesField(edit chosen: List<Choice>) {
+  var search = ""
+  live options = workbench.plan.activities
+    .filter(activity => text_search.contains(activity.name, @search))
+    .map(activity => option_of(Choice { id: activity.id, name: activity.name }))
+
+  <div class="field">
+    <label for="counted">"Activities to count"</label>
+    <combobox.MultiSelect
+      id="counted"
+      allows_custom={true}
+      no_options="Press Enter to add it as a new activity."
+      chosen={@chosen.map(option_of)}
+      options={@options}
+      on.search={@search = value}
+      on.change={@chosen = value.map(choice_of)}
+    />
+    <small>"Pick from the list, or type a new one and press Enter."</small>
+  </div>
+}
+
+// Says what saving would do to the sheet, as soon as the draft is complete enough to tell.
+view Forecast(draft: TotalDraft, first_new_id: Id) {
+  live trial: Plan? = some(
+    TotalDraft { ..draft, name: "Trial" }.put_in(workbench.plan, first_new_id)
+  ) catch _ {
+    none
+  }
+
+  if @trial is some(plan) {
+    result = tally.tally(plan)
+    match result.lines.first_where(line => line.total.id == draft.id)?.answer {
+      some(:sum(parts)) => <p class="alert success forecast">
+        "Adds up from {advice.sum_text(parts)}. {growth(result.boxes.size - workbench.worked_out.boxes.size)}"
+      </p>
+      some(:impossible(obstacles)) => <p class="alert warning forecast">
+        "This will be flagged as impossible. {advice.reasons(plan, obstacles)}"
+      </p>
+      none => {}
+    }
+  }
+}
+
+fn growth(extra: Int) -> Text {
+  boxes = extra.abs().with_noun("box", "boxes")
+  if extra == 0 { return "The sheet needs no more boxes." }
+  if extra > 0 { "The sheet gains {boxes}." } else { "The sheet loses {boxes}." }
+}

@@ -1,0 +1,107 @@
+import test_tabs { BrowserTab, css, open_tab, role }
+
+with test_tabs
+
+fn sums(tab: BrowserTab) -> List<Text> { tab.texts(css(".editor .sum")) }
+
+fn start_total(tab: BrowserTab, name: Str, activity: Str, ages: Str) {
+  tab.click("Add a total for District health office")
+  tab.type("Name on the office’s form", name)
+  tab.type("Activities to count", activity)
+  tab.press("enter")
+  tab.type("Ages", ages)
+}
+
+test "a new age range splits one box, and the other totals follow" {
+  tab = open_tab("/")
+  start_total(tab, "Fever in elders", "fever", "60+")
+  expect tab.texts(css(".meaning")) == ["From the day they turn 60 years old, with no upper limit."]
+  expect tab.texts(css(".forecast")) == ["Adds up from B5. The sheet gains 1 box."]
+  tab.click("Save")
+  expect sums(tab)[10..] == ["B4 + B5", "C1", "Impossible", "B5"]
+  expect tab.texts(css(".sheet .who b"))[9..11] == ["15–59 years", "60+ years"]
+  tab.reload()
+  expect sums(tab).last() == "B5"
+}
+
+test "a total for one sex splits only its own ages" {
+  tab = open_tab("/")
+  start_total(tab, "Fever in infant boys", "Fever", "under 1")
+  tab.type("Sex", "Male")
+  tab.click("Save")
+  expect tab.texts(css(".sheet .who span")) == ["Male", "Female / other", "Female", "Male / other"]
+  expect sums(tab)[1] == "A1 + A2 + B1 + B2"
+}
+
+test "a total for a new activity is flagged until that's on the sheet" {
+  tab = open_tab("/")
+  start_total(tab, "Coughs", "Cough", "")
+  expect tab.texts(css(".forecast"))
+    == ["This will be flagged as impossible. “Cough” isn’t on the sheet."]
+  tab.click("Save")
+  expect sums(tab).last() == "Impossible"
+}
+
+test "ages that can't be read keep the form open, and Cancel leaves no trace" {
+  tab = open_tab("/")
+  start_total(tab, "Coughs", "Cough", "up to 5")
+  tab.click("Save")
+  expect tab.has_text(role(:alert), "That could be read two ways.")
+  tab.click("Cancel")
+  expect sums(tab).size == 13 and tab.is_disabled("Undo")
+  tab.click("Add a total for Anganwadi office")
+  expect tab.value("Name on the office’s form") == ""
+}
+
+test "a total can be changed, and moved to another office" {
+  tab = open_tab("/")
+  tab.click("Change Diarrhoea in pre-schoolers")
+  expect tab.value("Ages") == "3–5 years"
+  tab.type("Ages", "3-4")
+  expect tab.texts(css(".forecast")) == ["Adds up from A4. The sheet loses 1 box."]
+  tab.type("Office", "Primary health centre")
+  tab.click("Save")
+  expect sums(tab)[5..7] == ["A4", "A2 + A3"]
+}
+
+test "deleting a total joins its bands again, and can be undone" {
+  tab = open_tab("/")
+  tab.click("Delete Fever in adults")
+  expect tab.texts(css(".sheet .who b"))[8] == "5+ years"
+  tab.click("Undo")
+  expect tab.texts(css(".sheet .who b"))[8] == "5–14 years"
+  tab.click("Redo")
+  expect sums(tab).size == 12
+}
+
+test "an office can be added, renamed and deleted" {
+  tab = open_tab("/")
+  tab.click("Add an office")
+  tab.click("Save")
+  expect tab.texts(role(:alert)) == ["Give the office a name."]
+  tab.type("Name of the office", "Panchayat")
+  tab.click("Save")
+  tab.click("More for Panchayat")
+  tab.click("Rename")
+  tab.type("Name of the office", "Gram panchayat")
+  tab.click("Save")
+  tab.click("More for Anganwadi office")
+  tab.click("Delete, with its totals")
+  expect tab.texts(css(".editor h3"))
+    == ["Primary health centre", "District health office", "Gram panchayat"]
+  expect sums(tab).size == 9
+}
+
+test "two tabs keep each other's work, even with a form open" {
+  (one, other) = (open_tab("/"), open_tab("/"))
+  one.click("Delete Meetings held")
+  start_total(one, "Fever in elders", "Fever", "60+")
+  other.click("More for District health office")
+  other.click("Delete, with its totals")
+  one.click("Save")
+  expect one.texts(role(:alert)) == ["That office has been deleted. Choose another."]
+  one.type("Office", "Anganwadi office")
+  one.click("Save")
+  expect sums(other).size == 9
+  expect other.is_disabled("Undo")
+}
