@@ -47,11 +47,15 @@
   align-items: center;
   gap: 0.25rem;
   min-height: 3rem;
-  padding: 0.4rem 0.5rem 0.4rem 1rem;
+  padding: 0.6rem 0.5rem 0.6rem 1rem;
 }
 
 .group-card > header > :first-child { flex: 1; min-width: 0 }
 .group-card h3 { margin: 0; font-size: 1rem; overflow-wrap: anywhere }
+
+.titled { display: grid; justify-items: start; white-space: normal; overflow-wrap: anywhere }
+.titled b { font-weight: 550 }
+.titled small { color: var(--muted-foreground) }
 
 .row-buttons { display: flex; justify-content: end }
 
@@ -62,7 +66,7 @@
 .field-pair {
   display: grid;
   grid-template-columns: minmax(0, 3fr) minmax(0, 2fr);
-  align-items: end;
+  align-items: start;
   gap: 0.35rem 0.75rem;
 }
 

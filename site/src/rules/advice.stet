@@ -1,6 +1,6 @@
 // Explains a total, and the obstacles to it.
 import ./obstacles { Obstacle }
-import ./plan { Id, Plan, Total }
+import ./plan { AgeDetail, Id, Plan, Total }
 import ./tally { TallyBox }
 
 fn block_name(plan: Plan, id: Id) -> Text { plan.block(id)?.name else panic("no such block") }
@@ -39,3 +39,9 @@ pub fn counted_names(plan: Plan, total: Total) -> Text {
 }
 
 pub fn sum_text(parts: [TallyBox]) -> Text { parts.map(box => box.name).join(" + ") }
+
+pub table age_detail_label(detail: AgeDetail) -> Str {
+  :months  => "Age in months"
+  :years   => "Age in whole years"
+  :unknown => "Age not known"
+}

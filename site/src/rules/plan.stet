@@ -28,10 +28,10 @@ pub data Total {
   counting: Counting = :times,
 } where not activities.is_empty()
 
-pub table Kind | label: Str | one: Str {
-  visits       | "Visits"   | "visit"
-  meetings     | "Meetings" | "meeting"
-  supplies     | "Supplies" | "item given"
+pub table Kind | one: Str {
+  visits       | "visit"
+  meetings     | "meeting"
+  supplies     | "item given"
 }
 
 // How closely the worker knows a person's age when she makes the mark.

@@ -1,9 +1,11 @@
 // The side of the page where the plan is changed.
 import widgets/tabs
+import ./blocks { Blocks }
 import ./totals { Totals }
 
 pub table Step | label: Str {
   totals       | "Totals"
+  blocks       | "Blocks"
 }
 
 var step = Step.totals
@@ -24,6 +26,7 @@ pub view Editor() {
     <tabs.Panel id="steps" class="pane-body" key={@step}>
       match @step {
         :totals => <Totals/>
+        :blocks => <Blocks/>
       }
     </tabs.Panel>
   </section>

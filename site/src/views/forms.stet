@@ -1,10 +1,11 @@
 // Which form is open, if any.
 import ../rules/drafts { TotalDraft }
 import ../rules/plan { Id }
+import ./block_form { BlockForm }
 import ./office_form { OfficeForm }
 import ./total_form { TotalForm }
 
-pub type Form = office(Id) | total(TotalDraft)
+pub type Form = office(Id) | total(TotalDraft) | block(Id)
 
 var current: Form? = none
 
@@ -16,6 +17,7 @@ pub view OpenForm() {
   match @current {
     some(:office(id)) => <OfficeForm id={id} on.close={close()}/>
     some(:total(draft)) => <TotalForm initial={draft} on.close={close()}/>
+    some(:block(id)) => <BlockForm id={id} on.close={close()}/>
     none => {}
   }
 }

@@ -104,7 +104,7 @@ view OfficeTotals(office: Office) {
 
 view TotalCell(row: TotalRow, field: Text) {
   match field {
-    "name" => <div class="total"><b>{row.name}</b><small>{row.counts}</small></div>
+    "name" => <div class="titled"><b>{row.name}</b><small>{row.counts}</small></div>
     "group" => <span class="group">{row.group}</span>
     "actions" => <div class="row-buttons">
       <button

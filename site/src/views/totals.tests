@@ -9,13 +9,13 @@ test "each total is listed with its boxes" {
     "A1 + A2 + A3 + A4", "A1 + A2 + B1", "C1 + C2", "F1", "D1 + E1", "A2 + A3", "A4 + A5", "G2",
     "Impossible", "B1 + B2", "B4", "C1", "Impossible",
   ]
-  expect tab.texts(css(".editor .total small"))[1] == "Diarrhoea + Fever"
+  expect tab.texts(css(".editor .titled small"))[1] == "Diarrhoea + Fever"
 }
 
 test "pointing at a total lights up its boxes, and no others" {
   tab = open_tab("/")
-  tab.hover(css(".total b", text: "Sick infant visits"))
+  tab.hover(css(".titled b", text: "Sick infant visits"))
   expect tab.texts(css(".lit .name")) == ["A1", "A2", "B1"]
-  tab.hover(css(".total b", text: "ORS for young babies"))
+  tab.hover(css(".titled b", text: "ORS for young babies"))
   expect tab.count(css(".lit")) == 0
 }
