@@ -1,7 +1,9 @@
 // What's typed in the forms, and the checks that it passes on its way into the plan.
 import unicode
 import ./people { Group, Sexes, all_ages }
-import ./plan { Activity, Counting, Id, Name, Plan, Total, longest_name }
+import ./plan {
+  Activity, Counting, Estimate, Id, Marks, Name, Plan, Total, Workload, longest_name, most_marks,
+}
 import ./wording
 
 pub data Mistake { message: Text }
@@ -93,4 +95,50 @@ fn find_or_add(edit plan: Plan, choice: Choice, new_id: Id) -> Id {
 
   plan.put_activity(Activity { id: new_id, name: read_name(choice.name, "the activity") })
   new_id
+}
+
+pub data EstimateDraft { marks: Marks? = none, group: GroupDraft = GroupDraft {} }
+
+pub data ActivityDraft {
+  id: Id,
+  name: Text = "",
+  block: Id? = none,
+  workload: List<EstimateDraft> = [EstimateDraft { marks: 20 }],
+}
+
+pub fn ActivityDraft.of(activity: Activity) -> ActivityDraft {
+  ActivityDraft {
+    id: activity.id,
+    name: activity.name,
+    block: activity.block,
+    workload: activity.workload.map(it => EstimateDraft {
+      marks: it.marks,
+      group: GroupDraft.of(it.group),
+    }),
+  }
+}
+
+// Two rows with one name would leave the worker two boxes for the same thing.
+pub fn ActivityDraft.put_in(self, take plan: Plan) -> Plan {
+  name = read_name(@name, "the activity")
+  if plan.activities.any(other => other.id != @id and is_same_name(other.name, name)) {
+    fail Mistake { message: "There’s already an activity called “{name}”." }
+  }
+
+  activity = Activity { id: @id, name, block: @block, workload: read_workload(@workload) }
+  changes_block = plan.activity(@id)?.block != @block
+  plan.put_activity(activity)
+  if changes_block { plan.move_activity(@id, @block) }
+  plan
+}
+
+fn read_workload(typed: [EstimateDraft]) -> Workload {
+  estimates = typed.map(line => Estimate {
+    marks: line.marks else fail Mistake { message: "Enter the number of marks on each line." },
+    group: line.group.read(),
+  })
+
+  Workload.of(estimates) else fail Mistake {
+    message: "A sheet has room for {most_marks.with_commas()} marks of one activity. For more, use several sheets a month.",
+  }
 }

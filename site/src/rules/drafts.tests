@@ -38,3 +38,21 @@ test "a name is measured in letters, whatever its script" {
   expect read_name("क".repeat(70), "it").char_count() == 70
   expect read_name("a".repeat(71), "it") fails Mistake { .. }
 }
+
+test "an activity that's opened and saved again is unchanged" {
+  for activity in example.activities {
+    expect ActivityDraft.of(activity).put_in(example) == example
+  }
+}
+
+test "an activity's marks can't add up to more than a page holds" {
+  full = ActivityDraft {
+    id: 50,
+    name: "Cough",
+    workload: [EstimateDraft { marks: 600 }, EstimateDraft { marks: 400 }],
+  }
+
+  expect full.put_in(example).activity(50) is not none
+  over = ActivityDraft { ..full, workload: full.workload + [EstimateDraft { marks: 1 }] }
+  expect over.put_in(example) fails Mistake { .. }
+}

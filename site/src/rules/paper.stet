@@ -28,7 +28,7 @@ fn need_of(plan: Plan, activity: Activity, box: TallyBox) -> Need {
   }
 }
 
-fn rows(plan: Plan, boxes: [TallyBox]) -> List<Row> {
+pub fn rows(plan: Plan, boxes: [TallyBox]) -> List<Row> {
   tally.rows(plan).flat_map(activity => {
     block = plan.block_of(activity.id) else panic("every row is in a block")
     needs =

@@ -1,6 +1,6 @@
 // Lays an activity's boxes side by side, in strips that run across the page.
 import ./plan { Marks }
-import ./sizing { Cells }
+import ./sizing { Cells, marks_per_cell }
 import ./tally { TallyBox }
 
 pub const page_columns = 20
@@ -25,6 +25,8 @@ pub type Strip { pub readonly slots: List<Slot>, pub readonly lines: Lines }
   claim every slot in @slots { slot.columns >= slot.need.least_columns }
 
 pub fn Strip.height(self) -> Int { labels_height + @lines * cell_side }
+
+pub fn Strip.room_in(self, slot: Slot) -> Int { slot.columns * @lines * marks_per_cell }
 
 // The lowest strip that has room for all of these, if there is one.
 fn fit(needs: [Need]) -> Strip? {

@@ -8,3 +8,5 @@
 
 .activity { flex: 1 }
 .tray { border-style: dashed; background: none }
+
+.activities :global(li > :last-child) { display: flex; align-items: center }

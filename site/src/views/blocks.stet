@@ -4,7 +4,7 @@ import extra/sortable
 import widgets/menus
 import widgets/toasts
 import ../rules/advice
-import ../rules/drafts
+import ../rules/drafts { ActivityDraft }
 import ../rules/plan { Activity, Block, Id }
 import ../workbench
 import ./forms
@@ -25,6 +25,19 @@ fn move_activity(move: sortable.Move<Id>) {
 fn delete_block(block: Block) {
   toasts.show("Deleted “{block.name}”. Its activities are now off the sheet.")
   workbench.change(plan => plan.remove_block(block.id))
+}
+
+pub fn delete_activity(activity: Activity) {
+  if workbench.plan.totals_counting(activity.id).first() is some(total) {
+    toasts.show(
+      "“{total.name}” counts “{activity.name}”. Change or delete that total first.",
+      kind: :warning,
+    )
+    return
+  }
+
+  toasts.show("Deleted “{activity.name}”. Undo brings it back.")
+  workbench.change(plan => _ = plan.remove_activity(activity.id))
 }
 
 pub view Blocks() {
@@ -80,6 +93,13 @@ view BlockHeader(block: Block, at: Size) {
         "{advice.age_detail_label(block.age_detail)} · {if block.knows_sex { "Sex known" } else { "Sex not known" }}"
       </small>
     </div>
+    <button
+      class="small"
+      aria-label="Add an activity to {block.name}"
+      on.click={forms.open(:activity(ActivityDraft { id: workbench.new_id(), block: block.id }))}
+    >
+      <Icon name={icons.plus}/><span>"Add"<span class="wide-only">" an activity"</span></span>
+    </button>
     <menus.Menu class="ghost icon small" aria-label="More for {block.name}">
       view label() { <Icon name={icons.ellipsis}/> }
       <menus.MenuItem on.click={forms.open(:block(block.id))}>"Change"</menus.MenuItem>
@@ -107,6 +127,22 @@ view ActivityRow(activity: Activity) {
   <div class="titled activity">
     <b>{activity.name}</b>
     <small>"About {@marks} a month · in {@totals}"</small>
+  </div>
+  <div class="row-buttons">
+    <button
+      class="ghost icon small"
+      aria-label="Change {activity.name}"
+      on.click={forms.open(:activity(ActivityDraft.of(activity)))}
+    >
+      <Icon name={icons.pencil}/>
+    </button>
+    <button
+      class="ghost icon small"
+      aria-label="Delete {activity.name}"
+      on.click={delete_activity(activity)}
+    >
+      <Icon name={icons.trash_2}/>
+    </button>
   </div>
 }
 

@@ -1,11 +1,12 @@
 // Which form is open, if any.
-import ../rules/drafts { TotalDraft }
+import ../rules/drafts { ActivityDraft, TotalDraft }
 import ../rules/plan { Id }
+import ./activity_form { ActivityForm }
 import ./block_form { BlockForm }
 import ./office_form { OfficeForm }
 import ./total_form { TotalForm }
 
-pub type Form = office(Id) | total(TotalDraft) | block(Id)
+pub type Form = office(Id) | total(TotalDraft) | block(Id) | activity(ActivityDraft)
 
 var current: Form? = none
 
@@ -18,6 +19,7 @@ pub view OpenForm() {
     some(:office(id)) => <OfficeForm id={id} on.close={close()}/>
     some(:total(draft)) => <TotalForm initial={draft} on.close={close()}/>
     some(:block(id)) => <BlockForm id={id} on.close={close()}/>
+    some(:activity(draft)) => <ActivityForm initial={draft} on.close={close()}/>
     none => {}
   }
 }
