@@ -1,6 +1,7 @@
 // The plan that's being worked on, and all that follows from it.
 import storage
 import extra/undo
+import ./rules/checks
 import ./rules/example { example }
 import ./rules/paper
 import ./rules/plan { Id, Plan }
@@ -13,6 +14,7 @@ live saved = storage.slot("plan", example, on.outside_change: @history.clear())
 
 pub live plan = @saved.value
 pub live worked_out = tally.tally(@plan)
+pub live findings = checks.findings(@plan, @worked_out)
 pub live pages = paper.pages(@plan, @worked_out.boxes)
 pub live edition = paper.edition(@plan, @worked_out.boxes)
 

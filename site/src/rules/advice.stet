@@ -5,6 +5,10 @@ import ./tally { TallyBox }
 
 fn block_name(plan: Plan, id: Id) -> Text { plan.block(id)?.name else panic("no such block") }
 
+pub fn office_name(plan: Plan, id: Id) -> Text {
+  plan.office(id)?.name else panic("no such office")
+}
+
 pub fn activity_name(plan: Plan, id: Id) -> Text {
   plan.activity(id)?.name else panic("no such activity")
 }

@@ -34,10 +34,9 @@ fn obstacles_in(block: Block, group: Group) -> List<Obstacle> {
 
   proof no_obstacle_is_false(block, group)
   var found = List<Obstacle>()
-  in_whole_years = group.ages.from % 12 == 0 and group.ages.until % 12 == 0
   match block.age_detail {
     :unknown if group.ages != all_ages => found.push(:no_ages(block.id))
-    :years if not in_whole_years => found.push(:only_years(block.id))
+    :years if not group.ages.is_in_whole_years() => found.push(:only_years(block.id))
     else => {}
   }
 

@@ -18,6 +18,8 @@ pub fn Ages.has(self, age: Int) -> Bool { @from <= age < @until }
 
 pub fn Ages.has_edge(self, edge: Int) -> Bool { @from == edge or @until == edge }
 
+pub fn Ages.is_in_whole_years(self) -> Bool { @from % 12 == 0 and @until % 12 == 0 }
+
 pub type Sex = female | male | other
 pub Sex is Json
 

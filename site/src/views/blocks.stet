@@ -27,7 +27,7 @@ fn delete_block(block: Block) {
   workbench.change(plan => plan.remove_block(block.id))
 }
 
-pub fn delete_activity(activity: Activity) {
+fn delete_activity(activity: Activity) {
   if workbench.plan.totals_counting(activity.id).first() is some(total) {
     toasts.show(
       "“{total.name}” counts “{activity.name}”. Change or delete that total first.",

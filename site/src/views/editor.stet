@@ -1,14 +1,10 @@
 // The side of the page where the plan is changed.
 import widgets/tabs
+import ../steps { Step }
+import ../workbench
 import ./blocks { Blocks }
+import ./checks { Checks }
 import ./totals { Totals }
-
-pub table Step | label: Str {
-  totals       | "Totals"
-  blocks       | "Blocks"
-}
-
-var step = Step.totals
 
 pub view Editor() {
   <section class="editor" aria-label="Plan">
@@ -17,17 +13,24 @@ pub view Editor() {
         id="steps"
         aria-label="Steps"
         items={Step.all}
-        selected={@step}
-        on.select={@step = value}
-      >
-        view label(each) { {each.label} }
-      </tabs.Tabs>
+        selected={steps.current}
+        on.select={steps.go_to(value)}
+        label={StepLabel}
+      />
     </div>
-    <tabs.Panel id="steps" class="pane-body" key={@step}>
-      match @step {
+    <tabs.Panel id="steps" class="pane-body" key={steps.current}>
+      match steps.current {
         :totals => <Totals/>
         :blocks => <Blocks/>
+        :checks => <Checks/>
       }
     </tabs.Panel>
   </section>
+}
+
+view StepLabel(step: Step) {
+  live problems = workbench.findings.size()
+
+  {step.label}
+  if step == :checks and @problems > 0 { " " <span class="badge warning">"{@problems}"</span> }
 }

@@ -1,6 +1,7 @@
 // Which form is open, if any.
 import ../rules/drafts { ActivityDraft, TotalDraft }
 import ../rules/plan { Id }
+import ../workbench
 import ./activity_form { ActivityForm }
 import ./block_form { BlockForm }
 import ./office_form { OfficeForm }
@@ -11,6 +12,13 @@ pub type Form = office(Id) | total(TotalDraft) | block(Id) | activity(ActivityDr
 var current: Form? = none
 
 pub fn open(form: Form) { @current = form }
+
+pub fn add_total(office: Id) { open(:total(TotalDraft { id: workbench.new_id(), office })) }
+
+pub fn change_total(id: Id) {
+  total = workbench.plan.total(id) else return
+  open(:total(TotalDraft.of(workbench.plan, total)))
+}
 
 fn close() { @current = none }
 

@@ -5,11 +5,11 @@ import extra/data_table
 import widgets/menus
 import widgets/toasts
 import ../rules/advice
-import ../rules/drafts { TotalDraft }
 import ../rules/plan { Id, Office }
 import ../rules/tally { Line }
 import ../rules/wording
 import ../spotlight
+import ../steps
 import ../workbench
 import ./forms
 
@@ -32,11 +32,6 @@ fn row_of(line: Line) -> TotalRow {
     group: wording.group_label(line.total.group),
     sum: if line.answer is :sum(parts) { advice.sum_text(parts) } else { "" },
   }
-}
-
-pub fn change_total(id: Id) {
-  total = workbench.plan.total(id) else return
-  forms.open(:total(TotalDraft.of(workbench.plan, total)))
 }
 
 fn delete_total(row: TotalRow) {
@@ -75,7 +70,7 @@ view OfficeTotals(office: Office) {
       <button
         class="small"
         aria-label="Add a total for {office.name}"
-        on.click={forms.open(:total(TotalDraft { id: workbench.new_id(), office: office.id }))}
+        on.click={forms.add_total(office.id)}
       >
         <Icon name={icons.plus}/>"Add a total"
       </button>
@@ -110,7 +105,7 @@ view TotalCell(row: TotalRow, field: Text) {
       <button
         class="ghost icon small"
         aria-label="Change {row.name}"
-        on.click={change_total(row.id)}
+        on.click={forms.change_total(row.id)}
       >
         <Icon name={icons.pencil}/>
       </button>
@@ -118,7 +113,13 @@ view TotalCell(row: TotalRow, field: Text) {
         <Icon name={icons.trash_2}/>
       </button>
     </div>
-    "sum" if row.sum.is_empty() => <span class="sum badge warning">"Impossible"</span>
+    "sum" if row.sum.is_empty() => <button
+      class="plain"
+      aria-label="{row.name} is impossible. See why"
+      on.click={steps.go_to(:checks)}
+    >
+      <span class="sum badge warning">"Impossible"</span>
+    </button>
     else => <span class="sum box-names">{row.sum}</span>
   }
 }

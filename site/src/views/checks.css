@@ -1,0 +1,14 @@
+.finding {
+  display: flex;
+  flex-wrap: wrap;
+  align-items: center;
+  gap: 0.5rem;
+  padding: 0.75rem 1rem;
+}
+
+.finding p { flex: 1 1 16rem; margin: 0; overflow-wrap: anywhere }
+.finding button { max-width: 100%; white-space: normal }
+
+.flag .finding { border-top: 1px solid var(--border) }
+.flag h3 { display: flex; align-items: center; gap: 0.4rem }
+.flag h3 :global(svg) { flex: none; color: light-dark(#a35c00, #f2b24d) }

@@ -1,0 +1,55 @@
+import test_tabs { css, open_tab }
+
+with test_tabs
+
+test "an impossible total leads to its reason, and the remedy gives it a box" {
+  tab = open_tab("/")
+  tab.click("ORS for young babies is impossible. See why")
+  expect tab.is_visible("The sheet gives 11 of 13 totals exactly.")
+  expect tab.texts(css(".flag h3")) == ["ORS for young babies", "Pregnant women reached"]
+  tab.click("Ask for age in months")
+  expect tab.texts(css(".sheet .who b"))[14..16] == ["Under 6 months", "6+ months"]
+
+  tab.click("Change the total")
+  tab.type("The office wants", "How many times it was done")
+  tab.click("Save")
+  expect tab.is_visible("The sheet gives 13 of 13 totals exactly.")
+  expect tab.is_visible("Nothing is missing, and no row is wasted. It’s ready to print.")
+}
+
+test "a reason that two activities share is given once" {
+  tab = open_tab("/")
+  tab.click("Change Meetings held")
+  tab.type("Ages", "15-49")
+  tab.type("Sex", "Female")
+  tab.click("Save")
+  tab.click("Checks 3")
+  expect tab.texts(css(".flag .finding p"))[..2]
+    == ["Ages aren’t known in “Meetings”.", "Sex isn’t known in “Meetings”."]
+  tab.click("Ask for age in years")
+  tab.click("Ask for sex")
+  expect tab.count(css(".flag")) == 2
+}
+
+test "a row that no total counts can be taken off, and a total brings it back" {
+  tab = open_tab("/")
+  tab.click("Delete Iron for adolescent girls")
+  tab.click("Checks 3")
+  tab.click("Take it off the sheet")
+  expect tab.texts(css(".sheet h4")).last() == "ORS packet"
+
+  tab.click("Totals")
+  tab.click("Add an office")
+  tab.type("Name of the office", "School")
+  tab.click("Save")
+  tab.click("Checks 3")
+  expect tab.is_visible("“School” has no totals yet.")
+  tab.click("Add a total")
+  tab.type("Name on the office’s form", "Iron given")
+  tab.type("Activities to count", "iron")
+  tab.click(css("[role=option]", text: "Strip of iron tablets"))
+  tab.click("Save")
+  tab.click("Put it in Supplies")
+  expect tab.texts(css(".sheet h4")).last() == "Strip of iron tablets"
+  expect tab.is_visible("Checks 2")
+}
