@@ -2,6 +2,7 @@
 import widgets/tabs
 import ../steps { Step }
 import ../workbench
+import ./age_bands { AgeBands }
 import ./blocks { Blocks }
 import ./checks { Checks }
 import ./totals { Totals }
@@ -22,6 +23,7 @@ pub view Editor() {
       match steps.current {
         :totals => <Totals/>
         :blocks => <Blocks/>
+        :bands => <AgeBands/>
         :checks => <Checks/>
       }
     </tabs.Panel>

@@ -36,6 +36,7 @@ fn row_of(line: Line) -> TotalRow {
 
 fn delete_total(row: TotalRow) {
   toasts.show("Deleted “{row.name}”. Undo brings it back.")
+  spotlight.point_at(none)
   workbench.change(plan => plan.remove_total(row.id))
 }
 

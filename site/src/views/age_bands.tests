@@ -1,0 +1,42 @@
+import test_tabs { BrowserTab, css, open_tab }
+
+with test_tabs
+
+fn open_bands() -> BrowserTab {
+  tab = open_tab("/")
+  tab.click("Age bands")
+  tab
+}
+
+test "each activity's cuts are shown, with the boxes between them" {
+  tab = open_bands()
+  expect tab.texts(css("[aria-label=Diarrhoea] .tick"))
+    == ["birth", "6 mo", "1 yr", "3 yr", "5 yr", "6 yr"]
+  expect tab.texts(css("[aria-label='Strip of iron tablets'] .band")) == ["G1", "G2 G3", "G4"]
+  expect tab.texts(css(".uncut"))
+    == ["No age cuts are needed for: Mothers’ meeting, Youth meeting, ORS packet."]
+}
+
+test "each bar lies over the bands that add up to its total" {
+  tab = open_bands()
+  expect tab.texts(css("[aria-label=Diarrhoea] .wanted b")) == [
+    "Sick infant visits",
+    "Child diarrhoea visits",
+    "Diarrhoea in toddlers",
+    "Diarrhoea in pre-schoolers",
+  ]
+
+  middles =
+    tab.bounding_boxes(css("[aria-label=Diarrhoea] .band")).map(band => band.x + band.width / 2.0)
+  covered = tab.bounding_boxes(css("[aria-label=Diarrhoea] .bar"))
+    .map(bar => middles.map(x => if bar.x < x < bar.x + bar.width { "#" } else { "." }).join(""))
+  expect covered == ["##....", "####..", ".##...", "...##."]
+}
+
+test "pointing at a bar lights up its boxes, until the step is left" {
+  tab = open_bands()
+  tab.hover(css(".wanted b", text: "Diarrhoea in toddlers"))
+  expect tab.texts(css(".sheet .lit .name")) == ["A2", "A3"]
+  tab.press_in("Age bands", "left")
+  expect tab.count(css(".lit")) == 0
+}
