@@ -53,6 +53,11 @@
 .group-card > header > :first-child { flex: 1; min-width: 0 }
 .group-card h3 { margin: 0; font-size: 1rem; overflow-wrap: anywhere }
 
+.group-card:has(table) { --row-background: var(--card); overflow: clip }
+.group-card :is(th, td):first-child { padding-inline-start: 1rem }
+.group-card :is(th, td):last-child { padding-inline-end: 1rem }
+.group-card tr:last-child td { border-bottom: 0 }
+
 .titled { display: grid; justify-items: start; white-space: normal; overflow-wrap: anywhere }
 .titled b { font-weight: 550 }
 .titled small { color: var(--muted-foreground) }
@@ -119,8 +124,6 @@
 .paper :is(h2, h3, h4, p) { margin: 0; color: inherit; line-height: 1.2 }
 .paper h2 { font-size: calc(5.6 * var(--mm)) }
 .paper h2.long { font-size: calc(4 * var(--mm)) }
-.paper .blanks { display: flex; gap: calc(8 * var(--mm)) }
-.paper .blanks span { flex: 1; border-bottom: 1px solid var(--ink) }
 
 @page { size: A4; margin: 10mm }
 

@@ -6,6 +6,7 @@ pub table Step | label: Str {
   blocks       | "Blocks"
   bands        | "Age bands"
   checks       | "Checks"
+  practice     | "Practice"
 }
 
 pub var current = Step.totals

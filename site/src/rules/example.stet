@@ -19,7 +19,7 @@ const youth_meeting = 25
 const ors = 26
 const iron = 27
 
-const girls = Sexes.only(:female)
+const female = Sexes.only(:female)
 
 const offices = [
   Office { id: health_centre, name: "Primary health centre" },
@@ -38,12 +38,15 @@ const activities = [
     about(12, "under 1"), about(36, "1-5"), about(8, "6+"),
   ]),
   activity(fever, "Fever", visits, [about(35, "under 5"), about(25, "5-14"), about(50, "15+")]),
-  activity(pregnancy, "Pregnancy check", visits, [about(6, "18-19"), about(34, "20-39")]),
+  activity(pregnancy, "Pregnancy check", visits, [
+    about(6, "18-19", sexes: female),
+    about(34, "20-39", sexes: female),
+  ]),
   activity(mothers_meeting, "Mothers’ meeting", meetings, [about(4, "")]),
   activity(youth_meeting, "Youth meeting", meetings, [about(2, "")]),
   activity(ors, "ORS packet", supplies, [about(110, "under 6")]),
   activity(iron, "Strip of iron tablets", supplies, [
-    about(60, "10-19", sexes: girls),
+    about(60, "10-19", sexes: female),
     about(45, "20-49"),
   ]),
 ]
@@ -56,7 +59,7 @@ const totals = [
   total(35, health_centre, "Meetings held", [mothers_meeting, youth_meeting], ""),
   total(36, anganwadi, "Diarrhoea in toddlers", [diarrhoea], "6-35 months"),
   total(37, anganwadi, "Diarrhoea in pre-schoolers", [diarrhoea], "3-5"),
-  total(38, anganwadi, "Iron for adolescent girls", [iron], "10-19", sexes: girls),
+  total(38, anganwadi, "Iron for adolescent girls", [iron], "10-19", sexes: female),
   total(39, anganwadi, "ORS for young babies", [ors], "under 6 months"),
   total(40, district, "Fever in young children", [fever], "under 5"),
   total(41, district, "Fever in adults", [fever], "15+"),

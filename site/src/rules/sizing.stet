@@ -8,13 +8,13 @@ pub const marks_per_cell = 5
 pub type Cells = Int where 1 <= it <= 400
 
 // A range with no upper end is taken to stop at 80, or else ten years after it starts.
-fn likely_ages(ages: Ages) -> Ages {
+pub fn likely_ages(ages: Ages) -> Ages {
   if ages.until < no_limit { return ages }
   Ages { from: ages.from, until: min(max(80 * 12, ages.from + 120), no_limit) }
 }
 
 // Roughly how many in a hundred people are of this sex. It's never zero, so that it can divide.
-table weight(sex: Sex) -> Int {
+pub table weight(sex: Sex) -> Int {
   :female or :male => 50
   :other           => 1
 }

@@ -5,6 +5,7 @@ import ../workbench
 import ./age_bands { AgeBands }
 import ./blocks { Blocks }
 import ./checks { Checks }
+import ./practice { Practice }
 import ./totals { Totals }
 
 pub view Editor() {
@@ -25,6 +26,7 @@ pub view Editor() {
         :blocks => <Blocks/>
         :bands => <AgeBands/>
         :checks => <Checks/>
+        :practice => <Practice/>
       }
     </tabs.Panel>
   </section>

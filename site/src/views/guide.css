@@ -49,16 +49,11 @@ h4 { font-size: calc(3.4 * var(--mm)) }
   text-align: center;
 }
 
-.blank { display: grid; text-align: center }
+.named { display: grid; text-align: center }
 
-.blank span {
-  width: calc(13 * var(--mm));
-  height: calc(7 * var(--mm));
-  border: 1px solid var(--ink);
-  border-radius: calc(0.8 * var(--mm));
-}
+.figure { width: calc(13 * var(--mm)); height: calc(7 * var(--mm)) }
 
-.answer span { width: calc(18 * var(--mm)); border-width: 2px }
+.answer .figure { width: calc(18 * var(--mm)); border-width: 2px }
 
 .impossible {
   padding: calc(1.5 * var(--mm));

@@ -1,15 +1,17 @@
 // The adding-up guide, as it's printed.
+import ../rehearsal
 import ../rules/advice
 import ../rules/plan { Office }
 import ../rules/tally { Line, TallyBox }
 import ../rules/wording
 import ../workbench
+import ./blanks { Blank, WhereAndWhen }
 
 pub view Guide() {
   <article class="paper guide" aria-label="Adding-up guide">
     <header>
       <h2>"Adding-up guide"</h2>
-      <div class="blanks"><span>"Village"</span><span>"Month"</span></div>
+      <WhereAndWhen/>
       <p>
         "For “{workbench.plan.title}”. First check that your sheet says "
         <b>"Edition {workbench.edition}"</b>
@@ -52,12 +54,16 @@ view Sum(parts: [TallyBox]) {
     for at, box in parts key box.name {
       <span class="term">
         if at > 0 { <span class="sign">" + "</span> }
-        <span class="blank"><b>{box.name}</b><span></span></span>
+        <span class="named">
+          <b>{box.name}</b><Blank class="figure" number={rehearsal.written([box])}/>
+        </span>
       </span>
     }
     <span class="term">
       <span class="sign">" = "</span>
-      <span class="blank answer"><b>"Total"</b><span></span></span>
+      <span class="named answer">
+        <b>"Total"</b><Blank class="figure" number={rehearsal.written(parts)}/>
+      </span>
     </span>
   </div>
 }

@@ -90,6 +90,12 @@ svg {
   stroke-width: 0.18;
 }
 
+.marks {
+  stroke: var(--pen);
+  stroke-width: 0.4;
+  stroke-linecap: round;
+}
+
 .foot {
   display: flex;
   align-items: center;
@@ -102,9 +108,6 @@ svg {
 .count {
   width: calc(11 * var(--mm));
   height: calc(4.6 * var(--mm));
-  border: 1px solid var(--ink);
-  border-radius: calc(0.8 * var(--mm));
-  text-align: center;
 }
 
 @media print {

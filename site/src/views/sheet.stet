@@ -1,10 +1,13 @@
 // The tally sheet, as it's printed. Its measurements have to agree with those in rules/paper.stet.
+import ../rehearsal
 import ../rules/paper { Row }
 import ../rules/plan { Block }
 import ../rules/strips { Slot, cell_side }
 import ../rules/wording
 import ../spotlight
 import ../workbench
+import ./blanks { Blank, WhereAndWhen }
+import ./strokes
 
 pub view Sheet() {
   for at, rows in workbench.pages key at {
@@ -25,7 +28,7 @@ pub view Sheet() {
 view Masthead() {
   <header>
     <h2 class.long={workbench.plan.title.char_count() > 45}>{workbench.plan.title}</h2>
-    <div class="blanks"><span>"Village"</span><span>"Month"</span></div>
+    <WhereAndWhen/>
     <p>
       "Make one mark for each thing that you do, in just one box, with five marks to a square. "
       "“1–4 years” lasts until the fifth birthday. "
@@ -52,6 +55,7 @@ view BoxRow(row: Row) {
 
 view PrintedBox(slot: Slot, lines: Int) {
   live box = slot.need.box
+  live count = rehearsal.written([@box])
 
   <div class="box" class.lit={spotlight.is_lit(@box)} style.--columns={slot.columns}>
     <div class="who">
@@ -59,15 +63,11 @@ view PrintedBox(slot: Slot, lines: Int) {
       if @box.group.sexes != :everyone { <span>{wording.sexes_label(@box.group.sexes)}</span> }
     </div>
     <svg viewBox="0 0 {slot.columns * cell_side} {lines * cell_side}" aria-hidden="true">
-      <path class="grid" d={grid_path(slot.columns, lines)}/>
+      <path class="grid" d={strokes.grid(slot.columns, lines)}/>
+      if @count is some(count) {
+        <path class="marks" d={strokes.marks(count, slot.columns, lines)}/>
+      }
     </svg>
-    <div class="foot"><b class="name">{@box.name}</b><span class="count"></span></div>
+    <div class="foot"><b class="name">{@box.name}</b><Blank class="count" number={@count}/></div>
   </div>
-}
-
-fn grid_path(columns: Int, lines: Int) -> Text {
-  var path = ""
-  for column in 1..columns { path.add("M{column * cell_side} 0v{lines * cell_side}") }
-  for line in 0..=lines { path.add("M0 {line * cell_side}h{columns * cell_side}") }
-  path
 }

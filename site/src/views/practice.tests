@@ -1,0 +1,73 @@
+import test_tabs { BrowserTab, css, open_tab }
+
+with test_tabs
+
+fn open_practice() -> BrowserTab {
+  tab = open_tab("/")
+  tab.click("Practice")
+  tab
+}
+
+fn mark(tab: BrowserTab, activity: Str, years: Int, months: Int, sex: Str) {
+  tab.type("Activity", activity)
+  tab.type("Years", "{years}")
+  tab.type("Months", "{months}")
+  tab.type("Sex", sex)
+  tab.click("Make the mark")
+}
+
+fn column(tab: BrowserTab, number: Int) -> Text {
+  tab.texts(css(".results td:nth-child({number})")).join(" ")
+}
+
+test "one mark is said to go in one box, and to feed several totals" {
+  tab = open_practice()
+  expect tab.texts(css(".verdict p")) == [
+    "One mark in A2 counts toward 3 totals: Child diarrhoea visits, Sick infant visits, Diarrhoea in toddlers.",
+  ]
+  tab.type("Years", "6")
+  expect tab.texts(css(".verdict p")) == ["One mark in A6, which no total uses."]
+  tab.type("Years", "")
+  expect tab.is_disabled("Make the mark")
+}
+
+test "marks on either side of a birthday reach the right boxes and totals" {
+  tab = open_practice()
+  mark(tab, "Diarrhoea", 0, 11, "Male")
+  mark(tab, "Diarrhoea", 4, 11, "Female")
+  mark(tab, "Diarrhoea", 5, 0, "Female")
+  mark(tab, "Fever", 0, 0, "Other sex")
+  mark(tab, "Strip of iron tablets", 19, 11, "Female")
+  tab.click("Make the mark")
+  mark(tab, "Strip of iron tablets", 19, 11, "Other sex")
+
+  expect tab.texts(css(".sheet .count")).join(" ") == "0 1 0 1 1 0 1 0 0 0 0 0 0 0 0 0 2 1 0"
+  expect tab.texts(css(".results h3")) == ["From 7 marks"]
+  expect column(tab, 2) == "2 2 0 0 0 1 2 2 1 0 0"
+  expect column(tab, 3) == "2 2 0 0 0 1 2 2 1 0 0"
+  tab.click("Adding-up guide")
+  expect tab.texts(css(".guide .figure"))[..5] == ["0", "1", "0", "1", "2"]
+  expect tab.texts(css(".guide .answer .figure")).join(" ") == "2 2 0 0 0 1 2 2 1 0 0"
+}
+
+test "practice marks are labelled, and stay off the real sheet" {
+  tab = open_practice()
+  tab.click("Make up a whole month")
+  expect tab.texts(css(".results h3")) == ["From 427 marks"]
+  expect tab.count(css(".sheet .marks")) == 19
+  expect tab.is_visible("Practice only, with made-up numbers")
+  tab.click("Totals")
+  expect tab.count(css(".sheet .marks")) == 0
+  expect not tab.is_visible("Practice only, with made-up numbers")
+  tab.click("Practice")
+  tab.click("Rub out the marks")
+  expect tab.count(css(".sheet .marks")) == 0
+}
+
+test "a box that overflows is pointed out" {
+  tab = open_practice()
+  for _ in 0..15 { tab.click("Make the mark") }
+  expect tab.count(css(".alert.warning")) == 0
+  tab.click("Make the mark")
+  expect tab.has_text(css(".alert.warning"), "There’s no room for all the marks in A2.")
+}
