@@ -1,17 +1,37 @@
 import site
+import widgets/dialog
+import widgets/shortcuts { Command }
 import widgets/toasts
 import ./views/editor { Editor }
 import ./views/forms { OpenForm }
 import ./views/preview { Preview }
 import ./views/top_bar { TopBar }
+import ./workbench
 
 const config = site.Config { base: "./" }
 
+type Shortcut = undo | redo
+
+const commands = [
+  Command { id: Shortcut.undo, label: "Undo", keys: "mod+z" },
+  Command { id: Shortcut.redo, label: "Redo", keys: "mod+shift+z" },
+]
+
 view Page() {
-  <div class="app">
+  var listener = shortcuts.Listener()
+
+  <div
+    class="app"
+    on.keydown={match @listener.press(event, commands) {
+      some(:undo) => workbench.step_back()
+      some(:redo) => workbench.step_forward()
+      none => {}
+    }}
+  >
     <TopBar/>
     <main class="workspace"><Editor/><Preview/></main>
     <OpenForm/>
+    <dialog.ConfirmDialog/>
     <toasts.ToastList/>
   </div>
 }

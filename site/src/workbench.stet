@@ -13,6 +13,7 @@ var history = undo.History<Plan>.new(max_steps: 200)
 live saved = storage.slot("plan", example, on.outside_change: @history.clear())
 
 pub live plan = @saved.value
+pub live is_unreadable = @saved.is_unreadable
 pub live worked_out = tally.tally(@plan)
 pub live findings = checks.findings(@plan, @worked_out)
 pub live pages = paper.pages(@plan, @worked_out.boxes)

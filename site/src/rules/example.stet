@@ -67,13 +67,19 @@ const totals = [
   total(43, district, "Pregnant women reached", [pregnancy], "", counting: :people),
 ]
 
-pub const example = assemble()
+// A new plan has the usual blocks, with nothing in them.
+pub const blank = with_blocks()
+pub const example = filled_in(blank)
 
-fn assemble() -> Plan {
+fn with_blocks() -> Plan {
   var plan = Plan()
+  for block in blocks { plan.put_block(block) }
+  plan
+}
+
+fn filled_in(take plan: Plan) -> Plan {
   plan.title = "Rampur village health tally"
   for office in offices { plan.put_office(office) }
-  for block in blocks { plan.put_block(block) }
   for each in activities { plan.put_activity(each) }
   for each in totals {
     if not plan.put_total(each) { panic("the example has no such office or activity") }

@@ -1,5 +1,6 @@
 import icons { Icon }
 import ../workbench
+import ./plan_menu { PlanMenu }
 
 pub view TopBar() {
   <header class="top-bar">
@@ -25,6 +26,7 @@ pub view TopBar() {
     >
       <Icon name={icons.redo_2}/><span class="wide-only">"Redo"</span>
     </button>
+    <PlanMenu/>
   </header>
 }
 

@@ -12,6 +12,7 @@ import ../spotlight
 import ../steps
 import ../workbench
 import ./forms
+import ./plan_menu { Welcome }
 
 // `sum` is empty if the total is impossible.
 pub data TotalRow { id: Id, name: Text, counts: Text, group: Text, sum: Text }
@@ -46,12 +47,18 @@ fn delete_office(office: Office) {
 }
 
 pub view Totals() {
+  <Welcome/>
   <header class="intro">
     <h2>"Start with what each office wants"</h2>
     <p>
       "The sheet is worked out from these monthly totals. Point at one to see the boxes that add up to it."
     </p>
   </header>
+  if workbench.plan.offices.is_empty() {
+    <p>
+      "Begin by adding an office that you report to, and then copy in the totals from its form. Your plan is kept in this browser as you work, and is sent nowhere."
+    </p>
+  }
   for office in workbench.plan.offices { <OfficeTotals office={office}/> }
   <button
     class.primary={workbench.plan.offices.is_empty()}

@@ -1,0 +1,105 @@
+import test_tabs { BrowserTab, css, open_tab }
+
+with test_tabs
+
+fn summary(tab: BrowserTab) -> Text { tab.texts(css(".summary"))[0] }
+
+fn choose(tab: BrowserTab, item: Str) {
+  tab.click("More")
+  tab.click(item)
+}
+
+fn open_file(tab: BrowserTab, text: Str) {
+  tab.add_file("plan.json", "application/json", text.bytes)
+  tab.type(css("input[type=file]"), "plan.json")
+}
+
+fn add_total(tab: BrowserTab, office: Str, name: Str, ages: Str) {
+  tab.click("Add a total for {office}")
+  tab.type("Name on the office’s form", name)
+  tab.type("Activities to count", "Cough")
+  tab.press("enter")
+  tab.type("Ages", ages)
+  tab.click("Save")
+}
+
+test "a coordinator goes from nothing to a sheet and a guide" {
+  tab = open_tab("/")
+  tab.click("Start my own")
+  expect summary(tab) == "0 totals for 0 offices → 0 boxes on 0 pages"
+  expect tab.is_disabled("Print sheet")
+
+  for (office, ages) in [("Clinic", "under 5"), ("School", "3-14")] {
+    tab.click("Add an office")
+    tab.type("Name of the office", office)
+    tab.press("enter")
+    add_total(tab, office, "Coughs for the {office}", ages)
+  }
+
+  tab.click("Checks 2")
+  tab.click(css(".flag:first-of-type button", text: "Put it in Home visits"))
+  expect tab.texts(css(".sheet .who b"))
+    == ["Under 3 years", "3–4 years", "5–14 years", "15+ years"]
+  tab.click("Adding-up guide")
+  expect tab.texts(css(".guide .sum")) == ["A1 + A2 = Total", "A2 + A3 = Total"]
+  expect tab.is_enabled("Print guide")
+}
+
+test "every step of an empty plan says what to do" {
+  tab = open_tab("/")
+  tab.click("Start my own")
+  expect tab.is_visible("The sheet appears here once an activity is in a block.")
+  tab.click("Age bands")
+  expect tab.is_visible("There’s nothing to cut until an activity is in a block.")
+  tab.click("Checks")
+  expect tab.is_visible("There are no totals to check yet.")
+  tab.click("Practice")
+  expect tab.is_visible("There’s nothing to mark until an activity is in a block.")
+}
+
+test "work is replaced only after a question, and the keys undo that" {
+  tab = open_tab("/")
+  tab.click("Delete Meetings held")
+  choose(tab, "Start an empty plan")
+  tab.click("Cancel")
+  expect summary(tab).starts_with("12 totals")
+  choose(tab, "Start an empty plan")
+  tab.click("Replace it")
+  expect summary(tab).starts_with("0 totals")
+  tab.press("ctrl+z")
+  expect summary(tab).starts_with("12 totals")
+  tab.press("ctrl+shift+z")
+  expect summary(tab).starts_with("0 totals")
+  choose(tab, "Load the example")
+  expect summary(tab).starts_with("13 totals")
+}
+
+test "a saved file opens in another browser" {
+  tab = open_tab("/")
+  tab.click("Delete Fever in adults")
+  tab.click("Save to a file")
+  other = open_tab("/", browser: "colleague")
+  open_file(other, tab.downloads()[0].text())
+  expect summary(other) == "12 totals for 3 offices → 18 boxes on 1 page"
+}
+
+test "a file that isn't a sound plan changes nothing" {
+  tab = open_tab("/")
+  tab.click("Save to a file")
+  saved = tab.downloads()[0].text()
+  open_file(tab, each("\{}", saved[..100], saved.replace(`"Fever"`, `"diarrhoea"`)))
+  expect tab.is_visible("That file isn’t a tally plan, or it has been damaged.")
+  expect tab.is_disabled("Undo")
+}
+
+test "a kept plan that can't be read is reported" {
+  tab = open_tab("/")
+  tab.store(:local, "plan", "nonsense")
+  tab.reload()
+  expect tab.has_text(css(".alert.danger"), "can’t be read")
+}
+
+test "no run of clicks and typing breaks the page" {
+  set_time_limit(120s)
+  open_tab("/").run_random_steps(120)
+}

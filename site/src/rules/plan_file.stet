@@ -1,0 +1,21 @@
+// A plan as a file, to keep or to pass to another coordinator.
+import json { Json }
+import ./drafts { is_same_name }
+import ./plan { Plan }
+
+const format_name = "village-tally-plan"
+
+// Every field of a plan has a default, so without `format` any JSON would open as an empty plan.
+data PlanFile { format: Text, plan: Plan }
+PlanFile is Json { is_saved = true }
+
+pub fn write(plan: Plan) -> Text { json.encode(PlanFile { format: format_name, plan }) }
+
+pub fn read(text: Str) -> Plan? {
+  file = try json.try_decode<PlanFile>(text)
+  if file.format == format_name and not repeats_a_name(file.plan) { file.plan } else { none }
+}
+
+fn repeats_a_name(plan: Plan) -> Bool {
+  plan.activities.any(one => plan.activities.count(other => is_same_name(one.name, other.name)) > 1)
+}
