@@ -8,11 +8,10 @@
   --desk: light-dark(#e9e2d4, #26231e);
 }
 
-/* On a wide screen the plan and the paper are side by side, and each scrolls by itself. */
-@media screen and (width >= 60rem) {
-  .app { display: grid; grid-template-rows: auto minmax(0, 1fr); height: 100dvh }
-  .workspace { display: grid; grid-template-columns: minmax(0, 1fr) minmax(0, 1fr) }
-  .editor, .preview { display: grid; grid-template-rows: auto minmax(0, 1fr); min-height: 0 }
+/* The plan and the paper each scroll by themselves. */
+@media screen {
+  .app { height: 100dvh }
+  .app, .editor, .preview { display: grid; grid-template: auto minmax(0, 1fr) / minmax(0, 1fr) }
   .pane-body { position: relative; overflow-y: auto }
 }
 
@@ -54,13 +53,12 @@
 .group-card h3 { margin: 0; font-size: 1rem; overflow-wrap: anywhere }
 
 .group-card:has(table) { --row-background: var(--card); overflow: clip }
-.group-card :is(th, td):first-child { padding-inline-start: 1rem }
-.group-card :is(th, td):last-child { padding-inline-end: 1rem }
+.group-card table { padding-inline: 1rem; border-collapse: separate; border-spacing: 0 }
 .group-card tr:last-child td { border-bottom: 0 }
 
 .titled { display: grid; justify-items: start; white-space: normal; overflow-wrap: anywhere }
 .titled b { font-weight: 550 }
-.titled small { color: var(--muted-foreground) }
+.titled small { font-weight: 400; color: var(--muted-foreground) }
 
 .row-buttons { display: flex; justify-content: end }
 
@@ -128,7 +126,7 @@
 @page { size: A4; margin: 10mm }
 
 @media print {
-  .editor, .pane-bar { display: none }
+  .editor, .pane-bar, .toasts { display: none }
   .preview, .pane-body { padding: 0; background: none }
   .papers { display: block; max-width: none }
   .paper { --mm: 1mm; width: 190mm; padding: 0; box-shadow: none }

@@ -2,10 +2,9 @@ import site
 import widgets/dialog
 import widgets/shortcuts { Command }
 import widgets/toasts
-import ./views/editor { Editor }
 import ./views/forms { OpenForm }
-import ./views/preview { Preview }
 import ./views/top_bar { TopBar }
+import ./views/workspace { Workspace }
 import ./workbench
 
 const config = site.Config { base: "./" }
@@ -29,7 +28,7 @@ view Page() {
     }}
   >
     <TopBar/>
-    <main class="workspace"><Editor/><Preview/></main>
+    <Workspace/>
     <OpenForm/>
     <dialog.ConfirmDialog/>
     <toasts.ToastList/>

@@ -77,7 +77,7 @@ test "work is replaced only after a question, and the keys undo that" {
 test "a saved file opens in another browser" {
   tab = open_tab("/")
   tab.click("Delete Fever in adults")
-  tab.click("Save to a file")
+  tab.click("Save a copy")
   other = open_tab("/", browser: "colleague")
   open_file(other, tab.downloads()[0].text())
   expect summary(other) == "12 totals for 3 offices → 18 boxes on 1 page"
@@ -85,7 +85,7 @@ test "a saved file opens in another browser" {
 
 test "a file that isn't a sound plan changes nothing" {
   tab = open_tab("/")
-  tab.click("Save to a file")
+  tab.click("Save a copy")
   saved = tab.downloads()[0].text()
   open_file(tab, each("\{}", saved[..100], saved.replace(`"Fever"`, `"diarrhoea"`)))
   expect tab.is_visible("That file isn’t a tally plan, or it has been damaged.")

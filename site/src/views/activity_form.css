@@ -26,3 +26,8 @@
   border-radius: var(--radius);
   background: var(--muted);
 }
+
+@media (width < 32rem) {
+  .estimate { grid-template-columns: 4.5rem auto minmax(0, 1fr) auto; margin-bottom: 0.5rem }
+  .estimate > :global(select) { grid-area: 2 / 3 }
+}

@@ -19,7 +19,7 @@ action switch_to(next: Plan) {
   if has_work {
     is_sure = await dialog.confirm(
       "Replace your plan?",
-      detail: "Undo can bring it back until you close this page. To keep it for good, save it to a file first.",
+      detail: "Undo can bring it back until you close this page. To keep it for good, save a copy first.",
       accept: "Replace it",
       is_destructive: true,
     )
@@ -46,11 +46,17 @@ fn save_file() {
 }
 
 pub view PlanMenu() {
-  <uploads.FileButton class="ghost" aria-label="Open a file" accept=".json" multiple={false} on.files={for file in value { open_file(file) }}>
-    <Icon name={icons.folder_open}/><span class="wide-only">"Open a file"</span>
+  <uploads.FileButton
+    class="ghost"
+    aria-label="Open a file"
+    accept=".json"
+    multiple={false}
+    on.files={for file in value { open_file(file) }}
+  >
+    <Icon name={icons.folder_open}/><span class="wide-only">"Open"</span>
   </uploads.FileButton>
-  <button class="ghost" aria-label="Save to a file" on.click={save_file()}>
-    <Icon name={icons.download}/><span class="wide-only">"Save to a file"</span>
+  <button class="ghost" aria-label="Save a copy" on.click={save_file()}>
+    <Icon name={icons.download}/><span class="wide-only">"Save a copy"</span>
   </button>
   <menus.Menu class="ghost icon" aria-label="More">
     view label() { <Icon name={icons.ellipsis}/> }
@@ -63,7 +69,7 @@ pub view PlanMenu() {
 pub view Welcome() {
   if workbench.is_unreadable {
     <p class="alert danger" role="alert">
-      "The plan that this browser kept can’t be read, so this is the example. If you saved yours to a file, open that."
+      "The plan that this browser kept can’t be read, so this is the example. If you saved a copy of yours, open that."
     </p>
   } else if workbench.plan == example {
     <div class="welcome">

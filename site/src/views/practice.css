@@ -15,3 +15,5 @@
   .person { grid-template-columns: 1fr 1fr 2fr }
   .person > :first-child { grid-column: 1 / -1 }
 }
+
+.results :global(:is(th, td, th *, td *)) { white-space: normal }

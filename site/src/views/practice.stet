@@ -112,9 +112,9 @@ pub data Result { id: Id, name: Text, by_guide: Int, by_register: Int }
 pub Result is fields.Fields
 
 const columns = [
-  data_table.column("name", "Total"),
-  data_table.column("by_guide", "By the guide", numeric: true),
-  data_table.column("by_register", "Counted one by one", numeric: true),
+  data_table.column("name", "Total", sortable: false),
+  data_table.column("by_guide", "By the guide", sortable: false, width: 96, numeric: true),
+  data_table.column("by_register", "Counted directly", sortable: false, width: 96, numeric: true),
 ]
 
 fn result_of(line: Line) -> Result? {

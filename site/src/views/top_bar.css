@@ -11,13 +11,14 @@
 .logo rect { fill: #176b5c }
 .logo path { stroke: var(--marigold); stroke-width: 2; stroke-linecap: round }
 
-h1 { margin: 0; font-size: 1.25rem }
+h1 { margin: 0; letter-spacing: 0; font-size: 1.25rem }
 
 .summary { flex: 1; margin: 0 0 0 0.75rem; color: var(--muted-foreground) }
 
 @media screen and (width < 60rem) {
-  .top-bar { padding-inline: 1rem; column-gap: 0.5rem }
-  h1 { flex: 1; font-size: 1rem }
+  .top-bar { padding-inline: 1rem; column-gap: 0 }
+  .top-bar > :global(button) { padding-inline: 0.5rem }
+  h1 { flex: 1; margin-inline-start: 0.5rem; font-size: 1rem; line-height: 1.1 }
   .summary { order: 1; flex-basis: 100%; margin: 0; font-size: 0.875rem }
 }
 

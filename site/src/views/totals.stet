@@ -19,10 +19,10 @@ pub data TotalRow { id: Id, name: Text, counts: Text, group: Text, sum: Text }
 pub TotalRow is fields.Fields
 
 const columns = [
-  data_table.column("name", "Total"),
+  data_table.column("name", "Total", sortable: false),
   data_table.column("group", "Who", sortable: false, width: 130),
   data_table.column("sum", "Add up", sortable: false, width: 150),
-  data_table.actions_column("Actions", width: 84),
+  data_table.actions_column("Actions", width: 64),
 ]
 
 fn row_of(line: Line) -> TotalRow {
