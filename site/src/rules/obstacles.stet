@@ -66,12 +66,8 @@ fn obstacles_to(plan: Plan, activity: Id, group: Group) -> List<Obstacle> {
 
 // Each obstacle stands for two people who look alike, though just one of them counts. They're a
 // month apart across an edge, or of one age and different sexes.
-proof fn no_obstacle_is_false(block: Block, group: Group) {
-  claim if can_tell(block, group) {
-    knows_edge(block, group.ages.from)
-      and knows_edge(block, group.ages.until)
-      and (group.sexes == :everyone or block.knows_sex)
-  }
+pub proof fn no_obstacle_is_false(block: Block, group: Group) {
+  claim if can_tell(block, group) { asks_only_what_is_known(block, group) }
 
   if not can_tell(block, group) { return }
   inside = Sex.all.first_where(sex => group.sexes.has(sex)) else Sex.female
@@ -81,6 +77,12 @@ proof fn no_obstacle_is_false(block: Block, group: Group) {
     age = group.ages.from
     prove not look_alike(block, Person { age, sex: inside }, Person { age, sex: outside })
   }
+}
+
+pub spec fn asks_only_what_is_known(block: Block, group: Group) -> Bool {
+  knows_edge(block, group.ages.from)
+    and knows_edge(block, group.ages.until)
+    and (group.sexes == :everyone or block.knows_sex)
 }
 
 spec fn knows_edge(block: Block, edge: Int) -> Bool {

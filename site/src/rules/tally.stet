@@ -1,6 +1,8 @@
 // Works out a plan's boxes, and which of them add up to each total.
 import ./bands
-import ./obstacles { Obstacle, is_obtainable, obstacles }
+import ./obstacles {
+  Obstacle, asks_only_what_is_known, is_obtainable, no_obstacle_is_false, obstacles,
+}
 import ./people { Group, Person, no_limit }
 import ./plan { Activity, Id, Plan, Total }
 
@@ -49,7 +51,16 @@ fn row_boxes(plan: Plan, activity: Id, row: Size) -> List<TallyBox> {
     box.activity == activity and is_needed(plan, box) and serves_all(plan, box)
   }
 
-  groups = bands.cut(totals_served(plan, activity).map(total => total.group))
+  claim every box in result { can_be_marked(plan, box) }
+
+  served = totals_served(plan, activity)
+  prove every total in served {
+    if plan.block_of(activity) is some(block) { asks_only_what_is_known(block, total.group) }
+  } by {
+    if plan.block_of(activity) is some(block) { no_obstacle_is_false(block, total.group) }
+  }
+
+  groups = bands.cut(served.map(total => total.group))
   var boxes = List<TallyBox>()
   for at, group in groups {
     boxes.push(TallyBox { name: "{row_letters(row)}{at + 1}", activity, group })
@@ -70,6 +81,15 @@ spec fn needs_edge(plan: Plan, activity: Id, edge: Int) -> Bool {
 spec fn is_needed(plan: Plan, box: TallyBox) -> Bool {
   (box.group.ages.from == 0 or needs_edge(plan, box.activity, box.group.ages.from))
     and (box.group.ages.until == no_limit or needs_edge(plan, box.activity, box.group.ages.until))
+}
+
+// The worker never has to guess, since no box turns on something that she doesn't know.
+spec fn can_be_marked(plan: Plan, box: TallyBox) -> Bool {
+  if plan.block_of(box.activity) is some(block) {
+    asks_only_what_is_known(block, box.group)
+  } else {
+    true
+  }
 }
 
 spec fn serves_all(plan: Plan, box: TallyBox) -> Bool {
@@ -117,7 +137,7 @@ pub fn boxes(plan: Plan) -> List<TallyBox> {
 
   // An age band is split only where some report needs the boundary.
   claim every box in result { is_needed(plan, box) }
-  claim every box in result { serves_all(plan, box) }
+  claim every box in result { serves_all(plan, box) and can_be_marked(plan, box) }
 
   listed = rows(plan)
   var all = List<TallyBox>()

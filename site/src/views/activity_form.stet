@@ -13,7 +13,7 @@ pub view ActivityForm(initial: ActivityDraft, on.close) {
   var mistake = ""
 
   fn save() {
-    workbench.change(plan => plan = @draft.put_in(plan)) catch e {
+    workbench.change(plan => plan = @draft.put_in(copy plan)) catch e {
       @mistake = e.message
       return
     }
@@ -46,7 +46,7 @@ pub view ActivityForm(initial: ActivityDraft, on.close) {
 view WorkloadFields(edit lines: List<EstimateDraft>) {
   <fieldset>
     <legend>"Marks to expect in a month"</legend>
-    for at, line in @lines key at {
+    for at in 0..@lines.size {
       <div class="estimate">
         <input inputmode="numeric" aria-label="Marks, line {at + 1}" value={edit @lines[at].marks}/>
         <span>"for"</span>

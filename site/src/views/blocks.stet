@@ -56,7 +56,7 @@ pub view Blocks() {
   </header>
   for at, block in workbench.plan.blocks {
     <section class="group-card" aria-label={block.name}>
-      <BlockHeader block={block} at={at}/>
+      <BlockHeader block={block}/>
       <sortable.Column
         board={@board}
         index={at}
@@ -85,7 +85,7 @@ pub view Blocks() {
   <SheetSettings/>
 }
 
-view BlockHeader(block: Block, at: Size) {
+view BlockHeader(block: Block) {
   <header>
     <div class="titled">
       <h3>{block.name}</h3>
@@ -104,13 +104,13 @@ view BlockHeader(block: Block, at: Size) {
       view label() { <Icon name={icons.ellipsis}/> }
       <menus.MenuItem on.click={forms.open(:block(block.id))}>"Change"</menus.MenuItem>
       <menus.MenuItem
-        disabled={at == 0}
+        disabled={workbench.plan.blocks.first()?.id == block.id}
         on.click={workbench.change(plan => plan.shift_block(block.id, -1))}
       >
         "Move up"
       </menus.MenuItem>
       <menus.MenuItem
-        disabled={at + 1 == workbench.plan.blocks.size}
+        disabled={workbench.plan.blocks.last()?.id == block.id}
         on.click={workbench.change(plan => plan.shift_block(block.id, 1))}
       >
         "Move down"

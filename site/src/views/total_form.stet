@@ -14,7 +14,7 @@ pub view TotalForm(initial: TotalDraft, on.close) {
   var first_new_id = workbench.new_id()
 
   fn save() {
-    workbench.change(plan => plan = @draft.put_in(plan, @first_new_id)) catch e {
+    workbench.change(plan => plan = @draft.put_in(copy plan, @first_new_id)) catch e {
       @mistake = e.message
       return
     }
