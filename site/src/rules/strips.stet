@@ -66,6 +66,11 @@ fn widen(take slots: List<Slot>) -> List<Slot> {
   slots
 }
 
+// Of two layouts that are equally high, the one that shares out its boxes more evenly is better.
+fn cost(strips: [Strip]) -> (Int, Int) {
+  (strips.sum(strip => strip.height()), strips.sum(strip => strip.slots.size * strip.slots.size))
+}
+
 // Breaks the row wherever that makes it lowest. `best[n]` is the best layout of the first n boxes.
 pub fn lay_out(needs: [Need]) -> List<Strip> {
   claim result.flat_map(strip => strip.slots.map(slot => slot.need)) == needs
@@ -83,7 +88,7 @@ pub fn lay_out(needs: [Need]) -> List<Strip> {
       invariant lowest.flat_map(strip => strip.slots.map(slot => slot.need)) == needs[..end]
 
       other = best[start] + [fit(needs[start..end]) else break]
-      if other.sum(strip => strip.height()) < lowest.sum(strip => strip.height()) { lowest = other }
+      if cost(other) < cost(lowest) { lowest = other }
     }
 
     best.push(lowest)

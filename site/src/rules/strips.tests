@@ -19,6 +19,10 @@ test "a row is broken where that saves paper" {
   expect shape([1, 1, 1, 1, 1, 6]) == [(2, [3, 3, 3, 3, 3, 5])]
 }
 
+test "a row that has to break doesn't leave one box by itself" {
+  expect shape([1; 8]) == [(1, [5, 5, 5, 5]), (1, [5, 5, 5, 5])]
+}
+
 test "the largest boxes get a strip each" { expect shape([400, 400]) == [(20, [20]), (20, [20])] }
 
 test "every strip fills the page's width" (cells: List<Cells>) {
