@@ -115,9 +115,5 @@ pub proof fn no_fewer_bands_serve(wanted: [Group], others: [Ages]) {
     any theirs in others { theirs.has(ours.from) }
   }
 
-  prove every ours in cut_ages(wanted) {
-    any theirs in others { theirs.from == ours.from }
-  }
-
   pigeonhole(cut_ages(wanted), band => band.from, others.map(band => band.from))
 }

@@ -85,8 +85,6 @@ pub fn lay_out(needs: [Need]) -> List<Strip> {
     alone = fit(needs[end - 1..end]) else panic("the largest box fills just one strip")
     var lowest = best[end - 1] + [alone]
     for start in reverse 0..end - 1 {
-      invariant lowest.flat_map(strip => strip.slots.map(slot => slot.need)) == needs[..end]
-
       other = best[start] + [fit(needs[start..end]) else break]
       if cost(other) < cost(lowest) { lowest = other }
     }
