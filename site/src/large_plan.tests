@@ -46,6 +46,7 @@ test "on each of several printed pages, the boxes end above the footer" {
   for number in 1..=tab.count(css(".sheet")) {
     page = tab.bounding_box(css(".sheet:nth-child({number})"))
     footer = tab.bounding_box(css(".sheet:nth-child({number}) footer"))
+    expect tab.has_text(css(".sheet:nth-child({number}) footer"), "Page {number} of")
     expect footer.y + footer.height <= page.y + page.height + 0.5
     expect tab.bounding_boxes(css(".sheet:nth-child({number}) .box"))
       .all(box => box.y + box.height <= footer.y)

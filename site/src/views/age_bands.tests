@@ -40,3 +40,10 @@ test "pointing at a bar lights up its boxes, until the step is left" {
   tab.press_in("Age bands", "left")
   expect tab.count(css(".lit")) == 0
 }
+
+test "each bar has its office's color in the legend" {
+  tab = open_bands()
+  expect tab.texts(css(".legend .office-3")) == ["District health office"]
+  expect tab.texts(css("[aria-label=Fever] .wanted:has(.office-3) b"))
+    == ["Fever in young children", "Fever in adults"]
+}

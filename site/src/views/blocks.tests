@@ -72,3 +72,25 @@ test "the title and the spare room reach the sheet, and a blank title is refused
   tab.type("Spare room in boxes", "Twice as much")
   expect tab.attribute(css(".sheet .strip:nth-of-type(9) svg"), "viewBox") == "0 0 160 24"
 }
+
+test "a row can be moved up within its block" {
+  tab = open_blocks()
+  tab.drag(css(".activity b", text: "Pregnancy check"), css(".activity b", text: "Diarrhoea"))
+  expect printed_rows(tab)[..3] == ["Pregnancy check", "Diarrhoea", "Fever"]
+}
+
+test "a new block is printed once it has an activity, wherever it's been moved" {
+  tab = open_blocks()
+  tab.click("Add a block")
+  tab.type("Heading on the sheet", "Camps")
+  tab.type("One mark for each", "meeting")
+  tab.click("Save")
+  expect tab.count(css(".sheet h3")) == 3
+  tab.click("Change Youth meeting")
+  tab.type("Block", "Camps")
+  tab.click("Save")
+  tab.click("More for Supplies")
+  tab.click("Move down")
+  expect tab.texts(css(".sheet h3")) == ["Home visits", "Meetings", "Camps", "Supplies"]
+  expect tab.texts(css(".block-heading span"))[2] == "One mark for each meeting"
+}

@@ -7,6 +7,8 @@ test "an impossible total leads to its reason, and the remedy gives it a box" {
   tab.click("ORS for young babies is impossible. See why")
   expect tab.is_visible("The sheet gives 11 of 13 totals exactly.")
   expect tab.texts(css(".flag h3")) == ["ORS for young babies", "Pregnant women reached"]
+  expect tab.texts(css(".flag small"))
+    == ["Anganwadi office · Under 6 months", "District health office · All ages"]
   tab.click("Ask for age in months")
   expect tab.texts(css(".sheet .who b"))[14..16] == ["Under 6 months", "6+ months"]
 

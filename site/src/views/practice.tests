@@ -71,3 +71,10 @@ test "a box that overflows is pointed out" {
   tab.click("Make the mark")
   expect tab.has_text(css(".alert.warning"), "There’s no room for all the marks in A2.")
 }
+
+test "a box is drawn with as many strokes as it has marks" {
+  tab = open_practice()
+  for _ in 0..7 { tab.click("Make the mark") }
+  path = tab.attribute(css(".sheet .strip:nth-of-type(2) .box:nth-of-type(2) .marks"), "d") else ""
+  expect path.bytes.count(byte => byte == 'M') == 7
+}

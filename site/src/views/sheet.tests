@@ -5,6 +5,8 @@ with test_tabs
 test "the sheet shows each box's name with the people that it's for" {
   tab = open_tab("/")
   expect tab.texts(css(".sheet h3")) == ["Home visits", "Meetings", "Supplies"]
+  expect tab.texts(css(".block-heading span"))
+    == ["One mark for each visit", "One mark for each meeting", "One mark for each item given"]
   expect tab.texts(css(".sheet .name")).join(" ")
     == "A1 A2 A3 A4 A5 A6 B1 B2 B3 B4 C1 C2 D1 E1 F1 G1 G2 G3 G4"
   expect tab.texts(css(".sheet .who b"))[..6]

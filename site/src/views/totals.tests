@@ -9,6 +9,7 @@ test "each total is listed with its boxes" {
     "A1 + A2 + A3 + A4", "A1 + A2 + B1", "C1 + C2", "F1", "D1 + E1", "A2 + A3", "A4 + A5", "G2",
     "Impossible", "B1 + B2", "B4", "C1", "Impossible",
   ]
+  expect tab.texts(css(".editor .group"))[6..8] == ["3–5 years", "10–19 years, female"]
   expect tab.texts(css(".editor .titled small"))[1] == "Diarrhoea + Fever"
 }
 
