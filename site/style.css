@@ -75,6 +75,10 @@
 
 .field-pair > small { grid-column: 1 / -1 }
 
+@media (width < 32rem) {
+  .field-pair { grid-template-columns: minmax(0, 1fr); row-gap: 0.6rem }
+}
+
 .box-names { color: var(--primary-text); font-weight: 650 }
 
 @media screen and (width < 60rem) {
