@@ -106,7 +106,15 @@ pub fn Plan.totals_counting(self, activity: Id) -> List<Total> {
 }
 
 // Each `put_` replaces the item that has this id, or else adds it at the end.
+pub spec fn with_put<T>(items: [T], item: T, id: fn(T) -> Id) -> [T] {
+  if not items.any(it => id(it) == id(item)) { return items + [item] }
+  items.map(it => if id(it) == id(item) { item } else { it })
+}
+
 pub fn Plan.put_office(edit self, office: Office) {
+  claim identical(self, Plan { ..old self, offices: @offices })
+  claim @offices == with_put(old @offices, office, it => it.id)
+
   match @offices.find_where(it => it.id == office.id) {
     some(at) => @offices[at] = office
     none => @offices.push(office)
@@ -114,6 +122,9 @@ pub fn Plan.put_office(edit self, office: Office) {
 }
 
 pub fn Plan.put_block(edit self, block: Block) {
+  claim identical(self, Plan { ..old self, blocks: @blocks })
+  claim @blocks == with_put(old @blocks, block, it => it.id)
+
   match @blocks.find_where(it => it.id == block.id) {
     some(at) => @blocks[at] = block
     none => @blocks.push(block)
@@ -121,6 +132,9 @@ pub fn Plan.put_block(edit self, block: Block) {
 }
 
 pub fn Plan.put_activity(edit self, activity: Activity) {
+  claim identical(self, Plan { ..old self, activities: @activities })
+  claim @activities == with_put(old @activities, activity, it => it.id)
+
   match @activities.find_where(it => it.id == activity.id) {
     some(at) => @activities[at] = activity
     none => @activities.push(activity)
@@ -130,6 +144,10 @@ pub fn Plan.put_activity(edit self, activity: Activity) {
 // Returns false, and changes nothing, if the total's office or one of its activities has gone.
 pub fn Plan.put_total(edit self, total: Total) -> Bool {
   claim if result { @totals.has(total) } else { identical(self, old self) }
+  claim result
+    == (@office(total.office) is not none and total.activities.all(id => @activity(id) is not none))
+  claim identical(self, Plan { ..old self, totals: @totals })
+  claim if result { @totals == with_put(old @totals, total, it => it.id) }
 
   if @office(total.office) is none { return false }
   if total.activities.any(id => @activity(id) is none) { return false }
@@ -141,15 +159,32 @@ pub fn Plan.put_total(edit self, total: Total) -> Bool {
   true
 }
 
-pub fn Plan.remove_total(edit self, id: Id) { @totals.retain(total => total.id != id) }
+pub fn Plan.remove_total(edit self, id: Id) {
+  claim identical(self, Plan { ..old self, totals: @totals })
+  claim @totals == (old @totals).filter(total => total.id != id)
 
+  @totals.retain(total => total.id != id)
+}
+
+// The office's own totals go with it, and no others.
 pub fn Plan.remove_office(edit self, id: Id) {
+  claim identical(self, Plan { ..old self, offices: @offices, totals: @totals })
+  claim @offices == (old @offices).filter(office => office.id != id)
+  claim @totals == (old @totals).filter(total => total.office != id)
+
   @totals.retain(total => total.office != id)
   @offices.retain(office => office.id != id)
 }
 
 // The block's activities are kept, off the sheet.
 pub fn Plan.remove_block(edit self, id: Id) {
+  claim identical(self, Plan { ..old self, blocks: @blocks, activities: @activities })
+  claim @blocks == (old @blocks).filter(block => block.id != id)
+  claim @activities.size == (old @activities).size
+  claim every at, was in old @activities {
+    @activities[at] == Activity { ..was, block: if was.block == id { none } else { was.block } }
+  }
+
   @blocks.retain(block => block.id != id)
   @activities =
     @activities.map(it => if it.block == id { Activity { ..it, block: none } } else { it })
@@ -157,6 +192,14 @@ pub fn Plan.remove_block(edit self, id: Id) {
 
 // Returns false, and changes nothing, while a total counts the activity.
 pub fn Plan.remove_activity(edit self, id: Id) -> Bool {
+  claim result == every total in @totals { not total.activities.has(id) }
+  claim identical(self, Plan { ..old self, activities: @activities })
+  claim if result {
+    @activities == (old @activities).filter(activity => activity.id != id)
+  } else {
+    identical(self, old self)
+  }
+
   if @totals.any(total => total.activities.has(id)) { return false }
   @activities.retain(activity => activity.id != id)
   true
@@ -164,14 +207,43 @@ pub fn Plan.remove_activity(edit self, id: Id) -> Bool {
 
 // Puts the activity in a block, in front of the activity `before`, or else last.
 pub fn Plan.move_activity(edit self, id: Id, block: Id?, before: Id? = none) {
+  claim identical(self, Plan { ..old self, activities: @activities })
+  claim @activities.filter(it => it.id != id) == (old @activities).filter(it => it.id != id)
+  claim @activity(id) == (old self).activity(id).map(was => Activity { ..was, block })
+  claim every at, moved in @activities {
+    if moved.id == id {
+      is_in_front = before != id and @activities.any(it => it.id == before)
+      if is_in_front { @activities.get(at + 1)?.id == before } else { at == @activities.size - 1 }
+    }
+  }
+
   from = @activities.find_where(it => it.id == id) else return
   moved = Activity { ..@activities.remove(from), block }
+  spec others = @activities
+  spec placed = moved
+  prove every other in others { other.id != id }
+  prove others.filter(it => it.id != id) == (old @activities).filter(it => it.id != id)
   to = @activities.find_where(it => it.id == before) else @activities.size
   @activities.insert(to, moved)
+  prove @activities == others[..to] + [placed] + others[to..]
+  prove others == others[..to] + others[to..]
+  prove @activities[to] == placed
+  prove every at, it in @activities { (it.id == id) == (at == to) }
+  prove @activities.filter(it => it.id != id) == others.filter(it => it.id != id)
 }
 
 // Swaps the block with the one that's `step` places further down, if there is one.
 pub fn Plan.shift_block(edit self, id: Id, step: Int) {
+  claim identical(self, Plan { ..old self, blocks: @blocks })
+  claim is_permutation(@blocks, old @blocks)
+  claim every at, was in old @blocks {
+    if was.id == id {
+      @blocks[if 0 <= at + step < @blocks.size { at + step } else { at }] == was
+    } else {
+      @blocks[at] == was or @blocks[at].id == id
+    }
+  }
+
   from = @blocks.find_where(it => it.id == id) else return
   if 0 <= from + step < @blocks.size { @blocks.swap(from, from + step) }
 }
