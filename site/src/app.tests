@@ -99,6 +99,22 @@ test "a kept plan that can't be read is reported" {
   expect tab.has_text(css(".alert.danger"), "can’t be read")
 }
 
+test "a kept plan that has two rows with one name isn't drawn, and isn't thrown away" {
+  tab = open_tab("/")
+  tab.click("Delete Meetings held")
+  kept = tab.stored(:local, "plan") else panic("nothing was kept")
+
+  // The second pair is one Hindi word, with its dot typed as part of the letter and after it.
+  (one, other) = each(("Fever", "fever "), ("बु\u{959}ार", "बुख\u{93c}ार"))
+  doubled = kept.replace(`"Diarrhoea"`, "\"{other}\"").replace(`"Fever"`, "\"{one}\"")
+  tab.store(:local, "plan", doubled)
+  tab.reload()
+  expect tab.has_text(css(".alert.danger"), "can’t be read")
+  expect tab.texts(css(".sheet h4"))[..2] == ["Diarrhoea", "Fever"]
+  tab.click("Delete Fever in adults")
+  expect tab.stored(:local, "plan.unread") == doubled
+}
+
 test "no run of clicks and typing breaks the page" {
   set_time_limit(120s)
   open_tab("/").run_random_steps(120)

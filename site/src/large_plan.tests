@@ -13,7 +13,7 @@ fn open_large_plan() -> BrowserTab {
   plan.put_office(Office { id: 1, name: "State office" })
   for row in 0..12 {
     workload = [Estimate { marks: if row == 0 { 1000 } else { row * 9 } }]
-    plan.put_activity(Activity { id: row, name: "Activity {row}", block: 11, workload })
+    expect plan.put_activity(Activity { id: row, name: "Activity {row}", block: 11, workload })
     for year in 0..5 {
       group = Group { ages: Ages { from: year * 12, until: year * 12 + 12 } }
       expect plan.put_total(Total {

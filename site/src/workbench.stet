@@ -5,12 +5,14 @@ import ./rules/checks
 import ./rules/example { example }
 import ./rules/paper
 import ./rules/plan { Id, Plan }
+import ./rules/plan_file
 import ./rules/tally { Line }
 
 var history = undo.History<Plan>.new(max_steps: 200)
 
 // Undo would erase the work of another tab, so that tab's change ends this one's history.
-live saved = storage.slot("plan", example, on.outside_change: @history.clear())
+live saved =
+  storage.slot("plan", example, from_text: plan_file.read_kept, on.outside_change: @history.clear())
 
 pub live plan = @saved.value
 pub live is_unreadable = @saved.is_unreadable

@@ -93,8 +93,17 @@ fn find_or_add(edit plan: Plan, choice: Choice, new_id: Id) -> Id {
     return known.id
   }
 
-  plan.put_activity(Activity { id: new_id, name: read_name(choice.name, "the activity") })
+  put_named(edit plan, Activity { id: new_id, name: read_name(choice.name, "the activity") })
   new_id
+}
+
+// Two rows with one name would leave the worker two boxes for the same thing.
+fn put_named(edit plan: Plan, activity: Activity) {
+  is_taken =
+    plan.activities.any(it => it.id != activity.id and is_same_name(it.name, activity.name))
+  if is_taken or not plan.put_activity(activity) {
+    fail Mistake { message: "There’s already an activity called “{activity.name}”." }
+  }
 }
 
 pub data EstimateDraft { marks: Marks? = none, group: GroupDraft = GroupDraft {} }
@@ -118,16 +127,11 @@ pub fn ActivityDraft.of(activity: Activity) -> ActivityDraft {
   }
 }
 
-// Two rows with one name would leave the worker two boxes for the same thing.
 pub fn ActivityDraft.put_in(self, take plan: Plan) -> Plan {
   name = read_name(@name, "the activity")
-  if plan.activities.any(other => other.id != @id and is_same_name(other.name, name)) {
-    fail Mistake { message: "There’s already an activity called “{name}”." }
-  }
-
   activity = Activity { id: @id, name, block: @block, workload: read_workload(@workload) }
   changes_block = plan.activity(@id)?.block != @block
-  plan.put_activity(activity)
+  put_named(edit plan, activity)
   if changes_block { plan.move_activity(@id, @block) }
   plan
 }

@@ -80,7 +80,10 @@ fn with_blocks() -> Plan {
 fn filled_in(take plan: Plan) -> Plan {
   plan.title = "Rampur village health tally"
   for office in offices { plan.put_office(office) }
-  for each in activities { plan.put_activity(each) }
+  for each in activities {
+    if not plan.put_activity(each) { panic("the example repeats an activity's name") }
+  }
+
   for each in totals {
     if not plan.put_total(each) { panic("the example has no such office or activity") }
   }

@@ -4,7 +4,7 @@ import ./plan { Activity, Counting }
 fn obstacles_for(block: Block, group: Group, counting: Counting = :times) -> List<Obstacle> {
   var plan = Plan()
   plan.put_block(block)
-  plan.put_activity(Activity { id: 2, name: "Fever", block: 1 })
+  expect plan.put_activity(Activity { id: 2, name: "Fever", block: 1 })
   obstacles(plan, Total { id: 3, office: 4, name: "Fevers", activities: [2], group, counting })
 }
 

@@ -8,7 +8,13 @@ fn edition_of(plan: Plan) -> Text { edition(plan, tally.boxes(plan)) }
 
 fn with_fevers(marks: Marks) -> Plan {
   var plan = example
-  plan.put_activity(Activity { id: 22, name: "Fever", block: 11, workload: [Estimate { marks }] })
+  expect plan.put_activity(Activity {
+    id: 22,
+    name: "Fever",
+    block: 11,
+    workload: [Estimate { marks }],
+  })
+
   plan
 }
 

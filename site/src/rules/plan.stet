@@ -1,5 +1,6 @@
 // Everything that the coordinator enters. The sheet and the guide are worked out from this.
 import json { Json }
+import unicode
 import ./people { Group }
 
 pub type Id = Int
@@ -7,6 +8,12 @@ pub type Id = Int
 pub const longest_name = 70
 
 pub type Name = Text where 1 <= it.char_count() <= longest_name
+
+// A plan's claim can't use `unicode.name_key`, which isn't proved to return. So an accent that's
+// typed in two ways is left to `drafts.is_same_name`.
+pub fn is_spelled_alike(one: Str, other: Str) -> Bool {
+  unicode.equals_no_case(unicode.trim(one), unicode.trim(other))
+}
 
 // With the most spare room, a box for this many marks fills a page.
 pub const most_marks = 1000
@@ -70,6 +77,13 @@ pub type Plan {
   claim has_distinct_ids(@totals, total => total.id)
   claim has_distinct_ids(@blocks, block => block.id)
   claim has_distinct_ids(@activities, activity => activity.id)
+  // Two rows with one name would leave the worker two boxes for the same thing.
+  // allow(slow-guard): A sheet has tens of rows.
+  claim every one in @activities {
+    every other in @activities {
+      one.id == other.id or not is_spelled_alike(one.name, other.name)
+    }
+  }
   // No total drops out of sight, or quietly loses part of what it counts.
   // allow(slow-guard): A plan is typed by hand, and has tens of totals.
   claim every total in @totals { @offices.any(office => office.id == total.office) }
@@ -131,14 +145,29 @@ pub fn Plan.put_block(edit self, block: Block) {
   }
 }
 
-pub fn Plan.put_activity(edit self, activity: Activity) {
+// Returns false, and changes nothing, if another activity has that name.
+pub fn Plan.put_activity(edit self, activity: Activity) -> Bool {
+  claim result == every other in old @activities {
+    other.id == activity.id or not is_spelled_alike(other.name, activity.name)
+  }
+
   claim identical(self, Plan { ..old self, activities: @activities })
-  claim @activities == with_put(old @activities, activity, it => it.id)
+  claim if result {
+    @activities == with_put(old @activities, activity, it => it.id)
+  } else {
+    identical(self, old self)
+  }
+
+  if @activities.any(it => it.id != activity.id and is_spelled_alike(it.name, activity.name)) {
+    return false
+  }
 
   match @activities.find_where(it => it.id == activity.id) {
     some(at) => @activities[at] = activity
     none => @activities.push(activity)
   }
+
+  true
 }
 
 // Returns false, and changes nothing, if the total's office or one of its activities has gone.

@@ -5,16 +5,23 @@ fn small_plan() -> Plan {
   plan.put_office(Office { id: 1, name: "Health centre" })
   plan.put_block(Block { id: 2, name: "Visits" })
   plan.put_block(Block { id: 3, name: "Supplies" })
-  plan.put_activity(Activity { id: 4, name: "Fever", block: 2 })
-  plan.put_activity(Activity { id: 5, name: "Cough", block: 2 })
+  expect plan.put_activity(Activity { id: 4, name: "Fever", block: 2 })
+  expect plan.put_activity(Activity { id: 5, name: "Cough", block: 2 })
   expect plan.put_total(Total { id: 6, office: 1, name: "Fevers", activities: [4] })
   plan
 }
 
 test "saving something twice keeps one copy, in its place" {
   var plan = small_plan()
-  plan.put_activity(Activity { id: 4, name: "High fever", block: 2 })
+  expect plan.put_activity(Activity { id: 4, name: "High fever", block: 2 })
   expect plan.activities.map(it => it.name) == ["High fever", "Cough"]
+}
+
+test "an activity can't take another's name, however that's typed" {
+  var plan = small_plan()
+  expect not plan.put_activity(Activity { id: each(5, 9), name: each("Fever", "FEVER", " fever ") })
+  expect plan == small_plan()
+  expect plan.put_activity(Activity { id: 4, name: "FEVER", block: 2 })
 }
 
 test "an activity can't be deleted while a total counts it" {
@@ -52,4 +59,5 @@ test "a saved plan reads back, unless it has been damaged" {
   expect json.try_decode<Plan>(saved.replace(`"id":5`, `"id":4`)) is none
   expect json.try_decode<Plan>(saved.replace(`"activities":[4]`, `"activities":[8]`)) is none
   expect json.try_decode<Plan>(saved.replace(`"office":1`, `"office":8`)) is none
+  expect json.try_decode<Plan>(saved.replace(`"Cough"`, `"fever"`)) is none
 }

@@ -16,6 +16,12 @@ pub fn read(text: Str) -> Plan? {
   if file.format == format_name and not repeats_a_name(file.plan) { file.plan } else { none }
 }
 
+// The plan that the browser keeps has to pass the same check as a file.
+pub fn read_kept(text: Str) -> Plan? {
+  kept = try json.try_decode<Plan>(text)
+  if repeats_a_name(kept) { none } else { kept }
+}
+
 fn repeats_a_name(plan: Plan) -> Bool {
   plan.activities.any(one => plan.activities.count(other => is_same_name(one.name, other.name)) > 1)
 }
