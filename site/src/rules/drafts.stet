@@ -8,9 +8,12 @@ import ./wording
 
 pub data Mistake { message: Text }
 
+// A run of spaces is printed as one, so it mustn't make two names differ.
+fn as_printed(name: Str) -> Text { unicode.words(name).join(" ") }
+
 // `what` finishes the sentence "Give … a name", as in "the total".
 pub fn read_name(typed: Str, what: Str) -> Name {
-  name = unicode.trim(typed)
+  name = as_printed(typed)
   if name.is_empty() { fail Mistake { message: "Give {what} a name." } }
   Name.of(name)
     else fail Mistake { message: "Shorten the name of {what} to {longest_name} letters." }
@@ -89,18 +92,20 @@ pub fn TotalDraft.put_in(self, take plan: Plan, first_new_id: Id) -> Plan {
 
 fn find_or_add(edit plan: Plan, choice: Choice, new_id: Id) -> Id {
   if choice.id is some(id) and plan.activity(id) is not none { return id }
-  if plan.activities.first_where(it => is_same_name(it.name, choice.name)) is some(known) {
+  name = read_name(choice.name, "the activity")
+  if plan.activities.first_where(it => is_same_name(as_printed(it.name), name)) is some(known) {
     return known.id
   }
 
-  put_named(edit plan, Activity { id: new_id, name: read_name(choice.name, "the activity") })
+  put_named(edit plan, Activity { id: new_id, name })
   new_id
 }
 
 // Two rows with one name would leave the worker two boxes for the same thing.
 fn put_named(edit plan: Plan, activity: Activity) {
-  is_taken =
-    plan.activities.any(it => it.id != activity.id and is_same_name(it.name, activity.name))
+  is_taken = plan.activities.any(
+    it => it.id != activity.id and is_same_name(as_printed(it.name), activity.name)
+  )
   if is_taken or not plan.put_activity(activity) {
     fail Mistake { message: "There’s already an activity called “{activity.name}”." }
   }

@@ -45,6 +45,24 @@ test "an activity that's opened and saved again is unchanged" {
   }
 }
 
+test "a name that would be printed just like another activity's is refused" {
+  name = each("pregnancy CHECK ", "Pregnancy  check", "Pregnancy\u{a0}check", "Pregnancy\tcheck")
+  expect ActivityDraft { id: 50, name }.put_in(example) fails Mistake { .. }
+  expect typed([name]).put_in(example, 100).total(50)?.activities == [23]
+}
+
+test "a name that was saved with a run of spaces is still found" {
+  var plan = example
+  expect plan.put_activity(Activity { id: 50, name: "Dry  cough" })
+  expect ActivityDraft { id: 51, name: "Dry cough" }.put_in(copy plan) fails Mistake { .. }
+  expect typed(["Dry cough"]).put_in(plan, 100).total(50)?.activities == [50]
+}
+
+test "a letter is the same whether its dot is typed as part of it or after it" {
+  plan = ActivityDraft { id: 50, name: "बु\u{959}ार" }.put_in(example)
+  expect ActivityDraft { id: 51, name: "बुख\u{93c}ार" }.put_in(plan) fails Mistake { .. }
+}
+
 test "an activity's marks can't add up to more than a page holds" {
   full = ActivityDraft {
     id: 50,
