@@ -69,6 +69,24 @@ pub fn TotalDraft.of(plan: Plan, total: Total) -> TotalDraft {
 // Returns the plan with this total in it. A name that the plan doesn't have becomes a new activity,
 // off the sheet, and those get their ids by counting up from `first_new_id`.
 pub fn TotalDraft.put_in(self, take plan: Plan, first_new_id: Id) -> Plan {
+  claim if succeeds { changes_only_totals_and_activities(old plan, result) }
+  claim if succeeds {
+    result.totals.filter(it => it.id != @id) == (old plan).totals.filter(it => it.id != @id)
+  }
+
+  claim if succeeds {
+    any saved in result.totals {
+      saved.id == @id
+        and saved.office == @office
+        and saved.counting == @counting
+        and saved.group == @group.read()
+    }
+  }
+
+  claim if succeeds and are_free(old plan, first_new_id, first_new_id + @activities.size) {
+    (old plan).activities.is_prefix_of(result.activities)
+  }
+
   name = read_name(@name, "the total")
   if @activities.is_empty() {
     fail Mistake { message: "Choose at least one activity to count." }
@@ -78,6 +96,13 @@ pub fn TotalDraft.put_in(self, take plan: Plan, first_new_id: Id) -> Plan {
 
   var activities = List<Id>()
   for at, choice in @activities {
+    invariant changes_only_totals_and_activities(old plan, plan)
+      and plan.totals == (old plan).totals
+    invariant if are_free(old plan, first_new_id, first_new_id + @activities.size) {
+      (old plan).activities.is_prefix_of(plan.activities)
+        and are_free(plan, first_new_id + at, first_new_id + @activities.size)
+    }
+
     id = find_or_add(edit plan, choice, first_new_id + at)
     if not activities.has(id) { activities.push(id) }
   }
@@ -88,6 +113,17 @@ pub fn TotalDraft.put_in(self, take plan: Plan, first_new_id: Id) -> Plan {
   }
 
   plan
+}
+
+spec fn changes_only_totals_and_activities(before: Plan, after: Plan) -> Bool {
+  (after.title, after.spare_room) == (before.title, before.spare_room)
+    and after.offices == before.offices
+    and after.blocks == before.blocks
+}
+
+// Whether no activity has an id in this range.
+spec fn are_free(plan: Plan, from: Int, until: Int) -> Bool {
+  every activity in plan.activities { not (from <= activity.id < until) }
 }
 
 fn find_or_add(edit plan: Plan, choice: Choice, new_id: Id) -> Id {
@@ -133,6 +169,18 @@ pub fn ActivityDraft.of(activity: Activity) -> ActivityDraft {
 }
 
 pub fn ActivityDraft.put_in(self, take plan: Plan) -> Plan {
+  claim if succeeds {
+    changes_only_totals_and_activities(old plan, result) and result.totals == (old plan).totals
+  }
+
+  claim if succeeds {
+    result.activities.filter(it => it.id != @id) == (old plan).activities.filter(it => it.id != @id)
+  }
+
+  claim if succeeds {
+    result.activity(@id) is some(saved) and saved.block == @block
+  }
+
   name = read_name(@name, "the activity")
   activity = Activity { id: @id, name, block: @block, workload: read_workload(@workload) }
   changes_block = plan.activity(@id)?.block != @block
