@@ -24,9 +24,7 @@ pub live edition = paper.edition(@plan, @worked_out.boxes)
 pub live can_undo = @history.can_undo()
 pub live can_redo = @history.can_redo()
 
-pub fn lines_for(office: Id) -> List<Line> {
-  @worked_out.lines.filter(line => line.total.office == office)
-}
+pub fn lines_for(office: Id) -> List<Line> { @worked_out.lines_for(office) }
 
 // Ids are random, so that two tabs don't give the same one to different things.
 pub fn new_id() -> Id { Random.below(1 << 48) }

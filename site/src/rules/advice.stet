@@ -15,6 +15,8 @@ pub fn activity_name(plan: Plan, id: Id) -> Text {
 
 // Two activities in one block can meet the same obstacle, which needs saying only once.
 pub fn distinct(obstacles: [Obstacle]) -> List<Obstacle> {
+  claim every obstacle: Obstacle { result.count_of(obstacle) == Int(obstacles.has(obstacle)) }
+
   var kept = List<Obstacle>()
   for obstacle in obstacles {
     if not kept.has(obstacle) { kept.push(obstacle) }

@@ -1,8 +1,8 @@
 // What's missing from a plan or wasted in it, and the changes that mend that.
-import ./obstacles { Obstacle }
+import ./obstacles { Obstacle, are_the_reasons, is_obtainable }
 import ./people { Ages }
 import ./plan { Activity, Block, Office, Plan, Total }
-import ./tally { Tally }
+import ./tally { Line, Tally }
 
 pub data Flag { total: Total, obstacles: List<Obstacle> }
 
@@ -10,17 +10,50 @@ pub data Findings { flags: List<Flag>, idle_offices: List<Office>, unused_rows: 
 
 pub fn Findings.size(self) -> Int { @flags.size + @idle_offices.size + @unused_rows.size }
 
+fn flag_of(line: Line) -> Flag? {
+  match line.answer {
+    :impossible(obstacles) => Flag { total: line.total, obstacles }
+    :sum(_) => none
+  }
+}
+
 pub fn findings(plan: Plan, worked_out: Tally) -> Findings {
+  claim every office: Office {
+    result.idle_offices.has(office)
+      == (plan.offices.has(office) and every total in plan.totals { total.office != office.id })
+  }
+
+  claim every row: Activity {
+    result.unused_rows.has(row)
+      == (plan.activities.has(row)
+        and plan.block_of(row.id) is not none
+        and every total in plan.totals { not total.activities.has(row.id) })
+  }
+
   Findings {
-    flags: worked_out.lines.filter_map(line => match line.answer {
-      :impossible(obstacles) => some(Flag { total: line.total, obstacles })
-      :sum(_) => none
-    }),
+    flags: worked_out.lines.filter_map(flag_of),
     idle_offices: plan.offices.filter(
       office => not plan.totals.any(total => total.office == office.id)
     ),
     unused_rows: tally.rows(plan).filter(row => plan.totals_counting(row.id).is_empty()),
   }
+}
+
+// The checks list just the totals that can't be obtained, each with all of its reasons.
+pub proof fn flags_are_complete(plan: Plan) {
+  spec flags = findings(plan, tally.tally(plan)).flags
+  claim flags.map(flag => flag.total) == plan.totals.filter(total => not is_obtainable(plan, total))
+  claim every flag in flags { are_the_reasons(plan, flag.total, flag.obstacles) }
+
+  flags_follow_lines(plan, tally.tally(plan).lines)
+}
+
+proof fn flags_follow_lines(plan: Plan, lines: [Line]) {
+  require every line in lines { (line.answer is :sum(_)) == is_obtainable(plan, line.total) }
+  claim lines.filter_map(flag_of).map(flag => flag.total)
+    == lines.map(line => line.total).filter(total => not is_obtainable(plan, total))
+
+  if lines.size > 0 { flags_follow_lines(plan, lines[..lines.size - 1]) }
 }
 
 // A block as it would have to be, and the words on the button that makes it so.

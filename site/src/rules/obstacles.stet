@@ -29,10 +29,26 @@ pub spec fn can_tell(block: Block, group: Group) -> Bool {
   }
 }
 
+// A reason about ages is true if knowing sex wouldn't help, and one about sex if knowing ages
+// wouldn't.
+pub spec fn is_true_in(block: Block, group: Group, obstacle: Obstacle) -> Bool {
+  lacks_age = not can_tell(Block { ..block, knows_sex: true }, group)
+  lacks_sex = not can_tell(Block { ..block, age_detail: :months }, group)
+  match obstacle {
+    :no_ages(id) => id == block.id and block.age_detail == :unknown and lacks_age
+    :only_years(id) => id == block.id and block.age_detail == :years and lacks_age
+    :no_sex(id) => id == block.id and not block.knows_sex and lacks_sex
+    :counts_people | :off_sheet(_) => false
+  }
+}
+
 fn obstacles_in(block: Block, group: Group) -> List<Obstacle> {
   claim result.is_empty() == can_tell(block, group)
+  claim every obstacle: Obstacle { result.has(obstacle) == is_true_in(block, group, obstacle) }
 
   proof no_obstacle_is_false(block, group)
+  proof no_obstacle_is_false(Block { ..block, knows_sex: true }, group)
+  proof no_obstacle_is_false(Block { ..block, age_detail: :months }, group)
   var found = List<Obstacle>()
   match block.age_detail {
     :unknown if group.ages != all_ages => found.push(:no_ages(block.id))
@@ -51,8 +67,28 @@ pub spec fn is_obtainable(plan: Plan, total: Total) -> Bool {
   }
 }
 
+pub spec fn is_true_for(plan: Plan, activity: Id, group: Group, obstacle: Obstacle) -> Bool {
+  match plan.block_of(activity) {
+    some(block) => is_true_in(block, group, obstacle)
+    none => obstacle == :off_sheet(activity)
+  }
+}
+
+// Whether each of these reasons is true, and no true one is left out.
+pub spec fn are_the_reasons(plan: Plan, total: Total, given: [Obstacle]) -> Bool {
+  every obstacle: Obstacle {
+    given.has(obstacle)
+      == if obstacle == :counts_people {
+        total.counting == :people
+      } else {
+        any id in total.activities { is_true_for(plan, id, total.group, obstacle) }
+      }
+  }
+}
+
 pub fn obstacles(plan: Plan, total: Total) -> List<Obstacle> {
   claim result.is_empty() == is_obtainable(plan, total)
+  claim are_the_reasons(plan, total, result)
 
   found = total.activities.flat_map(id => obstacles_to(plan, id, total.group))
   if total.counting == :people { [Obstacle.counts_people] + found } else { found }
@@ -60,6 +96,9 @@ pub fn obstacles(plan: Plan, total: Total) -> List<Obstacle> {
 
 fn obstacles_to(plan: Plan, activity: Id, group: Group) -> List<Obstacle> {
   claim result.is_empty() == (plan.block_of(activity) is some(block) and can_tell(block, group))
+  claim every obstacle: Obstacle {
+    result.has(obstacle) == is_true_for(plan, activity, group, obstacle)
+  }
 
   obstacles_in(plan.block_of(activity) else return [:off_sheet(activity)], group)
 }

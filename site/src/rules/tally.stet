@@ -1,7 +1,8 @@
 // Works out a plan's boxes, and which of them add up to each total.
 import ./bands
 import ./obstacles {
-  Obstacle, asks_only_what_is_known, is_obtainable, no_obstacle_is_false, obstacles,
+  Obstacle, are_the_reasons, asks_only_what_is_known, is_obtainable, no_obstacle_is_false,
+  obstacles,
 }
 import ./people { Group, Person, no_limit }
 import ./plan { Activity, Id, Plan, Total }
@@ -112,6 +113,10 @@ pub fn rows(plan: Plan) -> List<Activity> {
     result.count(row => row.id == id) == Int(plan.block_of(id) is not none)
   }
 
+  claim every row: Activity {
+    result.has(row) == (plan.activities.has(row) and plan.block_of(row.id) is not none)
+  }
+
   var listed = List<Activity>()
   for at, activity in plan.activities {
     invariant every id: Id {
@@ -170,11 +175,28 @@ pub fn tally(plan: Plan) -> Tally {
   }
 
   claim every line in result.lines { (line.answer is :sum(_)) == is_obtainable(plan, line.total) }
+  claim every line in result.lines {
+    if line.answer is :impossible(reasons) { are_the_reasons(plan, line.total, reasons) }
+  }
 
   all = boxes(plan)
   Tally {
     boxes: all,
     lines: plan.totals.map(total => Line { total, answer: answer(plan, all, total) }),
+  }
+}
+
+pub fn Tally.lines_for(self, office: Id) -> List<Line> {
+  @lines.filter(line => line.total.office == office)
+}
+
+// The guide goes office by office, and that reaches each total once, under its own office.
+pub proof fn each_total_is_listed_once(plan: Plan, total: Total) {
+  require plan.totals.has(total)
+  claim plan.offices.count(office => office.id == total.office) == 1
+  claim every office in plan.offices {
+    tally(plan).lines_for(office.id).count(line => line.total == total)
+      == Int(office.id == total.office)
   }
 }
 

@@ -1,0 +1,24 @@
+import ./example { example }
+import ./people { Ages, Group }
+
+test "each reason names the block or the activity that's at fault" {
+  var plan = example
+  plan.move_activity(22, none)
+  baby_girls = Group { ages: Ages { from: 0, until: 6 }, sexes: :only(:female) }
+  total = Total {
+    id: 50,
+    office: 1,
+    name: "Everything",
+    activities: [21, 22, 24, 25, 26],
+    group: baby_girls,
+    counting: :people,
+  }
+
+  expect distinct(obstacles.obstacles(plan, total)).map(obstacle => reason(plan, obstacle)) == [
+    "Marks have no names, so someone who is seen twice would be counted twice. This needs a register.",
+    "“Fever” isn’t on the sheet.",
+    "Ages aren’t known in “Meetings”.",
+    "Sex isn’t known in “Meetings”.",
+    "Ages are known only in whole years in “Supplies”.",
+  ]
+}
