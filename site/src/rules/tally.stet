@@ -1,5 +1,6 @@
 // Works out a plan's boxes, and which of them add up to each total.
 import ./bands
+import ./box_names { box_name, place_of }
 import ./obstacles {
   Obstacle, are_the_reasons, asks_only_what_is_known, is_obtainable, no_obstacle_is_false,
   obstacles,
@@ -34,15 +35,6 @@ pub fn totals_served(plan: Plan, activity: Id) -> List<Total> {
   plan.totals.filter(total => total.activities.has(activity) and obstacles(plan, total).is_empty())
 }
 
-// I and O are left out, since they look like 1 and 0.
-const letters = "ABCDEFGHJKLMNPQRSTUVWXYZ"
-
-// Rows are lettered A to Z, and then AA, AB and so on.
-pub fn row_letters(row: Size) -> Text {
-  last = letters[row % letters.size..row % letters.size + 1]
-  if row < letters.size { last } else { row_letters(row / letters.size - 1) + last }
-}
-
 fn row_boxes(plan: Plan, activity: Id, row: Size) -> List<TallyBox> {
   claim every event: Event {
     result.count(box => box.holds(event)) == Int(event.activity == activity)
@@ -53,6 +45,7 @@ fn row_boxes(plan: Plan, activity: Id, row: Size) -> List<TallyBox> {
   }
 
   claim every box in result { can_be_marked(plan, box) }
+  claim every at, box in result { place_of(box.name) == (row, some(at + 1)) }
 
   served = totals_served(plan, activity)
   prove every total in served {
@@ -64,7 +57,7 @@ fn row_boxes(plan: Plan, activity: Id, row: Size) -> List<TallyBox> {
   groups = bands.cut(served.map(total => total.group))
   var boxes = List<TallyBox>()
   for at, group in groups {
-    boxes.push(TallyBox { name: "{row_letters(row)}{at + 1}", activity, group })
+    boxes.push(TallyBox { name: box_name(row, at + 1), activity, group })
   }
 
   boxes
@@ -144,12 +137,18 @@ pub fn boxes(plan: Plan) -> List<TallyBox> {
   claim every box in result { is_needed(plan, box) }
   claim every box in result { serves_all(plan, box) and can_be_marked(plan, box) }
 
+  // The guide gives only a box's name, so that has to be enough to find it.
+  claim result.all_distinct(box => box.name)
+
   listed = rows(plan)
   var all = List<TallyBox>()
   for at, activity in listed {
     invariant every event: Event {
       all.count(box => box.holds(event)) == listed[..at].count(row => row.id == event.activity)
     }
+
+    invariant all.all_distinct(box => box.name)
+    invariant every box in all { place_of(box.name).0 < at }
 
     all.append(row_boxes(plan, activity.id, at))
   }

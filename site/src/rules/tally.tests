@@ -41,9 +41,4 @@ test "an activity that a total names twice is still counted once" {
   expect written(tally(plan).lines[0].answer) == "D1"
 }
 
-test "no two rows have the same letters, so no two boxes have the same name" {
-  expect [0, 7, 8, 23, 24, 25].map(row => row_letters(row)) == ["A", "H", "J", "Z", "AA", "AB"]
-  expect Set.of(List.filled_by(2000, row => row_letters(row))).size == 2000
-}
-
 test "an empty plan has an empty tally" { expect tally(Plan()) == Tally { boxes: [], lines: [] } }
