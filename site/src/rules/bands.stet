@@ -50,6 +50,18 @@ pub fn cut_ages(wanted: [Group]) -> List<Ages> {
   bands
 }
 
+// Whether everyone of the box's ages whom it leaves out is told apart from those in it, by some
+// wanted group.
+pub spec fn has_no_needless_split(box: Group, wanted: [Group]) -> Bool {
+  every inside: Person {
+    every sex: Sex {
+      if box.has(inside) and not box.sexes.has(sex) {
+        any group in wanted { group.has(inside) != group.has(Person { ..inside, sex }) }
+      }
+    }
+  }
+}
+
 // A band is split by sex only if a group that takes in this band asks for it.
 fn cut_sexes(wanted: [Group], band: Ages) -> List<Sexes> {
   asked = Sex.all.filter(
@@ -66,6 +78,10 @@ fn cut_sexes(wanted: [Group], band: Ages) -> List<Sexes> {
 fn boxes_in(wanted: [Group], ages: Ages) -> List<Group> {
   claim every person: Person {
     result.count(box => box.has(person)) == Int(ages.has(person.age))
+  }
+
+  claim if serves(ages, wanted) {
+    every box in result { has_no_needless_split(box, wanted) }
   }
 
   cut_sexes(wanted, ages).map(sexes => Group { ages, sexes })
@@ -90,6 +106,8 @@ pub fn cut(wanted: [Group]) -> List<Group> {
     box.sexes == :everyone
       or wanted.any(group => group.sexes != :everyone and group.ages.has(box.ages.from))
   }
+
+  claim every box in result { has_no_needless_split(box, wanted) }
 
   bands = cut_ages(wanted)
   var boxes = List<Group>()

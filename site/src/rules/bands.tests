@@ -27,3 +27,8 @@ test "when girls and boys are both wanted, everyone else still has a box" {
   boxes = cut([Group { sexes: :only(:male) }, Group { sexes: :only(:female) }])
   expect boxes.map(box => box.sexes) == [:only(:female), :only(:male), :only(:other)]
 }
+
+test "girls and everyone but girls take two boxes between them" {
+  boxes = cut([Group { sexes: :all_but(:female) }, Group { sexes: :only(:female) }])
+  expect boxes.map(box => box.sexes) == [:only(:female), :all_but(:female)]
+}

@@ -5,7 +5,7 @@ import ./obstacles {
   Obstacle, are_the_reasons, asks_only_what_is_known, is_obtainable, no_obstacle_is_false,
   obstacles,
 }
-import ./people { Group, Person, no_limit }
+import ./people { Ages, Group, Person, Sex, no_limit }
 import ./plan { Activity, Id, Plan, Total }
 
 // One thing that the worker did for one person, which gets one mark.
@@ -45,6 +45,8 @@ fn row_boxes(plan: Plan, activity: Id, row: Size) -> List<TallyBox> {
   }
 
   claim every box in result { can_be_marked(plan, box) }
+  claim every box in result { is_band(plan, activity, box.group.ages) }
+  claim every box in result { needs_its_sexes(plan, box) }
   claim every at, box in result { place_of(box.name) == (row, some(at + 1)) }
 
   served = totals_served(plan, activity)
@@ -75,6 +77,26 @@ spec fn needs_edge(plan: Plan, activity: Id, edge: Int) -> Bool {
 spec fn is_needed(plan: Plan, box: TallyBox) -> Bool {
   (box.group.ages.from == 0 or needs_edge(plan, box.activity, box.group.ages.from))
     and (box.group.ages.until == no_limit or needs_edge(plan, box.activity, box.group.ages.until))
+}
+
+// Whether no total that the activity has to serve starts or stops inside these ages.
+pub spec fn is_band(plan: Plan, activity: Id, ages: Ages) -> Bool {
+  every edge in ages.from + 1..ages.until { not needs_edge(plan, activity, edge) }
+}
+
+// Two people of one age are kept apart only if some total counts one of them and not the other.
+spec fn needs_its_sexes(plan: Plan, box: TallyBox) -> Bool {
+  every inside: Person {
+    every sex: Sex {
+      if box.group.has(inside) and not box.group.sexes.has(sex) {
+        any total in plan.totals {
+          total.activities.has(box.activity)
+            and is_obtainable(plan, total)
+            and total.group.has(inside) != total.group.has(Person { ..inside, sex })
+        }
+      }
+    }
+  }
 }
 
 // The worker never has to guess, since no box turns on something that she doesn't know.
@@ -137,6 +159,9 @@ pub fn boxes(plan: Plan) -> List<TallyBox> {
   claim every box in result { is_needed(plan, box) }
   claim every box in result { serves_all(plan, box) and can_be_marked(plan, box) }
 
+  claim every box in result { is_band(plan, box.activity, box.group.ages) }
+  claim every box in result { needs_its_sexes(plan, box) }
+
   // The guide gives only a box's name, so that has to be enough to find it.
   claim result.all_distinct(box => box.name)
 
@@ -154,6 +179,32 @@ pub fn boxes(plan: Plan) -> List<TallyBox> {
   }
 
   all
+}
+
+// Take the different ranges of ages that an activity's boxes have. Any other bands that leave no
+// age out and serve its totals are at least as many.
+pub proof fn no_fewer_bands_serve(plan: Plan, activity: Id, ours: [Ages], others: [Ages]) {
+  require ours.all_distinct(band => band)
+  require every band in ours {
+    any box in boxes(plan) { box.activity == activity and box.group.ages == band }
+  }
+
+  require every age in 0..no_limit { others.any(band => band.has(age)) }
+  require every band in others { is_band(plan, activity, band) }
+  claim ours.size <= others.size
+
+  // Wherever one of our bands starts, one of the others has to start too.
+  prove every band in ours {
+    any theirs in others { theirs.has(band.from) }
+  }
+
+  prove every band in ours { is_band(plan, activity, band) }
+  prove every band in ours { band.from == 0 or needs_edge(plan, activity, band.from) }
+  prove every band in ours {
+    band.until == no_limit or needs_edge(plan, activity, band.until)
+  }
+
+  pigeonhole(ours, band => band.from, others.map(band => band.from))
 }
 
 // A line of the adding-up guide.
