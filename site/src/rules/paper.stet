@@ -3,7 +3,7 @@ import crc
 import ./plan { Activity, Block, Plan }
 import ./sizing
 import ./strips { Need, Strip }
-import ./tally { TallyBox }
+import ./tally { TallyBox, has_one_box_each }
 import ./wording
 
 // These are in millimetres. The page's height is what's left between its header and its footer.
@@ -18,7 +18,15 @@ fn Row.height(self) -> Int {
   @strip.height() + if @has_heading { heading_height } else { 0 }
 }
 
+// At five marks to a square, there's room for the box's expected marks, and the spare room.
+pub spec fn is_enough(plan: Plan, activity: Activity, need: Need) -> Bool {
+  need.expected == sizing.expected_marks(activity.workload, need.box.group)
+    and need.cells * 5 * 100 >= need.expected * (100 + plan.spare_room)
+}
+
 fn need_of(plan: Plan, activity: Activity, box: TallyBox) -> Need {
+  claim result.box == box and is_enough(plan, activity, result)
+
   expected = sizing.expected_marks(activity.workload, box.group)
   Need {
     box,
@@ -28,18 +36,96 @@ fn need_of(plan: Plan, activity: Activity, box: TallyBox) -> Need {
   }
 }
 
-pub fn rows(plan: Plan, boxes: [TallyBox]) -> List<Row> {
-  tally.rows(plan).flat_map(activity => {
-    block = plan.block_of(activity.id) else panic("every row is in a block")
-    needs =
-      boxes.filter(box => box.activity == activity.id).map(box => need_of(plan, activity, box))
-    strips.lay_out(needs).map(strip => Row { block, activity, strip })
-  })
+// The boxes that these rows print, in order.
+pub spec fn boxes_on(printed: [Row]) -> [TallyBox] {
+  printed.flat_map(row => row.strip.slots.map(slot => slot.need.box))
 }
+
+// Whether each of the boxes is printed once if its activity is on the sheet, and nothing else is.
+pub spec fn prints_each(plan: Plan, boxes: [TallyBox], printed: [Row]) -> Bool {
+  every box: TallyBox {
+    boxes_on(printed).count_of(box)
+      == if plan.block_of(box.activity) is none { 0 } else { boxes.count_of(box) }
+  }
+}
+
+// Whether the row names its boxes' own activity and block, and has room for their marks.
+pub spec fn is_true_to(plan: Plan, row: Row) -> Bool {
+  plan.activities.has(row.activity)
+    and plan.block_of(row.activity.id) == row.block
+    and every slot in row.strip.slots {
+      slot.need.box.activity == row.activity.id
+        and is_enough(plan, row.activity, slot.need)
+        and slot.columns * row.strip.lines >= slot.need.cells
+    }
+}
+
+fn rows_of(plan: Plan, activity: Activity, boxes: [TallyBox]) -> List<Row> {
+  proved require plan.activities.has(activity)
+  claim boxes_on(result) == boxes.filter(box => box.activity == activity.id)
+  claim every row in result { is_true_to(plan, row) }
+
+  block = plan.block_of(activity.id) else panic("every row is in a block")
+  needs = boxes.filter(box => box.activity == activity.id).map(box => need_of(plan, activity, box))
+  laid_out = strips.lay_out(needs)
+  prove every need in needs {
+    need.box.activity == activity.id and is_enough(plan, activity, need)
+  }
+
+  prove every strip in laid_out {
+    every slot in strip.slots { needs.has(slot.need) }
+  }
+
+  prove needs.map(need => need.box) == boxes.filter(box => box.activity == activity.id)
+  proof rows_print_their_strips(block, activity, laid_out)
+  laid_out.map(strip => Row { block, activity, strip })
+}
+
+proof fn rows_print_their_strips(block: Block, activity: Activity, all: [Strip]) {
+  claim boxes_on(all.map(strip => Row { block, activity, strip }))
+    == all.flat_map(strip => strip.slots.map(slot => slot.need)).map(need => need.box)
+
+  if all.size > 0 {
+    rows_print_their_strips(block, activity, all[..all.size - 1])
+  }
+}
+
+pub fn rows(plan: Plan, boxes: [TallyBox]) -> List<Row> {
+  claim prints_each(plan, boxes, result)
+  claim every row in result { is_true_to(plan, row) }
+
+  listed = tally.rows(plan)
+  var all = List<Row>()
+  for at, activity in listed {
+    invariant every box: TallyBox {
+      boxes_on(all).count_of(box)
+        == if listed[..at].count(it => it.id == box.activity) == 0 {
+          0
+        } else {
+          boxes.count_of(box)
+        }
+    }
+
+    all.append(rows_of(plan, activity, boxes))
+  }
+
+  all
+}
+
+// Whether the nearest heading above each row is its own block's, on the same page.
+pub spec fn is_headed(page: [Row]) -> Bool {
+  every at, row in page {
+    row.has_heading == (at == 0 or page[at - 1].block.id != row.block.id)
+  }
+}
+
+spec fn bare(row: Row) -> Row { Row { ..row, has_heading: false } }
 
 fn paginate(all: [Row]) -> List<List<Row>> {
   claim every page in result { page.sum(row => row.height()) <= page_height }
   claim result.flat_map(page => page.map(row => row.strip)) == all.map(row => row.strip)
+  claim result.flat_map(page => page).map(bare) == all.map(bare)
+  claim every page in result { not page.is_empty() and is_headed(page) }
 
   var done = List<List<Row>>(), page = List<Row>()
   for row in all {
@@ -55,7 +141,34 @@ fn paginate(all: [Row]) -> List<List<Row>> {
   done
 }
 
-pub fn pages(plan: Plan, boxes: [TallyBox]) -> List<List<Row>> { paginate(rows(plan, boxes)) }
+pub fn pages(plan: Plan, boxes: [TallyBox]) -> List<List<Row>> {
+  claim prints_each(plan, boxes, result.flat_map(page => page))
+  claim every page in result {
+    every row in page { is_true_to(plan, row) }
+  }
+
+  claim every page in result { not page.is_empty() and is_headed(page) }
+  claim every page in result { page.sum(row => row.height()) <= page_height }
+
+  paginate(rows(plan, boxes))
+}
+
+// The rules hold of the paper that the worker has. Whatever she does has one printed box, and each
+// name in the guide is on just one printed box, which is the one that the sum means.
+pub proof fn paper_keeps_the_rules(plan: Plan) {
+  require tally.tally(plan) returns _, pages(plan, tally.tally(plan).boxes) returns _
+
+  spec worked_out = tally.tally(plan)
+  spec printed = boxes_on(pages(plan, worked_out.boxes).flat_map(page => page))
+  claim is_permutation(printed, worked_out.boxes)
+  claim has_one_box_each(plan, printed)
+  claim printed.all_distinct(box => box.name)
+  claim every line in worked_out.lines {
+    if line.answer is :sum(parts) { parts.all(box => printed.has(box)) }
+  }
+
+  prove is_permutation(printed, worked_out.boxes)
+}
 
 // A short code that's printed on both the sheet and the guide. It changes when a box's name comes
 // to mean something else, so that nobody adds up last month's sheet by this month's guide.

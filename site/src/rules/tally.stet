@@ -162,6 +162,8 @@ pub fn boxes(plan: Plan) -> List<TallyBox> {
   claim every box in result { is_band(plan, box.activity, box.group.ages) }
   claim every box in result { needs_its_sexes(plan, box) }
 
+  claim every box in result { plan.block_of(box.activity) is not none }
+
   // The guide gives only a box's name, so that has to be enough to find it.
   claim result.all_distinct(box => box.name)
 
