@@ -142,6 +142,7 @@ fn paginate(all: [Row]) -> List<List<Row>> {
 }
 
 pub fn pages(plan: Plan, boxes: [TallyBox]) -> List<List<Row>> {
+  claim never panics
   claim prints_each(plan, boxes, result.flat_map(page => page))
   claim every page in result {
     every row in page { is_true_to(plan, row) }

@@ -17,10 +17,11 @@ pub type Lines = Int where 1 <= it <= most_lines
 // A box, and the least room that its marks and its label need.
 pub data Need { box: TallyBox, expected: Marks, cells: Cells, least_columns: Columns }
 
-pub data Slot { need: Need, columns: Int }
+pub data Slot { need: Need, columns: Cells }
 
 pub type Strip { pub readonly slots: List<Slot>, pub readonly lines: Lines }
   claim @slots.sum(slot => slot.columns) <= page_columns
+  claim @slots.size <= page_columns
   claim every slot in @slots { slot.columns * @lines >= slot.need.cells }
   claim every slot in @slots { slot.columns >= slot.need.least_columns }
 

@@ -215,6 +215,7 @@ pub data Line { total: Total, answer: Answer }
 pub data Tally { boxes: List<TallyBox>, lines: List<Line> }
 
 pub fn tally(plan: Plan) -> Tally {
+  claim never panics except ["deep recursion"]
   claim result.boxes == boxes(plan)
   claim result.lines.map(line => line.total) == plan.totals
 
