@@ -15,6 +15,14 @@ test "a total that's opened and saved again is unchanged" {
   }
 }
 
+test "a total of a thousand months can be opened and saved again" {
+  plan = TotalDraft { ..typed(["Fever"]), group: GroupDraft { ages: "under 1000 months" } }.put_in(
+    example,
+    100,
+  )
+  expect TotalDraft.of(plan, try plan.total(50)).put_in(plan, 100) == plan
+}
+
 test "a typed name finds the activity that has it, or else adds one off the sheet" {
   plan = typed(["FEVER", "Cough", "cough ", "Fever"]).put_in(example, 100)
   expect plan.total(50) == Total { id: 50, office: 1, name: "Coughs", activities: [22, 101] }

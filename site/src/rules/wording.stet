@@ -1,12 +1,17 @@
 // Puts ages and groups into words, and reads ages as an office's form would write them.
 import ./people { Ages, Edge, Group, Sex, Sexes, all_ages, no_limit }
 
+// `with_noun` would write "1,000 months", which a form couldn't read back.
+fn months_label(months: Int) -> Text {
+  if months == 1 { "1 month" } else { "{months} months" }
+}
+
 // An age such as "5 years" or "18 months".
 pub fn age_label(months: Int) -> Text {
   if months > 0 and months % 12 == 0 {
     (months / 12).with_noun("year", "years")
   } else {
-    months.with_noun("month", "months")
+    months_label(months)
   }
 }
 
@@ -20,7 +25,7 @@ pub fn ages_label(ages: Ages) -> Text {
     return if from % 12 == 0 { "{from / 12}+ years" } else { "{from}+ months" }
   }
 
-  if until == from + 1 { return from.with_noun("month", "months") }
+  if until == from + 1 { return months_label(from) }
   if until % 12 != 0 or until <= 24 { return "{from}–{until - 1} months" }
   if from % 12 != 0 {
     return if until <= 72 {

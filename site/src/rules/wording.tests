@@ -38,13 +38,48 @@ test "ranges are worded with both ends included" {
     == "From the day they turn 10 years old until the day before they turn 20 years old."
 }
 
-test "every label reads back as the range that it names" {
+// The months of age that "3 years" or "7 months" takes in. It shares nothing with the page's
+// reader.
+fn span_of(number: Str, unit: Str) -> (Int, Int)? {
+  count = try number.parse_digits(10)
+  match unit {
+    "month" | "months" => (count, count + 1)
+    "year" | "years" => (count * 12, count * 12 + 12)
+    else => none
+  }
+}
+
+// Whom a worker would mark under this label, going by the words at the top of the sheet.
+fn meaning_of(label: Str) -> (Int, Int)? {
+  match label.replace("–", " to ").replace("+", " plus").split(' ').list() {
+    ["All", "ages"] => (0, 1800)
+    ["Under", limit, unit] => (0, (try span_of(limit, unit)).0)
+    [first, "plus", unit] => ((try span_of(first, unit)).0, 1800)
+    [only, unit] => span_of(only, unit)
+    [first, "to", last, unit] => ((try span_of(first, unit)).0, (try span_of(last, unit)).1)
+    [first, first_unit, "to", last, unit] =>
+      ((try span_of(first, first_unit)).0, (try span_of(last, unit)).1)
+    else => none
+  }
+}
+
+test "every label that a box can have tells a worker just whom it's for" {
+  for from in 0..no_limit {
+    for until in from + 1..=no_limit {
+      expect meaning_of(ages_label(months(from, until))) == (from, until)
+    }
+  }
+}
+
+test "a label names just the sexes that its box is for" (sexes: Sexes, sex: Sex) {
+  words = sexes_label(sexes).lower_ascii()
+  expect sexes.has(sex) == (words == "any sex" or words.split(' ').list().has(sex.name))
+}
+
+test "every range that can be typed reads back from its label" {
   for from in 0..=oldest_years * 12 {
     expect read_ages(ages_label(months(from, no_limit))) == months(from, no_limit)
-  }
-
-  for from in 0..150 {
-    for until in from + 1..=260 {
+    for until in from + 1..=oldest_years * 12 {
       expect read_ages(ages_label(months(from, until))) == months(from, until)
     }
   }
