@@ -123,7 +123,7 @@
   box-shadow: 0 1px 2px #0003, 0 8px 28px #0002;
 }
 
-.paper :is(h2, h3, h4, p) { margin: 0; color: inherit; line-height: 1.2 }
+.paper :is(h2, h3, h4, p) { margin: 0; color: inherit; line-height: 1.2; overflow-wrap: anywhere }
 .paper h2 { font-size: calc(5.6 * var(--mm)) }
 .paper h2.long { font-size: calc(4 * var(--mm)) }
 

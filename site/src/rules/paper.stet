@@ -2,7 +2,7 @@
 import crc
 import ./plan { Activity, Block, Plan }
 import ./sizing
-import ./strips { Need, Strip }
+import ./strips { Columns, Need, Strip }
 import ./tally { TallyBox, has_one_box_each }
 import ./wording
 
@@ -16,6 +16,13 @@ pub data Row { block: Block, activity: Activity, strip: Strip, has_heading: Bool
 
 fn Row.height(self) -> Int {
   @strip.height() + if @has_heading { heading_height } else { 0 }
+}
+
+// How many columns a label needs, by its number of letters. labels.tests measures that they fit.
+table columns_for(letters: Size) -> Columns {
+  0..=14  => 3
+  15..=20 => 4
+  else    => 5
 }
 
 // At five marks to a square, there's room for the box's expected marks, and the spare room.
@@ -32,7 +39,7 @@ fn need_of(plan: Plan, activity: Activity, box: TallyBox) -> Need {
     box,
     expected,
     cells: sizing.cells_for(expected, plan.spare_room),
-    least_columns: if wording.ages_label(box.group.ages).char_count() > 14 { 4 } else { 3 },
+    least_columns: columns_for(wording.ages_label(box.group.ages).char_count()),
   }
 }
 

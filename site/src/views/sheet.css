@@ -27,14 +27,11 @@ footer {
   gap: calc(4 * var(--mm));
   height: calc(10 * var(--mm));
   padding-bottom: var(--mm);
-  white-space: nowrap;
 }
 
-.block-heading h3 {
-  overflow: hidden;
-  text-overflow: ellipsis;
-  font-size: calc(4.2 * var(--mm));
-}
+.block-heading span { flex: none }
+.block-heading h3 { font-size: calc(4.2 * var(--mm)) }
+.block-heading h3.long { font-size: calc(3.4 * var(--mm)) }
 
 /* Outlines take no room, so each strip is just as high as the layout says. */
 .strip {
@@ -54,10 +51,9 @@ h4 {
   width: calc(30 * var(--mm));
   padding: calc(1.5 * var(--mm));
   font-size: calc(3.4 * var(--mm));
-  overflow-wrap: anywhere;
 }
 
-h4.long { font-size: calc(2.6 * var(--mm)) }
+h4.long { padding-inline: var(--mm); font-size: calc(2.5 * var(--mm)) }
 
 .box {
   width: calc(var(--columns) * 8 * var(--mm));
