@@ -1,13 +1,16 @@
 import json
 import test_tabs { BrowserTab, css, open_tab }
 import ./rules/example { blank }
+import ./rules/paper
 import ./rules/people { Ages, Group }
-import ./rules/plan { Activity, Estimate, Office, Total }
+import ./rules/plan { Activity, Estimate, Office, Plan, Total }
+import ./rules/tally
+import ./rules/wording
 
 with test_tabs
 
 // Twelve activities, up to the busiest that's allowed, each with a total for five years of age.
-fn open_large_plan() -> BrowserTab {
+fn large_plan() -> Plan {
   var plan = blank
   plan.spare_room = 100
   plan.put_office(Office { id: 1, name: "State office" })
@@ -26,6 +29,10 @@ fn open_large_plan() -> BrowserTab {
     }
   }
 
+  plan
+}
+
+fn open_plan(plan: Plan) -> BrowserTab {
   tab = open_tab("/")
   tab.store(:local, "plan", json.encode(plan))
   tab.reload()
@@ -33,13 +40,13 @@ fn open_large_plan() -> BrowserTab {
 }
 
 test "the last of an office's sixty totals can be reached" {
-  tab = open_large_plan()
+  tab = open_plan(large_plan())
   for _ in 0..3 { tab.scroll_by(css(".editor .pane-body"), 0.0, 5000.0) }
   expect tab.texts(css(".editor .sum")).last() == "M5"
 }
 
 test "on each of several printed pages, the boxes end above the footer" {
-  tab = open_large_plan()
+  tab = open_plan(large_plan())
   tab.set_printing(true)
   expect tab.count(css(".sheet .box")) == 72
   expect tab.count(css(".sheet")) > 1
@@ -52,3 +59,35 @@ test "on each of several printed pages, the boxes end above the footer" {
       .all(box => box.y + box.height <= footer.y)
   }
 }
+
+// The proofs stop at `paper.pages`, so this checks that each page draws just what that returns.
+test "each page has the headings, rows, labels and squares that were laid out for it" {
+  var plan = large_plan()
+  for row in 6..12 { plan.move_activity(row, 13) }
+  tab = open_plan(plan)
+  tab.set_printing(true)
+  laid_out = paper.pages(plan, tally.boxes(plan))
+  expect tab.count(css(".sheet")) == laid_out.size
+  for at, rows in laid_out {
+    page = ".sheet:nth-child({at + 1})"
+    expect tab.texts(css("{page} :is(h3, h4, .who b, .name)")) == rows.flat_map(words_of)
+    expect tab.bounding_boxes(css("{page} svg"))
+        .map(grid => (in_mm(grid.width), in_mm(grid.height)))
+      == rows.flat_map(
+        row => row.strip.slots.map(slot => (F64(slot.columns * 8), F64(row.strip.lines * 8)))
+      )
+  }
+}
+
+fn words_of(row: paper.Row) -> List<Text> {
+  var words = List<Text>()
+  if row.has_heading { words.push(row.block.name) }
+  words.push(row.activity.name)
+  for slot in row.strip.slots {
+    words.append([wording.ages_label(slot.need.box.group.ages), slot.need.box.name])
+  }
+
+  words
+}
+
+fn in_mm(pixels: F64) -> F64 { (pixels * 25.4 / 96.0).round() }
