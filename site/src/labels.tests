@@ -1,4 +1,4 @@
-// Measures, in print, that what the worker has to read stays inside its own part of the sheet.
+// Measures, in print, that what the worker has to read stays inside its own part of the paper.
 import json
 import test_tabs { BoundingBox, BrowserTab, css, open_tab }
 import ./rules/example { blank }
@@ -91,4 +91,37 @@ test "the longest names stay in their places" {
   expect are_inside(tab, ".sheet header > :last-child", ".sheet header")
   expect are_inside(tab, ".sheet h3", ".block-heading")
   expect are_inside(tab, ".sheet h4 span", ".sheet h4")
+}
+
+test "a long sum wraps inside the guide, clear of its total's name" {
+  name = "W".repeat(70)
+  var plan = blank
+  plan.title = copy name
+  plan.put_office(Office { id: 1, name })
+  expect plan.put_activity(Activity { id: 1, name, block: 11 })
+  expect plan.put_activity(Activity { id: 2, name: "X".repeat(70) })
+  expect plan.put_total(Total { id: 100, office: 1, name, activities: [1] })
+  expect plan.put_total(Total { id: 101, office: 1, name, activities: [2] })
+  for month in 0..40 {
+    group = Group { ages: Ages { from: month, until: month + 1 } }
+    expect plan.put_total(Total { id: month, office: 1, name: "Month", activities: [1], group })
+  }
+
+  tab = print(plan)
+  tab.set_printing(false)
+  tab.click("Adding-up guide")
+  tab.set_printing(true)
+  paper = tab.bounding_box(css(".guide"))
+  expect (paper.width * 25.4 / 96.0).round() == 190.0
+  expect not tab.overflows_horizontally(css(".guide, .guide :is(h3, h4, p, .sum)"))
+
+  line = ".guide .on-each-page + .line"
+  (heading, sum) = (tab.bounding_box(css("{line} h4")), tab.bounding_box(css("{line} .sum")))
+  terms = tab.bounding_boxes(css("{line} .term"))
+  expect terms.size == 41 + 1
+  expect terms.all(term => is_inside(term, sum)) and is_inside(sum, paper)
+  expect heading.x + heading.width <= sum.x
+
+  // There's room to write a count in each blank.
+  expect tab.bounding_boxes(css("{line} .figure")).all(it => it.width * 25.4 / 96.0 > 12.9)
 }

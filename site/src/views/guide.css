@@ -7,6 +7,10 @@ header {
   gap: calc(4 * var(--mm));
 }
 
+/* A table's header is printed again on each page, so a loose page has its office and edition. */
+section { display: table; table-layout: fixed; width: 100% }
+.on-each-page { display: table-header-group; break-inside: avoid; break-after: avoid }
+
 .office {
   display: flex;
   align-items: baseline;
@@ -14,7 +18,6 @@ header {
   gap: calc(4 * var(--mm));
   padding-block: calc(6 * var(--mm)) var(--mm);
   border-bottom: 2px solid var(--ink);
-  break-after: avoid;
 }
 
 .office h3 { font-size: calc(4.2 * var(--mm)) }
@@ -30,6 +33,9 @@ header {
   overflow-wrap: anywhere;
   break-inside: avoid;
 }
+
+/* A sum can be longer than a page, and its name has to be where it starts. */
+.line > :first-child { align-self: start; padding-top: var(--mm) }
 
 h4 { font-size: calc(3.4 * var(--mm)) }
 

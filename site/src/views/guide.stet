@@ -27,7 +27,9 @@ view Report(office: Office) {
 
   if not @lines.is_empty() {
     <section>
-      <div class="office"><h3>{office.name}</h3><span>"Edition {workbench.edition}"</span></div>
+      <div class="on-each-page">
+        <div class="office"><h3>{office.name}</h3><span>"Edition {workbench.edition}"</span></div>
+      </div>
       for line in @lines key line.total.id { <GuideLine line={line}/> }
     </section>
   }
