@@ -62,3 +62,14 @@ test "the edition changes with the boxes' meanings, and not with their sizes" {
   plan.remove_total(41)
   expect edition_of(plan) != edition_of(example)
 }
+
+test "the edition changes when a name passes to another activity, or to another sex" {
+  var swapped = example
+  swapped.move_activity(25, 12, before: 24)
+  expect edition_of(swapped) != edition_of(example)
+
+  var for_boys = example
+  iron = try example.total(38)
+  expect for_boys.put_total(Total { ..iron, group: Group { ..iron.group, sexes: :only(:male) } })
+  expect edition_of(for_boys) != edition_of(example)
+}

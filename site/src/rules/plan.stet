@@ -112,6 +112,12 @@ pub fn Plan.activity(self, id: Id) -> read Activity? { @activities.first_where(i
 
 // This is none if the activity isn't on the sheet.
 pub fn Plan.block_of(self, activity: Id) -> read Block? {
+  // The other claims say "on the sheet" by calling this.
+  claim every block: Block {
+    (result == block)
+      == (@blocks.has(block) and @activities.any(it => it.id == activity and it.block == block.id))
+  }
+
   @block(try (try @activity(activity)).block)
 }
 
