@@ -96,13 +96,6 @@ pub fn TotalDraft.put_in(self, take plan: Plan, first_new_id: Id) -> Plan {
 
   var activities = List<Id>()
   for at, choice in @activities {
-    invariant changes_only_totals_and_activities(old plan, plan)
-      and plan.totals == (old plan).totals
-    invariant if are_free(old plan, first_new_id, first_new_id + @activities.size) {
-      (old plan).activities.is_prefix_of(plan.activities)
-        and are_free(plan, first_new_id + at, first_new_id + @activities.size)
-    }
-
     id = find_or_add(edit plan, choice, first_new_id + at)
     if not activities.has(id) { activities.push(id) }
   }

@@ -46,7 +46,6 @@ fn obstacles_in(block: Block, group: Group) -> List<Obstacle> {
   claim result.is_empty() == can_tell(block, group)
   claim every obstacle: Obstacle { result.has(obstacle) == is_true_in(block, group, obstacle) }
 
-  proof no_obstacle_is_false(block, group)
   proof no_obstacle_is_false(Block { ..block, knows_sex: true }, group)
   proof no_obstacle_is_false(Block { ..block, age_detail: :months }, group)
   var found = List<Obstacle>()

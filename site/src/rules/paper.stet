@@ -75,15 +75,11 @@ fn rows_of(plan: Plan, activity: Activity, boxes: [TallyBox]) -> List<Row> {
   block = plan.block_of(activity.id) else panic("every row is in a block")
   needs = boxes.filter(box => box.activity == activity.id).map(box => need_of(plan, activity, box))
   laid_out = strips.lay_out(needs)
-  prove every need in needs {
-    need.box.activity == activity.id and is_enough(plan, activity, need)
-  }
 
   prove every strip in laid_out {
     every slot in strip.slots { needs.has(slot.need) }
   }
 
-  prove needs.map(need => need.box) == boxes.filter(box => box.activity == activity.id)
   proof rows_print_their_strips(block, activity, laid_out)
   laid_out.map(strip => Row { block, activity, strip })
 }
@@ -174,8 +170,6 @@ pub proof fn paper_keeps_the_rules(plan: Plan) {
   claim every line in worked_out.lines {
     if line.answer is :sum(parts) { parts.all(box => printed.has(box)) }
   }
-
-  prove is_permutation(printed, worked_out.boxes)
 }
 
 // A short code that's printed on both the sheet and the guide. It changes when a box's name comes

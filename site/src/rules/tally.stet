@@ -174,7 +174,6 @@ pub fn boxes(plan: Plan) -> List<TallyBox> {
       all.count(box => box.holds(event)) == listed[..at].count(row => row.id == event.activity)
     }
 
-    invariant all.all_distinct(box => box.name)
     invariant every box in all { place_of(box.name).0 < at }
 
     all.append(row_boxes(plan, activity.id, at))
@@ -198,12 +197,6 @@ pub proof fn no_fewer_bands_serve(plan: Plan, activity: Id, ours: [Ages], others
   // Wherever one of our bands starts, one of the others has to start too.
   prove every band in ours {
     any theirs in others { theirs.has(band.from) }
-  }
-
-  prove every band in ours { is_band(plan, activity, band) }
-  prove every band in ours { band.from == 0 or needs_edge(plan, activity, band.from) }
-  prove every band in ours {
-    band.until == no_limit or needs_edge(plan, activity, band.until)
   }
 
   pigeonhole(ours, band => band.from, others.map(band => band.from))

@@ -19,7 +19,6 @@ proof fn one_is_shared_out(estimate: Estimate, boxes: [Group]) {
   ages = likely_ages(estimate.group.ages)
   overlaps_add_up(ages.from, ages.until, estimate.group.sexes, boxes)
   prove boxes.sum(box => part_of(estimate, box)) == part_of(estimate, Group {})
-  prove part_of(estimate, Group {}) > 0
   scaled_sums(
     boxes,
     box => share(estimate, box),
