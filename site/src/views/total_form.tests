@@ -42,6 +42,24 @@ test "a total for a new activity is flagged until that's on the sheet" {
   expect sums(tab).last() == "Impossible"
 }
 
+fn last_counted(tab: BrowserTab) -> Text? { tab.texts(css(".editor td small")).last() }
+
+test "a name that's part of another activity's isn't taken for that one" {
+  tab = open_tab("/")
+  start_total(tab, "Whooping coughs", "Whooping cough", "")
+  tab.click("Save")
+  start_total(tab, "Coughs", "Cough", "")
+  tab.click("Save")
+  expect last_counted(tab) == "Cough"
+}
+
+test "a name with a comma is one activity" {
+  tab = open_tab("/")
+  start_total(tab, "Mild fevers", "Fever, mild", "")
+  tab.click("Save")
+  expect last_counted(tab) == "Fever, mild"
+}
+
 test "ages that can't be read keep the form open, and Cancel leaves no trace" {
   tab = open_tab("/")
   start_total(tab, "Coughs", "Cough", "up to 5")
