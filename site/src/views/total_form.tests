@@ -1,4 +1,7 @@
+import json
 import test_tabs { BrowserTab, css, open_tab, role }
+import ../rules/example { blank }
+import ../rules/plan { Activity, Name, Office, Plan }
 
 with test_tabs
 
@@ -58,6 +61,37 @@ test "a name with a comma is one activity" {
   start_total(tab, "Mild fevers", "Fever, mild", "")
   tab.click("Save")
   expect last_counted(tab) == "Fever, mild"
+}
+
+// Each is part of another, or could be taken for a list or for an activity's id.
+const known_names: List<Name> = ["Dry cough", "Cough", "Cough, wet", "Dose; first", "Dose 2"]
+const new_names: List<Name> = ["Dose", "Dry", "Cough, dry", "\"Dry\" cough", "1"]
+
+type Ending = press_enter | leave_field | just_save
+
+test "a total counts just the names that were typed, and the plan gains no others" {
+  set_time_limit(120s)
+  var plan = blank
+  plan.put_office(Office { id: 1, name: "District health office" })
+  for id, name in known_names { expect plan.put_activity(Activity { id, name, block: 11 }) }
+
+  tab = open_tab("/")
+  ending = each(Ending.press_enter, Ending.leave_field, Ending.just_save)
+  for name in known_names + new_names {
+    tab.store(:local, "plan", json.encode(plan))
+    start_total(tab, "Typed", "Cough", "")
+    tab.type("Activities to count", name)
+    match ending {
+      :press_enter => tab.press("enter")
+      :leave_field => tab.focus("Name on the office’s form")
+      :just_save => {}
+    }
+
+    tab.click("Save")
+    expect last_counted(tab) == if name == "Cough" { "Cough" } else { "Cough + {name}" }
+    saved = json.decode<Plan>(tab.stored(:local, "plan") else panic("nothing was kept"))
+    expect saved.activities.map(it => it.name) == known_names + new_names.filter(it => it == name)
+  }
 }
 
 test "ages that can't be read keep the form open, and Cancel leaves no trace" {
