@@ -43,6 +43,15 @@ pub fn GroupDraft.read(self) -> Group {
 // An activity that was picked from the plan, or else just typed.
 pub data Choice { id: Id?, name: Text }
 
+// The activity whose whole name this is, or else a new one.
+pub fn Choice.named(plan: Plan, typed: Str) -> Choice {
+  name = as_printed(typed)
+  match plan.activities.first_where(it => is_same_name(as_printed(it.name), name)) {
+    some(known) => Choice { id: known.id, name: known.name }
+    none => Choice { id: none, name }
+  }
+}
+
 pub data TotalDraft {
   id: Id,
   office: Id,
@@ -64,6 +73,16 @@ pub fn TotalDraft.of(plan: Plan, total: Total) -> TotalDraft {
     group: GroupDraft.of(total.group),
     counting: total.counting,
   }
+}
+
+// The draft with one more activity, unless that's blank or has been chosen already.
+pub fn TotalDraft.with_typed(self, plan: Plan, typed: Str) -> TotalDraft {
+  choice = Choice.named(plan, typed)
+  if choice.name.is_empty() or @activities.any(it => is_same_name(it.name, choice.name)) {
+    return self
+  }
+
+  TotalDraft { ..self, activities: @activities + [choice] }
 }
 
 // Returns the plan with this total in it. A name that the plan doesn't have becomes a new activity,
@@ -122,10 +141,7 @@ spec fn are_free(plan: Plan, from: Int, until: Int) -> Bool {
 fn find_or_add(edit plan: Plan, choice: Choice, new_id: Id) -> Id {
   if choice.id is some(id) and plan.activity(id) is not none { return id }
   name = read_name(choice.name, "the activity")
-  if plan.activities.first_where(it => is_same_name(as_printed(it.name), name)) is some(known) {
-    return known.id
-  }
-
+  if Choice.named(plan, name).id is some(known) { return known }
   put_named(edit plan, Activity { id: new_id, name })
   new_id
 }

@@ -10,11 +10,15 @@ import ./form_parts { FormDialog, GroupFields }
 
 pub view TotalForm(initial: TotalDraft, on.close) {
   var draft = initial
+  var typed = ""
   var mistake = ""
   var first_new_id = workbench.new_id()
 
+  // A name that's still in the field is counted too.
+  live whole = @draft.with_typed(workbench.plan, @typed)
+
   fn save() {
-    workbench.change(plan => plan = @draft.put_in(copy plan, @first_new_id)) catch e {
+    workbench.change(plan => plan = @whole.put_in(copy plan, @first_new_id)) catch e {
       @mistake = e.message
       return
     }
@@ -37,7 +41,7 @@ pub view TotalForm(initial: TotalDraft, on.close) {
         </select>
       </label>
     </div>
-    <ActivitiesField chosen={edit @draft.activities}/>
+    <ActivitiesField draft={edit @draft} typed={edit @typed}/>
     <GroupFields group={edit @draft.group}/>
     <label>
       "The office wants"
@@ -46,39 +50,60 @@ pub view TotalForm(initial: TotalDraft, on.close) {
         <option value="people">"How many different people it was done for"</option>
       </select>
     </label>
-    <Forecast draft={@draft} first_new_id={@first_new_id}/>
+    <Forecast draft={@whole} first_new_id={@first_new_id}/>
   </FormDialog>
 }
 
-// An option that was typed has its text as its value, and one that was picked has an id.
-fn option_of(choice: Choice) -> Option {
-  Option { value: if choice.id is some(id) { "{id}" } else { choice.name }, label: choice.name }
-}
+// An option's value is an activity's id, or "new" and a name, or this for what's in the field.
+const as_typed = "typed"
 
-fn choice_of(option: Option) -> Choice {
-  Choice {
-    id: if option.value == option.label { none } else { option.value.to_int() },
-    name: option.label,
+fn option_of(choice: Choice) -> Option {
+  Option {
+    value: if choice.id is some(id) { "{id}" } else { "new {choice.name}" },
+    label: choice.name,
   }
 }
 
-view ActivitiesField(edit chosen: List<Choice>) {
-  var search = ""
-  live options = workbench.plan.activities
-    .filter(activity => text_search.contains(activity.name, @search))
+fn choice_of(option: Option) -> Choice { Choice { id: option.value.to_int(), name: option.label } }
+
+// Enter takes the first option, so that's always just what was typed. The field's own
+// `allows_custom` would take a longer name in its place, and split a name at a comma.
+view ActivitiesField(edit draft: TotalDraft, edit typed: Text) {
+  live named = Choice.named(workbench.plan, @typed)
+  live others = workbench.plan.activities
+    .filter(activity => activity.id != @named.id and text_search.contains(activity.name, @typed))
     .map(activity => option_of(Choice { id: activity.id, name: activity.name }))
+  live options = if @named.name.is_empty() {
+    @others
+  } else {
+    [Option { value: as_typed, label: @named.name }] + @others
+  }
+
+  fn choose(chosen: [Option]) {
+    match chosen.first_where(option => option.value == as_typed) {
+      some(option) => @draft = @draft.with_typed(workbench.plan, option.label)
+      none => @draft.activities = chosen.map(choice_of)
+    }
+  }
 
   <div class="field">
     <label for="counted">"Activities to count"</label>
     <combobox.MultiSelect
       id="counted"
-      allows_custom={true}
-      no_options="Press Enter to add it as a new activity."
-      chosen={@chosen.map(option_of)}
+      no_options="Type the name of a new activity."
+      chosen={@draft.activities.map(option_of)}
       options={@options}
-      on.search={@search = value}
-      on.change={@chosen = value.map(choice_of)}
-    />
+      on.search={@typed = value}
+      on.change={choose(value)}
+    >
+      view row(option) {
+        if option.value == as_typed and @named.id is none {
+          "Add “{option.label}” as a new activity"
+        } else {
+          {option.label}
+        }
+      }
+    </combobox.MultiSelect>
     <small>"Pick from the list, or type a new one and press Enter."</small>
   </div>
 }

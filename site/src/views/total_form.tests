@@ -63,6 +63,17 @@ test "a name with a comma is one activity" {
   expect last_counted(tab) == "Fever, mild"
 }
 
+test "part of a name finds an activity to pick, and isn't counted as well" {
+  tab = open_tab("/")
+  tab.click("Change Fever in adults")
+  tab.type("Activities to count", "meet")
+  expect tab.texts(css("[role=option]"))
+    == ["Add “meet” as a new activity", "Mothers’ meeting", "Youth meeting"]
+  tab.click(css("[role=option]", text: "Youth meeting"))
+  tab.click("Save")
+  expect tab.texts(css(".editor td small"))[10] == "Fever + Youth meeting"
+}
+
 // Each is part of another, or could be taken for a list or for an activity's id.
 const known_names: List<Name> = ["Dry cough", "Cough", "Cough, wet", "Dose; first", "Dose 2"]
 const new_names: List<Name> = ["Dose", "Dry", "Cough, dry", "\"Dry\" cough", "1"]
