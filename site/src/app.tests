@@ -1,4 +1,7 @@
+import json
 import test_tabs { BrowserTab, css, open_tab }
+import ./rules/example { example }
+import ./rules/plan { Office, Plan }
 
 with test_tabs
 
@@ -72,6 +75,26 @@ test "work is replaced only after a question, and the keys undo that" {
   expect summary(tab).starts_with("0 totals")
   choose(tab, "Load the example")
   expect summary(tab).starts_with("13 totals")
+}
+
+// A browser can freeze a tab that's in the background, which then misses what other tabs save.
+fn miss_new_office(tab: BrowserTab) -> Plan {
+  var theirs = example
+  theirs.put_office(Office { id: 9, name: "Panchayat" })
+  tab.store(:local, "plan", json.encode(theirs), is_heard: false)
+  theirs
+}
+
+fn kept_plan(tab: BrowserTab) -> Plan {
+  json.decode<Plan>(tab.stored(:local, "plan") else panic("nothing was kept"))
+}
+
+test "Undo in a tab that was frozen doesn't erase what another tab did meanwhile" {
+  tab = open_tab("/")
+  tab.click("Delete Meetings held")
+  theirs = miss_new_office(tab)
+  tab.click("Undo")
+  expect kept_plan(tab) == theirs
 }
 
 test "a saved file opens in another browser" {
