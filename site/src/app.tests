@@ -97,6 +97,29 @@ test "Undo in a tab that was frozen doesn't erase what another tab did meanwhile
   expect kept_plan(tab) == theirs
 }
 
+test "no way of saving the plan loses unheard work, unless the person agrees to that" {
+  set_time_limit(120s)
+  tab = open_tab("/")
+
+  // This leaves the example showing, with a step to undo and a step to redo.
+  tab.click("Start my own")
+  choose(tab, "Load the example")
+  tab.click("Delete Meetings held")
+  tab.click("Undo")
+
+  theirs = miss_new_office(tab)
+  match each("Undo", "Redo", "ctrl+z", "ctrl+shift+z", "edit", "Start my own", "open") {
+    "ctrl+z" => tab.press("ctrl+z")
+    "ctrl+shift+z" => tab.press("ctrl+shift+z")
+    "edit" => tab.click("Delete Fever in adults")
+    "open" => open_file(tab, `{"format": "village-tally-plan", "plan": {}}`)
+    button => tab.click(button)
+  }
+
+  expect kept_plan(tab).offices == theirs.offices
+  expect summary(tab).contains("for 4 offices")
+}
+
 test "a saved file opens in another browser" {
   tab = open_tab("/")
   tab.click("Delete Fever in adults")
