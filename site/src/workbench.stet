@@ -29,9 +29,12 @@ pub fn lines_for(office: Id) -> List<Line> { @worked_out.lines_for(office) }
 // Ids are random, so that two tabs don't give the same one to different things.
 pub fn new_id() -> Id { Random.below(1 << 48) }
 
+// A tab that was frozen hasn't heard what the others saved, so this comes before any change.
+pub fn catch_up() { @saved.read_again() }
+
 // Makes one step that can be undone. If `make` fails, nothing changes.
 pub fn change<E>(make: fn(edit Plan) fails E) fails E {
-  @saved.read_again()
+  catch_up()
   var next = copy @plan
   make(edit next)
   if next == @plan { return }
@@ -40,11 +43,13 @@ pub fn change<E>(make: fn(edit Plan) fails E) fails E {
 }
 
 pub fn step_back() {
+  catch_up()
   var earlier = copy @plan
   if @history.undo(edit earlier) { @saved.set(earlier) }
 }
 
 pub fn step_forward() {
+  catch_up()
   var later = copy @plan
   if @history.redo(edit later) { @saved.set(later) }
 }

@@ -15,6 +15,7 @@ import ../workbench
 action switch_to(next: Plan) {
   skip if running
 
+  workbench.catch_up()
   has_work = workbench.plan != example and workbench.plan != blank and workbench.plan != next
   if has_work {
     is_sure = await dialog.confirm(
