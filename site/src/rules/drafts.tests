@@ -59,6 +59,16 @@ test "a name that would be printed just like another activity's is refused" {
   expect typed([name]).put_in(example, 100).total(50)?.activities == [23]
 }
 
+test "a name isn't made new by a straight apostrophe, or by what a paste brings with it" {
+  name = each("Mothers' meeting", "\u{200e}Mothers’ meeting", "Mothers’ meet\u{ad}ing")
+  expect ActivityDraft { id: 50, name }.put_in(example) fails Mistake { .. }
+  expect typed([name]).put_in(example, 100).total(50)?.activities == [24]
+}
+
+test "a name with nothing to see is no name" {
+  expect read_name("\u{200b}", "it") fails Mistake { message: "Give it a name." }
+}
+
 test "a name that was saved with a run of spaces is still found" {
   var plan = example
   expect plan.put_activity(Activity { id: 50, name: "Dry  cough" })

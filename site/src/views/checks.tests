@@ -55,3 +55,16 @@ test "a row that no total counts can be taken off, and a total brings it back" {
   expect tab.texts(css(".sheet h4")).last() == "Strip of iron tablets"
   expect tab.is_visible("Checks 2")
 }
+
+test "a saved plan that has two rows which look alike opens, and the checks say so" {
+  tab = open_tab("/")
+  tab.click("Delete ORS for young babies")
+  tab.click("Delete Pregnant women reached")
+  kept = tab.stored(:local, "plan") else panic("nothing was kept")
+  twin = each("Mothers’  meeting", "Mothers' meeting")
+  tab.store(:local, "plan", kept.replace("Youth meeting", twin))
+  tab.reload()
+  tab.click(css(".editor [role=tab]:nth-child(4)"))
+  expect tab.count(css(".finding")) == 2
+  expect tab.count(css(".alert.success")) == 0
+}
