@@ -69,6 +69,57 @@ test "a name with nothing to see is no name" {
   expect read_name("\u{200b}", "it") fails Mistake { message: "Give it a name." }
 }
 
+fn is_refused_beside(first: Str, second: Str) -> Bool {
+  plan = ActivityDraft { id: 1, name: first }.put_in(Plan()) catch _ { panic("it's the only name") }
+  _ = ActivityDraft { id: 2, name: second }.put_in(plan) catch _ { return true }
+  false
+}
+
+fn characters_with(property: Str) -> List<Char> {
+  ranges = unicode.property_ranges(property) else panic("no such property")
+  var found = List<Char>()
+  for range in ranges.chunks(2) {
+    for code in range[0]..=range[1] { found.push(Char.of(code) else continue) }
+  }
+
+  found
+}
+
+test "no character that prints nothing makes a name, or makes it a new one" {
+  for unseen in characters_with("Default_Ignorable_Code_Point") {
+    expect read_name("{unseen} {unseen}", "it") fails Mistake { .. }
+    for name in ["{unseen}Dry cough", "Dr{unseen}y cough", "Dry {unseen} cough {unseen}"] {
+      expect is_refused_beside("Dry cough", name)
+    }
+  }
+}
+
+test "names are the same just if a worker would read them alike" {
+  // Keyboards and word processors swap the signs in each group for one another.
+  groups = [
+    characters_with("White_Space"),
+    "'‘’ʼ`´′".chars.list(),
+    "\"“”\u{2033}".chars.list(),
+    "-‐‑‒–—−".chars.list(),
+    ['+'],
+    ['<'],
+    ['1'],
+    ['2'],
+    ['ा'],
+    ['ि'],
+  ]
+
+  for group in groups {
+    for other_group in groups {
+      for one in group {
+        for other in other_group {
+          expect is_refused_beside("क{one}म", "क{other}म") == (group == other_group)
+        }
+      }
+    }
+  }
+}
+
 test "a name that was saved with a run of spaces is still found" {
   var plan = example
   expect plan.put_activity(Activity { id: 50, name: "Dry  cough" })
