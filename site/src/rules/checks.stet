@@ -1,4 +1,5 @@
 // What's missing from a plan or wasted in it, and the changes that mend that.
+import ./names
 import ./obstacles { Obstacle, are_the_reasons, is_obtainable }
 import ./people { Ages }
 import ./plan { Activity, Block, Office, Plan, Total }
@@ -6,9 +7,16 @@ import ./tally { Line, Tally }
 
 pub data Flag { total: Total, obstacles: List<Obstacle> }
 
-pub data Findings { flags: List<Flag>, idle_offices: List<Office>, unused_rows: List<Activity> }
+pub data Findings {
+  flags: List<Flag>,
+  idle_offices: List<Office>,
+  unused_rows: List<Activity>,
+  look_alike_rows: List<Activity>,
+}
 
-pub fn Findings.size(self) -> Int { @flags.size + @idle_offices.size + @unused_rows.size }
+pub fn Findings.size(self) -> Int {
+  @flags.size + @idle_offices.size + @unused_rows.size + @look_alike_rows.size
+}
 
 fn flag_of(line: Line) -> Flag? {
   match line.answer {
@@ -36,7 +44,15 @@ pub fn findings(plan: Plan, worked_out: Tally) -> Findings {
       office => not plan.totals.any(total => total.office == office.id)
     ),
     unused_rows: tally.rows(plan).filter(row => plan.totals_counting(row.id).is_empty()),
+    look_alike_rows: look_alikes(tally.rows(plan)),
   }
+}
+
+// The forms refuse such rows, but a plan that was saved earlier may have them.
+fn look_alikes(rows: [Activity]) -> List<Activity> {
+  var counts = Map<Text, Int>()
+  for row in rows { counts.get_or_insert(names.key(row.name), 0) += 1 }
+  rows.filter(row => counts.get(names.key(row.name)) != 1)
 }
 
 // The checks list just the totals that can't be obtained, each with all of its reasons.

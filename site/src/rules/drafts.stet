@@ -1,5 +1,5 @@
 // What's typed in the forms, and the checks that it passes on its way into the plan.
-import unicode
+import ./names { as_printed, look_alike }
 import ./people { Group, Sexes, all_ages }
 import ./plan {
   Activity, Counting, Estimate, Id, Marks, Name, Plan, Total, Workload, longest_name, most_marks,
@@ -8,19 +8,12 @@ import ./wording
 
 pub data Mistake { message: Text }
 
-// A run of spaces is printed as one, so it mustn't make two names differ.
-fn as_printed(name: Str) -> Text { unicode.words(name).join(" ") }
-
 // `what` finishes the sentence "Give … a name", as in "the total".
 pub fn read_name(typed: Str, what: Str) -> Name {
   name = as_printed(typed)
-  if name.is_empty() { fail Mistake { message: "Give {what} a name." } }
+  if names.is_blank(name) { fail Mistake { message: "Give {what} a name." } }
   Name.of(name)
     else fail Mistake { message: "Shorten the name of {what} to {longest_name} letters." }
-}
-
-pub fn is_same_name(one: Str, other: Str) -> Bool {
-  unicode.name_key(one) == unicode.name_key(other)
 }
 
 pub data GroupDraft { ages: Text = "", sexes: Sexes = :everyone }
@@ -45,10 +38,9 @@ pub data Choice { id: Id?, name: Text }
 
 // The activity whose whole name this is, or else a new one.
 pub fn Choice.named(plan: Plan, typed: Str) -> Choice {
-  name = as_printed(typed)
-  match plan.activities.first_where(it => is_same_name(as_printed(it.name), name)) {
+  match plan.activities.first_where(it => look_alike(it.name, typed)) {
     some(known) => Choice { id: known.id, name: known.name }
-    none => Choice { id: none, name }
+    none => Choice { id: none, name: as_printed(typed) }
   }
 }
 
@@ -78,7 +70,7 @@ pub fn TotalDraft.of(plan: Plan, total: Total) -> TotalDraft {
 // The draft with one more activity, unless that's blank or has been chosen already.
 pub fn TotalDraft.with_typed(self, plan: Plan, typed: Str) -> TotalDraft {
   choice = Choice.named(plan, typed)
-  if choice.name.is_empty() or @activities.any(it => is_same_name(it.name, choice.name)) {
+  if names.is_blank(typed) or @activities.any(it => look_alike(it.name, choice.name)) {
     return self
   }
 
@@ -148,9 +140,7 @@ fn find_or_add(edit plan: Plan, choice: Choice, new_id: Id) -> Id {
 
 // Two rows with one name would leave the worker two boxes for the same thing.
 fn put_named(edit plan: Plan, activity: Activity) {
-  is_taken = plan.activities.any(
-    it => it.id != activity.id and is_same_name(as_printed(it.name), activity.name)
-  )
+  is_taken = plan.activities.any(it => it.id != activity.id and look_alike(it.name, activity.name))
   if is_taken or not plan.put_activity(activity) {
     fail Mistake { message: "There’s already an activity called “{activity.name}”." }
   }

@@ -1,11 +1,12 @@
+import unicode
 import ./example { example }
 
-fn typed(names: [Str]) -> TotalDraft {
+fn typed(activities: [Str]) -> TotalDraft {
   TotalDraft {
     id: 50,
     office: 1,
     name: " Coughs ",
-    activities: names.map(name => Choice { id: none, name }),
+    activities: activities.map(name => Choice { id: none, name }),
   }
 }
 

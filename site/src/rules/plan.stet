@@ -9,8 +9,8 @@ pub const longest_name = 70
 
 pub type Name = Text where 1 <= it.char_count() <= longest_name
 
-// A plan's claim can't use `unicode.name_key`, which isn't proved to return. So an accent that's
-// typed in two ways is left to `drafts.is_same_name`.
+// A plan's claim can't use `unicode.name_key`, which isn't proved to return. So other ways for
+// names to look alike are left to `names.look_alike`.
 pub fn is_spelled_alike(one: Str, other: Str) -> Bool {
   unicode.equals_no_case(unicode.trim(one), unicode.trim(other))
 }

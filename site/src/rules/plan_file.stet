@@ -1,6 +1,6 @@
 // A plan as a file, to keep or to pass to another coordinator.
 import json { Json }
-import ./drafts { is_same_name }
+import unicode
 import ./plan { Plan }
 
 const format_name = "village-tally-plan"
@@ -22,6 +22,8 @@ pub fn read_kept(text: Str) -> Plan? {
   if repeats_a_name(kept) { none } else { kept }
 }
 
+// The forms once let in names that only look alike, so a plan with those opens, and the checks
+// report them.
 fn repeats_a_name(plan: Plan) -> Bool {
-  plan.activities.any(one => plan.activities.count(other => is_same_name(one.name, other.name)) > 1)
+  Set.of(plan.activities.map(it => unicode.name_key(it.name))).size < plan.activities.size
 }

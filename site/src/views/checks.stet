@@ -2,6 +2,7 @@
 import icons { Icon }
 import ../rules/advice
 import ../rules/checks { Flag }
+import ../rules/drafts { ActivityDraft }
 import ../rules/obstacles { Obstacle }
 import ../rules/plan { Id, Total }
 import ../rules/wording
@@ -26,6 +27,14 @@ pub view Checks() {
     <p class="alert success">"Nothing is missing, and no row is wasted. It’s ready to print."</p>
   }
   for flag in @found.flags key flag.total.id { <Flagged flag={flag}/> }
+  for row in @found.look_alike_rows {
+    <div class="group-card finding">
+      <p>"“{row.name}” looks like another row, so a mark could go in either."</p>
+      <button class="small" on.click={forms.open(:activity(ActivityDraft.of(row)))}>
+        "Rename it"
+      </button>
+    </div>
+  }
   for office in @found.idle_offices {
     <div class="group-card finding">
       <p>"“{office.name}” has no totals yet."</p>

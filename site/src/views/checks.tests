@@ -64,7 +64,11 @@ test "a saved plan that has two rows which look alike opens, and the checks say 
   twin = each("Mothers’  meeting", "Mothers' meeting")
   tab.store(:local, "plan", kept.replace("Youth meeting", twin))
   tab.reload()
-  tab.click(css(".editor [role=tab]:nth-child(4)"))
+  tab.click("Checks 2")
   expect tab.count(css(".finding")) == 2
   expect tab.count(css(".alert.success")) == 0
+  tab.click(css(".finding:last-child button"))
+  tab.type("Name on the sheet", "Youth meeting")
+  tab.click("Save")
+  expect tab.count(css(".alert.success")) == 1
 }

@@ -3,6 +3,7 @@ import text_search
 import widgets/combobox { Option }
 import ../rules/advice
 import ../rules/drafts { Choice, TotalDraft }
+import ../rules/names
 import ../rules/plan { Id, Plan }
 import ../rules/tally
 import ../workbench
@@ -73,7 +74,7 @@ view ActivitiesField(edit draft: TotalDraft, edit typed: Text) {
   live others = workbench.plan.activities
     .filter(activity => activity.id != @named.id and text_search.contains(activity.name, @typed))
     .map(activity => option_of(Choice { id: activity.id, name: activity.name }))
-  live options = if @named.name.is_empty() {
+  live options = if names.is_blank(@typed) {
     @others
   } else {
     [Option { value: as_typed, label: @named.name }] + @others
