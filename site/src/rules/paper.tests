@@ -73,3 +73,9 @@ test "the edition changes when a name passes to another activity, or to another 
   expect for_boys.put_total(Total { ..iron, group: Group { ..iron.group, sexes: :only(:male) } })
   expect edition_of(for_boys) != edition_of(example)
 }
+
+test "the edition changes when a mark comes to stand for something else" {
+  var plan = example
+  plan.put_block(Block { ..try example.block(13), kind: :visits })
+  expect edition_of(plan) != edition_of(example)
+}
