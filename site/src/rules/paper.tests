@@ -1,6 +1,6 @@
 import ./example { example }
 import ./people { Group }
-import ./plan { Estimate, Marks, Percent, Total }
+import ./plan { Estimate, Kind, Marks, Name, Percent, Total }
 
 fn pages_of(plan: Plan) -> List<List<Row>> { pages(plan, tally.boxes(plan)) }
 
@@ -78,4 +78,67 @@ test "the edition changes when a mark comes to stand for something else" {
   var plan = example
   plan.put_block(Block { ..try example.block(13), kind: :visits })
   expect edition_of(plan) != edition_of(example)
+}
+
+type Pick = Int where 0 <= it < 100
+
+type Edit =
+  | rename_block(Pick, Name)
+  | change_kind(Pick, Kind)
+  | shift_block(Pick)
+  | rename_activity(Pick, Name)
+  | move_activity(Pick, block: Pick, before: Pick)
+  | expect_marks(Pick, Marks)
+  | regroup_total(Pick, Group)
+  | change_spare_room(Percent)
+
+fn picked<T: Copy>(items: [T], pick: Pick) -> T { items[pick % items.size] }
+
+fn edited(plan: Plan, change: Edit) -> Plan {
+  var next = plan
+  match change {
+    :rename_block(pick, name) => next.put_block(Block { ..picked(plan.blocks, pick), name })
+    :change_kind(pick, kind) => next.put_block(Block { ..picked(plan.blocks, pick), kind })
+    :shift_block(pick) => next.shift_block(picked(plan.blocks, pick).id, 1)
+    :rename_activity(pick, name) =>
+      _ = next.put_activity(Activity { ..picked(plan.activities, pick), name })
+    :move_activity(pick, block, before) => next.move_activity(
+      picked(plan.activities, pick).id,
+      picked(plan.blocks, block).id,
+      before: picked(plan.activities, before).id,
+    )
+    :expect_marks(pick, marks) => _ = next.put_activity(Activity {
+      ..picked(plan.activities, pick),
+      workload: [Estimate { marks }],
+    })
+    :regroup_total(pick, group) => _ = next.put_total(Total { ..picked(plan.totals, pick), group })
+    :change_spare_room(percent) => next.spare_room = percent
+  }
+
+  next
+}
+
+// All that the paper tells a worker about which marks go in a box.
+data Meaning { heading: Text, kind: Kind, row: Text, group: Group, name: Text }
+
+fn meanings_on_paper(plan: Plan) -> List<Meaning> {
+  pages_of(plan).flat_map(page => page).flat_map(row => row.strip.slots.map(slot => Meaning {
+    heading: row.block.name,
+    kind: row.block.kind,
+    row: row.activity.name,
+    group: slot.need.box.group,
+    name: slot.need.box.name,
+  }))
+}
+
+test "an edit changes the edition just if the paper then says something else of a box" (
+  edits: List<Edit>,
+) {
+  var plan = example
+  for change in edits {
+    next = edited(plan, change)
+    expect (edition_of(next) == edition_of(plan))
+      == (meanings_on_paper(next) == meanings_on_paper(plan))
+    plan = next
+  }
 }
