@@ -19,7 +19,7 @@ pub live is_unreadable = @saved.is_unreadable
 pub live worked_out = tally.tally(@plan)
 pub live findings = checks.findings(@plan, @worked_out)
 pub live pages = paper.pages(@plan, @worked_out.boxes)
-pub live edition = paper.edition(@plan, @worked_out.boxes)
+pub live edition = paper.edition(@pages)
 
 pub live can_undo = @history.can_undo()
 pub live can_redo = @history.can_redo()

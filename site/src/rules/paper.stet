@@ -174,9 +174,13 @@ pub proof fn paper_keeps_the_rules(plan: Plan) {
 
 // A short code that's printed on both the sheet and the guide. It changes when a box's name comes
 // to mean something else, so that nobody adds up last month's sheet by this month's guide.
-pub fn edition(plan: Plan, boxes: [TallyBox]) -> Text {
-  meanings = boxes.map(
-    box => "{box.name} {plan.activity(box.activity)?.name else ""} {wording.group_label(box.group)}"
-  )
+pub fn edition(laid_out: [List<Row>]) -> Text {
+  meanings = laid_out
+    .flat_map(page => page)
+    .flat_map(row => row.strip.slots.map(slot => meaning(row, slot.need.box)))
   (Int(crc.crc32(0, meanings.join("\n"))) % 1_000_000).zero_pad(6)
+}
+
+fn meaning(row: Row, box: TallyBox) -> Text {
+  "{box.name}\t{row.block.name}\t{row.block.kind.name}\t{row.activity.name}\t{wording.group_label(box.group)}"
 }

@@ -4,7 +4,7 @@ import ./plan { Estimate, Kind, Marks, Name, Percent, Total }
 
 fn pages_of(plan: Plan) -> List<List<Row>> { pages(plan, tally.boxes(plan)) }
 
-fn edition_of(plan: Plan) -> Text { edition(plan, tally.boxes(plan)) }
+fn edition_of(plan: Plan) -> Text { edition(pages_of(plan)) }
 
 fn with_fevers(marks: Marks) -> Plan {
   var plan = example
@@ -92,6 +92,9 @@ type Edit =
   | regroup_total(Pick, Group)
   | change_spare_room(Percent)
 
+// Two editions agree by chance once in a million, so the test keeps well short of that many.
+type Edits = List<Edit> where it.size <= 4
+
 fn picked<T: Copy>(items: [T], pick: Pick) -> T { items[pick % items.size] }
 
 fn edited(plan: Plan, change: Edit) -> Plan {
@@ -132,7 +135,7 @@ fn meanings_on_paper(plan: Plan) -> List<Meaning> {
 }
 
 test "an edit changes the edition just if the paper then says something else of a box" (
-  edits: List<Edit>,
+  edits: Edits,
 ) {
   var plan = example
   for change in edits {
