@@ -38,6 +38,7 @@ PLAN = {
 
 MARGIN = 10
 BLANK_HEIGHT = 7
+PRACTICE_NOTE = "Practice only, with made-up numbers"
 
 
 def texts(page):
@@ -112,9 +113,14 @@ with Browser() as browser:
     browser.click("Adding-up guide")
     browser.wait_for(".guide")
     guide = browser.print()
+    browser.click("Practice")
+    browser.click("Make up a whole month")
+    browser.wait_for(".results")
+    worked_guide = browser.print()
 
 edition = re.match(r"Edition \d{6}", texts(sheet[0])[-1])[0]
 check_paper(sheet)
 check_paper(guide)
 check_sheet(sheet, previewed, edition)
 check_guide(guide, edition)
+assert PRACTICE_NOTE in texts(worked_guide[1]), "page 2 of a worked guide looks like a real one"
