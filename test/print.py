@@ -94,6 +94,13 @@ def check_guide(pages, edition):
         assert len(line["pages"]) == (2 if line["name"] == "Longer than a page" else 1), line
 
 
+def check_figures(pages, are_made_up):
+    """Any page with numbers filled in says that they're made up, and no other page does."""
+    for number, page in enumerate(pages, 1):
+        assert any(text.isdigit() for text in texts(page)) == are_made_up, f"page {number}'s figures"
+        assert (PRACTICE_NOTE in texts(page)) == are_made_up, f"page {number}'s note on practice"
+
+
 def reading_order(names):
     # A total's name is read before a sum that starts beside it, though that's a little higher.
     return lambda piece: (round(piece.y - (5 if piece.text in names else 0), 1), piece.x)
@@ -117,10 +124,16 @@ with Browser() as browser:
     browser.click("Make up a whole month")
     browser.wait_for(".results")
     worked_guide = browser.print()
+    browser.click("Tally sheet")
+    browser.wait_for(".sheet")
+    worked_sheet = browser.print()
 
 edition = re.match(r"Edition \d{6}", texts(sheet[0])[-1])[0]
 check_paper(sheet)
 check_paper(guide)
 check_sheet(sheet, previewed, edition)
 check_guide(guide, edition)
-assert PRACTICE_NOTE in texts(worked_guide[1]), "page 2 of a worked guide looks like a real one"
+check_figures(sheet + guide, are_made_up=False)
+check_figures(worked_sheet + worked_guide, are_made_up=True)
+check_paper(worked_guide)
+check_guide(worked_guide, edition)
