@@ -7,12 +7,14 @@ pub view Blank(number: Int?, ...span) {
   </span>
 }
 
-// A worked example says so, lest it be handed in as a real month.
+// Each page of a worked example says so, lest it be handed in as a real month.
+pub view PracticeNote() {
+  if rehearsal.is_shown { <i>"Practice only, with made-up numbers"</i> }
+}
+
 pub view WhereAndWhen() {
   <div class="lines">
-    <span>
-      "Village" if rehearsal.is_shown { <i>"Practice only, with made-up numbers"</i> }
-    </span>
+    <span>"Village" <PracticeNote/></span>
     <span>"Month"</span>
   </div>
 }

@@ -20,7 +20,7 @@ section { display: table; table-layout: fixed; width: 100% }
   border-bottom: 2px solid var(--ink);
 }
 
-.office h3 { font-size: calc(4.2 * var(--mm)) }
+.office h3 { flex: 1; font-size: calc(4.2 * var(--mm)) }
 .office span { flex: none; font-size: calc(2.8 * var(--mm)) }
 
 .line {

@@ -5,7 +5,7 @@ import ../rules/plan { Office }
 import ../rules/tally { Line, TallyBox }
 import ../rules/wording
 import ../workbench
-import ./blanks { Blank, WhereAndWhen }
+import ./blanks { Blank, PracticeNote, WhereAndWhen }
 
 pub view Guide() {
   <article class="paper guide" aria-label="Adding-up guide">
@@ -28,7 +28,11 @@ view Report(office: Office) {
   if not @lines.is_empty() {
     <section>
       <div class="on-each-page">
-        <div class="office"><h3>{office.name}</h3><span>"Edition {workbench.edition}"</span></div>
+        <div class="office">
+          <h3>{office.name}</h3>
+          <PracticeNote/>
+          <span>"Edition {workbench.edition}"</span>
+        </div>
       </div>
       for line in @lines key line.total.id { <GuideLine line={line}/> }
     </section>
