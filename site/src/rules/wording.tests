@@ -26,6 +26,10 @@ test "what can't be read for certain is refused" {
   ) fails Misread.unknown
 }
 
+test "a range that starts in months doesn't slip into years" {
+  expect read_ages(each("6 months to 59", "6m-11", "6 months to under 24")) fails _
+}
+
 test "ranges are worded with both ends included" {
   expect ages_label(months(0, 12)) == "Under 1 year"
   expect ages_label(months(6, 12)) == "6–11 months"
