@@ -30,6 +30,29 @@ test "a range that starts in months doesn't slip into years" {
   expect read_ages(each("6 months to 59", "6m-11", "6 months to under 24")) fails _
 }
 
+// A number that has no unit may be meant in the other number's, or else it's in years.
+test "a range is read only in the units that it was written in" {
+  units = ["", "months", "years"]
+  (first_unit, last_unit) = (units[each(0..3)], units[each(0..3)])
+  is_under = each(false, true)
+  for first in 0..30 {
+    for last in 0..70 {
+      typed = "{first} {first_unit} to {if is_under { "under" } else { "" }} {last} {last_unit}"
+      from =
+        (try span_of("{first}", [first_unit, last_unit].first_where(it => it != "") else "years")).0
+      end = try span_of("{last}", [last_unit, first_unit].first_where(it => it != "") else "years")
+      until = if is_under { end.0 } else { end.1 }
+
+      // "6 months to 5" is meant in years, and "6 months to 59" in months.
+      if from >= until or (first_unit, last_unit) == ("months", "") {
+        expect read_ages(typed) fails _
+      } else {
+        expect read_ages(typed) == months(from, until)
+      }
+    }
+  }
+}
+
 test "ranges are worded with both ends included" {
   expect ages_label(months(0, 12)) == "Under 1 year"
   expect ages_label(months(6, 12)) == "6–11 months"
