@@ -65,6 +65,7 @@ pub fn group_label(group: Group) -> Text {
 pub table Misread | advice: Str {
   unknown         | "Write it like “under 5”, “6–59 months”, “10–19 years” or “60+”."
   ambiguous       | "That could be read two ways. Write it like “under 5”, “0–5” or “5+”."
+  no_last_unit    | "Say if the second age is in months or years, like “6 months–4 years”."
   too_fine        | "Ages go by whole months. For newborns, write “under 1 month”."
   backward        | "Nobody is in that range. Put the younger age first."
   too_old         | "That’s too old. For no upper limit, write it like “60+”."
@@ -139,6 +140,9 @@ pub fn read_ages(typed: Str) -> Ages {
 fn read_range(first: Str, last: Str) -> Ages {
   start = read_amount(first)
   end = read_amount(last.strip_prefix("<") else last)
+
+  // "6 months to 5" is meant in years, and "6 months to 59" in months.
+  if start.unit == 1 and end.unit is none { fail Misread.no_last_unit }
   until = if last.starts_with("<") { end.months() } else { end.months_after() }
   between(start.months(usual_unit: end.unit else 12), until)
 }
