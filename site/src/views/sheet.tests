@@ -14,6 +14,14 @@ test "the sheet shows each box's name with the people that it's for" {
   expect tab.texts(css(".sheet .who span")) == ["Female", "Male / other"]
 }
 
+test "a block that knows only whole years has no box that asks for months" {
+  tab = open_tab("/")
+  tab.click("Change ORS for young babies")
+  tab.type("Ages", "1 year")
+  tab.click("Save")
+  expect tab.texts(css(".sheet .who b"))[14..17] == ["Under 1 year", "1 year", "2+ years"]
+}
+
 test "in print, a square is 8 mm and the boxes end above the footer" {
   tab = open_tab("/")
   tab.set_printing(true)
