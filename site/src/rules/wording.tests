@@ -98,6 +98,16 @@ test "every label that a box can have tells a worker just whom it's for" {
   }
 }
 
+// The proofs give a block that knows only years no other ranges than these.
+test "a range of whole years is never worded in months" {
+  for from in 0..no_limit by 12 {
+    for until in from + 12..=no_limit by 12 {
+      label = ages_label(months(from, until))
+      expect not label.contains("month")
+    }
+  }
+}
+
 test "a label names just the sexes that its box is for" (sexes: Sexes, sex: Sex) {
   words = sexes_label(sexes).lower_ascii()
   expect sexes.has(sex) == (words == "any sex" or words.split(' ').list().has(sex.name))
