@@ -26,7 +26,7 @@ pub fn ages_label(ages: Ages) -> Text {
   }
 
   if until == from + 1 { return months_label(from) }
-  if until % 12 != 0 or until <= 24 { return "{from}–{until - 1} months" }
+  if until % 12 != 0 { return "{from}–{until - 1} months" }
   if from % 12 != 0 {
     return if until <= 72 {
       "{from}–{until - 1} months"

@@ -56,7 +56,7 @@ test "a range is read only in the units that it was written in" {
 test "ranges are worded with both ends included" {
   expect ages_label(months(0, 12)) == "Under 1 year"
   expect ages_label(months(6, 12)) == "6–11 months"
-  expect ages_label(months(12, 24)) == "12–23 months"
+  expect ages_label(months(12, 24)) == "1 year"
   expect ages_label(months(12, 60)) == "1–4 years"
   expect ages_label(months(60, 72)) == "5 years"
   expect ages_label(months(6, 180)) == "6 months–14 years"
