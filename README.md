@@ -10,17 +10,25 @@ It has no server. The plan is kept in the browser, and can be saved to a file. I
     stet test --scripts # also prints to PDF and reads that back, which needs Python 3
     stet release        # writes the site to site/dist
 
+## Open questions for the owner
+
+- **Can one visit be for two activities?** Nothing checks that activities don't overlap. A child with both fever and diarrhoea gets one mark and is missed by the other row's totals, or gets two and is counted twice in a total of both, such as the example's "Sick infant visits". The form for an activity says to avoid that. The alternative is a row for each combination.
+- **Should ages be cut separately for each sex?** Totals for females of 10–19 and 20–49 also give two "Male / other" boxes, where one would do. Joining them would save boxes, but a row would no longer read as one run of ages.
+- **May a total add unlike things?** Visits plus packets is accepted, and called exact. The checks could warn of it.
+- **Should the guide have an edition of its own?** The edition follows the boxes. If a total is corrected and no box changes, the old guide has the same number as the new one.
+- **Do names in Indian scripts fit?** None has been measured, for lack of fonts, so look at the preview. A row's name made of several very wide words, such as "WWWWW WWWWW …", spills from its place. Sizing a row by its name would cost paper.
+
 ## Using it
 
 It opens with a made-up example. Change that, or press **Start my own**.
 
-1. **Totals.** Add each office, and the totals on its form. Type ages as the form does: `under 5`, `6-59 months`, `10-19`, `60+`. The page says exactly whom that takes in, and what it does to the sheet.
+1. **Totals.** Add each office, and the totals on its form. Enter takes an activity's name just as it's typed, and longer names can be picked from the list. Type ages as the form does: `under 5`, `6-59 months`, `10-19`, `60+`. The page says exactly whom that takes in, and what it does to the sheet.
 2. **Blocks.** Drag activities into blocks for visits, meetings and supplies. Say what the worker knows in each block, and how many marks to expect.
 3. **Age bands** shows which total needs each cut.
-4. **Checks** lists the totals that can't be obtained, with the reason and any remedy, and the rows that no total uses.
-5. **Practice** puts made-up marks on the sheet and fills in the guide. Printed from there, they're a worked example.
+4. **Checks** lists the totals that can't be obtained, with the reason and any remedy, the rows that no total uses, and any rows that look alike.
+5. **Practice** puts made-up marks on the sheet and fills in the guide. Printed from there, they're a worked example, and each page says so.
 
-Print the sheet and the guide on A4. Every page of both carries an edition number that's worked out from what the boxes mean, so that a worker can tell when her guide is for another sheet.
+Print the sheet and the guide on A4. Every page of both carries an edition number that's worked out from what the boxes mean (their headings, rows and labels, and what a mark stands for), so that a worker can tell when her guide is for another sheet.
 
 ## The rules that it keeps
 
@@ -29,40 +37,40 @@ These are **proved** for every plan, in site/src/rules.
 - **One box.** For each activity on the sheet, a person of any age and sex belongs in exactly one box. That's so across the whole sheet, and so within each block. (`tally.boxes`)
 - **Exact or flagged.** Every total gets one line, under its own office. It's either a list of the sheet's boxes that hold each thing it counts once and nothing else, or it's flagged. However the month goes, the marks in such boxes add up to the true count. (`tally.tally`, `tally.each_total_is_listed_once`, `tally.marks_add_up`)
 - **One name, one box.** No two boxes have the same name, and each box in a sum is on the paper. (`tally.boxes`, `paper.paper_keeps_the_rules`)
-- **No false flags.** A total is flagged just when it wants different people, or counts an activity that's off the sheet, or separates two people whom the worker can't tell apart in that block. Each reason that's found is true, and no true one is left out. The checks list just the flagged totals, the offices with no totals and the rows that no total counts. (`obstacles.obstacles`, `checks.flags_are_complete`, `checks.findings`)
+- **No false flags.** A total is flagged just when it wants different people, or counts an activity that's off the sheet, or separates two people whom the worker can't tell apart in that block. Each reason that's found is true, and no true one is left out. The checks list each flagged total, each office with no totals and each row that no total counts, and none of those wrongly. (`obstacles.obstacles`, `checks.flags_are_complete`, `checks.findings`)
 - **No needless cut.** An activity's ages are split at the edges of the obtainable totals that count it, and nowhere else. No other set of bands covers every age and serves those totals with fewer. Two people of one age have different boxes only if such a total counts one of them and not the other. (`tally.boxes`, `tally.no_fewer_bands_serve`)
-- **No guessing.** No box turns on months, years or sex where its block says that the worker doesn't know them. (`tally.boxes`)
+- **No guessing.** No box turns on months, years or sex where its block says that the worker doesn't know them. That its label doesn't ask for them is only tested. (`tally.boxes`)
 - **On paper.** Each box is laid out once, in its own activity's row, under its own block's heading on the same page. No strip is wider than the page, and no page is empty or overfull. (`paper.pages`, `strips.Strip`)
 - **Room.** A box has squares for the marks that it's expected to get, and the spare room. Between them, an activity's boxes expect at least all of its marks, and a box that takes in all of an estimate's people expects all of that estimate. (`paper.pages`, `sizing.no_mark_is_lost`, `sizing.expected_marks`)
 - **No panic.** Working out the boxes, sums and pages never panics, short of running out of memory or stack. (`tally.tally`, `paper.pages`)
 - **Nothing dangles.** No edit leaves a total without its office or one of its activities, or gives two activities names that differ only in case or in spaces at their ends. (`plan.Plan`)
 - **An edit changes only what it's for.** Adding, changing, moving or deleting something leaves the rest of the plan as it was, except that an office takes its own totals with it, and a block leaves its activities off the sheet. That goes for saving the forms for a total and an activity too, so long as the random id of a new activity isn't in use. (`plan.Plan`'s methods, `drafts.TotalDraft.put_in`, `drafts.ActivityDraft.put_in`)
 
-The proofs stop at the values that those functions return. They know a box by its ages and sexes, and not by the words on it, and a page by the millimetres in `paper` and `strips`, and not by the style sheets. No proof covers which edit a button makes, or how the page passes the plan to these functions and draws their answers.
+The proofs stop at the values that those functions return. They know a box by its ages and sexes, and not by the words on it, and a page by the millimetres in `paper` and `strips`, and not by the style sheets. No proof covers which edit a button makes, which activities a form puts in a total, or how the page passes the plan to these functions and draws their answers.
 
 These are **checked as the page runs**.
 
 - A file, and the plan that the browser kept, have to meet the rules under "Nothing dangles", or they aren't opened.
-- Those two and the forms also refuse two activities whose names differ only in how an accent or a dot was typed. The forms refuse names that differ only in the spaces inside them too, but a saved plan that has such a pair is still opened.
+- Those two and the forms also refuse two activities whose names differ only in how an accent or a dot was typed.
+- The forms refuse names that differ only in their spaces, in invisible characters or in the kind of quote or dash. A saved plan that has such a pair is still opened, and the checks list both rows. Two spellings of a word, such as "Diarrhea" and "Diarrhoea", are two activities.
 
 These are **only tested**.
 
 - That a label says whom its box is for. Every range of ages that a box can have is read back, by a reader that shares nothing with the page's.
-- Reading typed ages, that the forms accept what's valid, and the wording of the reasons.
+- Reading typed ages and names, that a total counts just the activities that were typed, that the forms accept what's valid, and the wording of the reasons.
 - The edition number. It has six digits, so about one change in a million would leave it the same.
 - That an estimate which spans several boxes is shared among them by their ages and sexes, with little to spare.
 - The remedies, the diagram of bands, the practice month and Undo.
+- That a tab doesn't undo another's work, even if it was frozen while that was done. If two tabs save the same total, activity or block, the later one wins.
 - All that the page draws and saves. Page tests read it back, and compare each printed page with its layout.
-- That words fit on paper, in a font of Arial's widths. Every shape of label is measured in its narrowest box. Names are measured by long samples in capitals, so a row's name made of several very wide words could still spill, and no Indian script has been measured.
-- Page breaks. test/print.py prints a large plan to PDF. The sheet has to break as its preview does. In the guide, each page has to name its office and edition, and a sum may be split only if it's longer than a page.
-
-Nothing checks that the activities themselves don't overlap. If one visit could be marked as both "Fever" and "Diarrhoea", the worker has to choose one, or a total of the two counts it twice. The form for an activity says to avoid that.
+- That words fit on paper, in a font of Arial's widths. Every shape of label is measured in its narrowest box. Names are measured only by long samples in English capitals.
+- Page breaks. test/print.py prints a large plan to PDF. The sheet has to break as its preview does. In the guide, each page has to name its office and edition, and a sum may be split only if it's longer than a page. Each page with practice figures has to say that they're made up.
 
 ## Choices that the brief left open
 
 - Each activity has its own bands, so a cut that only diarrhoea needs doesn't split fever. A band is an unbroken run of ages, and is cut for every sex alike. So it's the bands that are fewest, and then the boxes in each band.
 - A total that's impossible splits nothing.
-- Ages are in completed months, and a range includes both ends: "10–19 years" lasts until the 20th birthday. Days and weeks are refused, so a 42-day newborn period needs an activity of its own. So are "up to 5" and "above 60", which can be read two ways.
+- Ages are in completed months, and a range includes both ends: "10–19 years" lasts until the 20th birthday. Days and weeks are refused, so a 42-day newborn period needs an activity of its own. So are "up to 5", "above 60" and "6 months to 5", which can be read two ways.
 - A total can ask for a sex too, and then only the bands that it takes in are split. There's always a box for people who are neither female nor male.
 - Marks have no names, so a count of different people is always flagged.
 - An activity can expect up to 1,000 marks a month, which fills a page with the most spare room. A name can have up to 70 characters, in any script, and a run of spaces in it becomes one. The page's own words are in English.
