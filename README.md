@@ -10,14 +10,6 @@ It has no server. The plan is kept in the browser, and can be saved to a file. I
     stet test --scripts # also prints to PDF and reads that back, which needs Python 3
     stet release        # writes the site to site/dist
 
-## Open questions for the owner
-
-- **Can one visit be for two activities?** Nothing checks that activities don't overlap. A child with both fever and diarrhoea gets one mark and is missed by the other row's totals, or gets two and is counted twice in a total of both, such as the example's "Sick infant visits". The form for an activity says to avoid that. The alternative is a row for each combination.
-- **Should ages be cut separately for each sex?** Totals for females of 10–19 and 20–49 also give two "Male / other" boxes, where one would do. Joining them would save boxes, but a row would no longer read as one run of ages.
-- **May a total add unlike things?** Visits plus packets is accepted, and called exact. The checks could warn of it.
-- **Should the guide have an edition of its own?** The edition follows the boxes. If a total is corrected and no box changes, the old guide has the same number as the new one.
-- **Do names in Indian scripts fit?** None has been measured, for lack of fonts, so look at the preview. A row's name made of several very wide words, such as "WWWWW WWWWW …", spills from its place. Sizing a row by its name would cost paper.
-
 ## Using it
 
 It opens with a made-up example. Change that, or press **Start my own**.
@@ -68,12 +60,19 @@ These are **only tested**.
 
 ## Choices that the brief left open
 
-- Each activity has its own bands, so a cut that only diarrhoea needs doesn't split fever. A band is an unbroken run of ages, and is cut for every sex alike. So it's the bands that are fewest, and then the boxes in each band.
+- Each activity has its own bands, so a cut that only diarrhoea needs doesn't split fever. A band is an unbroken run of ages, and is cut for every sex alike. So it's the bands that are fewest, and then the boxes in each band: totals for females of 10–19 and 20–49 also give two "Male / other" boxes, and the row still reads as one run of ages.
+- A visit for two activities gets a mark in each one's row, and each page with a block of visits says so. A total that has a sum, and counts two or more activities in blocks of visits, has a note in its form and in the guide, which names them and says that such a visit counts twice. That isn't a finding in Checks.
+- A total can add unlike things, such as visits and items given, and keeps its sum and its cuts. If it has a sum, its form and Checks warn of that, and the plan isn't called ready to print.
+- The guide has a code of its own, of five capital consonants. It follows the edition, the offices' headings, the totals' lines and their order, and nothing else. The sheet doesn't carry it, so correcting a sum wastes no printed sheets.
+- A total that's held up only by activities that aren't in a block is listed as "Needs a block". Checks and the guide flag it like any other.
+- A row that runs on says "continued" on each strip after its first.
 - A total that's impossible splits nothing.
 - Ages are in completed months, and a range includes both ends: "10–19 years" lasts until the 20th birthday. Days and weeks are refused, so a 42-day newborn period needs an activity of its own. So are "up to 5", "above 60" and "6 months to 5", which can be read two ways.
 - A total can ask for a sex too, and then only the bands that it takes in are split. There's always a box for people who are neither female nor male.
 - Marks have no names, so a count of different people is always flagged.
 - An activity can expect up to 1,000 marks a month, which fills a page with the most spare room. A name can have up to 70 characters, in any script, and a run of spaces in it becomes one. The page's own words are in English.
+- No name in an Indian script has been measured, for lack of fonts, so look at the preview. A row's name made of several very wide words, such as "WWWWW WWWWW …", spills from its place. Sizing a row by its name would cost paper.
+- A saved plan can't be read if it has a key that the page doesn't know, at any depth, or two activities of one name. A key that's left out takes its default, if it has one.
 - If the plan that the browser kept can't be read, the page says so and shows the example. The next change moves the old text to `plan.unread` in the browser's storage.
 
 ## The code
