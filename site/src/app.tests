@@ -1,6 +1,6 @@
 import json
 import test_tabs { BrowserTab, css, open_tab }
-import ./rules/example { example }
+import ./rules/example { blank, example }
 import ./rules/plan { Office, Plan }
 
 with test_tabs
@@ -136,6 +136,35 @@ test "a file that isn't a sound plan changes nothing" {
   open_file(tab, each("\{}", saved[..100], saved.replace(`"Fever"`, `"diarrhoea"`)))
   expect tab.is_visible("That file isn’t a tally plan, or it has been damaged.")
   expect tab.is_disabled("Undo")
+}
+
+// The first "ages" in the example is that of "Child diarrhoea visits".
+fn misspelt(saved: Str) -> Text {
+  (right, wrong) = each((`"ages"`, `"age"`), (`"totals"`, `"total"`))
+  (before, some(after)) = saved.cut_text(right) else panic("no such key")
+  "{before}{wrong}{after}"
+}
+
+test "a file with a misspelt key is refused, and the unedited copy opens" {
+  tab = open_tab("/")
+  tab.click("Save a copy")
+  saved = tab.downloads()[0].text()
+  tab.click("Start my own")
+  open_file(tab, misspelt(saved))
+  expect tab.is_visible("That file isn’t a tally plan, or it has been damaged.")
+  expect kept_plan(tab) == blank
+  open_file(tab, saved)
+  expect kept_plan(tab) == example
+}
+
+test "a kept plan with a misspelt key is unreadable, and isn't thrown away" {
+  tab = open_tab("/")
+  damaged = misspelt(json.encode(example))
+  tab.store(:local, "plan", damaged)
+  tab.reload()
+  expect tab.count(css(".alert.danger"), showing: "can’t be read") == 1
+  tab.click("Delete Fever in adults")
+  expect tab.stored(:local, "plan.unread") == damaged
 }
 
 test "a kept plan that can't be read is reported" {
