@@ -79,6 +79,16 @@ test "each page has the headings, rows, labels and squares that were laid out fo
   }
 }
 
+test "a page says how to mark a visit for two activities just if it has a block of visits" {
+  var plan = large_plan()
+  for row in 4..12 { plan.move_activity(row, 13) }
+  tab = open_plan(plan)
+  pages = List.filled_by(tab.count(css(".sheet")), at => ".sheet:nth-child({at + 1})")
+  has_visits = pages.map(page => tab.texts(css("{page} h3")).has("Home visits"))
+  expect has_visits.count(it => it) > 1 and has_visits.has(false)
+  expect pages.map(page => tab.has_text(css(page), "gets a mark in each row")) == has_visits
+}
+
 fn words_of(row: paper.Row) -> List<Text> {
   var words = List<Text>()
   if row.has_heading { words.push(row.block.name) }

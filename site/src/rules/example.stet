@@ -53,7 +53,7 @@ const activities = [
 
 const totals = [
   total(31, health_centre, "Child diarrhoea visits", [diarrhoea], "under 5"),
-  total(32, health_centre, "Sick infant visits", [diarrhoea, fever], "under 1"),
+  total(32, health_centre, "Infant illnesses seen", [diarrhoea, fever], "under 1"),
   total(33, health_centre, "Pregnancy checks", [pregnancy], ""),
   total(34, health_centre, "ORS packets given", [ors], ""),
   total(35, health_centre, "Meetings held", [mothers_meeting, youth_meeting], ""),

@@ -36,7 +36,7 @@ pub data Total {
 } where not activities.is_empty()
 
 pub table Kind | one: Str {
-  visits       | "visit"
+  visits       | "activity in a visit"
   meetings     | "meeting"
   supplies     | "item given"
 }

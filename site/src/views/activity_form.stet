@@ -36,7 +36,7 @@ pub view ActivityForm(initial: ActivityDraft, on.close) {
           <option value="">"Not on the sheet"</option>
         </select>
       </label>
-      <small>"Choose activities that don’t overlap, so that nothing fits two rows."</small>
+      <small>"A visit for two activities gets a mark in each row. A meeting or an item given should fit just one row."</small>
     </div>
     <WorkloadFields lines={edit @draft.workload}/>
     <Room draft={@draft}/>

@@ -20,7 +20,7 @@ test "each activity's cuts are shown, with the boxes between them" {
 test "each bar lies over the bands that add up to its total" {
   tab = open_bands()
   expect tab.texts(css("[aria-label=Diarrhoea] .wanted b")) == [
-    "Sick infant visits",
+    "Infant illnesses seen",
     "Child diarrhoea visits",
     "Diarrhoea in toddlers",
     "Diarrhoea in pre-schoolers",

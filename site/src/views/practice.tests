@@ -23,7 +23,7 @@ fn column(tab: BrowserTab, number: Int) -> Text {
 test "one mark is said to go in one box, and to feed several totals" {
   tab = open_practice()
   expect tab.texts(css(".verdict p")) == [
-    "One mark in A2 counts toward 3 totals: Child diarrhoea visits, Sick infant visits, Diarrhoea in toddlers.",
+    "One mark in A2 counts toward 3 totals: Child diarrhoea visits, Infant illnesses seen, Diarrhoea in toddlers.",
   ]
   tab.type("Years", "6")
   expect tab.texts(css(".verdict p")) == ["One mark in A6, which no total uses."]

@@ -12,7 +12,7 @@ import ./strokes
 pub view Sheet() {
   for at, rows in workbench.pages key at {
     <article class="paper sheet" aria-label="Tally sheet, page {at + 1}">
-      <Masthead/>
+      <Masthead has_visits={rows.any(row => row.block.kind == :visits)}/>
       for line, row in rows key line {
         if row.has_heading { <BlockHeading block={row.block}/> }
         <BoxRow row={row}/>
@@ -25,12 +25,15 @@ pub view Sheet() {
   }
 }
 
-view Masthead() {
+view Masthead(has_visits: Bool) {
   <header>
     <h2 class.long={workbench.plan.title.char_count() > 45}>{workbench.plan.title}</h2>
     <WhereAndWhen/>
     <p>
-      "Make one mark for each thing that you do, in just one box, with five marks to a square. "
+      "Make one mark for each activity, in one box of its row, with five marks to a square. "
+      if has_visits {
+        <b>"A visit for two activities gets a mark in each row. "</b>
+      }
       "“1–4 years” lasts until the fifth birthday. "
       "At the end of the month, write each box’s count beside its name."
     </p>

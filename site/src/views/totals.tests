@@ -15,7 +15,7 @@ test "each total is listed with its boxes" {
 
 test "pointing at a total lights up its boxes, and no others" {
   tab = open_tab("/")
-  tab.hover(css(".titled b", text: "Sick infant visits"))
+  tab.hover(css(".titled b", text: "Infant illnesses seen"))
   expect tab.texts(css(".lit .name")) == ["A1", "A2", "B1"]
   tab.hover(css(".titled b", text: "ORS for young babies"))
   expect tab.count(css(".lit")) == 0
