@@ -1,4 +1,5 @@
 // Explains a total, and the obstacles to it.
+import ./cautions
 import ./obstacles { Obstacle }
 import ./plan { AgeDetail, Id, Plan, Total }
 import ./tally { TallyBox }
@@ -37,6 +38,18 @@ pub fn reason(plan: Plan, obstacle: Obstacle) -> Text {
 
 pub fn reasons(plan: Plan, obstacles: [Obstacle]) -> Text {
   distinct(obstacles).map(obstacle => reason(plan, obstacle)).join(" ")
+}
+
+pub fn twice_note(plan: Plan, total: Total) -> Text? {
+  names = cautions.counted_twice(plan, total).map(row => "“{row.name}”")
+  if names.is_empty() { return none }
+  "{listed(names)}: A visit for two of these activities counts twice."
+}
+
+// Such as "A", "A and B" or "A, B and C".
+fn listed(words: [Text]) -> Text {
+  if words.size <= 2 { return words.join(" and ") }
+  "{words[..words.size - 1].join(", ")} and {words[words.size - 1]}"
 }
 
 // What a total counts, such as "Diarrhoea + Fever".

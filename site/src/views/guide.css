@@ -27,7 +27,7 @@ section { display: table; table-layout: fixed; width: 100% }
   display: grid;
   grid-template-columns: calc(62 * var(--mm)) minmax(0, 1fr);
   align-items: center;
-  gap: calc(3 * var(--mm));
+  gap: var(--mm) calc(3 * var(--mm));
   padding-block: calc(1.4 * var(--mm));
   border-bottom: 1px solid #aaa;
   overflow-wrap: anywhere;
@@ -65,3 +65,5 @@ h4 { font-size: calc(3.4 * var(--mm)) }
   padding: calc(1.5 * var(--mm));
   border: 1px dashed var(--ink);
 }
+
+.note { grid-column: 1 / -1; font-style: italic }

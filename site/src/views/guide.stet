@@ -52,6 +52,7 @@ view GuideLine(line: Line) {
         {advice.reasons(workbench.plan, obstacles)}
       </p>
     }
+    if advice.twice_note(workbench.plan, line.total) is some(note) { <p class="note">{note}</p> }
   </div>
 }
 

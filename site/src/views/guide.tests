@@ -28,3 +28,34 @@ test "the guide names the edition that's on the sheet" {
   tab.click("Adding-up guide")
   expect foot == "{tab.texts(css(".guide header b"))[0]} · Page 1 of 1"
 }
+
+const twice = "“Diarrhoea” and “Fever”: A visit for two of these activities counts twice."
+
+test "only the line that adds two kinds of visit says that one can count twice" {
+  tab = open_tab("/")
+  tab.click("Adding-up guide")
+  expect tab.texts(css(".guide .line:has(.note) :is(h4, .sum, .note)"))
+    == ["Infant illnesses seen", "A1 + A2 + B1 = Total", twice]
+  expect tab.is_visible("Checks 2")
+}
+
+test "visits in two blocks can count twice too, as the form and the guide say" {
+  tab = open_tab("/")
+  tab.click("Blocks")
+  tab.click("Add a block")
+  tab.type("Heading on the sheet", "Clinic")
+  tab.click("Save")
+  tab.click("Change Fever")
+  tab.type("Block", "Clinic")
+  tab.click("Save")
+  expect tab.texts(css(".sheet h3")).last() == "Clinic"
+  tab.click("Adding-up guide")
+  expect tab.texts(css(".guide .note")) == [twice]
+  expect tab.is_visible("Checks 2")
+  tab.click("Totals")
+  tab.click("Change Infant illnesses seen")
+  expect tab.texts(css("dialog .alert"))
+    == ["Adds up from A1 + A2 + G1. The sheet needs no more boxes.", twice]
+  tab.click("Remove: Fever")
+  expect tab.count(css("dialog .note")) == 0
+}

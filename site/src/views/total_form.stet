@@ -128,6 +128,8 @@ view Forecast(draft: TotalDraft, first_new_id: Id) {
       </p>
       none => {}
     }
+    total = plan.total(draft.id) else return
+    if advice.twice_note(plan, total) is some(note) { <p class="alert note">{note}</p> }
   }
 }
 
