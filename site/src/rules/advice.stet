@@ -1,7 +1,7 @@
 // Explains a total, and the obstacles to it.
 import ./cautions
 import ./obstacles { Obstacle }
-import ./plan { AgeDetail, Id, Plan, Total }
+import ./plan { AgeDetail, Id, Kind, Plan, Total }
 import ./tally { TallyBox }
 
 fn block_name(plan: Plan, id: Id) -> Text { plan.block(id)?.name else panic("no such block") }
@@ -44,6 +44,18 @@ pub fn twice_note(plan: Plan, total: Total) -> Text? {
   names = cautions.counted_twice(plan, total).map(row => "“{row.name}”")
   if names.is_empty() { return none }
   "{listed(names)}: A visit for two of these activities counts twice."
+}
+
+pub fn mixed_warning(plan: Plan, total: Total) -> Text? {
+  kinds = cautions.mixed_kinds(plan, total).map(plural)
+  first = try kinds.first()
+  "This adds {first} to {listed(kinds[1..])}. Check that the office wants them in one figure."
+}
+
+table plural(kind: Kind) -> Text {
+  :visits   => "visits"
+  :meetings => "meetings"
+  :supplies => "items given"
 }
 
 // Such as "A", "A and B" or "A, B and C".

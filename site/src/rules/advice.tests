@@ -22,3 +22,11 @@ test "each reason names the block or the activity that's at fault" {
     "Ages are known only in whole years in “Supplies”.",
   ]
 }
+
+test "a total can have both the note and the warning, each with all of its names" {
+  total = Total { id: 50, office: 1, name: "Everything", activities: [26, 24, 23, 22, 21] }
+  expect twice_note(example, total)
+    == "“Diarrhoea”, “Fever” and “Pregnancy check”: A visit for two of these activities counts twice."
+  expect mixed_warning(example, total)
+    == "This adds visits to meetings and items given. Check that the office wants them in one figure."
+}

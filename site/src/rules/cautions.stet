@@ -1,6 +1,6 @@
 // A total can be an exact sum of marks, and still not be the figure that its office means.
 import ./obstacles { is_obtainable, obstacles }
-import ./plan { Activity, Id, Plan, Total }
+import ./plan { Activity, Id, Kind, Plan, Total }
 import ./tally
 
 spec fn counts_as_visits(plan: Plan, total: Total, activity: Id) -> Bool {
@@ -27,4 +27,23 @@ pub fn counted_twice(plan: Plan, total: Total) -> List<Activity> {
   visits = total.activities.filter(id => plan.block_of(id)?.kind == :visits)
   if visits.all(id => id == visits[0]) or not obstacles(plan, total).is_empty() { return [] }
   tally.rows(plan).filter(row => visits.has(row.id))
+}
+
+pub spec fn adds_unlike_things(plan: Plan, total: Total) -> Bool {
+  is_obtainable(plan, total) and any one in total.activities {
+    any other in total.activities { plan.block_of(one)?.kind != plan.block_of(other)?.kind }
+  }
+}
+
+// The kinds of thing that the total's sum adds together, if there's more than one.
+pub fn mixed_kinds(plan: Plan, total: Total) -> List<Kind> {
+  claim result.is_empty() != adds_unlike_things(plan, total)
+  claim if not result.is_empty() {
+    every kind: Kind {
+      result.has(kind) == any id in total.activities { plan.block_of(id)?.kind == kind }
+    }
+  }
+
+  kinds = Kind.all.filter(kind => total.activities.any(id => plan.block_of(id)?.kind == kind))
+  if kinds.size > 1 and obstacles(plan, total).is_empty() { kinds } else { [] }
 }

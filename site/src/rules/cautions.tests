@@ -13,3 +13,11 @@ test "only visits can count twice, and they're named once each, in the sheet's o
   expect named(total_of([21, 24, 25, 26, 27])) == []
   expect named(Total { ..total_of([21, 22]), counting: :people }) == []
 }
+
+test "kinds are mixed only in a total that has a sum" {
+  expect mixed_kinds(example, total_of([27, 24, 26, 21])) == [:visits, :meetings, :supplies]
+  expect mixed_kinds(example, total_of([26, 27])) == []
+  var plan = example
+  plan.move_activity(22, none)
+  expect mixed_kinds(plan, total_of([21, 22, 26])) == []
+}

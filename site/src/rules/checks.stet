@@ -1,4 +1,5 @@
 // What's missing from a plan or wasted in it, and the changes that mend that.
+import ./cautions { adds_unlike_things, mixed_kinds }
 import ./names
 import ./obstacles { Obstacle, are_the_reasons, is_obtainable }
 import ./people { Ages }
@@ -9,13 +10,14 @@ pub data Flag { total: Total, obstacles: List<Obstacle> }
 
 pub data Findings {
   flags: List<Flag>,
+  mixed_totals: List<Total>,
   idle_offices: List<Office>,
   unused_rows: List<Activity>,
   look_alike_rows: List<Activity>,
 }
 
 pub fn Findings.size(self) -> Int {
-  @flags.size + @idle_offices.size + @unused_rows.size + @look_alike_rows.size
+  @flags.size + @mixed_totals.size + @idle_offices.size + @unused_rows.size + @look_alike_rows.size
 }
 
 fn flag_of(line: Line) -> Flag? {
@@ -26,6 +28,7 @@ fn flag_of(line: Line) -> Flag? {
 }
 
 pub fn findings(plan: Plan, worked_out: Tally) -> Findings {
+  claim result.mixed_totals == plan.totals.filter(total => adds_unlike_things(plan, total))
   claim every office: Office {
     result.idle_offices.has(office)
       == (plan.offices.has(office) and every total in plan.totals { total.office != office.id })
@@ -40,6 +43,7 @@ pub fn findings(plan: Plan, worked_out: Tally) -> Findings {
 
   Findings {
     flags: worked_out.lines.filter_map(flag_of),
+    mixed_totals: plan.totals.filter(total => not mixed_kinds(plan, total).is_empty()),
     idle_offices: plan.offices.filter(
       office => not plan.totals.any(total => total.office == office.id)
     ),

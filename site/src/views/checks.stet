@@ -27,6 +27,13 @@ pub view Checks() {
     <p class="alert success">"Nothing is missing, and no row is wasted. It’s ready to print."</p>
   }
   for flag in @found.flags key flag.total.id { <Flagged flag={flag}/> }
+  for total in @found.mixed_totals {
+    <TotalCard total={total}>
+      if advice.mixed_warning(workbench.plan, total) is some(warning) {
+        <div class="finding"><p>{warning}</p></div>
+      }
+    </TotalCard>
+  }
   for row in @found.look_alike_rows {
     <div class="group-card finding">
       <p>"“{row.name}” looks like another row, so a mark could go in either."</p>
@@ -54,26 +61,30 @@ fn move_to(activity: Id, block: Id?) {
 }
 
 view Flagged(flag: Flag) {
-  live total = flag.total
-
-  <section class="group-card flag" aria-label={@total.name}>
-    <header>
-      <div class="titled">
-        <h3><Icon name={icons.triangle_alert}/>{@total.name}</h3>
-        <small>
-          "{advice.office_name(workbench.plan, @total.office)} · {wording.group_label(@total.group)}"
-        </small>
-      </div>
-      <button class="ghost small" on.click={forms.change_total(@total.id)}>
-        "Change the total"
-      </button>
-    </header>
+  <TotalCard total={flag.total}>
     for at, obstacle in advice.distinct(flag.obstacles) key at {
       <div class="finding">
         <p>{advice.reason(workbench.plan, obstacle)}</p>
-        <Remedies total={@total} obstacle={obstacle}/>
+        <Remedies total={flag.total} obstacle={obstacle}/>
       </div>
     }
+  </TotalCard>
+}
+
+view TotalCard(total: Total, children: view()) {
+  <section class="group-card flag" aria-label={total.name}>
+    <header>
+      <div class="titled">
+        <h3><Icon name={icons.triangle_alert}/>{total.name}</h3>
+        <small>
+          "{advice.office_name(workbench.plan, total.office)} · {wording.group_label(total.group)}"
+        </small>
+      </div>
+      <button class="ghost small" on.click={forms.change_total(total.id)}>
+        "Change the total"
+      </button>
+    </header>
+    children()
   </section>
 }
 

@@ -1,4 +1,4 @@
-import test_tabs { css, open_tab }
+import test_tabs { BrowserTab, css, open_tab }
 
 with test_tabs
 
@@ -71,4 +71,48 @@ test "a saved plan that has two rows which look alike opens, and the checks say 
   tab.type("Name on the sheet", "Youth meeting")
   tab.click("Save")
   expect tab.count(css(".alert.success")) == 1
+}
+
+const mixed = "This adds visits to items given. Check that the office wants them in one figure."
+
+fn add_diarrhoea(tab: BrowserTab, total: Str) {
+  tab.click("Change {total}")
+  tab.type("Activities to count", "Diarrhoea")
+  tab.press("enter")
+}
+
+test "adding visits to packets is warned of, and keeps its sum" {
+  tab = open_tab("/")
+  add_diarrhoea(tab, "ORS packets given")
+  sum = "A1 + A2 + A3 + A4 + A5 + A6 + F1"
+  expect tab.texts(css("dialog .alert"))
+    == ["Adds up from {sum}. The sheet needs no more boxes.", mixed]
+  tab.click("Save")
+  expect tab.texts(css(".editor .sum"))[3] == sum
+  tab.click("Checks 3")
+  expect tab.is_visible("The sheet gives 11 of 13 totals exactly.")
+  expect tab.texts(css(".flag:last-child :is(h3, p)")) == ["ORS packets given", mixed]
+}
+
+test "a flagged total isn't warned of as well" {
+  tab = open_tab("/")
+  add_diarrhoea(tab, "ORS for young babies")
+  expect not tab.is_visible(mixed)
+  tab.click("Save")
+  tab.click("Checks 2")
+  expect not tab.is_visible(mixed)
+}
+
+test "a plan that adds unlike things isn't ready to print until that total is changed" {
+  tab = open_tab("/")
+  tab.click("Delete ORS for young babies")
+  tab.click("Delete Pregnant women reached")
+  add_diarrhoea(tab, "ORS packets given")
+  tab.click("Save")
+  tab.click("Checks 1")
+  expect not tab.has_text(css(".editor"), "ready to print")
+  tab.click("Change the total")
+  tab.click("Remove: Diarrhoea")
+  tab.click("Save")
+  expect tab.has_text(css(".editor"), "ready to print")
 }

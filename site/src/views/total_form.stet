@@ -129,6 +129,7 @@ view Forecast(draft: TotalDraft, first_new_id: Id) {
       none => {}
     }
     total = plan.total(draft.id) else return
+    if advice.mixed_warning(plan, total) is some(warning) { <p class="alert warning">{warning}</p> }
     if advice.twice_note(plan, total) is some(note) { <p class="alert note">{note}</p> }
   }
 }
