@@ -49,6 +49,10 @@ def is_box_name(text):
     return re.fullmatch(r"[A-Z]\d+", text)
 
 
+def codes_on(page):
+    return [text for text in texts(page) if "Guide code" in text]
+
+
 def check_paper(pages):
     assert len(pages) > 1
     for page in pages:
@@ -64,14 +68,16 @@ def check_sheet(pages, previewed, edition):
     assert sum(printed, []) == [f"{row}{box + 1}" for row in ROWS for box in range(YEARS + 1)]
     for at, page in enumerate(pages):
         assert texts(page)[-1] == f"{edition} · Page {at + 1} of {len(pages)}"
+        assert not codes_on(page)
 
 
-def check_guide(pages, edition):
+def check_guide(pages, edition, code):
     """Reads each page from the top, as a worker would who had only that page."""
     names = {fields["name"] for fields, _ in TOTALS}
     found = []
     for number, page in enumerate(pages, 1):
         assert edition in texts(page), f"page {number} has no edition"
+        assert set(codes_on(page)) == {code}, f"page {number}'s guide code"
         office = None
         for piece in sorted(page.pieces, key=reading_order(names)):
             if piece.text in OFFICES:
@@ -84,7 +90,7 @@ def check_guide(pages, edition):
                 found[-1]["pages"].add(number)
                 if piece.text not in "+=":
                     assert piece.y + BLANK_HEIGHT <= 297 - MARGIN, f"{piece} has lost its blank"
-        assert texts(page)[-1] not in (edition, *OFFICES), f"page {number} ends with a heading"
+        assert texts(page)[-1] not in (edition, code, *OFFICES), f"page {number} ends with a heading"
 
     assert [line["name"] for line in found] == [fields["name"] for fields, _ in TOTALS]
     for line, (fields, boxes) in zip(found, TOTALS):
@@ -129,11 +135,12 @@ with Browser() as browser:
     worked_sheet = browser.print()
 
 edition = re.match(r"Edition \d{6}", texts(sheet[0])[-1])[0]
+code = codes_on(guide[0])[0]
 check_paper(sheet)
 check_paper(guide)
 check_sheet(sheet, previewed, edition)
-check_guide(guide, edition)
+check_guide(guide, edition, code)
 check_figures(sheet + guide, are_made_up=False)
 check_figures(worked_sheet + worked_guide, are_made_up=True)
 check_paper(worked_guide)
-check_guide(worked_guide, edition)
+check_guide(worked_guide, edition, code)

@@ -3,6 +3,7 @@ import storage
 import extra/undo
 import ./rules/checks
 import ./rules/example { example }
+import ./rules/guide
 import ./rules/paper
 import ./rules/plan { Id, Plan }
 import ./rules/plan_file
@@ -20,6 +21,7 @@ pub live worked_out = tally.tally(@plan)
 pub live findings = checks.findings(@plan, @worked_out)
 pub live pages = paper.pages(@plan, @worked_out.boxes)
 pub live edition = paper.edition(@pages)
+pub live guide_code = guide.code(@plan, @worked_out, @edition)
 
 pub live can_undo = @history.can_undo()
 pub live can_redo = @history.can_redo()

@@ -7,7 +7,9 @@ header {
   gap: calc(4 * var(--mm));
 }
 
-/* A table's header is printed again on each page, so a loose page has its office and edition. */
+header b { white-space: nowrap }
+
+/* A table's header is printed again on each page, so a loose one has its office, edition and code. */
 section { display: table; table-layout: fixed; width: 100% }
 .on-each-page { display: table-header-group; break-inside: avoid; break-after: avoid }
 

@@ -15,7 +15,9 @@ pub view Guide() {
       <p>
         "For “{workbench.plan.title}”. First check that your sheet says "
         <b>"Edition {workbench.edition}"</b>
-        " at its foot. Then copy each box’s count under its name, and add along the line."
+        " at its foot. "
+        <b>"Guide code {workbench.guide_code}"</b>
+        " isn’t on the sheet, and changes when the guide is corrected. Copy each box’s count under its name, and add along the line."
       </p>
     </header>
     for office in workbench.plan.offices { <Report office={office}/> }
@@ -32,6 +34,7 @@ view Report(office: Office) {
           <h3>{office.name}</h3>
           <PracticeNote/>
           <span>"Edition {workbench.edition}"</span>
+          <span class="code">"Guide code {workbench.guide_code}"</span>
         </div>
       </div>
       for line in @lines key line.total.id { <GuideLine line={line}/> }
