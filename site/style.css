@@ -63,6 +63,11 @@
 .row-buttons { display: flex; justify-content: end }
 
 .form-dialog { width: min(38rem, 100vw - 1.5rem); max-width: none }
+
+/* A field that's scrolled into view brings the hint below it too. */
+.form-dialog { scroll-padding-bottom: 4.5rem }
+
+.form-dialog .alert { margin: 0 }
 .field { display: grid; gap: 0.35rem }
 .field small, .field-pair > small { color: var(--muted-foreground) }
 

@@ -36,7 +36,9 @@ pub view ActivityForm(initial: ActivityDraft, on.close) {
           <option value="">"Not on the sheet"</option>
         </select>
       </label>
-      <small>"A visit for two activities gets a mark in each row. A meeting or an item given should fit just one row."</small>
+      <small>
+        "A visit for two activities gets a mark in each row. A meeting or an item given should fit just one row."
+      </small>
     </div>
     <WorkloadFields lines={edit @draft.workload}/>
     <Room draft={@draft}/>
@@ -50,7 +52,7 @@ view WorkloadFields(edit lines: List<EstimateDraft>) {
       <div class="estimate">
         <input inputmode="numeric" aria-label="Marks, line {at + 1}" value={edit @lines[at].marks}/>
         <span>"for"</span>
-        <div><AgesField label="Ages, line {at + 1}" ages={edit @lines[at].group.ages}/></div>
+        <div><AgesField aria-label="Ages, line {at + 1}" ages={edit @lines[at].group.ages}/></div>
         <SexField aria-label="Sex, line {at + 1}" sexes={edit @lines[at].group.sexes}/>
         <button
           type="button"

@@ -36,33 +36,46 @@ pub view SexField(edit sexes: Sexes, ...select) {
   </select>
 }
 
-// It suggests the ranges that are in use already, since those need no new bands.
-pub view AgesField(edit ages: Text, label: Str) {
+// It suggests the ranges that are in use already, since those need no new bands. The list hangs
+// from the field and its `meaning` together, so it covers neither, whichever side it opens on.
+pub view AgesField(edit ages: Text, meaning: Str? = none, ...input) {
   live in_use = workbench.plan.totals
     .map(total => total.group.ages)
     .sorted_by(it => (it.from, it.until))
     .map(wording.ages_label)
   live options =
     Set.of(@in_use).keys().filter(it => it.lower_ascii().starts_with(@ages.lower_ascii()))
+  live list = combobox.choices(@options, on.pick: @ages = value)
 
-  <combobox.Combobox
-    aria-label={label}
-    placeholder="All ages"
-    text={@ages}
-    options={@options}
-    on.input={@ages = value}
-    on.pick={@ages = value}
-  >
-    view row(option) { {option} }
-  </combobox.Combobox>
+  <div class="field">
+    <input
+      role="combobox"
+      autocomplete="off"
+      placeholder="All ages"
+      aria-autocomplete="list"
+      aria-expanded={@list.is_showing}
+      aria-controls={@list.id}
+      aria-activedescendant={@list.active_id}
+      value={edit @ages}
+      ...
+      on.input={@list.start_over()}
+      on.click={@list.open()}
+      on.keydown={_ = @list.press(event)}
+      on.blur={@list.close()}
+    />
+    if meaning is some(sentence) { <small class="meaning" aria-live="polite">{sentence}</small> }
+  </div>
+  <combobox.Listbox list={@list} anchor={:element(".field:has(> [aria-controls='{@list.id}'])")}>view row(option) { {option} }</combobox.Listbox>
 }
 
 pub view GroupFields(edit group: GroupDraft) {
   live meaning = wording.spell_out(wording.read_ages(@group.ages)) catch misread { misread.advice }
 
   <div class="field-pair">
-    <label>"Ages" <AgesField label="Ages" ages={edit @group.ages}/></label>
+    <div class="field">
+      <label for="ages">"Ages"</label>
+      <AgesField id="ages" ages={edit @group.ages} meaning={@meaning}/>
+    </div>
     <label>"Sex" <SexField sexes={edit @group.sexes}/></label>
-    <small class="meaning" aria-live="polite">{@meaning}</small>
   </div>
 }

@@ -168,3 +168,50 @@ test "two tabs keep each other's work, even with a form open" {
   expect sums(other).size == 9
   expect other.is_disabled("Undo")
 }
+
+// The last is a phone with its keyboard up, where the list has to open above the field.
+test "no list hides whom the typed ages take in, and an empty one isn't shown" {
+  set_time_limit(120s)
+  (width, height) = each((1280, 800), (390, 800), (360, 400))
+  tab = open_tab("/")
+  tab.resize(width, height)
+  tab.click("Change Child diarrhoea visits")
+  cases: List<(Str, Int, Str)> = [
+    (
+      "3-6 years",
+      0,
+      "From the day they turn 3 years old until the day before they turn 7 years old.",
+    ),
+    ("under 6", 1, "From birth until the day before they turn 6 years old."),
+    ("", 9, "Everyone, whatever their age."),
+    ("6", 1, "From the day they turn 6 years old until the day before they turn 7 years old."),
+  ]
+  for (typed, offered, meaning) in cases {
+    tab.type("Ages", typed)
+    expect tab.is_focused("Ages") and tab.texts(css(".meaning")) == [meaning]
+    expect tab.count(css("[role=option]")) == offered
+    sentence = tab.bounding_box(css(".meaning"))
+    form = tab.bounding_box(css("dialog"))
+    expect form.y <= sentence.y and sentence.y + sentence.height <= form.y + form.height
+    list = css(".floating-panel")
+    expect tab.is_visible(list) == (offered > 0)
+    if offered > 0 { expect not tab.bounding_box(list).overlaps(sentence) }
+  }
+}
+
+test "ages that are in use can be picked by pointer or keys, and Escape closes only their list" {
+  tab = open_tab("/")
+  tab.click("Change Pregnancy checks")
+  tab.click("Ages")
+  tab.click(css("[role=option]", text: "15+ years"))
+  expect tab.value("Ages") == "15+ years"
+  tab.type("Ages", "under")
+  tab.press("escape")
+  expect tab.count(css("[role=option]")) == 0
+  tab.type("Ages", "under 2")
+  tab.press("down")
+  tab.press("enter")
+  expect tab.value("Ages") == "Under 20 years"
+  tab.press("enter")
+  expect sums(tab)[2] == "C1"
+}
