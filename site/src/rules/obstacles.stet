@@ -93,6 +93,11 @@ pub fn obstacles(plan: Plan, total: Total) -> List<Obstacle> {
   if total.counting == :people { [Obstacle.counts_people] + found } else { found }
 }
 
+// Whether all that's in the way is that some activities aren't in a block.
+pub fn needs_only_a_block(found: [Obstacle]) -> Bool {
+  not found.is_empty() and found.all(obstacle => obstacle is :off_sheet(_))
+}
+
 fn obstacles_to(plan: Plan, activity: Id, group: Group) -> List<Obstacle> {
   claim result.is_empty() == (plan.block_of(activity) is some(block) and can_tell(block, group))
   claim every obstacle: Obstacle {

@@ -4,6 +4,7 @@ import widgets/combobox { Option }
 import ../rules/advice
 import ../rules/drafts { Choice, TotalDraft }
 import ../rules/names
+import ../rules/obstacles { needs_only_a_block }
 import ../rules/plan { Id, Plan }
 import ../rules/tally
 import ../workbench
@@ -123,8 +124,12 @@ view Forecast(draft: TotalDraft, first_new_id: Id) {
       some(:sum(parts)) => <p class="alert success forecast">
         "Adds up from {advice.sum_text(parts)}. {growth(result.boxes.size - workbench.worked_out.boxes.size)}"
       </p>
-      some(:impossible(obstacles)) => <p class="alert warning forecast">
-        "This will be flagged as impossible. {advice.reasons(plan, obstacles)}"
+      some(:impossible(found)) if needs_only_a_block(found) => <p class="alert warning forecast">
+        "This needs a block. {advice.reasons(plan, found)} "
+        "Save the total, and then go to Blocks to put each of its activities in one."
+      </p>
+      some(:impossible(found)) => <p class="alert warning forecast">
+        "This will be flagged as impossible. {advice.reasons(plan, found)}"
       </p>
       none => {}
     }

@@ -39,10 +39,28 @@ test "a total for one sex splits only its own ages" {
 test "a total for a new activity is flagged until that's on the sheet" {
   tab = open_tab("/")
   start_total(tab, "Coughs", "Cough", "")
-  expect tab.texts(css(".forecast"))
-    == ["This will be flagged as impossible. “Cough” isn’t on the sheet."]
+  expect tab.texts(css(".forecast")) == [
+    "This needs a block. “Cough” isn’t on the sheet. Save the total, and then go to Blocks to put each of its activities in one.",
+  ]
   tab.click("Save")
-  expect sums(tab).last() == "Impossible"
+  expect sums(tab).last() == "Needs a block"
+  tab.click("Coughs needs a block. See why")
+  expect tab.texts(css(".flag h3")).last() == "Coughs"
+  tab.click("Adding-up guide")
+  expect tab.texts(css(".guide .impossible")).last()
+    == "Can’t be obtained from this sheet. “Cough” isn’t on the sheet."
+}
+
+test "a total that a block wouldn't mend is still called impossible" {
+  tab = open_tab("/")
+  tab.click("Change ORS for young babies")
+  tab.type("Activities to count", "Zinc")
+  tab.press("enter")
+  expect tab.texts(css(".forecast")) == [
+    "This will be flagged as impossible. Ages are known only in whole years in “Supplies”. “Zinc” isn’t on the sheet.",
+  ]
+  tab.click("Save")
+  expect sums(tab)[8] == "Impossible"
 }
 
 fn last_counted(tab: BrowserTab) -> Text? { tab.texts(css(".editor td small")).last() }

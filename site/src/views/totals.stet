@@ -5,6 +5,7 @@ import extra/data_table
 import widgets/menus
 import widgets/toasts
 import ../rules/advice
+import ../rules/obstacles { needs_only_a_block }
 import ../rules/plan { Id, Office }
 import ../rules/tally { Line }
 import ../rules/wording
@@ -14,8 +15,8 @@ import ../workbench
 import ./forms
 import ./plan_menu { Welcome }
 
-// `sum` is empty if the total is impossible.
-pub data TotalRow { id: Id, name: Text, counts: Text, group: Text, sum: Text }
+// `sum` is empty if the total is flagged.
+pub data TotalRow { id: Id, name: Text, counts: Text, group: Text, sum: Text, needs_block: Bool }
 pub TotalRow is fields.Fields
 
 const columns = [
@@ -32,6 +33,7 @@ fn row_of(line: Line) -> TotalRow {
     counts: advice.counted_names(workbench.plan, line.total),
     group: wording.group_label(line.total.group),
     sum: if line.answer is :sum(parts) { advice.sum_text(parts) } else { "" },
+    needs_block: line.answer is :impossible(found) and needs_only_a_block(found),
   }
 }
 
@@ -123,10 +125,12 @@ view TotalCell(row: TotalRow, field: Text) {
     </div>
     "sum" if row.sum.is_empty() => <button
       class="plain"
-      aria-label="{row.name} is impossible. See why"
+      aria-label="{row.name} {if row.needs_block { "needs a block" } else { "is impossible" }}. See why"
       on.click={steps.go_to(:checks)}
     >
-      <span class="sum badge warning">"Impossible"</span>
+      <span class="sum badge warning">
+        if row.needs_block { "Needs a block" } else { "Impossible" }
+      </span>
     </button>
     else => <span class="sum box-names">{row.sum}</span>
   }
