@@ -17,13 +17,12 @@ fn open_file(tab: BrowserTab, text: Str) {
   tab.type(css("input[type=file]"), "plan.json")
 }
 
-fn add_total(tab: BrowserTab, office: Str, name: Str, ages: Str) {
+fn start_total(tab: BrowserTab, office: Str, name: Str, activity: Str, ages: Str) {
   tab.click("Add a total for {office}")
   tab.type("Name on the office’s form", name)
-  tab.type("Activities to count", "Cough")
+  tab.type("Activities to count", activity)
   tab.press("enter")
   tab.type("Ages", ages)
-  tab.click("Save")
 }
 
 test "a coordinator goes from nothing to a sheet and a guide" {
@@ -36,7 +35,8 @@ test "a coordinator goes from nothing to a sheet and a guide" {
     tab.click("Add an office")
     tab.type("Name of the office", office)
     tab.press("enter")
-    add_total(tab, office, "Coughs for the {office}", ages)
+    start_total(tab, office, "Coughs for the {office}", "Cough", ages)
+    tab.click("Save")
   }
 
   tab.click("Checks 2")
@@ -46,6 +46,33 @@ test "a coordinator goes from nothing to a sheet and a guide" {
   tab.click("Adding-up guide")
   expect tab.texts(css(".guide .sum")) == ["A1 + A2 = Total", "A2 + A3 = Total"]
   expect tab.is_enabled("Print guide")
+}
+
+test "new totals need a block, and their row then runs on to a second strip" {
+  set_time_limit(120s)
+  tab = open_tab("/")
+  tab.click("Start my own")
+  tab.click("Add an office")
+  tab.type("Name of the office", "Clinic")
+  tab.press("enter")
+  for ages in ["0-4", "5-14", "15+"] {
+    for sex in ["Male", "Female"] {
+      start_total(tab, "Clinic", "{sex} {ages}", "Fever", ages)
+      tab.type("Sex", sex)
+      tab.click("Save")
+    }
+  }
+
+  expect tab.is_visible("Checks 6")
+  start_total(tab, "Clinic", "People", "Fever", "")
+  tab.type("The office wants", "How many different people it was done for")
+  tab.click("Save")
+  expect tab.texts(css(".editor .sum")).join(", ") == "Needs a block, ".repeat(6) + "Impossible"
+
+  tab.click("Checks 7")
+  tab.click(css(".flag:first-of-type button", text: "Put it in Home visits"))
+  expect tab.texts(css(".sheet .name")).join(" ") == "A1 A2 A3 A4 A5 A6 A7 A8 A9"
+  expect tab.texts(css(".sheet h4")) == ["Fever", "Fever continued"]
 }
 
 test "every step of an empty plan says what to do" {

@@ -3,7 +3,7 @@ import json
 import test_tabs { BoundingBox, BrowserTab, css, open_tab }
 import ./rules/example { blank }
 import ./rules/people { Ages, Group, no_limit }
-import ./rules/plan { Activity, Block, Estimate, Office, Plan, Total }
+import ./rules/plan { Activity, Block, Estimate, Kind, Office, Plan, Total }
 import ./rules/wording
 
 with test_tabs
@@ -72,7 +72,9 @@ test "every shape of label fits in the narrowest box that it can get" {
 }
 
 test "the longest names stay in their places" {
+  set_time_limit(120s)
   name = each(
+    "W".repeat(35),
     "W".repeat(36),
     "W".repeat(45),
     "W".repeat(70),
@@ -82,7 +84,7 @@ test "the longest names stay in their places" {
   )
   var plan = blank
   plan.title = copy name
-  plan.put_block(Block { id: 11, name, kind: :supplies })
+  plan.put_block(Block { id: 11, name, kind: each(Kind.visits, Kind.supplies) })
   expect plan.put_activity(Activity { id: 1, name, block: 11 })
 
   tab = print(plan)
@@ -91,6 +93,30 @@ test "the longest names stay in their places" {
   expect are_inside(tab, ".sheet header > :last-child", ".sheet header")
   expect are_inside(tab, ".sheet h3", ".block-heading")
   expect are_inside(tab, ".sheet h4 span", ".sheet h4")
+}
+
+test "a long name and “continued” both fit on the lowest strip" {
+  // The first two take as many lines as a first strip has room for, in each size of type.
+  name = each(
+    "W".repeat(36),
+    "WWWWWWWWW ".repeat(6) + "WWWWWWWWWW",
+    "COMPLEMENTARY FEEDING DEMONSTRATION",
+    "HOME VISITS TO MOTHERS AND NEWBORNS WHO WERE DISCHARGED FROM HOSPITAL",
+  )
+  var plan = blank
+  plan.put_office(Office { id: 1, name: "State office" })
+  expect plan.put_activity(Activity { id: 1, name, block: 11, workload: [] })
+  for id in 0..8 {
+    group = Group { ages: Ages { from: id, until: id + 1 } }
+    expect plan.put_total(Total { id, office: 1, name: "Month", activities: [1], group })
+  }
+
+  tab = print(plan)
+  expect tab.texts(css(".sheet h4")) == [name, "{name} continued"]
+  later = ".strip + .strip h4"
+  expect (tab.bounding_box(css(later)).height * 25.4 / 96.0).round() == 22.0
+  expect are_inside(tab, "{later} span", later) and are_inside(tab, "{later} small", later)
+  expect not tab.overflows_horizontally(css(later))
 }
 
 test "a long sum wraps inside the guide, clear of its total's name" {

@@ -66,11 +66,13 @@ test "each page has the headings, rows, labels and squares that were laid out fo
   for row in 6..12 { plan.move_activity(row, 13) }
   tab = open_plan(plan)
   tab.set_printing(true)
-  laid_out = paper.pages(plan, tally.boxes(plan))
+  boxes = tally.boxes(plan)
+  laid_out = paper.pages(plan, boxes)
   expect tab.count(css(".sheet")) == laid_out.size
   for at, rows in laid_out {
     page = ".sheet:nth-child({at + 1})"
-    expect tab.texts(css("{page} :is(h3, h4, .who b, .name)")) == rows.flat_map(words_of)
+    expect tab.texts(css("{page} :is(h3, h4, .who b, .name)"))
+      == rows.flat_map(row => words_of(row, boxes))
     expect tab.bounding_boxes(css("{page} svg"))
         .map(grid => (in_mm(grid.width), in_mm(grid.height)))
       == rows.flat_map(
@@ -89,10 +91,12 @@ test "a page says how to mark a visit for two activities just if it has a block 
   expect pages.map(page => tab.has_text(css(page), "gets a mark in each row")) == has_visits
 }
 
-fn words_of(row: paper.Row) -> List<Text> {
+fn words_of(row: paper.Row, boxes: [tally.TallyBox]) -> List<Text> {
   var words = List<Text>()
   if row.has_heading { words.push(row.block.name) }
-  words.push(row.activity.name)
+  is_first =
+    boxes.first_where(box => box.activity == row.activity.id) == row.strip.slots[0].need.box
+  words.push("{row.activity.name}{if is_first { "" } else { " continued" }}")
   for slot in row.strip.slots {
     words.append([wording.ages_label(slot.need.box.group.ages), slot.need.box.name])
   }

@@ -11,8 +11,8 @@ pub const page_height = 240
 pub const heading_height = 10
 
 // A strip of an activity's boxes. It has its block's heading above it if it starts a block or a
-// page.
-pub data Row { block: Block, activity: Activity, strip: Strip, has_heading: Bool = false }
+// page, and it's continued unless it's the activity's first.
+pub data Row { block: Block, activity: Activity, strip: Strip, is_continued: Bool, has_heading: Bool = false }
 
 fn Row.height(self) -> Int {
   @strip.height() + if @has_heading { heading_height } else { 0 }
@@ -80,17 +80,15 @@ fn rows_of(plan: Plan, activity: Activity, boxes: [TallyBox]) -> List<Row> {
     every slot in strip.slots { needs.has(slot.need) }
   }
 
-  proof rows_print_their_strips(block, activity, laid_out)
-  laid_out.map(strip => Row { block, activity, strip })
-}
+  var printed = List<Row>()
+  for at, strip in laid_out {
+    invariant boxes_on(printed)
+      == laid_out[..at].flat_map(it => it.slots.map(slot => slot.need)).map(need => need.box)
 
-proof fn rows_print_their_strips(block: Block, activity: Activity, all: [Strip]) {
-  claim boxes_on(all.map(strip => Row { block, activity, strip }))
-    == all.flat_map(strip => strip.slots.map(slot => slot.need)).map(need => need.box)
-
-  if all.size > 0 {
-    rows_print_their_strips(block, activity, all[..all.size - 1])
+    printed.push(Row { block, activity, strip, is_continued: at > 0 })
   }
+
+  printed
 }
 
 pub fn rows(plan: Plan, boxes: [TallyBox]) -> List<Row> {

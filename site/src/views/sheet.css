@@ -47,13 +47,18 @@ footer {
 
 h4 {
   display: flex;
-  align-items: center;
+  flex-direction: column;
+  justify-content: center;
   width: calc(30 * var(--mm));
   padding: calc(1.5 * var(--mm));
   font-size: calc(3.4 * var(--mm));
 }
 
 h4.long { padding-inline: var(--mm); font-size: calc(2.5 * var(--mm)) }
+
+/* The name's lines close up, so that as many of them fit as on a first strip. */
+h4:has(small) span { line-height: 1.07 }
+h4 small { font-size: calc(2.5 * var(--mm)); font-style: italic; font-weight: 400; line-height: 1 }
 
 .box {
   width: calc(var(--columns) * 8 * var(--mm));

@@ -42,14 +42,17 @@ view Masthead(has_visits: Bool) {
 
 view BlockHeading(block: Block) {
   <div class="block-heading">
-    <h3 class.long={block.name.char_count() > 35}>{block.name}</h3>
+    <h3 class.long={block.name.char_count() > 33}>{block.name}</h3>
     <span>"One mark for each {block.kind.one}"</span>
   </div>
 }
 
 view BoxRow(row: Row) {
   <div class="strip" style.--height={row.strip.height()}>
-    <h4 class.long={row.activity.name.char_count() > 36}><span>{row.activity.name}</span></h4>
+    <h4 class.long={row.activity.name.char_count() > 36}>
+      <span>{row.activity.name}</span>
+      if row.is_continued { " " <small>"continued"</small> }
+    </h4>
     for slot in row.strip.slots key slot.need.box.name {
       <PrintedBox slot={slot} lines={row.strip.lines}/>
     }
