@@ -17,10 +17,10 @@ It opens with a made-up example. Change that, or press **Start my own**.
 1. **Totals.** Add each office, and the totals on its form. Enter takes an activity's name just as it's typed, and longer names can be picked from the list. Type ages as the form does: `under 5`, `6-59 months`, `10-19`, `60+`. The page says exactly whom that takes in, and what it does to the sheet.
 2. **Blocks.** Drag activities into blocks for visits, meetings and supplies. Say what the worker knows in each block, and how many marks to expect.
 3. **Age bands** shows which total needs each cut.
-4. **Checks** lists the totals that can't be obtained, with the reason and any remedy, the rows that no total uses, and any rows that look alike.
+4. **Checks** lists the totals that can't be obtained, with the reason and any remedy, the totals that add unlike things, the rows that no total uses, and any rows that look alike.
 5. **Practice** puts made-up marks on the sheet and fills in the guide. Printed from there, they're a worked example, and each page says so.
 
-Print the sheet and the guide on A4. Every page of both carries an edition number that's worked out from what the boxes mean (their headings, rows and labels, and what a mark stands for), so that a worker can tell when her guide is for another sheet.
+Print the sheet and the guide on A4. Every page of both carries an edition number that's worked out from what the boxes mean (their headings, rows and labels, and what a mark stands for), so that a worker can tell when her guide is for another sheet. Beside each edition, the guide also has its guide code, which tells a corrected guide from the old one.
 
 ## The rules that it keeps
 
@@ -30,6 +30,8 @@ These are **proved** for every plan, in site/src/rules.
 - **Exact or flagged.** Every total gets one line, under its own office. It's either a list of the sheet's boxes that hold each thing it counts once and nothing else, or it's flagged. However the month goes, the marks in such boxes add up to the true count. (`tally.tally`, `tally.each_total_is_listed_once`, `tally.marks_add_up`)
 - **One name, one box.** No two boxes have the same name, and each box in a sum is on the paper. (`tally.boxes`, `paper.paper_keeps_the_rules`)
 - **No false flags.** A total is flagged just when it wants different people, or counts an activity that's off the sheet, or separates two people whom the worker can't tell apart in that block. Each reason that's found is true, and no true one is left out. The checks list each flagged total, each office with no totals and each row that no total counts, and none of those wrongly. (`obstacles.obstacles`, `checks.flags_are_complete`, `checks.findings`)
+- **Counting twice.** The rows for that note are found just when a total has a sum and counts two different activities in blocks of visits. They're then all of its activities in such blocks, once each, and no others. (`cautions.counted_twice`)
+- **Unlike things.** The kinds for that warning are found just when a total has a sum and two of its activities' blocks differ in what a mark stands for. They're then all of its kinds and no others, and the checks list each such total once. (`cautions.mixed_kinds`, `checks.findings`)
 - **No needless cut.** An activity's ages are split at the edges of the obtainable totals that count it, and nowhere else. No other set of bands covers every age and serves those totals with fewer. Two people of one age have different boxes only if such a total counts one of them and not the other. (`tally.boxes`, `tally.no_fewer_bands_serve`)
 - **No guessing.** No box turns on months, years or sex where its block says that the worker doesn't know them. That its label doesn't ask for them is only tested. (`tally.boxes`)
 - **On paper.** Each box is laid out once, in its own activity's row, under its own block's heading on the same page. No strip is wider than the page, and no page is empty or overfull. (`paper.pages`, `strips.Strip`)
@@ -42,21 +44,24 @@ The proofs stop at the values that those functions return. They know a box by it
 
 These are **checked as the page runs**.
 
-- A file, and the plan that the browser kept, have to meet the rules under "Nothing dangles", or they aren't opened.
+- A file, and the plan that the browser kept, have to meet the rules under "Nothing dangles" and have no unknown key, or they aren't opened.
 - Those two and the forms also refuse two activities whose names differ only in how an accent or a dot was typed.
 - The forms refuse names that differ only in their spaces, in invisible characters or in the kind of quote or dash. A saved plan that has such a pair is still opened, and the checks list both rows. Two spellings of a word, such as "Diarrhea" and "Diarrhoea", are two activities.
 
 These are **only tested**.
 
 - That a label says whom its box is for. Every range of ages that a box can have is read back, by a reader that shares nothing with the page's.
-- Reading typed ages and names, that a total counts just the activities that were typed, that the forms accept what's valid, and the wording of the reasons.
+- Reading typed ages and names, that a total counts just the activities that were typed, that the forms accept what's valid, and the wording of the reasons, the note and the warning.
 - The edition number. It has six digits, so about one change in a million would leave it the same.
+- The guide code, against what the guide prints for 18 plans. About one change in three million would leave it the same.
+- That what the page saves opens again as the same plan, and that it doesn't once any one key is misspelt.
+- Which totals say "Needs a block", which strips say "continued", and that the list of suggested ages never covers the sentence that explains them.
 - That an estimate which spans several boxes is shared among them by their ages and sexes, with little to spare.
 - The remedies, the diagram of bands, the practice month and Undo.
 - That a tab doesn't undo another's work, even if it was frozen while that was done. If two tabs save the same total, activity or block, the later one wins.
 - All that the page draws and saves. Page tests read it back, and compare each printed page with its layout.
 - That words fit on paper, in a font of Arial's widths. Every shape of label is measured in its narrowest box. Names are measured only by long samples in English capitals.
-- Page breaks. test/print.py prints a large plan to PDF. The sheet has to break as its preview does. In the guide, each page has to name its office and edition, and a sum may be split only if it's longer than a page. Each page with practice figures has to say that they're made up.
+- Page breaks. test/print.py prints a large plan to PDF. The sheet has to break as its preview does. In the guide, each page has to name its office, edition and guide code, and a sum may be split only if it's longer than a page. Each page with practice figures has to say that they're made up.
 
 ## Choices that the brief left open
 
@@ -72,7 +77,7 @@ These are **only tested**.
 - Marks have no names, so a count of different people is always flagged.
 - An activity can expect up to 1,000 marks a month, which fills a page with the most spare room. A name can have up to 70 characters, in any script, and a run of spaces in it becomes one. The page's own words are in English.
 - No name in an Indian script has been measured, for lack of fonts, so look at the preview. A row's name made of several very wide words, such as "WWWWW WWWWW …", spills from its place. Sizing a row by its name would cost paper.
-- A saved plan can't be read if it has a key that the page doesn't know, at any depth, or two activities of one name. A key that's left out takes its default, if it has one.
+- A saved plan can't be read if it has a key that the page doesn't know, at any depth, or two activities of one name. Nor can one that was edited to have `null` for a list, or `25.0` for 25. A key that's left out takes its default, if it has one.
 - If the plan that the browser kept can't be read, the page says so and shows the example. The next change moves the old text to `plan.unread` in the browser's storage.
 
 ## The code
@@ -84,5 +89,6 @@ The page uses Stet's look, data table, sortable board, divider, undo, file butto
 - **extra/data_table, on paper.** The sheet and the guide are printed forms that are measured in millimetres, with nothing to sort or scroll.
 - **extra/panes,** apart from its divider. Panes are cut off in print, and a phone shows one side at a time.
 - **extra/zoomable.** The preview is what gets printed, and runs to several pages that need to scroll. The divider enlarges it.
+- **The combobox's own input, for ages.** Its list would cover the sentence below it. That field uses the widget's list and keys, hung from the field and the sentence together.
 - **widgets/range_slider.** Ages run from single months to decades, and are quicker to copy from a form than to slide to.
 - **widgets/tooltips.** Hints are written out on the page, where a phone shows them too.
