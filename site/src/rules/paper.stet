@@ -12,7 +12,13 @@ pub const heading_height = 10
 
 // A strip of an activity's boxes. It has its block's heading above it if it starts a block or a
 // page, and it's continued unless it's the activity's first.
-pub data Row { block: Block, activity: Activity, strip: Strip, is_continued: Bool, has_heading: Bool = false }
+pub data Row {
+  block: Block,
+  activity: Activity,
+  strip: Strip,
+  is_continued: Bool,
+  has_heading: Bool = false,
+}
 
 fn Row.height(self) -> Int {
   @strip.height() + if @has_heading { heading_height } else { 0 }

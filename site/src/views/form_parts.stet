@@ -63,9 +63,13 @@ pub view AgesField(edit ages: Text, meaning: Str? = none, ...input) {
       on.keydown={_ = @list.press(event)}
       on.blur={@list.close()}
     />
-    if meaning is some(sentence) { <small class="meaning" aria-live="polite">{sentence}</small> }
+    if meaning is some(sentence) {
+      <small class="meaning" aria-live="polite">{sentence}</small>
+    }
   </div>
-  <combobox.Listbox list={@list} anchor={:element(".field:has(> [aria-controls='{@list.id}'])")}>view row(option) { {option} }</combobox.Listbox>
+  <combobox.Listbox list={@list} anchor={:element(".field:has(> [aria-controls='{@list.id}'])")}>
+    view row(option) { {option} }
+  </combobox.Listbox>
 }
 
 pub view GroupFields(edit group: GroupDraft) {
