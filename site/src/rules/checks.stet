@@ -41,6 +41,11 @@ pub fn findings(plan: Plan, worked_out: Tally) -> Findings {
         and every total in plan.totals { not total.activities.has(row.id) })
   }
 
+  prove every row: Activity {
+    plan.totals_counting(row.id).is_empty()
+      == every total in plan.totals { not total.activities.has(row.id) }
+  }
+
   Findings {
     flags: worked_out.lines.filter_map(flag_of),
     mixed_totals: plan.totals.filter(total => not mixed_kinds(plan, total).is_empty()),
