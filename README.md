@@ -14,13 +14,26 @@ It has no server. The plan is kept in the browser, and can be saved to a file. I
 
 It opens with a made-up example. Change that, or press **Start my own**.
 
-1. **Totals.** Add each office, and the totals on its form. Enter takes an activity's name just as it's typed, and longer names can be picked from the list. Type ages as the form does: `under 5`, `6-59 months`, `10-19`, `60+`. The page says exactly whom that takes in, and what it does to the sheet.
+1. **Totals.** Add each office, and the totals on its form. Enter takes an activity's name just as it's typed, and longer names can be picked from the list. Type ages as the form does: `under 5`, `6-59 months`, `10-19`, `60+`. The page says exactly whom that takes in, and what it does to the sheet. Where the form has a table of ages by sex, press **Add a table** and copy it in one go.
 2. **Blocks.** Drag activities into blocks for visits, meetings and supplies. Say what the worker knows in each block, and how many marks to expect.
 3. **Age bands** shows which total needs each cut.
 4. **Checks** lists the totals that can't be obtained, with the reason and any remedy, the totals that add unlike things, the rows that no total uses, and any rows that look alike.
 5. **Practice** puts made-up marks on the sheet and fills in the guide. Printed from there, they're a worked example, and each page says so.
 
 Print the sheet and the guide on A4. Every page of both carries an edition number that's worked out from what the boxes mean (their headings, rows and labels, and what a mark stands for), so that a worker can tell when her guide is for another sheet. Beside each edition, the guide also has its guide code, which tells a corrected guide from the old one.
+
+## Tables
+
+A table has a name, an office, activities and what the office wants, as a total does, and:
+
+- **One to twenty age groups,** separated by commas or new lines. They're listed youngest first, and can start and stop at any age. Groups that overlap or leave a gap are refused, and the form names the youngest such pair and the ages at stake.
+- **An ending,** which is "3–6 includes 6" unless you choose "3–6 stops at 6". `under 5`, `60+`, `3-<6` and single ages mean the same under both. The form says if the other ending would fit, and never chooses it for you.
+- **Columns:** one, or Female and Male, or those and Other sex. A table of Female and Male leaves other sexes out, and its form and the guide say so.
+- **With totals,** which adds a Total row if there are several groups, and a Total column if there are several columns. A Total cell takes in just the people of its row or column.
+
+Each cell is a total, Total cells too, and is cut, added up, flagged and counted like any other. A table comes after its office's single totals, and is changed or deleted whole. Its flagged cells are one finding in Checks, and it gets the note on counting twice and the warning of unlike things once, if any cell earns them.
+
+The guide prints the grid, with its rows headed as they were typed. A Total cell says "Add across", or "Add down" in the Total row, if every cell that it would add has a sum, and is otherwise printed like any other. A row splits only if it's longer than a page, and later pages repeat the table's name and column headings.
 
 ## The rules that it keeps
 
@@ -71,8 +84,11 @@ These are **only tested**.
 - The guide has a code of its own, of five capital consonants. It follows the edition, the offices' headings, the totals' lines and their order, and nothing else. The sheet doesn't carry it, so correcting a sum wastes no printed sheets.
 - A total that's held up only by activities that aren't in a block is listed as "Needs a block". Checks and the guide flag it like any other.
 - A row that runs on says "continued" on each strip after its first.
+- A table reopens with its groups just as they were typed, in their order. A saved table keeps only that text and its ending, and makes the plan unreadable if the form would refuse them.
+- A row says "before turning 6 years" only where the ending made it stop there. "3-<6" and "under 6" say so themselves, and are printed alike under both endings.
+- Where a block knows no ages, and some of a table's cells need years and others months, Checks offers both remedies, once each.
 - A total that's impossible splits nothing.
-- Ages are in completed months, and a range includes both ends: "10–19 years" lasts until the 20th birthday. Days and weeks are refused, so a 42-day newborn period needs an activity of its own. So are "up to 5", "above 60" and "6 months to 5", which can be read two ways.
+- Ages are in completed months, and a range includes both ends: "10–19 years" lasts until the 20th birthday, unless it's in a table whose ending says otherwise. Days and weeks are refused, so a 42-day newborn period needs an activity of its own. So are "up to 5", "above 60" and "6 months to 5", which can be read two ways.
 - A total can ask for a sex too, and then only the bands that it takes in are split. There's always a box for people who are neither female nor male.
 - Marks have no names, so a count of different people is always flagged.
 - An activity can expect up to 1,000 marks a month, which fills a page with the most spare room. A name can have up to 70 characters, in any script, and a run of spaces in it becomes one. The page's own words are in English.
