@@ -117,7 +117,13 @@ const spellings: List<(Text, Text)> = [
   ("and older", "+"),
 ]
 
-pub fn read_ages(typed: Str) -> Ages {
+// Whether a range takes in its second age, or ends on reaching it.
+pub table Ending | label: Str {
+  includes       | "3–6 includes 6"
+  stops          | "3–6 stops at 6"
+}
+
+pub fn read_ages(typed: Str, ending: Ending = :includes) -> Ages {
   var text = typed.trim().lower_ascii()
   if text is "" | "all" | "all ages" | "any" | "any age" { return all_ages }
   if ["up to", "upto", "over", "above", ">"].any(word => text.starts_with(word)) {
@@ -126,7 +132,7 @@ pub fn read_ages(typed: Str) -> Ages {
 
   for (spelling, sign) in spellings { text = text.replace(spelling, sign) }
   if text.strip_prefix("<") is some(limit) { return between(0, read_amount(limit).months()) }
-  if text.cut('-') is (first, some(last)) { return read_range(first, last.trim()) }
+  if text.cut('-') is (first, some(last)) { return read_range(first, last.trim(), ending) }
   if text.cut('+') is (first, some(unit)) {
     if unit.bytes.any(byte => byte.is_digit()) { fail Misread.unknown }
     return between(read_amount("{first}{unit}").months(), no_limit)
@@ -137,12 +143,12 @@ pub fn read_ages(typed: Str) -> Ages {
 }
 
 // In "6–59 months", the unit at the end stands for both numbers.
-fn read_range(first: Str, last: Str) -> Ages {
+fn read_range(first: Str, last: Str, ending: Ending) -> Ages {
   start = read_amount(first)
   end = read_amount(last.strip_prefix("<") else last)
 
   // "6 months to 5" is meant in years, and "6 months to 59" in months.
   if start.unit == 1 and end.unit is none { fail Misread.no_last_unit }
-  until = if last.starts_with("<") { end.months() } else { end.months_after() }
+  until = if last.starts_with("<") or ending == :stops { end.months() } else { end.months_after() }
   between(start.months(usual_unit: end.unit else 12), until)
 }

@@ -14,6 +14,18 @@ test "ages are read as forms write them" {
   expect read_ages("18 months and above") == months(18, no_limit)
 }
 
+test "a range that stops at its second age leaves that age out" {
+  expect read_ages("3-6 years", ending: :stops) == months(36, 72)
+  expect read_ages("0-6 months", ending: :stops) == months(0, 6)
+  expect read_ages("6 months to 3 years", ending: :stops) == months(6, 36)
+  expect read_ages("3-3", ending: :stops) fails Misread.backward
+}
+
+test "the ending changes nothing but a plain range" {
+  typed = each("under 5", "60+", "3-<6", "3 to under 6", "4", "9 months", "all")
+  expect read_ages(typed, ending: :stops) == read_ages(typed)
+}
+
 test "what can't be read for certain is refused" {
   expect read_ages("up to 5") fails Misread.ambiguous
   expect read_ages("above 60") fails Misread.ambiguous
