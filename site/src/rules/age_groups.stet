@@ -16,6 +16,11 @@ pub type AgeGroups {
   claim 1 <= @rows.size <= most_groups
   claim every at in 1..@rows.size { @rows[at - 1].ages.until == @rows[at].ages.from }
 
+// All the ages that the rows take in between them.
+pub fn AgeGroups.ages(self) -> Ages {
+  Ages { from: @rows[0].ages.from, until: @rows[@rows.size - 1].ages.until }
+}
+
 // Only what was typed is saved, so a file's groups have to pass the same checks as the form's.
 pub data Typed { typed: Text, ending: Ending = :includes }
 

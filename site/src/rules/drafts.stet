@@ -122,6 +122,7 @@ pub fn TotalDraft.put_in(self, take plan: Plan, first_new_id: Id) -> Plan {
 spec fn changes_only_totals_and_activities(before: Plan, after: Plan) -> Bool {
   (after.title, after.spare_room) == (before.title, before.spare_room)
     and after.offices == before.offices
+    and after.tables == before.tables
     and after.blocks == before.blocks
 }
 

@@ -2,6 +2,7 @@
 import json { Json }
 import unicode
 import ./people { Group }
+import ./tables { Table }
 
 pub type Id = Int
 
@@ -70,11 +71,13 @@ pub type Plan {
   pub spare_room: Percent = 25,
   pub readonly offices: List<Office> = [],
   pub readonly totals: List<Total> = [],
+  pub readonly tables: List<Table> = [],
   pub readonly blocks: List<Block> = [],
   pub readonly activities: List<Activity> = [],
 }
   claim has_distinct_ids(@offices, office => office.id)
   claim has_distinct_ids(@totals, total => total.id)
+  claim has_distinct_ids(@tables, table => table.id)
   claim has_distinct_ids(@blocks, block => block.id)
   claim has_distinct_ids(@activities, activity => activity.id)
   // Two rows with one name would leave the worker two boxes for the same thing.
@@ -91,6 +94,12 @@ pub type Plan {
   claim every total in @totals {
     every id in total.activities { @activities.any(activity => activity.id == id) }
   }
+  // allow(slow-guard): It has fewer tables than that.
+  claim every table in @tables { @offices.any(office => office.id == table.office) }
+  // allow(slow-guard): The same goes for their activities.
+  claim every table in @tables {
+    every id in table.activities { @activities.any(activity => activity.id == id) }
+  }
 
 pub Plan is Json
 
@@ -105,6 +114,8 @@ fn has_distinct_ids<T>(items: [T], id: fn(T) -> Id) -> Bool {
 pub fn Plan.office(self, id: Id) -> read Office? { @offices.first_where(it => it.id == id) }
 
 pub fn Plan.total(self, id: Id) -> read Total? { @totals.first_where(it => it.id == id) }
+
+pub fn Plan.table(self, id: Id) -> read Table? { @tables.first_where(it => it.id == id) }
 
 pub fn Plan.block(self, id: Id) -> read Block? { @blocks.first_where(it => it.id == id) }
 
@@ -121,8 +132,11 @@ pub fn Plan.block_of(self, activity: Id) -> read Block? {
   @block(try (try @activity(activity)).block)
 }
 
+// The single totals, and then the cells of each table.
+pub fn Plan.all_totals(self) -> List<Total> { @totals + @tables.flat_map(table => table.cells()) }
+
 pub fn Plan.totals_counting(self, activity: Id) -> List<Total> {
-  @totals.filter(total => total.activities.has(activity))
+  @all_totals().filter(total => total.activities.has(activity))
 }
 
 // Each `put_` replaces the item that has this id, or else adds it at the end.
@@ -201,13 +215,40 @@ pub fn Plan.remove_total(edit self, id: Id) {
   @totals.retain(total => total.id != id)
 }
 
-// The office's own totals go with it, and no others.
+// Returns false, and changes nothing, if the table's office or one of its activities has gone.
+pub fn Plan.put_table(edit self, table: Table) -> Bool {
+  claim if result { @tables.has(table) } else { identical(self, old self) }
+  claim result
+    == (@office(table.office) is not none and table.activities.all(id => @activity(id) is not none))
+  claim identical(self, Plan { ..old self, tables: @tables })
+  claim if result { @tables == with_put(old @tables, table, it => it.id) }
+
+  if @office(table.office) is none { return false }
+  if table.activities.any(id => @activity(id) is none) { return false }
+  match @tables.find_where(it => it.id == table.id) {
+    some(at) => @tables[at] = table
+    none => @tables.push(table)
+  }
+
+  true
+}
+
+pub fn Plan.remove_table(edit self, id: Id) {
+  claim identical(self, Plan { ..old self, tables: @tables })
+  claim @tables == (old @tables).filter(table => table.id != id)
+
+  @tables.retain(table => table.id != id)
+}
+
+// The office's own totals and tables go with it, and no others.
 pub fn Plan.remove_office(edit self, id: Id) {
-  claim identical(self, Plan { ..old self, offices: @offices, totals: @totals })
+  claim identical(self, Plan { ..old self, offices: @offices, totals: @totals, tables: @tables })
   claim @offices == (old @offices).filter(office => office.id != id)
   claim @totals == (old @totals).filter(total => total.office != id)
+  claim @tables == (old @tables).filter(table => table.office != id)
 
   @totals.retain(total => total.office != id)
+  @tables.retain(table => table.office != id)
   @offices.retain(office => office.id != id)
 }
 
@@ -225,9 +266,11 @@ pub fn Plan.remove_block(edit self, id: Id) {
     @activities.map(it => if it.block == id { Activity { ..it, block: none } } else { it })
 }
 
-// Returns false, and changes nothing, while a total counts the activity.
+// Returns false, and changes nothing, while a total or a table counts the activity.
 pub fn Plan.remove_activity(edit self, id: Id) -> Bool {
-  claim result == every total in @totals { not total.activities.has(id) }
+  claim result
+    == (@totals.all(it => not it.activities.has(id))
+      and @tables.all(it => not it.activities.has(id)))
   claim identical(self, Plan { ..old self, activities: @activities })
   claim if result {
     @activities == (old @activities).filter(activity => activity.id != id)
@@ -236,6 +279,7 @@ pub fn Plan.remove_activity(edit self, id: Id) -> Bool {
   }
 
   if @totals.any(total => total.activities.has(id)) { return false }
+  if @tables.any(table => table.activities.has(id)) { return false }
   @activities.retain(activity => activity.id != id)
   true
 }

@@ -7,6 +7,7 @@ import ./obstacles {
 }
 import ./people { Ages, Group, Person, Sex, no_limit }
 import ./plan { Activity, Id, Plan, Total }
+import ./tables { Table }
 
 // One thing that the worker did for one person, which gets one mark.
 pub data Event { activity: Id, person: Person }
@@ -32,7 +33,7 @@ pub spec fn is_exact(boxes: [TallyBox], total: Total) -> Bool {
 
 // The totals that an activity's boxes have to serve. One that's impossible anyway gets no say.
 pub fn totals_served(plan: Plan, activity: Id) -> List<Total> {
-  plan.totals.filter(total => total.activities.has(activity) and obstacles(plan, total).is_empty())
+  plan.totals_counting(activity).filter(total => obstacles(plan, total).is_empty())
 }
 
 fn row_boxes(plan: Plan, activity: Id, row: Size) -> List<TallyBox> {
@@ -67,7 +68,7 @@ fn row_boxes(plan: Plan, activity: Id, row: Size) -> List<TallyBox> {
 
 // Whether a total that can be obtained, and counts this activity, starts or stops at this age.
 spec fn needs_edge(plan: Plan, activity: Id, edge: Int) -> Bool {
-  any total in plan.totals {
+  any total in plan.all_totals() {
     total.activities.has(activity)
       and is_obtainable(plan, total)
       and total.group.ages.has_edge(edge)
@@ -89,7 +90,7 @@ spec fn needs_its_sexes(plan: Plan, box: TallyBox) -> Bool {
   every inside: Person {
     every sex: Sex {
       if box.group.has(inside) and not box.group.sexes.has(sex) {
-        any total in plan.totals {
+        any total in plan.all_totals() {
           total.activities.has(box.activity)
             and is_obtainable(plan, total)
             and total.group.has(inside) != total.group.has(Person { ..inside, sex })
@@ -109,7 +110,7 @@ spec fn can_be_marked(plan: Plan, box: TallyBox) -> Bool {
 }
 
 spec fn serves_all(plan: Plan, box: TallyBox) -> Bool {
-  every total in plan.totals {
+  every total in plan.all_totals() {
     if is_obtainable(plan, total) {
       every event: Event {
         if box.holds(event) { is_counted(total, event) == is_part(box, total) }
@@ -205,35 +206,67 @@ pub proof fn no_fewer_bands_serve(plan: Plan, activity: Id, ours: [Ages], others
 // A line of the adding-up guide.
 pub data Line { total: Total, answer: Answer }
 
-pub data Tally { boxes: List<TallyBox>, lines: List<Line> }
+// A table, with a line for each of its cells.
+pub data Grid { table: Table, rows: List<List<Line>> }
+
+pub fn Grid.lines(self) -> List<Line> { @rows.flat_map(row => row) }
+
+// `lines` are those of the single totals.
+pub data Tally { boxes: List<TallyBox>, lines: List<Line>, grids: List<Grid> }
+
+pub fn Tally.all_lines(self) -> List<Line> { @lines + @grids.flat_map(grid => grid.lines()) }
 
 pub fn tally(plan: Plan) -> Tally {
   claim never panics except ["deep recursion"]
   claim result.boxes == boxes(plan)
   claim result.lines.map(line => line.total) == plan.totals
+  claim result.grids.map(grid => grid.table) == plan.tables
+  claim every grid in result.grids { has_each_cell(grid) }
 
   // Every total is an exact sum of the sheet's boxes, or is flagged because it can't be had.
-  claim every line in result.lines {
+  claim every line in result.all_lines() {
     match line.answer {
       :sum(parts) => is_exact(parts, line.total) and parts.all(box => result.boxes.has(box))
       :impossible(reasons) => not reasons.is_empty() and not is_obtainable(plan, line.total)
     }
   }
 
-  claim every line in result.lines { (line.answer is :sum(_)) == is_obtainable(plan, line.total) }
-  claim every line in result.lines {
+  claim every line in result.all_lines() {
+    (line.answer is :sum(_)) == is_obtainable(plan, line.total)
+  }
+
+  claim every line in result.all_lines() {
     if line.answer is :impossible(reasons) { are_the_reasons(plan, line.total, reasons) }
   }
 
   all = boxes(plan)
   Tally {
     boxes: all,
-    lines: plan.totals.map(total => Line { total, answer: answer(plan, all, total) }),
+    lines: lines_of(plan, all, plan.totals),
+    grids: plan.tables.map(table => Grid {
+      table,
+      rows: table.row_ages().map(ages => lines_of(plan, all, table.cells_in(ages))),
+    }),
   }
+}
+
+// Whether each of the table's cells has a line, in its own row and column.
+pub spec fn has_each_cell(grid: Grid) -> Bool {
+  grid.rows.size == grid.table.row_ages().size and every at, row in grid.rows {
+    row.map(line => line.total) == grid.table.cells_in(grid.table.row_ages()[at])
+  }
+}
+
+fn lines_of(plan: Plan, all: [TallyBox], totals: [Total]) -> List<Line> {
+  totals.map(total => Line { total, answer: answer(plan, all, total) })
 }
 
 pub fn Tally.lines_for(self, office: Id) -> List<Line> {
   @lines.filter(line => line.total.office == office)
+}
+
+pub fn Tally.grids_for(self, office: Id) -> List<Grid> {
+  @grids.filter(grid => grid.table.office == office)
 }
 
 // The guide goes office by office, and that reaches each total once, under its own office.
@@ -247,7 +280,7 @@ pub proof fn each_total_is_listed_once(plan: Plan, total: Total) {
 }
 
 fn answer(plan: Plan, all: [TallyBox], total: Total) -> Answer {
-  proved require has_one_box_each(plan, all), plan.totals.has(total)
+  proved require has_one_box_each(plan, all), plan.all_totals().has(total)
   proved require every box in all { serves_all(plan, box) }
   claim if result is :sum(parts) { is_exact(parts, total) }
 

@@ -41,4 +41,6 @@ test "an activity that a total names twice is still counted once" {
   expect written(tally(plan).lines[0].answer) == "D1"
 }
 
-test "an empty plan has an empty tally" { expect tally(Plan()) == Tally { boxes: [], lines: [] } }
+test "an empty plan has an empty tally" {
+  expect tally(Plan()) == Tally { boxes: [], lines: [], grids: [] }
+}
