@@ -7,7 +7,7 @@ import ./rules/guide
 import ./rules/paper
 import ./rules/plan { Id, Plan }
 import ./rules/plan_file
-import ./rules/tally { Line }
+import ./rules/tally { Grid, Line }
 
 var history = undo.History<Plan>.new(max_steps: 200)
 
@@ -17,6 +17,7 @@ live saved =
 
 pub live plan = @saved.value
 pub live is_unreadable = @saved.is_unreadable
+pub live all_totals = @plan.all_totals()
 pub live worked_out = tally.tally(@plan)
 pub live findings = checks.findings(@plan, @worked_out)
 pub live pages = paper.pages(@plan, @worked_out.boxes)
@@ -27,6 +28,8 @@ pub live can_undo = @history.can_undo()
 pub live can_redo = @history.can_redo()
 
 pub fn lines_for(office: Id) -> List<Line> { @worked_out.lines_for(office) }
+
+pub fn grids_for(office: Id) -> List<Grid> { @worked_out.grids_for(office) }
 
 // Ids are random, so that two tabs don't give the same one to different things.
 pub fn new_id() -> Id { Random.below(1 << 48) }

@@ -3,6 +3,7 @@ import ./cautions
 import ./obstacles { Obstacle }
 import ./plan { AgeDetail, Id, Kind, Plan, Total }
 import ./tally { TallyBox }
+import ./wording
 
 fn block_name(plan: Plan, id: Id) -> Text { plan.block(id)?.name else panic("no such block") }
 
@@ -64,10 +65,13 @@ fn listed(words: [Text]) -> Text {
   "{words[..words.size - 1].join(", ")} and {words[words.size - 1]}"
 }
 
-// What a total counts, such as "Diarrhoea + Fever".
-pub fn counted_names(plan: Plan, total: Total) -> Text {
-  total.activities.map(id => activity_name(plan, id)).join(" + ")
+// What a total or a table counts, such as "Diarrhoea + Fever".
+pub fn counted_names(plan: Plan, activities: [Id]) -> Text {
+  activities.map(id => activity_name(plan, id)).join(" + ")
 }
+
+// A table's cell, where it's named away from its grid.
+pub fn cell_name(cell: Total) -> Text { "{cell.name} ({wording.group_label(cell.group)})" }
 
 pub fn sum_text(parts: [TallyBox]) -> Text { parts.map(box => box.name).join(" + ") }
 

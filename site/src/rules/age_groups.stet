@@ -7,6 +7,12 @@ pub const most_groups = 20
 
 pub data AgeGroup { heading: Text, ages: Ages }
 
+// On the sheet a range includes both ends, so a heading that doesn't has to say so.
+pub fn AgeGroup.note(self) -> Text? {
+  usual: Ages? = some(read_ages(@heading)) catch _ { none }
+  if usual == @ages { none } else { "before turning {wording.age_label(@ages.until)}" }
+}
+
 // The rows run from the youngest to the oldest, and each starts just where the one before stops.
 pub type AgeGroups {
   pub readonly typed: Text,

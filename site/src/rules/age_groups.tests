@@ -93,3 +93,10 @@ fn compare_with_count(ranges: [(Int, Int)], ending: Ending) {
 test "no typing makes the reader panic" (typed: Text, ending: Ending) {
   expect not refused(typed, ending).is_empty()
 }
+
+test "only a range that the ending stopped says where it stops" {
+  expect read("under 1 month, 1-18 months, 18 months-3 years, 3-<6, 6, 7-120, 120+", :stops).rows
+      .filter_map(row => row.note())
+    == ["before turning 18 months", "before turning 3 years", "before turning 120 years"]
+  expect read("0-4, 5-<15, 15+", :includes).rows.all(row => row.note() is none)
+}

@@ -2,6 +2,7 @@
 import ./age_groups { AgeGroups }
 import ./people { Ages, Group, Sexes }
 import ./plan { Counting, Id, Name, Total }
+import ./wording
 
 // `sexes` is all that the columns take in between them.
 pub table Columns   | label: Str                   | sexes: Sexes {
@@ -61,3 +62,15 @@ pub fn Table.cells_in(self, ages: Ages) -> List<Total> {
 
 // Every cell, Total cells too, row by row.
 pub fn Table.cells(self) -> List<Total> { @row_ages().flat_map(ages => @cells_in(ages)) }
+
+pub data RowHeading { text: Text, note: Text? = none }
+
+pub fn Table.row_heading(self, row: Int) -> RowHeading {
+  group = @groups.rows.get(row) else return RowHeading { text: "Total" }
+  RowHeading { text: group.heading, note: group.note() }
+}
+
+pub fn Table.column_headings(self) -> List<Text> {
+  each = @columns.each()
+  @column_sexes().map(sexes => if each.has(sexes) { wording.sexes_label(sexes) } else { "Total" })
+}

@@ -29,8 +29,9 @@ fn delete_block(block: Block) {
 
 fn delete_activity(activity: Activity) {
   if workbench.plan.totals_counting(activity.id).first() is some(total) {
+    what = if workbench.plan.totals.has(total) { "total" } else { "table" }
     toasts.show(
-      "“{total.name}” counts “{activity.name}”. Change or delete that total first.",
+      "“{total.name}” counts “{activity.name}”. Change or delete that {what} first.",
       kind: :warning,
     )
     return

@@ -39,7 +39,7 @@ pub view SexField(edit sexes: Sexes, ...select) {
 // It suggests the ranges that are in use already, since those need no new bands. The list hangs
 // from the field and its `meaning` together, so it covers neither, whichever side it opens on.
 pub view AgesField(edit ages: Text, meaning: Str? = none, ...input) {
-  live in_use = workbench.plan.totals
+  live in_use = workbench.all_totals
     .map(total => total.group.ages)
     .sorted_by(it => (it.from, it.until))
     .map(wording.ages_label)

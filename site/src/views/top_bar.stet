@@ -31,7 +31,7 @@ pub view TopBar() {
 }
 
 view Summary() {
-  live totals = workbench.plan.totals.size.with_noun("total", "totals")
+  live totals = workbench.all_totals.size.with_noun("total", "totals")
   live offices = workbench.plan.offices.size.with_noun("office", "offices")
   live boxes = workbench.worked_out.boxes.size.with_noun("box", "boxes")
   live pages = workbench.pages.size.with_noun("page", "pages")

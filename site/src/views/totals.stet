@@ -14,6 +14,7 @@ import ../steps
 import ../workbench
 import ./forms
 import ./plan_menu { Welcome }
+import ./table_entry { TableEntry }
 
 // `sum` is empty if the total is flagged.
 pub data TotalRow { id: Id, name: Text, counts: Text, group: Text, sum: Text, needs_block: Bool }
@@ -30,7 +31,7 @@ fn row_of(line: Line) -> TotalRow {
   TotalRow {
     id: line.total.id,
     name: line.total.name,
-    counts: advice.counted_names(workbench.plan, line.total),
+    counts: advice.counted_names(workbench.plan, line.total.activities),
     group: wording.group_label(line.total.group),
     sum: if line.answer is :sum(parts) { advice.sum_text(parts) } else { "" },
     needs_block: line.answer is :impossible(found) and needs_only_a_block(found),
@@ -73,6 +74,7 @@ pub view Totals() {
 view OfficeTotals(office: Office) {
   live rows = workbench.lines_for(office.id).map(row_of)
   live table = data_table.table(@rows, row => "{row.id}", columns, is_paged: false)
+  live grids = workbench.grids_for(office.id)
 
   <section class="group-card" aria-label={office.name}>
     <header>
@@ -90,20 +92,28 @@ view OfficeTotals(office: Office) {
         <menus.MenuItem on.click={delete_office(office)}>"Delete, with its totals"</menus.MenuItem>
       </menus.Menu>
     </header>
-    <data_table.Table table={@table} label="Totals for {office.name}" empty="No totals yet.">
-      view row(index, row) {
-        <data_table.TableRow
-          table={@table}
-          index={index}
-          row={row}
-          cell={TotalCell}
-          on.pointerenter={spotlight.point_at(row.record.id)}
-          on.pointerleave={spotlight.point_at(none)}
-          on.focusin={spotlight.point_at(row.record.id)}
-          on.focusout={spotlight.point_at(none)}
-        />
-      }
-    </data_table.Table>
+    if not @rows.is_empty() or @grids.is_empty() {
+      <data_table.Table
+        class="singles"
+        table={@table}
+        label="Totals for {office.name}"
+        empty="No totals yet."
+      >
+        view row(index, row) {
+          <data_table.TableRow
+            table={@table}
+            index={index}
+            row={row}
+            cell={TotalCell}
+            on.pointerenter={spotlight.point_at(row.record.id)}
+            on.pointerleave={spotlight.point_at(none)}
+            on.focusin={spotlight.point_at(row.record.id)}
+            on.focusout={spotlight.point_at(none)}
+          />
+        }
+      </data_table.Table>
+    }
+    for grid in @grids key grid.table.id { <TableEntry grid={grid}/> }
   </section>
 }
 
@@ -123,15 +133,23 @@ view TotalCell(row: TotalRow, field: Text) {
         <Icon name={icons.trash_2}/>
       </button>
     </div>
-    "sum" if row.sum.is_empty() => <button
+    else => <SumOrFlag name={row.name} sum={row.sum} needs_block={row.needs_block}/>
+  }
+}
+
+// `sum` is empty if the total is flagged.
+pub view SumOrFlag(name: Str, sum: Str, needs_block: Bool) {
+  if sum.is_empty() {
+    <button
       class="plain"
-      aria-label="{row.name} {if row.needs_block { "needs a block" } else { "is impossible" }}. See why"
+      aria-label="{name} {if needs_block { "needs a block" } else { "is impossible" }}. See why"
       on.click={steps.go_to(:checks)}
     >
       <span class="sum badge warning">
-        if row.needs_block { "Needs a block" } else { "Impossible" }
+        if needs_block { "Needs a block" } else { "Impossible" }
       </span>
     </button>
-    else => <span class="sum box-names">{row.sum}</span>
+  } else {
+    <span class="sum box-names">{sum}</span>
   }
 }
