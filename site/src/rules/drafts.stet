@@ -1,10 +1,12 @@
 // What's typed in the forms, and the checks that it passes on its way into the plan.
+import ./age_groups { AgeGroups }
 import ./names { as_printed, look_alike }
 import ./people { Group, Sexes, all_ages }
 import ./plan {
   Activity, Counting, Estimate, Id, Marks, Name, Plan, Total, Workload, longest_name, most_marks,
 }
-import ./wording
+import ./tables { Columns, Table }
+import ./wording { Ending }
 
 pub data Mistake { message: Text }
 
@@ -44,6 +46,17 @@ pub fn Choice.named(plan: Plan, typed: Str) -> Choice {
   }
 }
 
+fn choices_of(plan: Plan, activities: [Id]) -> List<Choice> {
+  activities.filter_map(id => Choice { id, name: (try plan.activity(id)).name })
+}
+
+// The choices with one more, unless that's blank or has been chosen already.
+pub fn with_typed(chosen: [Choice], plan: Plan, typed: Str) -> List<Choice> {
+  choice = Choice.named(plan, typed)
+  if names.is_blank(typed) or chosen.any(it => look_alike(it.name, choice.name)) { return chosen }
+  chosen + [choice]
+}
+
 pub data TotalDraft {
   id: Id,
   office: Id,
@@ -58,23 +71,10 @@ pub fn TotalDraft.of(plan: Plan, total: Total) -> TotalDraft {
     id: total.id,
     office: total.office,
     name: total.name,
-    activities: total.activities.filter_map(id => Choice {
-      id,
-      name: (try plan.activity(id)).name,
-    }),
+    activities: choices_of(plan, total.activities),
     group: GroupDraft.of(total.group),
     counting: total.counting,
   }
-}
-
-// The draft with one more activity, unless that's blank or has been chosen already.
-pub fn TotalDraft.with_typed(self, plan: Plan, typed: Str) -> TotalDraft {
-  choice = Choice.named(plan, typed)
-  if names.is_blank(typed) or @activities.any(it => look_alike(it.name, choice.name)) {
-    return self
-  }
-
-  TotalDraft { ..self, activities: @activities + [choice] }
 }
 
 // Returns the plan with this total in it. A name that the plan doesn't have becomes a new activity,
@@ -99,36 +99,112 @@ pub fn TotalDraft.put_in(self, take plan: Plan, first_new_id: Id) -> Plan {
   }
 
   name = read_name(@name, "the total")
-  if @activities.is_empty() {
-    fail Mistake { message: "Choose at least one activity to count." }
-  }
-
+  activities = find_or_add_all(edit plan, @activities, first_new_id)
   group = @group.read()
-
-  var activities = List<Id>()
-  for at, choice in @activities {
-    id = find_or_add(edit plan, choice, first_new_id + at)
-    if not activities.has(id) { activities.push(id) }
-  }
-
   total = Total { id: @id, office: @office, name, activities, group, counting: @counting }
-  if not plan.put_total(total) {
-    fail Mistake { message: "That office has been deleted. Choose another." }
+  if not plan.put_total(total) { fail Mistake { message: office_has_gone } }
+  plan
+}
+
+const office_has_gone = "That office has been deleted. Choose another."
+
+pub data TableDraft {
+  id: Id,
+  office: Id,
+  name: Text = "",
+  activities: List<Choice> = [],
+  groups: Text = "",
+  ending: Ending = :includes,
+  columns: Columns = :any_sex,
+  with_totals: Bool = false,
+  counting: Counting = :times,
+}
+
+pub fn TableDraft.of(plan: Plan, table: Table) -> TableDraft {
+  TableDraft {
+    id: table.id,
+    office: table.office,
+    name: table.name,
+    activities: choices_of(plan, table.activities),
+    groups: table.groups.typed,
+    ending: table.groups.ending,
+    columns: table.columns,
+    with_totals: table.with_totals,
+    counting: table.counting,
+  }
+}
+
+pub fn TableDraft.read_groups(self) -> AgeGroups {
+  age_groups.read(@groups, @ending) catch misfit {
+    fail Mistake { message: age_groups.refusal(@groups, misfit) }
+  }
+}
+
+// Returns the plan with this table in it, and any new activities, as for a total.
+pub fn TableDraft.put_in(self, take plan: Plan, first_new_id: Id) -> Plan {
+  claim if succeeds {
+    keeps_settings_offices_and_blocks(old plan, result) and result.totals == (old plan).totals
   }
 
+  claim if succeeds {
+    result.tables.filter(it => it.id != @id) == (old plan).tables.filter(it => it.id != @id)
+  }
+
+  // The groups are kept as they were typed, and the ending is never chosen for the coordinator.
+  claim if succeeds {
+    any saved in result.tables {
+      (saved.id, saved.office, saved.counting) == (@id, @office, @counting)
+        and (saved.columns, saved.with_totals) == (@columns, @with_totals)
+        and (saved.groups.typed, saved.groups.ending) == (@groups, @ending)
+    }
+  }
+
+  claim if succeeds and are_free(old plan, first_new_id, first_new_id + @activities.size) {
+    (old plan).activities.is_prefix_of(result.activities)
+  }
+
+  table = Table {
+    id: @id,
+    office: @office,
+    name: read_name(@name, "the table"),
+    activities: find_or_add_all(edit plan, @activities, first_new_id),
+    groups: @read_groups(),
+    columns: @columns,
+    with_totals: @with_totals,
+    counting: @counting,
+  }
+
+  if not plan.put_table(table) { fail Mistake { message: office_has_gone } }
   plan
 }
 
 spec fn changes_only_totals_and_activities(before: Plan, after: Plan) -> Bool {
+  keeps_settings_offices_and_blocks(before, after) and after.tables == before.tables
+}
+
+spec fn keeps_settings_offices_and_blocks(before: Plan, after: Plan) -> Bool {
   (after.title, after.spare_room) == (before.title, before.spare_room)
     and after.offices == before.offices
-    and after.tables == before.tables
     and after.blocks == before.blocks
 }
 
 // Whether no activity has an id in this range.
 spec fn are_free(plan: Plan, from: Int, until: Int) -> Bool {
   every activity in plan.activities { not (from <= activity.id < until) }
+}
+
+fn find_or_add_all(edit plan: Plan, chosen: [Choice], first_new_id: Id) -> List<Id> {
+  if chosen.is_empty() {
+    fail Mistake { message: "Choose at least one activity to count." }
+  }
+
+  var ids = List<Id>()
+  for at, choice in chosen {
+    id = find_or_add(edit plan, choice, first_new_id + at)
+    if not ids.has(id) { ids.push(id) }
+  }
+
+  ids
 }
 
 fn find_or_add(edit plan: Plan, choice: Choice, new_id: Id) -> Id {

@@ -1,5 +1,6 @@
 import unicode
 import ./example { example }
+import ./samples { fever_cases, with_table }
 
 fn typed(activities: [Str]) -> TotalDraft {
   TotalDraft {
@@ -143,4 +144,34 @@ test "an activity's marks can't add up to more than a page holds" {
   expect full.put_in(example).activity(50) is not none
   over = ActivityDraft { ..full, workload: full.workload + [EstimateDraft { marks: 1 }] }
   expect over.put_in(example) fails Mistake { .. }
+}
+
+test "a table that's opened and saved again is unchanged" (
+  ending: Ending,
+  columns: Columns,
+  with_totals: Bool,
+  counting: Counting,
+) {
+  groups = age_groups.read("5+,\n under 5, ", ending)
+  table = Table { ..fever_cases(), groups, columns, with_totals, counting }
+  expect TableDraft.of(example, table).put_in(with_table(table), 100) == with_table(table)
+}
+
+test "a table's draft finds or adds its activities, and says what it lacks" {
+  draft = TableDraft {
+    id: 50,
+    office: 1,
+    name: "Ill",
+    activities: typed(["fever", "Cough"]).activities,
+    groups: "0-4",
+  }
+
+  expect draft.put_in(example, 100).table(50)?.activities == [22, 101]
+  (wrong, message) = each(
+    (TableDraft { ..draft, name: " " }, "Give the table a name."),
+    (TableDraft { ..draft, activities: [] }, "Choose at least one activity to count."),
+    (TableDraft { ..draft, groups: "," }, "Enter at least one age group."),
+    (TableDraft { ..draft, office: 9 }, "That office has been deleted. Choose another."),
+  )
+  expect (wrong.put_in(example, 100).title catch mistake { mistake.message }) == message
 }

@@ -17,7 +17,10 @@ pub view TotalForm(initial: TotalDraft, on.close) {
   var first_new_id = workbench.new_id()
 
   // A name that's still in the field is counted too.
-  live whole = @draft.with_typed(workbench.plan, @typed)
+  live whole = TotalDraft {
+    ..@draft,
+    activities: drafts.with_typed(@draft.activities, workbench.plan, @typed),
+  }
 
   fn save() {
     workbench.change(plan => plan = @whole.put_in(copy plan, @first_new_id)) catch e {
@@ -43,7 +46,7 @@ pub view TotalForm(initial: TotalDraft, on.close) {
         </select>
       </label>
     </div>
-    <ActivitiesField draft={edit @draft} typed={edit @typed}/>
+    <ActivitiesField activities={edit @draft.activities} typed={edit @typed}/>
     <GroupFields group={edit @draft.group}/>
     <label>
       "The office wants"
@@ -70,7 +73,7 @@ fn choice_of(option: Option) -> Choice { Choice { id: option.value.to_int(), nam
 
 // Enter takes the first option, so that's always just what was typed. The field's own
 // `allows_custom` would take a longer name in its place, and split a name at a comma.
-view ActivitiesField(edit draft: TotalDraft, edit typed: Text) {
+pub view ActivitiesField(edit activities: List<Choice>, edit typed: Text) {
   live named = Choice.named(workbench.plan, @typed)
   live others = workbench.plan.activities
     .filter(activity => activity.id != @named.id and text_search.contains(activity.name, @typed))
@@ -83,8 +86,8 @@ view ActivitiesField(edit draft: TotalDraft, edit typed: Text) {
 
   fn choose(chosen: [Option]) {
     match chosen.first_where(option => option.value == as_typed) {
-      some(option) => @draft = @draft.with_typed(workbench.plan, option.label)
-      none => @draft.activities = chosen.map(choice_of)
+      some(option) => @activities = drafts.with_typed(@activities, workbench.plan, option.label)
+      none => @activities = chosen.map(choice_of)
     }
   }
 
@@ -93,7 +96,7 @@ view ActivitiesField(edit draft: TotalDraft, edit typed: Text) {
     <combobox.MultiSelect
       id="counted"
       no_options="Type the name of a new activity."
-      chosen={@draft.activities.map(option_of)}
+      chosen={@activities.map(option_of)}
       options={@options}
       on.search={@typed = value}
       on.change={choose(value)}
