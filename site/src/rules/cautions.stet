@@ -1,6 +1,7 @@
 // A total can be an exact sum of marks, and still not be the figure that its office means.
 import ./obstacles { is_obtainable, obstacles }
 import ./plan { Activity, Id, Kind, Plan, Total }
+import ./tables { Table }
 import ./tally
 
 spec fn counts_as_visits(plan: Plan, total: Total, activity: Id) -> Bool {
@@ -46,4 +47,9 @@ pub fn mixed_kinds(plan: Plan, total: Total) -> List<Kind> {
 
   kinds = Kind.all.filter(kind => total.activities.any(id => plan.block_of(id)?.kind == kind))
   if kinds.size > 1 and obstacles(plan, total).is_empty() { kinds } else { [] }
+}
+
+// A table's cells all count the same activities, so one that has a sum can speak for them all.
+pub fn speaking_for(plan: Plan, table: Table) -> Total? {
+  table.cells().first_where(cell => obstacles(plan, cell).is_empty())
 }

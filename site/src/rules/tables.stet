@@ -74,3 +74,7 @@ pub fn Table.column_headings(self) -> List<Text> {
   each = @columns.each()
   @column_sexes().map(sexes => if each.has(sexes) { wording.sexes_label(sexes) } else { "Total" })
 }
+
+pub fn Columns.note(self) -> Text? {
+  if self == :female_male { "Other sexes are left out of this table." } else { none }
+}

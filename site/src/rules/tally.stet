@@ -211,6 +211,11 @@ pub data Grid { table: Table, rows: List<List<Line>> }
 
 pub fn Grid.lines(self) -> List<Line> { @rows.flat_map(row => row) }
 
+// What stands in the way of any of the cells, with repeats.
+pub fn Grid.obstacles(self) -> List<Obstacle> {
+  @lines().flat_map(line => if line.answer is :impossible(found) { found } else { [] })
+}
+
 // `lines` are those of the single totals.
 pub data Tally { boxes: List<TallyBox>, lines: List<Line>, grids: List<Grid> }
 

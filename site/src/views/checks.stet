@@ -46,6 +46,7 @@ pub view Checks() {
     <div class="group-card finding">
       <p>"“{office.name}” has no totals yet."</p>
       <button class="small" on.click={forms.add_total(office.id)}>"Add a total"</button>
+      <button class="small" on.click={forms.add_table(office.id)}>"Add a table"</button>
     </div>
   }
   for row in @found.unused_rows {

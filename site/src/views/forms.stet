@@ -1,13 +1,14 @@
 // Which form is open, if any.
-import ../rules/drafts { ActivityDraft, TotalDraft }
+import ../rules/drafts { ActivityDraft, TableDraft, TotalDraft }
 import ../rules/plan { Id }
 import ../workbench
 import ./activity_form { ActivityForm }
 import ./block_form { BlockForm }
 import ./office_form { OfficeForm }
+import ./table_form { TableForm }
 import ./total_form { TotalForm }
 
-pub type Form = office(Id) | total(TotalDraft) | block(Id) | activity(ActivityDraft)
+pub type Form = office(Id) | total(TotalDraft) | table(TableDraft) | block(Id) | activity(ActivityDraft)
 
 var current: Form? = none
 
@@ -20,12 +21,20 @@ pub fn change_total(id: Id) {
   open(:total(TotalDraft.of(workbench.plan, total)))
 }
 
+pub fn add_table(office: Id) { open(:table(TableDraft { id: workbench.new_id(), office })) }
+
+pub fn change_table(id: Id) {
+  table = workbench.plan.table(id) else return
+  open(:table(TableDraft.of(workbench.plan, table)))
+}
+
 fn close() { @current = none }
 
 pub view OpenForm() {
   match @current {
     some(:office(id)) => <OfficeForm id={id} on.close={close()}/>
     some(:total(draft)) => <TotalForm initial={draft} on.close={close()}/>
+    some(:table(draft)) => <TableForm initial={draft} on.close={close()}/>
     some(:block(id)) => <BlockForm id={id} on.close={close()}/>
     some(:activity(draft)) => <ActivityForm initial={draft} on.close={close()}/>
     none => {}

@@ -8,7 +8,7 @@ header {
 }
 
 /* All of a cell can be pointed at, and not just its words. */
-.table-entry :global(td) { position: relative; vertical-align: top }
+.table-entry :global(td) { position: relative; vertical-align: baseline }
 .cell::before { content: ""; position: absolute; inset: 0 }
 .cell:hover::before { background: color-mix(in srgb, var(--marigold) 25%, transparent) }
 .cell > :global(*) { position: relative }

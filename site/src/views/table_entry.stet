@@ -9,6 +9,7 @@ import ../rules/tables { Table }
 import ../rules/tally { Grid, Line }
 import ../spotlight
 import ../workbench
+import ./forms
 import ./totals { SumOrFlag }
 
 pub data GridRow { at: Int, heading: Text, note: Text? }
@@ -21,7 +22,7 @@ fn row_of(table: Table, at: Int) -> GridRow {
 
 // A column of sums has its heading for its field.
 fn columns_of(table: Table) -> List<data_table.Column> {
-  [data_table.column("heading", "Ages", sortable: false)]
+  [data_table.column("heading", "Ages", sortable: false, width: 120)]
     + table.column_headings().map(heading => data_table.column(heading, heading, has_data: false))
 }
 
@@ -48,6 +49,13 @@ pub view TableEntry(grid: Grid) {
         <b>{@name}</b><small>{advice.counted_names(workbench.plan, grid.table.activities)}</small>
       </div>
       <div class="row-buttons">
+        <button
+          class="ghost icon small"
+          aria-label="Change {@name}"
+          on.click={forms.change_table(grid.table.id)}
+        >
+          <Icon name={icons.pencil}/>
+        </button>
         <button
           class="ghost icon small"
           aria-label="Delete {@name}"

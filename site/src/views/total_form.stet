@@ -1,11 +1,11 @@
-// The form that adds or changes a total.
+// The form that adds or changes a total, and the parts that a table's form has too.
 import text_search
 import widgets/combobox { Option }
 import ../rules/advice
 import ../rules/drafts { Choice, TotalDraft }
 import ../rules/names
 import ../rules/obstacles { needs_only_a_block }
-import ../rules/plan { Id, Plan }
+import ../rules/plan { Counting, Id, Plan, Total }
 import ../rules/tally
 import ../workbench
 import ./form_parts { FormDialog, GroupFields }
@@ -37,26 +37,34 @@ pub view TotalForm(initial: TotalDraft, on.close) {
     on.save={save()}
     on.close={on.close()}
   >
-    <div class="field-pair">
-      <label>"Name on the office’s form" <input autofocus value={edit @draft.name}/></label>
-      <label>
-        "Office"
-        <select value={edit @draft.office}>
-          for office in workbench.plan.offices { <option value={office.id}>{office.name}</option> }
-        </select>
-      </label>
-    </div>
+    <NameAndOffice name={edit @draft.name} office={edit @draft.office}/>
     <ActivitiesField activities={edit @draft.activities} typed={edit @typed}/>
     <GroupFields group={edit @draft.group}/>
-    <label>
-      "The office wants"
-      <select value={edit @draft.counting}>
-        <option value="times">"How many times it was done"</option>
-        <option value="people">"How many different people it was done for"</option>
-      </select>
-    </label>
+    <CountingField counting={edit @draft.counting}/>
     <Forecast draft={@whole} first_new_id={@first_new_id}/>
   </FormDialog>
+}
+
+pub view NameAndOffice(edit name: Text, edit office: Id) {
+  <div class="field-pair">
+    <label>"Name on the office’s form" <input autofocus value={edit @name}/></label>
+    <label>
+      "Office"
+      <select value={edit @office}>
+        for each in workbench.plan.offices { <option value={each.id}>{each.name}</option> }
+      </select>
+    </label>
+  </div>
+}
+
+pub view CountingField(edit counting: Counting) {
+  <label>
+    "The office wants"
+    <select value={edit @counting}>
+      <option value="times">"How many times it was done"</option>
+      <option value="people">"How many different people it was done for"</option>
+    </select>
+  </label>
 }
 
 // An option's value is an activity's id, or "new" and a name, or this for what's in the field.
@@ -137,12 +145,16 @@ view Forecast(draft: TotalDraft, first_new_id: Id) {
       none => {}
     }
     total = plan.total(draft.id) else return
-    if advice.mixed_warning(plan, total) is some(warning) { <p class="alert warning">{warning}</p> }
-    if advice.twice_note(plan, total) is some(note) { <p class="alert note">{note}</p> }
+    <Cautions plan={plan} total={total}/>
   }
 }
 
-fn growth(extra: Int) -> Text {
+pub view Cautions(plan: Plan, total: Total) {
+  if advice.mixed_warning(plan, total) is some(warning) { <p class="alert warning">{warning}</p> }
+  if advice.twice_note(plan, total) is some(note) { <p class="alert note">{note}</p> }
+}
+
+pub fn growth(extra: Int) -> Text {
   boxes = extra.abs().with_noun("box", "boxes")
   if extra == 0 { return "The sheet needs no more boxes." }
   if extra > 0 { "The sheet gains {boxes}." } else { "The sheet loses {boxes}." }

@@ -79,13 +79,22 @@ view OfficeTotals(office: Office) {
   <section class="group-card" aria-label={office.name}>
     <header>
       <h3>{office.name}</h3>
-      <button
-        class="small"
-        aria-label="Add a total for {office.name}"
-        on.click={forms.add_total(office.id)}
-      >
-        <Icon name={icons.plus}/>"Add a total"
-      </button>
+      <div class="adders">
+        <button
+          class="small"
+          aria-label="Add a total for {office.name}"
+          on.click={forms.add_total(office.id)}
+        >
+          <Icon name={icons.plus}/>"Add a total"
+        </button>
+        <button
+          class="small"
+          aria-label="Add a table for {office.name}"
+          on.click={forms.add_table(office.id)}
+        >
+          <Icon name={icons.plus}/>"Add a table"
+        </button>
+      </div>
       <menus.Menu class="ghost icon small" aria-label="More for {office.name}">
         view label() { <Icon name={icons.ellipsis}/> }
         <menus.MenuItem on.click={forms.open(:office(office.id))}>"Rename"</menus.MenuItem>
