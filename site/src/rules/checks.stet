@@ -1,23 +1,40 @@
 // What's missing from a plan or wasted in it, and the changes that mend that.
-import ./cautions { adds_unlike_things, mixed_kinds }
+import ./cautions { adds_unlike_things, mixed_kinds, speaking_for }
 import ./names
 import ./obstacles { Obstacle, are_the_reasons, is_obtainable }
 import ./people { Ages }
 import ./plan { Activity, Block, Office, Plan, Total }
-import ./tally { Line, Tally }
+import ./tables { Table }
+import ./tally { Grid, Line, Tally }
 
 pub data Flag { total: Total, obstacles: List<Obstacle> }
 
+// The flagged cells of one table, which are one finding between them.
+pub data FlaggedTable { table: Table, cells: List<Flag> }
+
 pub data Findings {
   flags: List<Flag>,
+  flagged_tables: List<FlaggedTable>,
   mixed_totals: List<Total>,
+  mixed_tables: List<Table>,
   idle_offices: List<Office>,
   unused_rows: List<Activity>,
   look_alike_rows: List<Activity>,
 }
 
 pub fn Findings.size(self) -> Int {
-  @flags.size + @mixed_totals.size + @idle_offices.size + @unused_rows.size + @look_alike_rows.size
+  @flags.size
+    + @flagged_tables.size
+    + @mixed_totals.size
+    + @mixed_tables.size
+    + @idle_offices.size
+    + @unused_rows.size
+    + @look_alike_rows.size
+}
+
+// Here each cell counts as a total.
+pub fn Findings.flagged_count(self) -> Int {
+  @flags.size + @flagged_tables.sum(flagged => flagged.cells.size)
 }
 
 fn flag_of(line: Line) -> Flag? {
@@ -27,31 +44,41 @@ fn flag_of(line: Line) -> Flag? {
   }
 }
 
+fn flags_in(grid: Grid) -> FlaggedTable {
+  FlaggedTable { table: grid.table, cells: grid.lines().filter_map(flag_of) }
+}
+
 pub fn findings(plan: Plan, worked_out: Tally) -> Findings {
   claim result.mixed_totals == plan.totals.filter(total => adds_unlike_things(plan, total))
+  claim result.mixed_tables
+    == plan.tables.filter(table => table.cells().any(cell => adds_unlike_things(plan, cell)))
   claim every office: Office {
     result.idle_offices.has(office)
-      == (plan.offices.has(office) and every total in plan.totals { total.office != office.id })
+      == (plan.offices.has(office)
+        and every total in plan.all_totals() { total.office != office.id })
   }
 
   claim every row: Activity {
     result.unused_rows.has(row)
       == (plan.activities.has(row)
         and plan.block_of(row.id) is not none
-        and every total in plan.totals { not total.activities.has(row.id) })
+        and every total in plan.all_totals() { not total.activities.has(row.id) })
   }
 
   prove every row: Activity {
     plan.totals_counting(row.id).is_empty()
-      == every total in plan.totals { not total.activities.has(row.id) }
+      == every total in plan.all_totals() { not total.activities.has(row.id) }
   }
 
+  wanted = plan.all_totals()
   Findings {
     flags: worked_out.lines.filter_map(flag_of),
+    flagged_tables: worked_out.grids.map(flags_in).filter(flagged => not flagged.cells.is_empty()),
     mixed_totals: plan.totals.filter(total => not mixed_kinds(plan, total).is_empty()),
-    idle_offices: plan.offices.filter(
-      office => not plan.totals.any(total => total.office == office.id)
+    mixed_tables: plan.tables.filter(
+      table => speaking_for(plan, table) is some(cell) and not mixed_kinds(plan, cell).is_empty()
     ),
+    idle_offices: plan.offices.filter(office => not wanted.any(total => total.office == office.id)),
     unused_rows: tally.rows(plan).filter(row => plan.totals_counting(row.id).is_empty()),
     look_alike_rows: look_alikes(tally.rows(plan)),
   }
@@ -94,6 +121,12 @@ pub fn remedy(plan: Plan, total: Total, obstacle: Obstacle) -> Remedy? {
     }
     :counts_people | :off_sheet(_) => none
   }
+}
+
+// The remedies for one obstacle that any of these totals needs, once each.
+pub fn remedies(plan: Plan, flags: [Flag], obstacle: Obstacle) -> List<Remedy> {
+  held_up = flags.filter(flag => flag.obstacles.has(obstacle))
+  Set.of(held_up.filter_map(flag => remedy(plan, flag.total, obstacle))).keys()
 }
 
 fn ask_age(block: Block, ages: Ages) -> Remedy {

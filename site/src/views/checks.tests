@@ -1,4 +1,8 @@
 import test_tabs { BrowserTab, css, open_tab }
+import ../rules/plan { Block }
+import ../rules/samples { fever_cases, with_table }
+import ../rules/tables { Table }
+import ./helpers { add_weighed, cells, move_weighing, open_plan }
 
 with test_tabs
 
@@ -115,4 +119,94 @@ test "a plan that adds unlike things isn't ready to print until that total is ch
   tab.click("Remove: Diarrhoea")
   tab.click("Save")
   expect tab.has_text(css(".editor"), "ready to print")
+}
+
+fn boxes(tab: BrowserTab) -> Text { tab.texts(css(".sheet :is(.who b, .name)")).join(" ") }
+
+test "a table's flagged cells are one finding, and its one remedy mends them all" {
+  by_months = "Under 6 months A1 6–35 months A2 3–5 years A3 6+ years A4"
+  tab = open_tab("/")
+  add_weighed(tab)
+  tab.click("Weighed (3–5 years) needs a block. See why")
+  expect tab.is_visible("Checks 1") and tab.is_visible("The sheet gives 0 of 4 totals exactly.")
+  tab.click("Put it in Home visits")
+  expect boxes(tab) == by_months
+  expect tab.is_visible("The sheet gives 4 of 4 totals exactly.")
+  expect tab.has_text(css(".editor"), "ready to print")
+
+  move_weighing(tab, "Supplies")
+  expect boxes(tab) == "Under 3 years A1 3–5 years A2 6+ years A3"
+  tab.click("Totals")
+  expect cells(tab) == ["Impossible", "Impossible", "A2", "A1 + A2"]
+  tab.click("Checks 1")
+  expect tab.is_visible("The sheet gives 2 of 4 totals exactly.")
+  expect tab.texts(css(".flag :is(h3, p, li, .finding button)")) == [
+    "Weighed",
+    "2 cells can’t be obtained:",
+    "Under 6 months",
+    "6–35 months",
+    "Ages are known only in whole years in “Supplies”.",
+    "Ask for age in months",
+  ]
+
+  tab.click("Ask for age in months")
+  expect boxes(tab) == by_months
+  tab.click("Totals")
+  expect cells(tab) == ["A1", "A2", "A3", "A1 + A2 + A3"]
+}
+
+test "each remedy that any cell needs is offered once" {
+  tab = open_plan(with_table(Table {
+    ..fever_cases("0-5 months, 6-11 months, 1-4"),
+    activities: [24, 25],
+  }))
+
+  tab.click("Checks 3")
+  expect tab.texts(css("[aria-label='Fever cases'] .finding:not(.cells) > *")) == [
+    "Ages aren’t known in “Meetings”.", "Ask for age in months", "Ask for age in years",
+    "Sex isn’t known in “Meetings”.", "Ask for sex",
+  ]
+}
+
+test "where sex isn't known, only the Total column of all three sexes has sums" {
+  var plan = with_table(Table { ..fever_cases(), columns: :female_male_other })
+  plan.put_block(Block { id: 11, name: "Home visits", knows_sex: false })
+  tab = open_plan(plan)
+  expect cells(tab).chunks(4).map(row => row[3]) == ["B1 + B2", "B3", "B4", "B1 + B2 + B3 + B4"]
+  expect cells(tab).count(it => it == "Impossible") == 12
+  expect tab.has_text(css(".sheet footer"), "Edition 422568")
+  tab.click("Checks 3")
+  expect tab.is_visible("The sheet gives 15 of 29 totals exactly.")
+
+  tab.click("Change the table")
+  tab.type("Columns", "Female and Male")
+  tab.click("Save")
+  expect tab.is_visible("The sheet gives 11 of 25 totals exactly.")
+  expect tab.count(css(".flag li")) == 12 and tab.is_visible("Checks 3")
+}
+
+test "a table that has all its sums is no finding, unless it adds unlike things" {
+  tab = open_plan(with_table(fever_cases()))
+  tab.click("Checks 2")
+  expect tab.is_visible("The sheet gives 23 of 25 totals exactly.")
+
+  ill = Table {
+    ..fever_cases("under 1, 1-4"),
+    activities: [21, 22, 26],
+    columns: :any_sex,
+    with_totals: false,
+  }
+
+  other = open_plan(with_table(ill))
+  other.click("Checks 3")
+  expect other.is_visible("The sheet gives 13 of 15 totals exactly.")
+  expect other.texts(css(".flag:last-child :is(h3, p)")) == ["Fever cases", mixed]
+}
+
+test "a table can have both flagged cells and the warning, once each" {
+  ill = Table { ..fever_cases("0-5 months, 6-11 months, 1-4"), activities: [21, 26] }
+  tab = open_plan(with_table(ill))
+  tab.click("Checks 4")
+  expect tab.texts(css("[aria-label='Fever cases'] p"))
+    == ["6 cells can’t be obtained:", "Ages are known only in whole years in “Supplies”.", mixed]
 }

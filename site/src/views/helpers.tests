@@ -25,3 +25,22 @@ pub fn start_table(tab: BrowserTab, name: Str, activities: [Str], groups: Str) {
 
   tab.type("Age groups", groups)
 }
+
+// An Anganwadi form's table, in a plan that has nothing else.
+pub fn add_weighed(tab: BrowserTab) {
+  tab.click("Start my own")
+  tab.click("Add an office")
+  tab.type("Name of the office", "Anganwadi")
+  tab.click("Save")
+  start_table(tab, "Weighed", ["Weighing"], "0-6 months, 6 months-3 years, 3-6 years")
+  tab.type("Ending", "3–6 stops at 6")
+  tab.click("With totals")
+  tab.click("Save")
+}
+
+pub fn move_weighing(tab: BrowserTab, block: Str) {
+  tab.click("Blocks")
+  tab.click("Change Weighing")
+  tab.type("Block", block)
+  tab.click("Save")
+}
