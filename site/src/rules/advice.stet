@@ -2,7 +2,7 @@
 import ./cautions
 import ./obstacles { Obstacle }
 import ./plan { AgeDetail, Id, Kind, Plan, Total }
-import ./tally { TallyBox }
+import ./tally { Grid, TallyBox }
 import ./wording
 
 fn block_name(plan: Plan, id: Id) -> Text { plan.block(id)?.name else panic("no such block") }
@@ -45,6 +45,19 @@ pub fn twice_note(plan: Plan, total: Total) -> Text? {
   names = cautions.counted_twice(plan, total).map(row => "“{row.name}”")
   if names.is_empty() { return none }
   "{listed(names)}: A visit for two of these activities counts twice."
+}
+
+// What the guide prints under a table.
+pub fn table_notes(plan: Plan, grid: Grid) -> List<Text> {
+  var notes = List<Text>()
+  found = grid.obstacles()
+  if not found.is_empty() { notes.push("Why a cell can’t be obtained: {reasons(plan, found)}") }
+  if grid.table.columns.note() is some(note) { notes.push(note) }
+  if cautions.speaking_for(plan, grid.table) is some(cell) and twice_note(plan, cell) is some(note) {
+    notes.push(note)
+  }
+
+  notes
 }
 
 pub fn mixed_warning(plan: Plan, total: Total) -> Text? {

@@ -1,10 +1,11 @@
 // A short code that tells a corrected guide from the old one. It's in letters so that it isn't
 // taken for an edition, and has no vowels so that it spells nothing.
 import crc
+import ./adding { adding }
 import ./advice
 import ./names { as_printed }
 import ./plan { Plan }
-import ./tally { Line, Tally }
+import ./tally { Grid, Line, Tally }
 import ./wording
 
 const consonants = "BCDFGHJKLMNPQRSTVWXZ"
@@ -14,9 +15,11 @@ pub fn code(plan: Plan, worked_out: Tally, edition: Str) -> Text {
   var printed: List<Text> = [edition]
   for office in plan.offices {
     lines = worked_out.lines_for(office.id)
-    if lines.is_empty() { continue }
+    grids = worked_out.grids_for(office.id)
+    if lines.is_empty() and grids.is_empty() { continue }
     printed.push(as_printed(office.name))
     for line in lines { printed.push(words_of(plan, line)) }
+    for grid in grids { printed.push(table_words(plan, grid)) }
   }
 
   var rest = Int(crc.crc32(0, printed.join("\n"))), code = ""
@@ -28,7 +31,7 @@ pub fn code(plan: Plan, worked_out: Tally, edition: Str) -> Text {
   code
 }
 
-// All that the guide prints on a total's line. `as_printed` leaves no tab or new line in a part.
+// All that the guide prints on a total's line.
 fn words_of(plan: Plan, line: Line) -> Text {
   answer = match line.answer {
     :sum(parts) => advice.sum_text(parts)
@@ -36,6 +39,27 @@ fn words_of(plan: Plan, line: Line) -> Text {
   }
 
   note = advice.twice_note(plan, line.total) else ""
-  parts: List<Text> = [line.total.name, wording.group_label(line.total.group), answer, note]
-  parts.map(part => as_printed(part)).join("\t")
+  joined([line.total.name, wording.group_label(line.total.group), answer, note])
 }
+
+// All that it prints of a table. The empty part at the start tells it from a total's line.
+fn table_words(plan: Plan, grid: Grid) -> Text {
+  var parts: List<Text> = ["", grid.table.name]
+  parts.append(grid.table.column_headings())
+  for row, cells in grid.rows {
+    heading = grid.table.row_heading(row)
+    parts.append([heading.text, heading.note else ""])
+    for column, cell in cells {
+      parts.push(match (adding(grid, row, column), cell.answer) {
+        (some(way), _) => way.label
+        (none, :sum(boxes)) => advice.sum_text(boxes)
+        (none, :impossible(_)) => ""
+      })
+    }
+  }
+
+  joined(parts + advice.table_notes(plan, grid))
+}
+
+// `as_printed` leaves no tab or new line in a part.
+fn joined(parts: [Text]) -> Text { parts.map(part => as_printed(part)).join("\t") }

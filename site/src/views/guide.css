@@ -69,3 +69,31 @@ h4 { font-size: calc(3.4 * var(--mm)) }
 }
 
 .note { grid-column: 1 / -1; font-style: italic }
+
+table { table-layout: fixed; width: 100%; margin: 0; border-collapse: separate; border-spacing: 0; font-size: inherit }
+col.ages { width: calc(26 * var(--mm)) }
+thead { break-inside: avoid; break-after: avoid }
+tr { break-inside: avoid; background: none }
+
+th, td {
+  height: auto;
+  padding: var(--mm);
+  border: solid var(--ink);
+  border-width: 0 1px 1px 0;
+  color: inherit;
+  font-size: inherit;
+  vertical-align: top;
+  white-space: normal;
+  overflow-wrap: anywhere;
+}
+
+th { font-weight: 700 }
+th:first-child { border-left-width: 1px }
+thead th + th { text-align: center }
+th small { display: block; font-size: calc(2.8 * var(--mm)); font-weight: 400; color: inherit }
+
+.title td { padding: calc(4 * var(--mm)) 0 var(--mm); border-right: 0 }
+.notes { break-before: avoid }
+.notes td { padding-inline: 0; border: 0 }
+
+td .answer { justify-items: end; white-space: nowrap }

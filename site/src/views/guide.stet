@@ -1,8 +1,9 @@
 // The adding-up guide, as it's printed.
 import ../rehearsal
+import ../rules/adding { adding }
 import ../rules/advice
 import ../rules/plan { Office }
-import ../rules/tally { Line, TallyBox }
+import ../rules/tally { Grid, Line, TallyBox }
 import ../rules/wording
 import ../workbench
 import ./blanks { Blank, PracticeNote, WhereAndWhen }
@@ -26,8 +27,9 @@ pub view Guide() {
 
 view Report(office: Office) {
   live lines = workbench.lines_for(office.id)
+  live grids = workbench.grids_for(office.id)
 
-  if not @lines.is_empty() {
+  if not @lines.is_empty() or not @grids.is_empty() {
     <section>
       <div class="on-each-page">
         <div class="office">
@@ -38,6 +40,7 @@ view Report(office: Office) {
         </div>
       </div>
       for line in @lines key line.total.id { <GuideLine line={line}/> }
+      for grid in @grids key grid.table.id { <GuideTable grid={grid}/> }
     </section>
   }
 }
@@ -49,7 +52,7 @@ view GuideLine(line: Line) {
       <p class="group">{wording.group_label(line.total.group)}</p>
     </div>
     match line.answer {
-      :sum(parts) => <Sum parts={parts}/>
+      :sum(parts) => <Sum parts={parts} label="Total"/>
       :impossible(obstacles) => <p class="impossible">
         <b>"Can’t be obtained from this sheet. "</b>
         {advice.reasons(workbench.plan, obstacles)}
@@ -59,7 +62,53 @@ view GuideLine(line: Line) {
   </div>
 }
 
-view Sum(parts: [TallyBox]) {
+view GuideTable(grid: Grid) {
+  live headings = grid.table.column_headings()
+  live notes = advice.table_notes(workbench.plan, grid)
+
+  <table>
+    <colgroup><col class="ages"/><col span={@headings.size}/></colgroup>
+    <thead>
+      <tr class="title"><td colspan={@headings.size + 1}><h4>{grid.table.name}</h4></td></tr>
+      <tr>
+        <th scope="col">"Ages"</th>
+        for heading in @headings { <th scope="col">{heading}</th> }
+      </tr>
+    </thead>
+    <tbody>
+      for row, cells in grid.rows key row {
+        heading = grid.table.row_heading(row)
+        <tr>
+          <th scope="row">
+            {heading.text}
+            if heading.note is some(note) { " " <small>{note}</small> }
+          </th>
+          for column, cell in cells key column {
+            <td>
+              match (adding(grid, row, column), cell.answer) {
+                (some(way), :sum(parts)) => <div class="sum">
+                  <Answer parts={parts} label={way.label}/>
+                </div>
+                (none, :sum(parts)) => <Sum parts={parts} label="Answer"/>
+                (_, :impossible(_)) => <p class="impossible">"Can’t be obtained"</p>
+              }
+            </td>
+          }
+        </tr>
+      }
+      // The notes are a row, so that they have the table's name even if they run on to a new page.
+      if not @notes.is_empty() {
+        <tr class="notes">
+          <td colspan={@headings.size + 1}>
+            for at, note in @notes key at { <p class="note">{note}</p> }
+          </td>
+        </tr>
+      }
+    </tbody>
+  </table>
+}
+
+view Sum(parts: [TallyBox], label: Str) {
   <div class="sum">
     for at, box in parts key box.name {
       <span class="term">
@@ -71,9 +120,13 @@ view Sum(parts: [TallyBox]) {
     }
     <span class="term">
       <span class="sign">" = "</span>
-      <span class="named answer">
-        <b>"Total"</b><Blank class="figure" number={rehearsal.written(parts)}/>
-      </span>
+      <Answer parts={parts} label={label}/>
     </span>
   </div>
+}
+
+view Answer(parts: [TallyBox], label: Str) {
+  <span class="named answer">
+    <b>{label}</b><Blank class="figure" number={rehearsal.written(parts)}/>
+  </span>
 }

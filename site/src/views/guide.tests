@@ -1,8 +1,12 @@
 import json
 import test_tabs { BrowserTab, css, open_tab }
+import ../rules/age_groups
 import ../rules/example { example }
 import ../rules/people { Ages, Group }
 import ../rules/plan { Activity, Block, Office, Plan, Total }
+import ../rules/samples { fever_cases, with_table }
+import ../rules/tables { Table }
+import ./helpers { add_weighed, move_weighing, open_plan }
 
 with test_tabs
 
@@ -148,19 +152,142 @@ fn variations() -> List<Plan> {
   ]
 }
 
+// All but one of these leave the sheet as it is, so that only the table can change the code.
+fn table_variations() -> List<Plan> {
+  plain = Table { ..fever_cases(), columns: :any_sex }
+  flagged_rows = Table { ..plain, activities: [24] }
+  tables = [
+    plain,
+    Table { ..plain, id: 51, groups: age_groups.read("15+\n0-4,, 5-14", :includes) },
+    Table { ..plain, name: "Fevers" },
+    Table { ..plain, office: 2 },
+    Table { ..plain, with_totals: false },
+    Table { ..plain, groups: age_groups.read("0-<5, 5-<15, 15+", :includes) },
+    Table { ..plain, groups: age_groups.read("0-<5, 5-<15, 15+", :stops) },
+    Table { ..plain, groups: age_groups.read("0-1", :stops) },
+    Table { ..plain, groups: age_groups.read("0-1", :stops), activities: [21] },
+    Table { ..plain, groups: age_groups.read("0-1", :stops), activities: [21, 22] },
+    Table { ..plain, counting: :people },
+    Table { ..plain, columns: :female_male },
+    flagged_rows,
+    Table { ..flagged_rows, activities: [25] },
+    Table { ..flagged_rows, columns: :female },
+    Table { ..flagged_rows, columns: :male },
+    Table { ..flagged_rows, groups: age_groups.read("0-4", :includes) },
+    Table { ..flagged_rows, groups: age_groups.read("0-4", :stops) },
+    Table { ..flagged_rows, groups: age_groups.read("0-4", :stops), counting: :people },
+  ]
+  tables.map(with_table)
+}
+
 test "two guides share a code just if they print the same edition, headings and lines" {
   set_time_limit(120s)
+  expect count_like_first(variations()) == 9
+}
+
+test "two guides share a code just if they print the same tables too" {
+  set_time_limit(120s)
+  expect count_like_first(table_variations()) == 2
+}
+
+// Compares each pair of guides, and says how many are the same as the first.
+fn count_like_first(plans: [Plan]) -> Int {
   tab = open_tab("/")
   tab.click("Adding-up guide")
   var seen = List<(Text, List<Text>)>()
-  for plan in variations() {
+  for plan in plans {
     tab.store(:local, "plan", json.encode(plan))
     letters: Text = code(tab).strip_prefix("Guide code ") else panic("it has no code")
     expect letters.size == 5 and letters.bytes.all(it => it is 'A'..='Z' and not "AEIOU".has(it))
-    words = tab.texts(css(".guide :is(.office > :not(.code), .line)"))
+    words = tab.texts(css(".guide :is(.office > :not(.code), .line, table)"))
     for (other, its_words) in seen { expect (letters == other) == (words == its_words) }
     seen.push((letters, words))
   }
 
-  expect seen.count(it => it == seen[0]) == 9
+  seen.count(it => it == seen[0])
+}
+
+fn open_guide(plan: Plan) -> BrowserTab {
+  tab = open_plan(plan)
+  tab.click("Adding-up guide")
+  tab
+}
+
+fn grid(tab: BrowserTab) -> List<Text> { tab.texts(css(".guide tbody tr:not(.notes) > *")) }
+
+fn notes(tab: BrowserTab) -> List<Text> { tab.texts(css(".guide table .note")) }
+
+const flagged = "Can’t be obtained"
+
+test "a table is printed after its office's totals, with Total cells to add across and down" {
+  tab = open_guide(with_table(fever_cases()))
+  expect tab.texts(css(".guide section:last-child h4"))[3..]
+    == ["Pregnant women reached", "Fever cases"]
+  expect tab.texts(css(".guide thead th")) == ["Ages", "Female", "Male", "Total"]
+  expect grid(tab) == [
+    "0-4", "B1 + B4 = Answer", "B2 + B5 = Answer", "Add across",
+    "5-14", "B7 = Answer", "B8 = Answer", "Add across",
+    "15+", "B10 = Answer", "B11 = Answer", "Add across",
+    "Total", "Add down", "Add down", "Add down",
+  ]
+  expect tab.count(css(".guide table .blank")) == 8 + 12
+  expect notes(tab) == ["Other sexes are left out of this table."]
+}
+
+test "rows say where they stop, and a Total lists its boxes if a cell above it is flagged" {
+  tab = open_tab("/")
+  add_weighed(tab)
+  move_weighing(tab, "Home visits")
+  tab.click("Adding-up guide")
+  expect tab.is_enabled("Print guide")
+  expect grid(tab) == [
+    "0-6 months before turning 6 months",
+    "A1 = Answer",
+    "6 months-3 years before turning 3 years",
+    "A2 = Answer",
+    "3-6 years before turning 6 years",
+    "A3 = Answer",
+    "Total",
+    "Add down",
+  ]
+  expect notes(tab) == []
+
+  move_weighing(tab, "Supplies")
+  expect grid(tab).chunks(2).map(row => row[1])
+    == [flagged, flagged, "A2 = Answer", "A1 + A2 = Answer"]
+  expect notes(tab)
+    == ["Why a cell can’t be obtained: Ages are known only in whole years in “Supplies”."]
+}
+
+test "the corner adds down a Total column that lists its boxes" {
+  var plan = with_table(Table { ..fever_cases(), columns: :female_male_other })
+  plan.put_block(Block { id: 11, name: "Home visits", knows_sex: false })
+  tab = open_guide(plan)
+  expect grid(tab) == [
+    "0-4", flagged, flagged, flagged, "B1 + B2 = Answer",
+    "5-14", flagged, flagged, flagged, "B3 = Answer",
+    "15+", flagged, flagged, flagged, "B4 = Answer",
+    "Total", flagged, flagged, flagged, "Add down",
+  ]
+  expect notes(tab) == ["Why a cell can’t be obtained: Sex isn’t known in “Home visits”."]
+}
+
+test "a table of one row adds across, and has the note on counting twice once" {
+  tab = open_guide(with_table(Table { ..fever_cases("9-11 months"), activities: [21, 22] }))
+  expect grid(tab) == ["9-11 months", "A3 + B2 = Answer", "A4 + B3 = Answer", "Add across"]
+  expect notes(tab) == ["Other sexes are left out of this table.", twice]
+}
+
+test "a retyped heading gets a new guide code, and Undo brings back the old ones" {
+  tab = open_guide(with_table(fever_cases()))
+  first = code(tab)
+  tab.click("Change Fever cases")
+  tab.type("Age groups", "under 5, 5-14, 15+")
+  tab.click("Save")
+  expect tab.texts(css(".guide header b"))[0] == "Edition 962404"
+  expect code(tab) != first
+  tab.click("Undo")
+  expect tab.texts(css(".guide header b")) == ["Edition 962404", first]
+  tab.click("Delete Fever cases")
+  expect tab.texts(css(".guide header b")) == ["Edition 422568", "Guide code GTGBP"]
 }

@@ -14,7 +14,7 @@ var shown = Document.sheet
 
 live is_blank = match @shown {
   :sheet => workbench.pages.is_empty()
-  :guide => workbench.plan.totals.is_empty()
+  :guide => workbench.all_totals.is_empty()
 }
 
 pub view Preview() {
