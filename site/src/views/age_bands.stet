@@ -54,7 +54,7 @@ view Diagram(ruler: Ruler) {
             }
           </div>
         </div>
-        for bar in ruler.bars key bar.total.id { <TotalBar bar={bar}/> }
+        for at, bar in ruler.bars key at { <TotalBar bar={bar}/> }
         <div class="line">
           <small class="muted">"Boxes"</small>
           <div class="track">
@@ -79,7 +79,7 @@ view TotalBar(bar: Bar) {
 
   <div
     class="line wanted"
-    on.pointerenter={spotlight.point_at(@total.id)}
+    on.pointerenter={spotlight.point_at(@total.id, cell: @total.group)}
     on.pointerleave={spotlight.point_at(none)}
   >
     <div class="titled">

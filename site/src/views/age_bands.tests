@@ -1,4 +1,6 @@
 import test_tabs { BrowserTab, css, open_tab }
+import ../rules/samples { fever_cases, with_table }
+import ./helpers { open_plan }
 
 with test_tabs
 
@@ -46,4 +48,16 @@ test "each bar has its office's color in the legend" {
   expect tab.texts(css(".legend .office-3")) == ["District health office"]
   expect tab.texts(css("[aria-label=Fever] .wanted:has(.office-3) b"))
     == ["Fever in young children", "Fever in adults"]
+}
+
+test "each cell of a table is a bar, with its table's name and its people" {
+  tab = open_plan(with_table(fever_cases("5-14")))
+  tab.click("Age bands")
+  expect tab.texts(css("[aria-label=Fever] .wanted :is(b, small)"))[4..10] == [
+    "Fever cases", "5–14 years, female",
+    "Fever cases", "5–14 years, male",
+    "Fever cases", "5–14 years, female / male",
+  ]
+  tab.hover(css(".wanted small", text: "5–14 years, male"))
+  expect tab.texts(css(".sheet .lit .name")) == ["B4"]
 }

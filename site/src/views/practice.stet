@@ -3,6 +3,7 @@ import fields
 import icons { Icon }
 import extra/data_table
 import ../rehearsal
+import ../rules/advice
 import ../rules/month
 import ../rules/people { Person, Sex }
 import ../rules/plan { Id }
@@ -82,12 +83,20 @@ fn event_of(activity: Id?, years: Years?, months: Months?, sex: Sex) -> Event? {
   Event { activity: try activity, person: Person { age: (try years) * 12 + (try months), sex } }
 }
 
+data NamedLine { name: Text, line: Line }
+
+// A cell is away from its grid here, so its name says whom it's for.
+live named_lines = workbench.worked_out.lines.map(line => NamedLine { name: line.total.name, line })
+  + workbench.worked_out.grids
+    .flat_map(grid => grid.lines())
+    .map(line => NamedLine { name: advice.cell_name(line.total), line })
+
 fn destination(event: Event) -> Text {
   box = workbench.worked_out.boxes.first_where(it => it.holds(event))
     else panic("every event has a box")
-  fed = workbench.worked_out.lines
-    .filter(line => line.answer is :sum(parts) and parts.has(box))
-    .map(line => line.total.name)
+  fed = @named_lines
+    .filter(it => it.line.answer is :sum(parts) and parts.has(box))
+    .map(it => it.name)
   if fed.is_empty() { return "One mark in {box.name}, which no total uses." }
   "One mark in {box.name} counts toward {fed.size.with_noun("total", "totals")}: {fed.join(", ")}."
 }
@@ -108,7 +117,7 @@ view Overflows() {
   }
 }
 
-pub data Result { id: Id, name: Text, by_guide: Int, by_register: Int }
+pub data Result { at: Int, name: Text, by_guide: Int, by_register: Int }
 pub Result is fields.Fields
 
 const columns = [
@@ -117,19 +126,20 @@ const columns = [
   data_table.column("by_register", "Counted directly", sortable: false, width: 96, numeric: true),
 ]
 
-fn result_of(line: Line) -> Result? {
+fn result_of(at: Int) -> Result? {
+  NamedLine { name, line } = @named_lines[at]
   :sum(parts) = line.answer else return none
   Result {
-    id: line.total.id,
-    name: line.total.name,
+    at,
+    name,
     by_guide: month.add_up(rehearsal.events, parts),
     by_register: month.count_directly(rehearsal.events, line.total),
   }
 }
 
 view Results() {
-  live rows = workbench.worked_out.lines.filter_map(result_of)
-  live table = data_table.table(@rows, row => "{row.id}", columns, is_paged: false)
+  live rows = List.filled_by(@named_lines.size, result_of).filter_map(it => it)
+  live table = data_table.table(@rows, row => "{row.at}", columns, is_paged: false)
   live marks = month.add_up(rehearsal.events, workbench.worked_out.boxes)
 
   <section class="group-card results" aria-label="Results">

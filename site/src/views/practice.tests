@@ -1,4 +1,6 @@
 import test_tabs { BrowserTab, css, open_tab }
+import ../rules/samples { fever_cases, with_table }
+import ./helpers { open_plan }
 
 with test_tabs
 
@@ -77,4 +79,25 @@ test "a box is drawn with as many strokes as it has marks" {
   for _ in 0..7 { tab.click("Make the mark") }
   path = tab.attribute(css(".sheet .strip:nth-of-type(2) .box:nth-of-type(2) .marks"), "d") else ""
   expect path.bytes.count(byte => byte == 'M') == 7
+}
+
+test "practice fills in a table, and names each cell by its people" {
+  tab = open_plan(with_table(fever_cases("0-4, 5-14")))
+  tab.click("Practice")
+  mark(tab, "Fever", 0, 3, "Female")
+  mark(tab, "Fever", 4, 11, "Female")
+  mark(tab, "Fever", 4, 11, "Male")
+  mark(tab, "Fever", 5, 0, "Other sex")
+  mark(tab, "Fever", 15, 0, "Male")
+  mark(tab, "Fever", 14, 11, "Male")
+  expect tab.texts(css(".verdict p")) == [
+    "One mark in B8 counts toward 4 totals: Fever cases (5–14 years, male), Fever cases (5–14 years, female / male), Fever cases (Under 15 years, male), Fever cases (Under 15 years, female / male).",
+  ]
+
+  by_hand = "2 1 3 0 1 1 2 2 4"
+  expect tab.texts(css(".results td:first-child"))[11] == "Fever cases (Under 5 years, female)"
+  expect column(tab, 2).ends_with(by_hand) and column(tab, 3).ends_with(by_hand)
+  tab.click("Adding-up guide")
+  expect tab.texts(css(".guide table .answer .figure")).join(" ") == by_hand
+  expect tab.texts(css(".guide tbody tr:first-child .figure")).join(" ") == "1 1 2 0 1 1 3"
 }
