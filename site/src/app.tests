@@ -2,6 +2,8 @@ import json
 import test_tabs { BrowserTab, css, open_tab }
 import ./rules/example { blank, example }
 import ./rules/plan { Office, Plan }
+import ./rules/samples { fever_cases, with_table }
+import ./views/helpers { open_plan }
 
 with test_tabs
 
@@ -182,6 +184,20 @@ test "a file with a misspelt key is refused, and the unedited copy opens" {
   expect kept_plan(tab) == blank
   open_file(tab, saved)
   expect kept_plan(tab) == example
+}
+
+test "a copy with a table opens as the same plan, unless the table has been damaged" {
+  plan = with_table(fever_cases("under 5, 5-14, 15+"))
+  tab = open_plan(plan)
+  tab.click("Save a copy")
+  saved = tab.downloads()[0].text()
+  other = open_tab("/", browser: "colleague")
+  (right, wrong) = each(("5-14", "4-14"), ("with_totals", "with_total"))
+  open_file(other, saved.replace(right, wrong))
+  expect other.is_visible("That file isn’t a tally plan, or it has been damaged.")
+  expect other.is_disabled("Undo")
+  open_file(other, saved)
+  expect kept_plan(other) == plan
 }
 
 test "a kept plan with a misspelt key is unreadable, and isn't thrown away" {

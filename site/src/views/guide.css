@@ -82,12 +82,13 @@ th, td {
   border-width: 0 1px 1px 0;
   color: inherit;
   font-size: inherit;
-  vertical-align: top;
   white-space: normal;
   overflow-wrap: anywhere;
 }
 
-th { font-weight: 700 }
+/* A row's answers are level, for adding across. */
+td { vertical-align: bottom }
+th { vertical-align: top; font-weight: 700 }
 th:first-child { border-left-width: 1px }
 thead th + th { text-align: center }
 th small { display: block; font-size: calc(2.8 * var(--mm)); font-weight: 400; color: inherit }
