@@ -9,9 +9,10 @@ pub var total: Id? = none
 // A table's cells share its id, so this says which of them is meant.
 var cell: Group? = none
 
-live boxes: List<TallyBox> = match workbench.worked_out.all_lines().first_where(
-  line => line.total.id == @total and (@cell is none or line.total.group == @cell)
-)?.answer {
+live boxes: List<TallyBox> = match workbench.worked_out.all_lines()
+    .first_where(
+      line => line.total.id == @total and (@cell is none or line.total.group == @cell)
+    )?.answer {
   some(:sum(parts)) => parts
   else => []
 }

@@ -51,9 +51,13 @@ pub fn twice_note(plan: Plan, total: Total) -> Text? {
 pub fn table_notes(plan: Plan, grid: Grid) -> List<Text> {
   var notes = List<Text>()
   found = grid.obstacles()
-  if not found.is_empty() { notes.push("Why a cell can’t be obtained: {reasons(plan, found)}") }
+  if not found.is_empty() {
+    notes.push("Why a cell can’t be obtained: {reasons(plan, found)}")
+  }
+
   if grid.table.columns.note() is some(note) { notes.push(note) }
-  if cautions.speaking_for(plan, grid.table) is some(cell) and twice_note(plan, cell) is some(note) {
+  if cautions.speaking_for(plan, grid.table) is some(cell)
+      and twice_note(plan, cell) is some(note) {
     notes.push(note)
   }
 

@@ -24,7 +24,24 @@ pub type AgeGroups {
 
 // All the ages that the rows take in between them.
 pub fn AgeGroups.ages(self) -> Ages {
+  proof first_rows_fit(self, @rows.size, 0)
   Ages { from: @rows[0].ages.from, until: @rows[@rows.size - 1].ages.until }
+}
+
+// No age is in two groups, and none is left out between the youngest and the oldest.
+pub proof fn each_age_has_one_row(groups: AgeGroups, age: Int) {
+  claim groups.rows.count(row => row.ages.has(age)) == Int(groups.ages().has(age))
+
+  first_rows_fit(groups, groups.rows.size, age)
+}
+
+proof fn first_rows_fit(groups: AgeGroups, size: Int, age: Int) {
+  require 1 <= size <= groups.rows.size
+  claim groups.rows[0].ages.from < groups.rows[size - 1].ages.until
+  claim groups.rows[..size].count(row => row.ages.has(age))
+    == Int(groups.rows[0].ages.from <= age < groups.rows[size - 1].ages.until)
+
+  if size > 1 { first_rows_fit(groups, size - 1, age) }
 }
 
 // Only what was typed is saved, so a file's groups have to pass the same checks as the form's.
@@ -68,6 +85,8 @@ fn youngest_first(groups: [AgeGroup]) -> List<AgeGroup> {
 }
 
 pub fn read(typed: Str, ending: Ending) -> AgeGroups {
+  claim if succeeds { result.typed == typed and result.ending == ending }
+
   rows = youngest_first(headings(typed).map(heading => read_group(heading, ending)))
   if rows.is_empty() { fail Misfit.no_groups }
   if rows.size > most_groups { fail Misfit.too_many(rows.size) }

@@ -51,5 +51,15 @@ pub fn mixed_kinds(plan: Plan, total: Total) -> List<Kind> {
 
 // A table's cells all count the same activities, so one that has a sum can speak for them all.
 pub fn speaking_for(plan: Plan, table: Table) -> Total? {
+  claim (result is none) == table.cells().all(cell => not is_obtainable(plan, cell))
+  claim if result is some(chosen) { table.cells().has(chosen) }
+  claim every cell in table.cells() {
+    if is_obtainable(plan, cell) {
+      result is some(chosen)
+        and is_obtainable(plan, chosen)
+        and chosen.activities == cell.activities
+    }
+  }
+
   table.cells().first_where(cell => obstacles(plan, cell).is_empty())
 }

@@ -5,7 +5,7 @@ import ./obstacles { Obstacle, are_the_reasons, is_obtainable }
 import ./people { Ages }
 import ./plan { Activity, Block, Office, Plan, Total }
 import ./tables { Table }
-import ./tally { Grid, Line, Tally }
+import ./tally { Grid, Line, Tally, TallyBox, is_right }
 
 pub data Flag { total: Total, obstacles: List<Obstacle> }
 
@@ -44,8 +44,11 @@ fn flag_of(line: Line) -> Flag? {
   }
 }
 
-fn flags_in(grid: Grid) -> FlaggedTable {
-  FlaggedTable { table: grid.table, cells: grid.lines().filter_map(flag_of) }
+fn flags_in(grid: Grid) -> FlaggedTable? {
+  claim never panics
+
+  cells = grid.lines().filter_map(flag_of)
+  if cells.is_empty() { none } else { FlaggedTable { table: grid.table, cells } }
 }
 
 pub fn findings(plan: Plan, worked_out: Tally) -> Findings {
@@ -54,34 +57,33 @@ pub fn findings(plan: Plan, worked_out: Tally) -> Findings {
     == plan.tables.filter(table => table.cells().any(cell => adds_unlike_things(plan, cell)))
   claim every office: Office {
     result.idle_offices.has(office)
-      == (plan.offices.has(office)
-        and every total in plan.all_totals() { total.office != office.id })
+      == (plan.offices.has(office) and every total in plan.wanted() { total.office != office.id })
   }
 
   claim every row: Activity {
     result.unused_rows.has(row)
       == (plan.activities.has(row)
         and plan.block_of(row.id) is not none
-        and every total in plan.all_totals() { not total.activities.has(row.id) })
-  }
-
-  prove every row: Activity {
-    plan.totals_counting(row.id).is_empty()
-      == every total in plan.all_totals() { not total.activities.has(row.id) }
+        and every total in plan.wanted() { not total.activities.has(row.id) })
   }
 
   wanted = plan.all_totals()
   Findings {
     flags: worked_out.lines.filter_map(flag_of),
-    flagged_tables: worked_out.grids.map(flags_in).filter(flagged => not flagged.cells.is_empty()),
+    flagged_tables: worked_out.grids.filter_map(flags_in),
     mixed_totals: plan.totals.filter(total => not mixed_kinds(plan, total).is_empty()),
-    mixed_tables: plan.tables.filter(
-      table => speaking_for(plan, table) is some(cell) and not mixed_kinds(plan, cell).is_empty()
-    ),
+    mixed_tables: plan.tables.filter(table => is_mixed(plan, table)),
     idle_offices: plan.offices.filter(office => not wanted.any(total => total.office == office.id)),
-    unused_rows: tally.rows(plan).filter(row => plan.totals_counting(row.id).is_empty()),
+    unused_rows: tally.rows(plan)
+      .filter(row => not wanted.any(total => total.activities.has(row.id))),
     look_alike_rows: look_alikes(tally.rows(plan)),
   }
+}
+
+fn is_mixed(plan: Plan, table: Table) -> Bool {
+  claim result == table.cells().any(cell => adds_unlike_things(plan, cell))
+
+  speaking_for(plan, table) is some(cell) and not mixed_kinds(plan, cell).is_empty()
 }
 
 // The forms refuse such rows, but a plan that was saved earlier may have them.
@@ -98,6 +100,47 @@ pub proof fn flags_are_complete(plan: Plan) {
   claim every flag in flags { are_the_reasons(plan, flag.total, flag.obstacles) }
 
   flags_follow_lines(plan, tally.tally(plan).lines)
+}
+
+// Whether it lists just the cells that can't be obtained, each with all of its reasons.
+spec fn is_complete(plan: Plan, flagged: FlaggedTable) -> Bool {
+  flagged.cells.map(flag => flag.total)
+      == flagged.table.cells().filter(cell => not is_obtainable(plan, cell))
+    and every flag in flagged.cells { are_the_reasons(plan, flag.total, flag.obstacles) }
+}
+
+// A table's flags are one finding, which is there just if it has a cell that can't be obtained.
+pub proof fn table_flags_are_complete(plan: Plan) {
+  require tally.tally(plan) returns _
+  require every grid in tally.tally(plan).grids {
+    grid.lines() returns _ and flags_in(grid) returns _
+  }
+
+  spec found = findings(plan, tally.tally(plan)).flagged_tables
+  claim found.map(flagged => flagged.table)
+    == plan.tables.filter(table => table.cells().any(cell => not is_obtainable(plan, cell)))
+  claim every flagged in found { is_complete(plan, flagged) }
+
+  flags_follow_grids(plan, tally.tally(plan).boxes, tally.tally(plan).grids)
+}
+
+proof fn flags_follow_grids(plan: Plan, boxes: [TallyBox], grids: [Grid]) {
+  require every grid in grids { flags_in(grid) returns _ }
+  require every grid in grids {
+    every line in grid.lines() { is_right(plan, boxes, line) }
+  }
+
+  claim grids.filter_map(flags_in).map(flagged => flagged.table)
+    == grids
+      .map(grid => grid.table)
+      .filter(table => table.cells().any(cell => not is_obtainable(plan, cell)))
+  claim every flagged in grids.filter_map(flags_in) { is_complete(plan, flagged) }
+
+  last = grids.last() else return
+  flags_follow_grids(plan, boxes, grids[..grids.size - 1])
+  flags_follow_lines(plan, last.lines())
+  prove (flags_in(last) is none) == last.table.cells().all(cell => is_obtainable(plan, cell))
+  prove if flags_in(last) is some(flagged) { is_complete(plan, flagged) }
 }
 
 proof fn flags_follow_lines(plan: Plan, lines: [Line]) {

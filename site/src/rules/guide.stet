@@ -51,9 +51,9 @@ fn table_words(plan: Plan, grid: Grid) -> Text {
     parts.append([heading.text, heading.note else ""])
     for column, cell in cells {
       parts.push(match (adding(grid, row, column), cell.answer) {
-        (some(way), _) => way.label
+        (some(way), :sum(_)) => way.label
         (none, :sum(boxes)) => advice.sum_text(boxes)
-        (none, :impossible(_)) => ""
+        (_, :impossible(_)) => ""
       })
     }
   }

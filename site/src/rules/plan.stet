@@ -132,8 +132,15 @@ pub fn Plan.block_of(self, activity: Id) -> read Block? {
   @block(try (try @activity(activity)).block)
 }
 
-// The single totals, and then the cells of each table.
-pub fn Plan.all_totals(self) -> List<Total> { @totals + @tables.flat_map(table => table.cells()) }
+// The single totals, and then the cells of each table. The claims use this in place of
+// `all_totals`, which could run out of memory.
+pub spec fn Plan.wanted(self) -> [Total] { @totals + @tables.flat_map(table => table.cells()) }
+
+pub fn Plan.all_totals(self) -> List<Total> {
+  claim result == @wanted()
+
+  @totals + @tables.flat_map(table => table.cells())
+}
 
 pub fn Plan.totals_counting(self, activity: Id) -> List<Total> {
   @all_totals().filter(total => total.activities.has(activity))

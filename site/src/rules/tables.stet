@@ -1,6 +1,6 @@
 // An office's table of ages by sex, and the totals that its cells stand for.
 import ./age_groups { AgeGroups }
-import ./people { Ages, Group, Sexes }
+import ./people { Ages, Group, Person, Sex, Sexes }
 import ./plan { Counting, Id, Name, Total }
 import ./wording
 
@@ -34,12 +34,18 @@ pub data Table {
 
 // The ages of each row. Any Total row comes last.
 pub fn Table.row_ages(self) -> List<Ages> {
+  claim never panics
+  claim result.size <= age_groups.most_groups + 1
+
   each = @groups.rows.map(row => row.ages)
   if @with_totals and each.size > 1 { each + [@groups.ages()] } else { each }
 }
 
 // The sexes of each column. Any Total column comes last.
 pub fn Table.column_sexes(self) -> List<Sexes> {
+  claim never panics
+  claim result.size <= 4
+
   each = @columns.each()
   if @with_totals and each.size > 1 { each + [@columns.sexes] } else { each }
 }
@@ -57,11 +63,49 @@ pub fn Table.cell(self, ages: Ages, sexes: Sexes) -> Total {
 }
 
 pub fn Table.cells_in(self, ages: Ages) -> List<Total> {
+  claim never panics
+
   @column_sexes().map(sexes => @cell(ages, sexes))
 }
 
 // Every cell, Total cells too, row by row.
-pub fn Table.cells(self) -> List<Total> { @row_ages().flat_map(ages => @cells_in(ages)) }
+pub fn Table.cells(self) -> List<Total> {
+  claim never panics
+  claim result.size <= 4 * @row_ages().size
+
+  @row_ages().flat_map(ages => @cells_in(ages))
+}
+
+// Totals aside, everyone within a table's ages and sexes is in one cell, and nobody else is in any.
+pub proof fn each_person_has_one_cell(table: Table, person: Person) {
+  claim Table { ..table, with_totals: false }.cells().count(cell => cell.group.has(person))
+    == Int(table.groups.ages().has(person.age) and table.columns.sexes.has(person.sex))
+
+  spec bare = Table { ..table, with_totals: false }
+  age_groups.each_age_has_one_row(table.groups, person.age)
+  prove bare.row_ages() == table.groups.rows.map(row => row.ages)
+  one_cell_in_each_row(bare, bare.row_ages(), person)
+}
+
+proof fn one_cell_in_each_row(table: Table, rows: [Ages], person: Person) {
+  require not table.with_totals
+  claim rows.flat_map(ages => table.cells_in(ages)).count(cell => cell.group.has(person))
+    == if table.columns.sexes.has(person.sex) {
+      rows.count(ages => ages.has(person.age))
+    } else {
+      0
+    }
+
+  last = rows.last() else return
+  one_cell_in_each_row(table, rows[..rows.size - 1], person)
+  each_sex_has_one_column(table.columns, person.sex)
+  prove table.cells_in(last).count(cell => cell.group.has(person))
+    == Int(last.has(person.age) and table.columns.sexes.has(person.sex))
+}
+
+pub proof fn each_sex_has_one_column(columns: Columns, sex: Sex) {
+  claim columns.each().count(sexes => sexes.has(sex)) == Int(columns.sexes.has(sex))
+}
 
 pub data RowHeading { text: Text, note: Text? = none }
 

@@ -33,6 +33,13 @@ pub spec fn is_exact(boxes: [TallyBox], total: Total) -> Bool {
 
 // The totals that an activity's boxes have to serve. One that's impossible anyway gets no say.
 pub fn totals_served(plan: Plan, activity: Id) -> List<Total> {
+  claim every total: Total {
+    result.has(total)
+      == (plan.wanted().has(total)
+        and total.activities.has(activity)
+        and is_obtainable(plan, total))
+  }
+
   plan.totals_counting(activity).filter(total => obstacles(plan, total).is_empty())
 }
 
@@ -58,8 +65,25 @@ fn row_boxes(plan: Plan, activity: Id, row: Size) -> List<TallyBox> {
   }
 
   groups = bands.cut(served.map(total => total.group))
+  prove every group in groups {
+    needs_its_sexes(plan, TallyBox { name: "", activity, group })
+  } by {
+    split_is_needed(plan, activity, served, group)
+  }
+
   var boxes = List<TallyBox>()
   for at, group in groups {
+    invariant boxes.map(box => box.group) == groups[..at]
+    invariant every box in boxes { box.activity == activity }
+    invariant every event: Event {
+      boxes.count(box => box.holds(event))
+        == if event.activity == activity {
+          groups[..at].count(it => it.has(event.person))
+        } else {
+          0
+        }
+    }
+
     boxes.push(TallyBox { name: box_name(row, at + 1), activity, group })
   }
 
@@ -68,7 +92,7 @@ fn row_boxes(plan: Plan, activity: Id, row: Size) -> List<TallyBox> {
 
 // Whether a total that can be obtained, and counts this activity, starts or stops at this age.
 spec fn needs_edge(plan: Plan, activity: Id, edge: Int) -> Bool {
-  any total in plan.all_totals() {
+  any total in plan.wanted() {
     total.activities.has(activity)
       and is_obtainable(plan, total)
       and total.group.ages.has_edge(edge)
@@ -90,7 +114,7 @@ spec fn needs_its_sexes(plan: Plan, box: TallyBox) -> Bool {
   every inside: Person {
     every sex: Sex {
       if box.group.has(inside) and not box.group.sexes.has(sex) {
-        any total in plan.all_totals() {
+        any total in plan.wanted() {
           total.activities.has(box.activity)
             and is_obtainable(plan, total)
             and total.group.has(inside) != total.group.has(Person { ..inside, sex })
@@ -98,6 +122,15 @@ spec fn needs_its_sexes(plan: Plan, box: TallyBox) -> Bool {
       }
     }
   }
+}
+
+proof fn split_is_needed(plan: Plan, activity: Id, served: [Total], group: Group) {
+  require bands.has_no_needless_split(group, served.map(total => total.group))
+  require every total in served {
+    plan.wanted().has(total) and total.activities.has(activity) and is_obtainable(plan, total)
+  }
+
+  claim needs_its_sexes(plan, TallyBox { name: "", activity, group })
 }
 
 // The worker never has to guess, since no box turns on something that she doesn't know.
@@ -110,7 +143,7 @@ spec fn can_be_marked(plan: Plan, box: TallyBox) -> Bool {
 }
 
 spec fn serves_all(plan: Plan, box: TallyBox) -> Bool {
-  every total in plan.all_totals() {
+  every total in plan.wanted() {
     if is_obtainable(plan, total) {
       every event: Event {
         if box.holds(event) { is_counted(total, event) == is_part(box, total) }
@@ -206,10 +239,35 @@ pub proof fn no_fewer_bands_serve(plan: Plan, activity: Id, ours: [Ages], others
 // A line of the adding-up guide.
 pub data Line { total: Total, answer: Answer }
 
-// A table, with a line for each of its cells.
-pub data Grid { table: Table, rows: List<List<Line>> }
+// A table, with a line for each of its cells, in that cell's own row and column.
+pub type Grid { pub readonly table: Table, pub readonly rows: List<List<Line>> }
+  claim @rows.size == @table.row_ages().size
+  claim every at, row in @rows {
+    row.map(line => line.total) == @table.cells_in(@table.row_ages()[at])
+  }
 
-pub fn Grid.lines(self) -> List<Line> { @rows.flat_map(row => row) }
+pub fn Grid.lines(self) -> List<Line> {
+  claim never panics
+  claim result.size <= 4 * @rows.size
+  claim result.map(line => line.total) == @table.cells()
+
+  prove every row in @rows { row.size <= 4 }
+  proof flat_map_same(
+    @rows,
+    row => row.map(line => line.total),
+    @table.row_ages(),
+    ages => @table.cells_in(ages),
+  )
+  proof totals_row_by_row(@rows)
+  @rows.flat_map(row => row)
+}
+
+proof fn totals_row_by_row(rows: [List<Line>]) {
+  claim rows.flat_map(row => row).map(line => line.total)
+    == rows.flat_map(row => row.map(line => line.total))
+
+  if rows.size > 0 { totals_row_by_row(rows[..rows.size - 1]) }
+}
 
 // What stands in the way of any of the cells, with repeats.
 pub fn Grid.obstacles(self) -> List<Obstacle> {
@@ -221,48 +279,53 @@ pub data Tally { boxes: List<TallyBox>, lines: List<Line>, grids: List<Grid> }
 
 pub fn Tally.all_lines(self) -> List<Line> { @lines + @grids.flat_map(grid => grid.lines()) }
 
+// The total is an exact sum of the sheet's boxes, or is flagged because it can't be had.
+pub spec fn is_right(plan: Plan, boxes: [TallyBox], line: Line) -> Bool {
+  (line.answer is :sum(_)) == is_obtainable(plan, line.total) and match line.answer {
+    :sum(parts) => is_exact(parts, line.total) and parts.all(box => boxes.has(box))
+    :impossible(reasons) => not reasons.is_empty() and are_the_reasons(plan, line.total, reasons)
+  }
+}
+
 pub fn tally(plan: Plan) -> Tally {
   claim never panics except ["deep recursion"]
   claim result.boxes == boxes(plan)
   claim result.lines.map(line => line.total) == plan.totals
   claim result.grids.map(grid => grid.table) == plan.tables
-  claim every grid in result.grids { has_each_cell(grid) }
 
-  // Every total is an exact sum of the sheet's boxes, or is flagged because it can't be had.
-  claim every line in result.all_lines() {
-    match line.answer {
-      :sum(parts) => is_exact(parts, line.total) and parts.all(box => result.boxes.has(box))
-      :impossible(reasons) => not reasons.is_empty() and not is_obtainable(plan, line.total)
-    }
-  }
-
-  claim every line in result.all_lines() {
-    (line.answer is :sum(_)) == is_obtainable(plan, line.total)
-  }
-
-  claim every line in result.all_lines() {
-    if line.answer is :impossible(reasons) { are_the_reasons(plan, line.total, reasons) }
+  claim every line in result.lines { is_right(plan, result.boxes, line) }
+  claim every grid in result.grids {
+    every line in grid.lines() { is_right(plan, result.boxes, line) }
   }
 
   all = boxes(plan)
   Tally {
     boxes: all,
     lines: lines_of(plan, all, plan.totals),
-    grids: plan.tables.map(table => Grid {
-      table,
-      rows: table.row_ages().map(ages => lines_of(plan, all, table.cells_in(ages))),
-    }),
+    grids: plan.tables.map(table => grid_of(plan, all, table)),
   }
 }
 
-// Whether each of the table's cells has a line, in its own row and column.
-pub spec fn has_each_cell(grid: Grid) -> Bool {
-  grid.rows.size == grid.table.row_ages().size and every at, row in grid.rows {
-    row.map(line => line.total) == grid.table.cells_in(grid.table.row_ages()[at])
+fn grid_of(plan: Plan, all: [TallyBox], table: Table) -> Grid {
+  proved require has_one_box_each(plan, all), plan.tables.has(table)
+  proved require every box in all { serves_all(plan, box) }
+  claim result.table == table
+  claim every line in result.lines() { is_right(plan, all, line) }
+
+  prove every cell in table.cells() { plan.wanted().has(cell) }
+  prove every ages in table.row_ages() {
+    every cell in table.cells_in(ages) { table.cells().has(cell) }
   }
+
+  Grid { table, rows: table.row_ages().map(ages => lines_of(plan, all, table.cells_in(ages))) }
 }
 
 fn lines_of(plan: Plan, all: [TallyBox], totals: [Total]) -> List<Line> {
+  proved require has_one_box_each(plan, all), totals.all(total => plan.wanted().has(total))
+  proved require every box in all { serves_all(plan, box) }
+  claim result.map(line => line.total) == totals
+  claim every line in result { is_right(plan, all, line) }
+
   totals.map(total => Line { total, answer: answer(plan, all, total) })
 }
 
@@ -284,8 +347,18 @@ pub proof fn each_total_is_listed_once(plan: Plan, total: Total) {
   }
 }
 
+// So is each table.
+pub proof fn each_table_is_listed_once(plan: Plan, table: Table) {
+  require plan.tables.has(table)
+  claim plan.offices.count(office => office.id == table.office) == 1
+  claim every office in plan.offices {
+    tally(plan).grids_for(office.id).count(grid => grid.table == table)
+      == Int(office.id == table.office)
+  }
+}
+
 fn answer(plan: Plan, all: [TallyBox], total: Total) -> Answer {
-  proved require has_one_box_each(plan, all), plan.all_totals().has(total)
+  proved require has_one_box_each(plan, all), plan.wanted().has(total)
   proved require every box in all { serves_all(plan, box) }
   claim if result is :sum(parts) { is_exact(parts, total) }
 

@@ -8,7 +8,12 @@ import ./office_form { OfficeForm }
 import ./table_form { TableForm }
 import ./total_form { TotalForm }
 
-pub type Form = office(Id) | total(TotalDraft) | table(TableDraft) | block(Id) | activity(ActivityDraft)
+pub type Form =
+  | office(Id)
+  | total(TotalDraft)
+  | table(TableDraft)
+  | block(Id)
+  | activity(ActivityDraft)
 
 var current: Form? = none
 
