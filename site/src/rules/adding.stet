@@ -13,7 +13,6 @@ fn addends(grid: Grid, row: Int, column: Int, way: Adding) -> List<Line> {
   require 0 <= row < grid.rows.size, 0 <= column < grid.rows[row].size
   claim never panics
 
-  prove every cells in grid.rows { cells.size == grid.table.column_sexes().size }
   match way {
     :across => grid.rows[row][..column]
     :down => grid.rows[..row].map(cells => cells[column])
@@ -60,7 +59,6 @@ proof fn adds_down(grid: Grid, row: Int, column: Int, event: Event) {
   spec table = grid.table
   spec sexes = table.column_sexes()[column]
   age_groups.each_age_has_one_row(table.groups, event.person.age)
-  prove every at in 0..row { grid.rows[at].size == table.column_sexes().size }
   prove every at in 0..row {
     grid.rows[at][column].total == table.cell(table.groups.rows[at].ages, sexes)
   }

@@ -83,7 +83,6 @@ pub proof fn each_person_has_one_cell(table: Table, person: Person) {
 
   spec bare = Table { ..table, with_totals: false }
   age_groups.each_age_has_one_row(table.groups, person.age)
-  prove bare.row_ages() == table.groups.rows.map(row => row.ages)
   one_cell_in_each_row(bare, bare.row_ages(), person)
 }
 
@@ -98,7 +97,6 @@ proof fn one_cell_in_each_row(table: Table, rows: [Ages], person: Person) {
 
   last = rows.last() else return
   one_cell_in_each_row(table, rows[..rows.size - 1], person)
-  each_sex_has_one_column(table.columns, person.sex)
   prove table.cells_in(last).count(cell => cell.group.has(person))
     == Int(last.has(person.age) and table.columns.sexes.has(person.sex))
 }

@@ -251,7 +251,6 @@ pub fn Grid.lines(self) -> List<Line> {
   claim result.size <= 4 * @rows.size
   claim result.map(line => line.total) == @table.cells()
 
-  prove every row in @rows { row.size <= 4 }
   proof flat_map_same(
     @rows,
     row => row.map(line => line.total),
