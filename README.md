@@ -37,36 +37,42 @@ The guide prints the grid, with its rows headed as they were typed. A Total cell
 
 ## The rules that it keeps
 
-These are **proved** for every plan, in site/src/rules.
+These are **proved** for every plan, in site/src/rules. A "total" here is also each cell of a table.
 
 - **One box.** For each activity on the sheet, a person of any age and sex belongs in exactly one box. That's so across the whole sheet, and so within each block. (`tally.boxes`)
-- **Exact or flagged.** Every total gets one line, under its own office. It's either a list of the sheet's boxes that hold each thing it counts once and nothing else, or it's flagged. However the month goes, the marks in such boxes add up to the true count. (`tally.tally`, `tally.each_total_is_listed_once`, `tally.marks_add_up`)
+- **Exact or flagged.** Every total gets one line, under its own office. It's either a list of the sheet's boxes that hold each thing it counts once and nothing else, or it's flagged. However the month goes, the marks in such boxes add up to the true count. (`tally.tally`, `tally.each_total_is_listed_once`, `tally.each_table_is_listed_once`, `tally.marks_add_up`)
+- **One cell.** Totals aside, everyone within a table's ages and sexes is in exactly one of its cells, and nobody else is in any. (`age_groups.AgeGroups`, `tables.each_person_has_one_cell`)
+- **Across and down.** Where a Total cell is to be added across or down, each cell to be added has a sum. Between them, they count each thing that the Total cell does once, and nothing else. (`adding.adds_each_thing_once`)
 - **One name, one box.** No two boxes have the same name, and each box in a sum is on the paper. (`tally.boxes`, `paper.paper_keeps_the_rules`)
-- **No false flags.** A total is flagged just when it wants different people, or counts an activity that's off the sheet, or separates two people whom the worker can't tell apart in that block. Each reason that's found is true, and no true one is left out. The checks list each flagged total, each office with no totals and each row that no total counts, and none of those wrongly. (`obstacles.obstacles`, `checks.flags_are_complete`, `checks.findings`)
+- **No false flags.** A total is flagged just when it wants different people, or counts an activity that's off the sheet, or separates two people whom the worker can't tell apart in that block. Each reason that's found is true, and no true one is left out. The checks list each flagged total, each office with no totals and each row that no total counts, and none of those wrongly. A table's flagged cells are listed together, once. (`obstacles.obstacles`, `checks.flags_are_complete`, `checks.table_flags_are_complete`, `checks.findings`)
 - **Counting twice.** The rows for that note are found just when a total has a sum and counts two different activities in blocks of visits. They're then all of its activities in such blocks, once each, and no others. (`cautions.counted_twice`)
-- **Unlike things.** The kinds for that warning are found just when a total has a sum and two of its activities' blocks differ in what a mark stands for. They're then all of its kinds and no others, and the checks list each such total once. (`cautions.mixed_kinds`, `checks.findings`)
+- **Unlike things.** The kinds for that warning are found just when a total has a sum and two of its activities' blocks differ in what a mark stands for. They're then all of its kinds and no others, and the checks list each such single total once, and each table that has such a cell once. (`cautions.mixed_kinds`, `checks.findings`)
 - **No needless cut.** An activity's ages are split at the edges of the obtainable totals that count it, and nowhere else. No other set of bands covers every age and serves those totals with fewer. Two people of one age have different boxes only if such a total counts one of them and not the other. (`tally.boxes`, `tally.no_fewer_bands_serve`)
 - **No guessing.** No box turns on months, years or sex where its block says that the worker doesn't know them. That its label doesn't ask for them is only tested. (`tally.boxes`)
 - **On paper.** Each box is laid out once, in its own activity's row, under its own block's heading on the same page. No strip is wider than the page, and no page is empty or overfull. (`paper.pages`, `strips.Strip`)
 - **Room.** A box has squares for the marks that it's expected to get, and the spare room. Between them, an activity's boxes expect at least all of its marks, and a box that takes in all of an estimate's people expects all of that estimate. (`paper.pages`, `sizing.no_mark_is_lost`, `sizing.expected_marks`)
 - **No panic.** Working out the boxes, sums and pages never panics, short of running out of memory or stack. (`tally.tally`, `paper.pages`)
-- **Nothing dangles.** No edit leaves a total without its office or one of its activities, or gives two activities names that differ only in case or in spaces at their ends. (`plan.Plan`)
-- **An edit changes only what it's for.** Adding, changing, moving or deleting something leaves the rest of the plan as it was, except that an office takes its own totals with it, and a block leaves its activities off the sheet. That goes for saving the forms for a total and an activity too, so long as the random id of a new activity isn't in use. (`plan.Plan`'s methods, `drafts.TotalDraft.put_in`, `drafts.ActivityDraft.put_in`)
+- **Nothing dangles.** No edit leaves a total or a table without its office or one of its activities, or gives two activities names that differ only in case or in spaces at their ends. (`plan.Plan`)
+- **An edit changes only what it's for.** Adding, changing, moving or deleting something leaves the rest of the plan as it was, except that an office takes its own totals and tables with it, and a block leaves its activities off the sheet. That goes for saving the forms for a total, a table and an activity too, so long as the random id of a new activity isn't in use. (`plan.Plan`'s methods, `drafts.TotalDraft.put_in`, `drafts.TableDraft.put_in`, `drafts.ActivityDraft.put_in`)
 
 The proofs stop at the values that those functions return. They know a box by its ages and sexes, and not by the words on it, and a page by the millimetres in `paper` and `strips`, and not by the style sheets. No proof covers which edit a button makes, which activities a form puts in a total, or how the page passes the plan to these functions and draws their answers.
 
 These are **checked as the page runs**.
 
 - A file, and the plan that the browser kept, have to meet the rules under "Nothing dangles" and have no unknown key, or they aren't opened.
-- Those two and the forms also refuse two activities whose names differ only in how an accent or a dot was typed.
+- A saved table's groups are read again as the form reads them, and have to fit.
+- A file, the kept plan and the forms also refuse two activities whose names differ only in how an accent or a dot was typed.
 - The forms refuse names that differ only in their spaces, in invisible characters or in the kind of quote or dash. A saved plan that has such a pair is still opened, and the checks list both rows. Two spellings of a word, such as "Diarrhea" and "Diarrhoea", are two activities.
 
 These are **only tested**.
 
 - That a label says whom its box is for. Every range of ages that a box can have is read back, by a reader that shares nothing with the page's.
 - Reading typed ages and names, that a total counts just the activities that were typed, that the forms accept what's valid, and the wording of the reasons, the note and the warning.
+- That a table gives the same boxes, sums and flags as its cells entered singly, on generated tables.
+- Reading a table's groups under each ending, that groups which fit are accepted, which pair a refusal names, and the hint about the other ending.
+- A table's headings and notes, and that a Total cell says "Add across" or "Add down" wherever it can.
 - The edition number. It has six digits, so about one change in a million would leave it the same.
-- The guide code, against what the guide prints for 18 plans. About one change in three million would leave it the same.
+- The guide code, against what the guide prints for 37 plans, 19 of which have a table. About one change in three million would leave it the same.
 - That what the page saves opens again as the same plan, and that it doesn't once any one key is misspelt.
 - Which totals say "Needs a block", which strips say "continued", and that the list of suggested ages never covers the sentence that explains them.
 - That an estimate which spans several boxes is shared among them by their ages and sexes, with little to spare.
@@ -74,18 +80,19 @@ These are **only tested**.
 - That a tab doesn't undo another's work, even if it was frozen while that was done. If two tabs save the same total, activity or block, the later one wins.
 - All that the page draws and saves. Page tests read it back, and compare each printed page with its layout.
 - That words fit on paper, in a font of Arial's widths. Every shape of label is measured in its narrowest box. Names are measured only by long samples in English capitals.
-- Page breaks. test/print.py prints a large plan to PDF. The sheet has to break as its preview does. In the guide, each page has to name its office, edition and guide code, and a sum may be split only if it's longer than a page. Each page with practice figures has to say that they're made up.
+- Page breaks. test/print.py prints a large plan to PDF. The sheet has to break as its preview does. In the guide, each page has to name its office, edition and guide code, and a sum may be split only if it's longer than a page. Each page with practice figures has to say that they're made up. test/print_tables.py prints the largest table, forty small ones, and a row that's longer than a page. No other row may split, and each page has to repeat the table's name and column headings.
 
 ## Choices that the brief left open
 
 - Each activity has its own bands, so a cut that only diarrhoea needs doesn't split fever. A band is an unbroken run of ages, and is cut for every sex alike. So it's the bands that are fewest, and then the boxes in each band: totals for females of 10–19 and 20–49 also give two "Male / other" boxes, and the row still reads as one run of ages.
 - A visit for two activities gets a mark in each one's row, and each page with a block of visits says so. A total that has a sum, and counts two or more activities in blocks of visits, has a note in its form and in the guide, which names them and says that such a visit counts twice. That isn't a finding in Checks.
 - A total can add unlike things, such as visits and items given, and keeps its sum and its cuts. If it has a sum, its form and Checks warn of that, and the plan isn't called ready to print.
-- The guide has a code of its own, of five capital consonants. It follows the edition, the offices' headings, the totals' lines and their order, and nothing else. The sheet doesn't carry it, so correcting a sum wastes no printed sheets.
+- The guide has a code of its own, of five capital consonants. It follows the edition, the offices' headings, the totals' lines, all that's printed of each table, and their order, and nothing else. The sheet doesn't carry it, so correcting a sum wastes no printed sheets.
 - A total that's held up only by activities that aren't in a block is listed as "Needs a block". Checks and the guide flag it like any other.
 - A row that runs on says "continued" on each strip after its first.
 - A table reopens with its groups just as they were typed, in their order. A saved table keeps only that text and its ending, and makes the plan unreadable if the form would refuse them.
 - A row says "before turning 6 years" only where the ending made it stop there. "3-<6" and "under 6" say so themselves, and are printed alike under both endings.
+- In the guide, a cell's last blank is headed "Answer", since "Total" heads a row and a column there.
 - Where a block knows no ages, and some of a table's cells need years and others months, Checks offers both remedies, once each.
 - A total that's impossible splits nothing.
 - Ages are in completed months, and a range includes both ends: "10–19 years" lasts until the 20th birthday, unless it's in a table whose ending says otherwise. Days and weeks are refused, so a 42-day newborn period needs an activity of its own. So are "up to 5", "above 60" and "6 months to 5", which can be read two ways.
@@ -98,7 +105,7 @@ These are **only tested**.
 
 ## The code
 
-site/src/rules has plain functions and their claims, with the longest proof in its folder proofs. The files in site/src have the state, and site/src/views has what's drawn. Tests lie beside what they test, apart from the script in test/.
+site/src/rules has plain functions and their claims, with the longest proof in its folder proofs. The files in site/src have the state, and site/src/views has what's drawn. Tests lie beside what they test, apart from the scripts in test/.
 
 The page uses Stet's look, data table, sortable board, divider, undo, file button, icons, dialogs, toasts, tabs, menus, combobox and shortcuts. It leaves these:
 
