@@ -35,6 +35,17 @@ Each cell is a total, Total cells too, and is cut, added up, flagged and counted
 
 The guide prints the grid, with its rows headed as they were typed. A Total cell says "Add across", or "Add down" in the Total row, if every cell that it would add has a sum, and is otherwise printed like any other. A row splits only if it's longer than a page, and later pages repeat the table's name and column headings.
 
+## Where the sheet breaks
+
+**A row breaks between its age bands,** so that a band's boxes are side by side on one strip. Of the ways to do that, the sheet takes the lowest, and then the one that shares out the boxes most evenly. Each strip after a row's first says "continued".
+
+**A row that would run past the foot of a page starts at the top of the next,** under its block's heading. The rest of the earlier page is left blank, and no later row is brought forward. A row that just fits stays where it is.
+
+Every box still has to have room for its marks, on a page that isn't overfull. So there are two exceptions:
+
+- **A band that's too large for any strip** is parted, in as few places as it can be. That takes hundreds of marks for one sex of one age. Before it comes to that, the band gets a strip to itself, which can be as high as a page allows: 27 squares, where a strip of several bands stops at 20.
+- **A row that's higher than a page** starts at the top of one too, and runs on to the next, under its block's heading again. Later rows follow it there if they fit.
+
 ## The rules that it keeps
 
 These are **proved** for every plan, in site/src/rules. A "total" here is also each cell of a table.
@@ -89,7 +100,6 @@ These are **only tested**.
 - A total can add unlike things, such as visits and items given, and keeps its sum and its cuts. If it has a sum, its form and Checks warn of that, and the plan isn't called ready to print.
 - The guide has a code of its own, of five capital consonants. It follows the edition, the offices' headings, the totals' lines, all that's printed of each table, and their order, and nothing else. The sheet doesn't carry it, so correcting a sum wastes no printed sheets.
 - A total that's held up only by activities that aren't in a block is listed as "Needs a block". Checks and the guide flag it like any other.
-- A row that runs on says "continued" on each strip after its first.
 - A table reopens with its groups just as they were typed, in their order. A saved table keeps only that text and its ending, and makes the plan unreadable if the form would refuse them.
 - A row says "before turning 6 years" only where the ending made it stop there. "3-<6" and "under 6" say so themselves, and are printed alike under both endings.
 - In the guide, a cell's last blank is headed "Answer", since "Total" heads a row and a column there.
