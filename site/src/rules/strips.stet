@@ -1,10 +1,15 @@
 // Lays an activity's boxes side by side, in strips that run across the page.
+import ./people { Ages }
 import ./plan { Marks }
 import ./sizing { Cells, marks_per_cell }
 import ./tally { TallyBox }
 
 pub const page_columns = 20
-pub const most_lines = 20
+
+// The largest box takes 20 lines. Only a band that has a strip to itself can take more, up to a
+// whole page, so that its boxes stay together.
+const most_shared_lines = 20
+pub const most_lines = 27
 
 // These are in millimetres. A box has its ages above its grid, and its name and count
 // below.
@@ -16,6 +21,11 @@ pub type Lines = Int where 1 <= it <= most_lines
 
 // A box, and the least room that its marks and its label need.
 pub data Need { box: TallyBox, expected: Marks, cells: Cells, least_columns: Columns }
+
+// The boxes of one age band all have the same ages.
+fn Need.band(self) -> Ages { @box.group.ages }
+
+fn is_one_band(needs: [Need]) -> Bool { needs.all(need => need.band() == needs[0].band()) }
 
 pub data Slot { need: Need, columns: Cells }
 
@@ -33,7 +43,8 @@ pub fn Strip.room_in(self, slot: Slot) -> Int { slot.columns * @lines * marks_pe
 fn fit(needs: [Need]) -> Strip? {
   claim if result is some(strip) { strip.slots.map(slot => slot.need) == needs }
 
-  for lines in 1..=most_lines {
+  most = if is_one_band(needs) { most_lines } else { most_shared_lines }
+  for lines in 1..=most {
     slots =
       needs.map(need => Slot { need, columns: max(need.least_columns, need.cells.ceil_div(lines)) })
     if slots.sum(slot => slot.columns) <= page_columns {
@@ -67,12 +78,27 @@ fn widen(take slots: List<Slot>) -> List<Slot> {
   slots
 }
 
-// Of two layouts that are equally high, the one that shares out its boxes more evenly is better.
-fn cost(strips: [Strip]) -> (Int, Int) {
-  (strips.sum(strip => strip.height()), strips.sum(strip => strip.slots.size * strip.slots.size))
+// Whether the break between these two strips falls inside a band.
+fn parts_a_band(above: Strip, below: Strip) -> Bool {
+  above.slots.last()?.need.band() == below.slots.first()?.need.band()
 }
 
-// Breaks the row wherever that makes it lowest. `best[n]` is the best layout of the first n boxes.
+fn partings(strips: [Strip]) -> Int {
+  var count = 0
+  for at in 1..strips.size { count += Int(parts_a_band(strips[at - 1], strips[at])) }
+  count
+}
+
+// Keeping bands whole comes first, then being low, and then sharing out the boxes evenly.
+fn cost(strips: [Strip]) -> (Int, Int, Int) {
+  (
+    partings(strips),
+    strips.sum(strip => strip.height()),
+    strips.sum(strip => strip.slots.size * strip.slots.size),
+  )
+}
+
+// Breaks the row wherever that costs least. `best[n]` is the best layout of the first n boxes.
 pub fn lay_out(needs: [Need]) -> List<Strip> {
   claim result.flat_map(strip => strip.slots.map(slot => slot.need)) == needs
 

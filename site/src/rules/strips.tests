@@ -1,13 +1,27 @@
 import ./people { Group }
 
-fn needs(cells: [Cells]) -> List<Need> {
-  box = TallyBox { name: "A1", activity: 1, group: Group {} }
-  cells.map(count => Need { box, expected: 0, cells: count, least_columns: 3 })
+// Each inner list is a band, and has the number of cells that each of its boxes needs.
+fn needs(bands: [List<Cells>]) -> List<Need> {
+  var all = List<Need>()
+  for from, cells in bands {
+    box = TallyBox {
+      name: "A1",
+      activity: 1,
+      group: Group { ages: Ages { from, until: from + 1 } },
+    }
+
+    all.append(cells.map(count => Need { box, expected: 0, cells: count, least_columns: 3 }))
+  }
+
+  all
 }
 
-fn shape(cells: [Cells]) -> List<(Int, List<Int>)> {
-  lay_out(needs(cells)).map(strip => (Int(strip.lines), strip.slots.map(slot => slot.columns)))
+fn banded(bands: [List<Cells>]) -> List<(Int, List<Int>)> {
+  lay_out(needs(bands)).map(strip => (Int(strip.lines), strip.slots.map(slot => slot.columns)))
 }
+
+// Here each box is a band of its own.
+fn shape(cells: [Cells]) -> List<(Int, List<Int>)> { banded(cells.map(count => [count])) }
 
 test "a busier box is wider" {
   expect shape([2, 8]) == [(1, [4, 16])]
@@ -27,4 +41,74 @@ test "the largest boxes get a strip each" { expect shape([400, 400]) == [(20, [2
 
 test "every strip fills the page's width" (cells: List<Cells>) {
   expect shape(cells).all(((_, columns)) => columns.sum() == page_columns)
+}
+
+test "a band stays whole, though parting it would be lower or more even" {
+  expect banded([[1, 1, 1], [1, 1, 1], [1, 1]]) == [(1, [7, 7, 6]), (1, [4, 4, 4, 4, 4])]
+  expect banded([[1, 1, 1], [1, 1, 60]]) == [(1, [7, 7, 6]), (5, [3, 3, 14])]
+}
+
+test "only a band that's alone on its strip can be more than 20 squares high" {
+  expect banded([[400, 1]]) == [(24, [17, 3])]
+  expect banded([[378, 1, 1]]) == [(27, [14, 3, 3])]
+  expect banded([[200], [201]]) == [(10, [20]), (11, [20])]
+}
+
+test "a band that's too large for any strip is parted just once, and the others not at all" {
+  expect banded([[379, 1, 1]]) == [(19, [20]), (1, [10, 10])]
+  expect banded([[1, 400, 1]]) == [(24, [3, 17]), (1, [20])]
+  expect banded([[1, 1, 1], [400, 1, 1], [1, 1, 1], [1, 1, 1]])
+    == [(1, [7, 7, 6]), (20, [20]), (1, [4, 4, 4, 4, 4]), (1, [7, 7, 6])]
+}
+
+type Few = Int where 1 <= it <= 20
+type Width = Int where 3 <= it <= 5
+data Sample { cells: Few, is_busy: Bool, width: Width }
+type Band = List<Sample> where 1 <= it.size <= 3
+type Bands = List<Band> where 1 <= it.size <= 4
+
+// The height of a strip of these boxes, or none if no strip can have them.
+fn plain_height(boxes: [Need]) -> Int? {
+  is_alone = boxes.all(it => it.box.group.ages == boxes[0].box.group.ages)
+  for lines in 1..=(if is_alone { 27 } else { 20 }) {
+    if boxes.sum(it => max(Int(it.least_columns), it.cells.ceil_div(lines))) <= 20 {
+      return 14 + 8 * lines
+    }
+  }
+
+  none
+}
+
+// What it costs to end a strip before each of these boxes.
+fn plain_cost(boxes: [Need], ends: [Int]) -> (Int, Int, Int)? {
+  var start = 0, parted = 0, height = 0, squares = 0
+  for end in ends {
+    if end < boxes.size and boxes[end - 1].box.group.ages == boxes[end].box.group.ages {
+      parted += 1
+    }
+
+    height += try plain_height(boxes[start..end])
+    squares += (end - start) * (end - start)
+    start = end
+  }
+
+  (parted, height, squares)
+}
+
+test "no other way to break a row parts fewer bands, or else is lower, or else more even" (
+  bands: Bands,
+) {
+  var boxes = needs(bands.map(band => band.map(it => it.cells * if it.is_busy { 20 } else { 1 })))
+  for at, sample in bands.flatten() { boxes[at].least_columns = sample.width }
+
+  laid_out = lay_out(boxes)
+  ours = List.filled_by(laid_out.size, at => laid_out[..at + 1].sum(strip => Int(strip.slots.size)))
+  places = List.filled_by(boxes.size, at => at + 1)
+  every_way = List.filled_by(
+    1 << (boxes.size - 1),
+    breaks => places.filter(end => end == boxes.size or (breaks >> (end - 1)) % 2 == 1),
+  )
+  least = every_way.filter_map(ends => plain_cost(boxes, ends)).min() else panic("none fits")
+  expect plain_cost(boxes, ours) == least
+  expect laid_out.sum(strip => strip.height()) == least.1
 }
