@@ -1,7 +1,11 @@
 // Where the sheet breaks its rows and its pages, as read from the page.
 import test_tabs { BrowserTab, css, open_tab }
+import ./rules/example { blank }
+import ./rules/people { Group }
+import ./rules/plan { Activity, Estimate, Marks, Office, Plan }
 import ./rules/samples { fever_cases, with_table }
-import ./views/helpers { open_plan, start_table }
+import ./rules/tables { Table }
+import ./views/helpers { open_plan, start_table, summary }
 
 with test_tabs
 
@@ -106,4 +110,89 @@ test "the example keeps its layout, and stays on one page with a table of Fever"
   with_fever = open_plan(with_table(fever_cases()))
   expect pages(with_fever)[0][2..5] == ["B1–B6", "B7–B12 continued, 2 high", "C1–C2"]
   expect feet(with_fever) == ["Edition 962404 · Page 1 of 1"]
+}
+
+const home_visits = 11
+
+// Home visits has a row that expects each of these numbers of marks, and then Fever with its table.
+fn fever_after(marks: [Marks], groups: Str = "0-4, 5-14, 15+") -> Plan {
+  var plan = blank
+  plan.put_office(Office { id: 3, name: "Clinic" })
+  for id, count in marks {
+    workload = [Estimate { marks: count }]
+    expect plan.put_activity(Activity { id, name: "Row {id + 1}", block: home_visits, workload })
+  }
+
+  expect plan.put_activity(Activity { id: 22, name: "Fever", block: home_visits })
+  expect plan.put_table(Table { ..fever_cases(groups), with_totals: false })
+  plan
+}
+
+test "a row that would run past the foot starts the next page, and no later row takes its place" {
+  var plan = fever_after([20; 9])
+  expect plan.put_activity(Activity { id: 23, name: "Row 10", block: home_visits })
+  tab = open_plan(plan)
+  expect pages(tab) == [
+    ["Home visits", "A1", "B1", "C1", "D1", "E1", "F1", "G1", "H1", "J1"],
+    ["Home visits", "K1–K6", "K7–K9 continued", "L1"],
+  ]
+  expect feet(tab) == ["Edition 851652 · Page 1 of 2", "Edition 851652 · Page 2 of 2"]
+
+  tab.click("Practice")
+  tab.type("Activity", "Fever")
+  tab.type("Years", "3")
+  tab.type("Sex", "Female")
+  tab.click("Make the mark")
+  expect tab.texts(css(".sheet:nth-child(2) .name"))[0] == "K1"
+  expect tab.texts(css(".sheet:nth-child(2) .count")).join(" ") == "1 0 0 0 0 0 0 0 0 0"
+}
+
+test "a row that just fits stays, and moves with its heading once it needs one" {
+  tab = open_plan(fever_after([100, 100, 100, 100, 20, 20, 20]))
+  earlier: List<Text> = [
+    "Home visits", "A1, 2 high", "B1, 2 high", "C1, 2 high", "D1, 2 high", "E1", "F1", "G1",
+  ]
+  one_page = [earlier + ["H1–H6", "H7–H9 continued"]]
+  expect pages(tab) == one_page
+  expect summary(tab).ends_with("on 1 page")
+
+  tab.click("Blocks")
+  tab.click("Change Fever")
+  tab.type("Block", "Supplies")
+  tab.click("Save")
+  expect pages(tab) == [earlier, ["Supplies", "H1–H6", "H7–H9 continued"]]
+  expect summary(tab).ends_with("on 2 pages")
+
+  tab.click("Undo")
+  expect pages(tab) == one_page
+  expect summary(tab).ends_with("on 1 page")
+}
+
+test "a row that's higher than a page starts at the top of one, and runs on between bands" {
+  groups = List.filled_by(20, at => "{at + 1}").join(", ")
+  var plan = fever_after([20], groups: groups)
+  expect plan.put_activity(Activity { id: 23, name: "Last", block: home_visits })
+  [first, second, third] = pages(open_plan(plan)) else panic("not three pages")
+  expect first == ["Home visits", "A1"]
+  expect second.size == 11
+  expect second[..3] == ["Home visits", "B1–B4", "B5–B10 continued"]
+  expect third == ["Home visits", "B59–B62 continued", "C1"]
+}
+
+test "a very busy band has a whole page before it's parted" {
+  var plan = fever_after([], groups: "all")
+  girls = Group { sexes: :only(:female) }
+  workload = [Estimate { marks: 940, group: girls }]
+  expect plan.put_activity(Activity { id: 22, name: "Fever", block: home_visits, workload })
+  plan.spare_room = 100
+  tab = open_plan(plan)
+  expect pages(tab) == [["Home visits", "A1–A3, 27 high"]]
+  tab.set_printing(true)
+  footer = tab.bounding_box(css(".sheet footer"))
+  expect tab.bounding_boxes(css(".sheet .box")).all(box => box.y + box.height <= footer.y)
+
+  tab.set_printing(false)
+  tab.click("Blocks")
+  expect_marks(tab, "Fever", 1000)
+  expect pages(tab) == [["Home visits", "A1, 20 high", "A2–A3 continued"]]
 }

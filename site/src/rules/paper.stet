@@ -1,6 +1,6 @@
 // Puts the rows of boxes on A4 pages.
 import crc
-import ./plan { Activity, Block, Plan }
+import ./plan { Activity, Block, Id, Plan }
 import ./sizing
 import ./strips { Columns, Need, Strip }
 import ./tally { TallyBox, has_one_box_each }
@@ -128,6 +128,13 @@ pub spec fn is_headed(page: [Row]) -> Bool {
 
 spec fn bare(row: Row) -> Row { Row { ..row, has_heading: false } }
 
+// How high the activity's strips are between them, without any heading.
+fn height_of(activity: Id, printed: [Row]) -> Int {
+  printed.sum(row => if row.activity.id == activity { row.strip.height() } else { 0 })
+}
+
+// An activity's first strip stays on a page only if there's room for its others too. So one that's
+// higher than any page starts at the top of one, and then runs on.
 fn paginate(all: [Row]) -> List<List<Row>> {
   claim every page in result { page.sum(row => row.height()) <= page_height }
   claim result.flat_map(page => page.map(row => row.strip)) == all.map(row => row.strip)
@@ -135,9 +142,10 @@ fn paginate(all: [Row]) -> List<List<Row>> {
   claim every page in result { not page.is_empty() and is_headed(page) }
 
   var done = List<List<Row>>(), page = List<Row>()
-  for row in all {
+  for at, row in all {
     next = Row { ..row, has_heading: page.last()?.block.id != row.block.id }
-    if page.sum(it => it.height()) + next.height() <= page_height {
+    below = if row.is_continued { 0 } else { height_of(row.activity.id, all[at + 1..]) }
+    if page.is_empty() or page.sum(it => it.height()) + next.height() + below <= page_height {
       page.push(next)
     } else {
       done.push(replace(edit page, [Row { ..row, has_heading: true }]))

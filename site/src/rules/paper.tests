@@ -1,6 +1,6 @@
-import ./example { example }
-import ./people { Group }
-import ./plan { Estimate, Kind, Marks, Name, Percent, Total }
+import ./example { blank, example }
+import ./people { Ages, Group }
+import ./plan { Estimate, Kind, Marks, Name, Office, Percent, Total }
 
 fn pages_of(plan: Plan) -> List<List<Row>> { pages(plan, tally.boxes(plan)) }
 
@@ -54,6 +54,64 @@ test "every box is printed once, in order, with room for its marks" (
       expect slot.columns * strip.lines * 5 * 100 >= slot.need.expected * (100 + spare)
     }
   }
+}
+
+type Years = Int where 0 <= it <= 24
+data Sample { marks: Marks, years: Years, is_supplied: Bool }
+type Samples = List<Sample> where it.size <= 8
+
+// Each row has a band of three boxes for each of its years, so that some are higher than a page.
+fn plan_of(samples: [Sample]) -> Plan {
+  var plan = blank
+  plan.put_office(Office { id: 1, name: "Clinic" })
+  for id, sample in samples {
+    block = if sample.is_supplied { 13 } else { 11 }
+    workload = [Estimate { marks: sample.marks }]
+    expect plan.put_activity(Activity { id, name: "Row {id}", block, workload })
+    for year in 0..sample.years {
+      group = Group {
+        ages: Ages { from: year * 12, until: sample.years * 12 },
+        sexes: :only(if year == 0 { :female } else { :male }),
+      }
+
+      expect plan.put_total(Total {
+        id: id * 100 + year,
+        office: 1,
+        name: "Total",
+        activities: [id],
+        group,
+      })
+    }
+  }
+
+  plan
+}
+
+// How many strips each page gets, when whole rows are put on paper one at a time.
+fn plain_pages(printed: [Row]) -> List<Int> {
+  var counts = List<Int>(), left = 0, block = -1
+  for whole in printed.chunks_by(row => row.activity.id) {
+    heights = whole.map(row => 14 + 8 * row.strip.lines)
+    if whole[0].block.id != block { left -= 10 }
+    block = whole[0].block.id
+    if heights.sum() > left { left = 0 }
+    for height in heights {
+      if height > left {
+        counts.push(0)
+        left = 230
+      }
+
+      counts[counts.size - 1] += 1
+      left -= height
+    }
+  }
+
+  counts
+}
+
+test "pages break as they do when whole rows are put on paper one at a time" (samples: Samples) {
+  plan = plan_of(samples)
+  expect pages_of(plan).map(page => Int(page.size)) == plain_pages(rows(plan, tally.boxes(plan)))
 }
 
 test "the edition changes with the boxes' meanings, and not with their sizes" {
