@@ -78,23 +78,24 @@ fn widen(take slots: List<Slot>) -> List<Slot> {
   slots
 }
 
-// Whether the break between these two strips falls inside a band.
-fn parts_a_band(above: Strip, below: Strip) -> Bool {
-  above.slots.last()?.need.band() == below.slots.first()?.need.band()
+// Whether a strip that started at this box would part it from the one before, in the same band.
+fn is_inside_band(needs: [Need], at: Int) -> Bool {
+  0 < at < needs.size and needs[at - 1].band() == needs[at].band()
 }
 
-fn partings(strips: [Strip]) -> Int {
-  var count = 0
-  for at in 1..strips.size { count += Int(parts_a_band(strips[at - 1], strips[at])) }
-  count
+// `partings` counts the breaks that fall inside a band.
+data Layout { strips: List<Strip> = [], partings: Int = 0 }
+
+fn Layout.plus(self, strip: Strip, parts_a_band: Bool) -> Layout {
+  Layout { strips: @strips + [strip], partings: @partings + Int(parts_a_band) }
 }
 
 // Keeping bands whole comes first, then being low, and then sharing out the boxes evenly.
-fn cost(strips: [Strip]) -> (Int, Int, Int) {
+fn Layout.cost(self) -> (Int, Int, Int) {
   (
-    partings(strips),
-    strips.sum(strip => strip.height()),
-    strips.sum(strip => strip.slots.size * strip.slots.size),
+    @partings,
+    @strips.sum(strip => strip.height()),
+    @strips.sum(strip => strip.slots.size * strip.slots.size),
   )
 }
 
@@ -102,22 +103,23 @@ fn cost(strips: [Strip]) -> (Int, Int, Int) {
 pub fn lay_out(needs: [Need]) -> List<Strip> {
   claim result.flat_map(strip => strip.slots.map(slot => slot.need)) == needs
 
-  var best: List<List<Strip>> = [[]]
+  var best: List<Layout> = [Layout {}]
   for end in 1..=needs.size {
     invariant best.size == end
-    invariant every n, strips in best {
-      strips.flat_map(strip => strip.slots.map(slot => slot.need)) == needs[..n]
+    invariant every n, layout in best {
+      layout.strips.flat_map(strip => strip.slots.map(slot => slot.need)) == needs[..n]
     }
 
     alone = fit(needs[end - 1..end]) else panic("the largest box fills just one strip")
-    var lowest = best[end - 1] + [alone]
+    var lowest = best[end - 1].plus(alone, is_inside_band(needs, end - 1))
     for start in reverse 0..end - 1 {
-      other = best[start] + [fit(needs[start..end]) else break]
-      if cost(other) < cost(lowest) { lowest = other }
+      strip = fit(needs[start..end]) else break
+      other = best[start].plus(strip, is_inside_band(needs, start))
+      if other.cost() < lowest.cost() { lowest = other }
     }
 
     best.push(lowest)
   }
 
-  best[needs.size]
+  best[needs.size].strips
 }
