@@ -2,7 +2,7 @@
 import crc
 import ./plan { Activity, Block, Id, Plan }
 import ./sizing
-import ./strips { Columns, Need, Strip }
+import ./strips { Columns, Need, Strip, keeps_bands_whole, needs_in }
 import ./tally { TallyBox, has_one_box_each }
 import ./wording
 
@@ -73,10 +73,21 @@ pub spec fn is_true_to(plan: Plan, row: Row) -> Bool {
     }
 }
 
+// Whether a strip ends between two boxes of one band only if no strip could hold that band.
+pub spec fn has_whole_bands(printed: [Row]) -> Bool {
+  laid_out = printed.map(row => row.strip)
+  keeps_bands_whole(needs_in(laid_out), laid_out)
+}
+
 fn rows_of(plan: Plan, activity: Activity, boxes: [TallyBox]) -> List<Row> {
   proved require plan.activities.has(activity)
   claim boxes_on(result) == boxes.filter(box => box.activity == activity.id)
   claim every row in result { is_true_to(plan, row) }
+  claim every at, row in result {
+    row.activity == activity and row.is_continued == (at > 0) and not row.strip.slots.is_empty()
+  }
+
+  claim has_whole_bands(result)
 
   block = plan.block_of(activity.id) else panic("every row is in a block")
   needs = boxes.filter(box => box.activity == activity.id).map(box => need_of(plan, activity, box))
@@ -90,6 +101,7 @@ fn rows_of(plan: Plan, activity: Activity, boxes: [TallyBox]) -> List<Row> {
   for at, strip in laid_out {
     invariant boxes_on(printed)
       == laid_out[..at].flat_map(it => it.slots.map(slot => slot.need)).map(need => need.box)
+    invariant printed.map(row => row.strip) == laid_out[..at]
 
     printed.push(Row { block, activity, strip, is_continued: at > 0 })
   }
@@ -100,6 +112,7 @@ fn rows_of(plan: Plan, activity: Activity, boxes: [TallyBox]) -> List<Row> {
 pub fn rows(plan: Plan, boxes: [TallyBox]) -> List<Row> {
   claim prints_each(plan, boxes, result)
   claim every row in result { is_true_to(plan, row) }
+  claim has_whole_bands(result)
 
   listed = tally.rows(plan)
   var all = List<Row>()
@@ -113,7 +126,14 @@ pub fn rows(plan: Plan, boxes: [TallyBox]) -> List<Row> {
         }
     }
 
-    all.append(rows_of(plan, activity, boxes))
+    invariant every row in all { is_true_to(plan, row) and not row.strip.slots.is_empty() }
+    invariant every row in all { listed[..at].count(it => it.id == row.activity.id) > 0 }
+    invariant has_whole_bands(all)
+
+    more = rows_of(plan, activity, boxes)
+    prove listed[..at].count(it => it.id == activity.id) == 0
+    proof strips.stay_whole(all.map(row => row.strip), more.map(row => row.strip))
+    all.append(more)
   }
 
   all
@@ -165,6 +185,7 @@ pub fn pages(plan: Plan, boxes: [TallyBox]) -> List<List<Row>> {
 
   claim every page in result { not page.is_empty() and is_headed(page) }
   claim every page in result { page.sum(row => row.height()) <= page_height }
+  claim has_whole_bands(result.flat_map(page => page))
 
   paginate(rows(plan, boxes))
 }

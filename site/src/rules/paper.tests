@@ -56,6 +56,26 @@ test "every box is printed once, in order, with room for its marks" (
   }
 }
 
+// The claims compare boxes that follow each other, so this looks for a band's boxes anywhere.
+test "boxes of one activity and age are side by side on one strip" (groups: List<Group>) {
+  var plan = example
+  for at, group in groups {
+    expect plan.put_total(Total {
+      id: 100 + at,
+      office: 1,
+      name: "More",
+      activities: [22, 27],
+      group,
+    })
+  }
+
+  laid_out = pages_of(plan).flatten().map(row => row.strip.slots.map(slot => slot.need.box))
+  runs = laid_out.flat_map(
+    boxes => boxes.chunks_by(box => (box.activity, box.group.ages)).map(run => copy run[0])
+  )
+  expect Set.of(runs.map(box => (box.activity, box.group.ages))).size == runs.size
+}
+
 type Years = Int where 0 <= it <= 24
 data Sample { marks: Marks, years: Years, is_supplied: Bool }
 type Samples = List<Sample> where it.size <= 8

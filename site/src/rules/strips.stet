@@ -1,8 +1,10 @@
 // Lays an activity's boxes side by side, in strips that run across the page.
 import ./people { Ages }
-import ./plan { Marks }
+import ./plan { Id, Marks }
 import ./sizing { Cells, marks_per_cell }
 import ./tally { TallyBox }
+
+part proofs/strips
 
 pub const page_columns = 20
 
@@ -22,8 +24,10 @@ pub type Lines = Int where 1 <= it <= most_lines
 // A box, and the least room that its marks and its label need.
 pub data Need { box: TallyBox, expected: Marks, cells: Cells, least_columns: Columns }
 
-// The boxes of one age band all have the same ages.
-fn Need.band(self) -> Ages { @box.group.ages }
+// The boxes of one age band have the same activity and ages.
+pub fn Need.band(self) -> (Id, Ages) { (@box.activity, @box.group.ages) }
+
+fn Need.columns(self, lines: Lines) -> Cells { max(@least_columns, @cells.ceil_div(lines)) }
 
 fn is_one_band(needs: [Need]) -> Bool { needs.all(need => need.band() == needs[0].band()) }
 
@@ -42,12 +46,15 @@ pub fn Strip.room_in(self, slot: Slot) -> Int { slot.columns * @lines * marks_pe
 // The lowest strip that has room for all of these, if there is one.
 fn fit(needs: [Need]) -> Strip? {
   claim if result is some(strip) { strip.slots.map(slot => slot.need) == needs }
+  claim (result is not none) == fits(needs)
 
   most = if is_one_band(needs) { most_lines } else { most_shared_lines }
   for lines in 1..=most {
-    slots =
-      needs.map(need => Slot { need, columns: max(need.least_columns, need.cells.ceil_div(lines)) })
+    invariant lines == 1 or width(needs, lines - 1) > page_columns
+
+    slots = needs.map(need => Slot { need, columns: need.columns(lines) })
     if slots.sum(slot => slot.columns) <= page_columns {
+      proof higher_is_narrower(needs, lines, most)
       return Strip { slots: widen(slots), lines }
     }
   }
@@ -99,9 +106,32 @@ fn Layout.cost(self) -> (Int, Int, Int) {
   )
 }
 
+pub spec fn needs_in(strips: [Strip]) -> [Need] {
+  strips.flat_map(strip => strip.slots.map(slot => slot.need))
+}
+
+// Whether this box's band would be wider than the page, even on a strip that's as high as a page.
+pub spec fn is_band_too_large(needs: [Need], one: Need) -> Bool {
+  needs.sum(need => if need.band() == one.band() { need.columns(most_lines) } else { 0 })
+    > page_columns
+}
+
+// Whether a strip ends between two boxes of one band only if no strip could hold that band.
+pub spec fn keeps_bands_whole(needs: [Need], strips: [Strip]) -> Bool {
+  every at in 1..strips.size {
+    if strips[at - 1].slots.last() is some(above) and strips[at].slots.first() is some(below) {
+      above.need.band() != below.need.band() or is_band_too_large(needs, below.need)
+    } else {
+      false
+    }
+  }
+}
+
 // Breaks the row wherever that costs least. `best[n]` is the best layout of the first n boxes.
 pub fn lay_out(needs: [Need]) -> List<Strip> {
   claim result.flat_map(strip => strip.slots.map(slot => slot.need)) == needs
+  claim keeps_bands_whole(needs, result)
+  claim every strip in result { not strip.slots.is_empty() }
 
   var best: List<Layout> = [Layout {}]
   for end in 1..=needs.size {
@@ -110,13 +140,50 @@ pub fn lay_out(needs: [Need]) -> List<Strip> {
       layout.strips.flat_map(strip => strip.slots.map(slot => slot.need)) == needs[..n]
     }
 
+    invariant every layout in best { keeps_bands_whole(needs, layout.strips) }
+    invariant every layout in best {
+      every strip in layout.strips { not strip.slots.is_empty() }
+    }
+
+    invariant are_fewest(needs, best.map(layout => layout.partings))
+
+    spec counts = best.map(layout => layout.partings)
+    spec var chosen = end - 1
     alone = fit(needs[end - 1..end]) else panic("the largest box fills just one strip")
     var lowest = best[end - 1].plus(alone, is_inside_band(needs, end - 1))
     for start in reverse 0..end - 1 {
+      invariant start <= chosen < end and fits(needs[chosen..end])
+      invariant lowest.partings == partings_from(needs, counts, chosen)
+      invariant every from in start..end { lowest.partings <= partings_from(needs, counts, from) }
+      invariant lowest.strips.size == best[chosen].strips.size + 1
+      invariant lowest.strips[..lowest.strips.size - 1] == best[chosen].strips
+      invariant lowest.strips[lowest.strips.size - 1].slots.map(slot => slot.need)
+        == needs[chosen..end]
+
+      prove every from in 0..start {
+        if fits(needs[from..end]) { fits(needs[start..end]) }
+      } by {
+        part_fits(needs, from, end, start, end)
+      }
+
       strip = fit(needs[start..end]) else break
       other = best[start].plus(strip, is_inside_band(needs, start))
-      if other.cost() < lowest.cost() { lowest = other }
+      if other.cost() < lowest.cost() {
+        lowest = other
+        spec chosen = start
+      }
     }
+
+    prove is_best_start(needs, counts, chosen)
+    proof stays_fewest(needs, counts, chosen)
+    proof parting_is_needed(needs, counts, chosen)
+    proof one_more_strip(
+      needs,
+      best[chosen].strips,
+      lowest.strips[lowest.strips.size - 1],
+      chosen,
+      end,
+    )
 
     best.push(lowest)
   }

@@ -1,0 +1,150 @@
+// The steps toward `keeps_bands_whole`. If a strip started inside a band that fits on one, then
+// starting it at an end of that band would part one band fewer, and so would have cost less.
+part of strips
+
+spec fn width(needs: [Need], lines: Lines) -> Int { needs.sum(need => need.columns(lines)) }
+
+spec fn fits(needs: [Need]) -> Bool {
+  width(needs, if is_one_band(needs) { most_lines } else { most_shared_lines }) <= page_columns
+}
+
+proof fn higher_is_narrower(needs: [Need], low: Lines, high: Lines) {
+  require low <= high
+  claim width(needs, high) <= width(needs, low)
+
+  sum_le(needs, need => need.columns(high), need => need.columns(low))
+}
+
+proof fn part_fits(needs: [Need], from: Int, to: Int, inner_from: Int, inner_to: Int) {
+  require 0 <= from <= inner_from <= inner_to <= to <= needs.size, fits(needs[from..to])
+  claim fits(needs[inner_from..inner_to])
+
+  higher_is_narrower(needs[inner_from..inner_to], most_shared_lines, most_lines)
+  prove needs[from..to]
+    == needs[from..inner_from] + needs[inner_from..inner_to] + needs[inner_to..to]
+  prove width(needs[inner_from..inner_to], most_lines) <= width(needs[from..to], most_lines)
+  prove width(needs[inner_from..inner_to], most_shared_lines)
+    <= width(needs[from..to], most_shared_lines)
+  prove if is_one_band(needs[from..to]) { is_one_band(needs[inner_from..inner_to]) }
+}
+
+// `counts[n]` is the number of partings in the best layout of the first n boxes. This is how many
+// there are once another strip follows that layout.
+spec fn partings_from(needs: [Need], counts: [Int], start: Int) -> Int {
+  counts[start] + Int(is_inside_band(needs, start))
+}
+
+// More boxes never have fewer partings, and no other last strip would have given fewer.
+spec fn are_fewest(needs: [Need], counts: [Int]) -> Bool {
+  every end in 0..counts.size {
+    every start in 0..end {
+      counts[start] <= counts[end]
+        and (not fits(needs[start..end]) or counts[end] <= partings_from(needs, counts, start))
+    }
+  }
+}
+
+// Whether the next layout has the fewest partings if its last strip starts here.
+spec fn is_best_start(needs: [Need], counts: [Int], start: Int) -> Bool {
+  0 <= start < counts.size <= needs.size
+    and fits(needs[start..counts.size])
+    and every other in 0..counts.size {
+      not fits(needs[other..counts.size])
+        or partings_from(needs, counts, start) <= partings_from(needs, counts, other)
+    }
+}
+
+proof fn stays_fewest(needs: [Need], counts: [Int], start: Int) {
+  require are_fewest(needs, counts), is_best_start(needs, counts, start)
+  claim are_fewest(needs, counts + [partings_from(needs, counts, start)])
+
+  prove every end in start + 1..counts.size {
+    counts[end] <= partings_from(needs, counts, start)
+  } by {
+    part_fits(needs, start, counts.size, start, end)
+  }
+}
+
+// Where the band that has this box starts, and where the next one does.
+spec fn band_start(needs: [Need], at: Int) -> Int {
+  require 0 <= at < needs.size
+  claim 0 <= result <= at and not is_inside_band(needs, result)
+  claim every other in result..=at { needs[other].band() == needs[at].band() }
+
+  if is_inside_band(needs, at) { band_start(needs, at - 1) } else { at }
+}
+
+spec fn band_end(needs: [Need], at: Int) -> Int {
+  require 0 <= at < needs.size
+  claim at < result <= needs.size and not is_inside_band(needs, result)
+  claim every other in at..result { needs[other].band() == needs[at].band() }
+
+  if is_inside_band(needs, at + 1) { band_end(needs, at + 1) } else { at + 1 }
+}
+
+proof fn band_fits(needs: [Need], from: Int, to: Int, one: Need) {
+  require 0 <= from < to <= needs.size, not is_band_too_large(needs, one)
+  require every at in from..to { needs[at].band() == one.band() }
+  claim fits(needs[from..to])
+
+  prove is_one_band(needs[from..to])
+  prove needs == needs[..from] + needs[from..to] + needs[to..]
+
+  sum_same(
+    needs[from..to],
+    need => need.columns(most_lines),
+    need => if need.band() == one.band() { need.columns(most_lines) } else { 0 },
+  )
+}
+
+proof fn parting_is_needed(needs: [Need], counts: [Int], start: Int) {
+  require are_fewest(needs, counts), is_best_start(needs, counts, start)
+  claim if is_inside_band(needs, start) { is_band_too_large(needs, needs[start]) }
+
+  if not is_inside_band(needs, start) or is_band_too_large(needs, needs[start]) { return }
+  spec from = band_start(needs, start)
+  spec to = band_end(needs, start)
+  band_fits(needs, from, to, needs[start])
+  prove counts[from] <= counts[start]
+  if counts.size <= to {
+    part_fits(needs, from, to, from, counts.size)
+    prove partings_from(needs, counts, from) < partings_from(needs, counts, start)
+  } else {
+    part_fits(needs, start, counts.size, to, counts.size)
+    prove counts[to] <= partings_from(needs, counts, from)
+    prove partings_from(needs, counts, to) < partings_from(needs, counts, start)
+  }
+}
+
+proof fn one_more_strip(needs: [Need], strips: [Strip], strip: Strip, start: Int, end: Int) {
+  require 0 <= start < end <= needs.size, keeps_bands_whole(needs, strips)
+  require needs_in(strips) == needs[..start],
+    strip.slots.map(slot => slot.need) == needs[start..end]
+  require every earlier in strips { not earlier.slots.is_empty() }
+  require if is_inside_band(needs, start) { is_band_too_large(needs, needs[start]) }
+  claim keeps_bands_whole(needs, strips + [strip])
+
+  last = strips.last() else return
+  prove needs[..start] == needs_in(strips[..strips.size - 1]) + last.slots.map(slot => slot.need)
+  prove last.slots[last.slots.size - 1].need == needs[start - 1]
+  prove strip.slots[0].need == needs[start]
+}
+
+// Bands stay whole when one activity's strips are put after those of others.
+pub proof fn stay_whole(earlier: [Strip], later: [Strip]) {
+  require keeps_bands_whole(needs_in(earlier), earlier), keeps_bands_whole(needs_in(later), later)
+  require if earlier.last() is some(above) and later.first() is some(below) {
+    not above.slots.is_empty()
+      and not below.slots.is_empty()
+      and above.slots[above.slots.size - 1].need.band() != below.slots[0].need.band()
+  }
+
+  claim keeps_bands_whole(needs_in(earlier + later), earlier + later)
+
+  prove needs_in(earlier + later) == needs_in(earlier) + needs_in(later)
+  prove every one: Need {
+    if is_band_too_large(needs_in(earlier), one) or is_band_too_large(needs_in(later), one) {
+      is_band_too_large(needs_in(earlier + later), one)
+    }
+  }
+}
