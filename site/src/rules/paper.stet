@@ -6,6 +6,8 @@ import ./strips { Columns, Need, Strip, keeps_bands_whole, needs_in }
 import ./tally { TallyBox, has_one_box_each }
 import ./wording
 
+part proofs/paper
+
 // These are in millimetres. The page's height is what's left between its header and its footer.
 pub const page_height = 240
 pub const heading_height = 10
@@ -79,6 +81,17 @@ pub spec fn has_whole_bands(printed: [Row]) -> Bool {
   keeps_bands_whole(needs_in(laid_out), laid_out)
 }
 
+// Whether an activity's strips follow each other, and all but its first are continued.
+pub spec fn is_in_runs(printed: [Row]) -> Bool {
+  every at, row in printed {
+    if row.is_continued {
+      at > 0 and printed[at - 1].activity == row.activity and printed[at - 1].block == row.block
+    } else {
+      printed[..at].all(earlier => earlier.activity.id != row.activity.id)
+    }
+  }
+}
+
 fn rows_of(plan: Plan, activity: Activity, boxes: [TallyBox]) -> List<Row> {
   proved require plan.activities.has(activity)
   claim boxes_on(result) == boxes.filter(box => box.activity == activity.id)
@@ -113,6 +126,7 @@ pub fn rows(plan: Plan, boxes: [TallyBox]) -> List<Row> {
   claim prints_each(plan, boxes, result)
   claim every row in result { is_true_to(plan, row) }
   claim has_whole_bands(result)
+  claim is_in_runs(result)
 
   listed = tally.rows(plan)
   var all = List<Row>()
@@ -129,6 +143,7 @@ pub fn rows(plan: Plan, boxes: [TallyBox]) -> List<Row> {
     invariant every row in all { is_true_to(plan, row) and not row.strip.slots.is_empty() }
     invariant every row in all { listed[..at].count(it => it.id == row.activity.id) > 0 }
     invariant has_whole_bands(all)
+    invariant is_in_runs(all)
 
     more = rows_of(plan, activity, boxes)
     prove listed[..at].count(it => it.id == activity.id) == 0
@@ -153,9 +168,32 @@ fn height_of(activity: Id, printed: [Row]) -> Int {
   printed.sum(row => if row.activity.id == activity { row.strip.height() } else { 0 })
 }
 
+// Whether the page has to end where it does, before the strip `next`. Between activities, that's if
+// the next one wouldn't fit whole. Inside one, that's if it has filled the page by itself.
+pub spec fn must_end(page: [Row], next: Row, printed: [Row]) -> Bool {
+  left = page_height - page.sum(row => row.height())
+  if next.is_continued {
+    page.all(row => row.activity == next.activity) and next.strip.height() > left
+  } else {
+    heading = if page.last()?.block.id == next.block.id { 0 } else { heading_height }
+    heading + height_of(next.activity.id, printed) > left
+  }
+}
+
+// Whether the activity's strips and one heading are too high for any page.
+pub spec fn is_too_high(activity: Id, printed: [Row]) -> Bool {
+  heading_height + height_of(activity, printed) > page_height
+}
+
 // An activity's first strip stays on a page only if there's room for its others too. So one that's
 // higher than any page starts at the top of one, and then runs on.
 fn paginate(all: [Row]) -> List<List<Row>> {
+  proved require is_in_runs(all)
+  claim every at in 1..result.size { must_end(result[at - 1], result[at][0], all) }
+  claim every page in result {
+    if page[0].is_continued { is_too_high(page[0].activity.id, all) }
+  }
+
   claim every page in result { page.sum(row => row.height()) <= page_height }
   claim result.flat_map(page => page.map(row => row.strip)) == all.map(row => row.strip)
   claim result.flat_map(page => page).map(bare) == all.map(bare)
@@ -163,6 +201,19 @@ fn paginate(all: [Row]) -> List<List<Row>> {
 
   var done = List<List<Row>>(), page = List<Row>()
   for at, row in all {
+    invariant page.is_empty() == (at == 0) and page.size <= at and (at > 0 or done.is_empty())
+    invariant at == 0 or bare(page[page.size - 1]) == bare(all[at - 1])
+    invariant every it in done { not it.is_empty() }
+    invariant every n in 1..done.size { must_end(done[n - 1], done[n][0], all) }
+    invariant done.is_empty() or must_end(done[done.size - 1], page[0], all)
+    invariant every it in done {
+      if it[0].is_continued { is_too_high(it[0].activity.id, all) }
+    }
+
+    invariant at == 0 or not page[0].is_continued or is_too_high(page[0].activity.id, all)
+    invariant at == 0 or is_under_way(page, all, at)
+
+    proof heights_around(all, at)
     next = Row { ..row, has_heading: page.last()?.block.id != row.block.id }
     below = if row.is_continued { 0 } else { height_of(row.activity.id, all[at + 1..]) }
     if page.is_empty() or page.sum(it => it.height()) + next.height() + below <= page_height {
@@ -185,9 +236,21 @@ pub fn pages(plan: Plan, boxes: [TallyBox]) -> List<List<Row>> {
 
   claim every page in result { not page.is_empty() and is_headed(page) }
   claim every page in result { page.sum(row => row.height()) <= page_height }
-  claim has_whole_bands(result.flat_map(page => page))
 
-  paginate(rows(plan, boxes))
+  spec printed = result.flat_map(page => page)
+  claim has_whole_bands(printed)
+  claim is_in_runs(printed)
+  claim every at in 1..result.size { must_end(result[at - 1], result[at][0], printed) }
+
+  // A worker has to turn over to find the rest of a row only if no page could hold it.
+  claim every page in result {
+    if page[0].is_continued { is_too_high(page[0].activity.id, printed) }
+  }
+
+  all = rows(plan, boxes)
+  laid_out = paginate(all)
+  proof headings_aside(plan, boxes, all, laid_out.flat_map(page => page))
+  laid_out
 }
 
 // The rules hold of the paper that the worker has. Whatever she does has one printed box, and each
