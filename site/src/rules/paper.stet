@@ -143,7 +143,6 @@ pub fn rows(plan: Plan, boxes: [TallyBox]) -> List<Row> {
     invariant every row in all { is_true_to(plan, row) and not row.strip.slots.is_empty() }
     invariant every row in all { listed[..at].count(it => it.id == row.activity.id) > 0 }
     invariant has_whole_bands(all)
-    invariant is_in_runs(all)
 
     more = rows_of(plan, activity, boxes)
     prove listed[..at].count(it => it.id == activity.id) == 0
@@ -204,6 +203,8 @@ fn paginate(all: [Row]) -> List<List<Row>> {
     invariant page.is_empty() == (at == 0) and page.size <= at and (at > 0 or done.is_empty())
     invariant at == 0 or bare(page[page.size - 1]) == bare(all[at - 1])
     invariant every it in done { not it.is_empty() }
+    invariant done.flat_map(it => it.map(one => one.strip)) + page.map(one => one.strip)
+      == all[..at].map(one => one.strip)
     invariant every n in 1..done.size { must_end(done[n - 1], done[n][0], all) }
     invariant done.is_empty() or must_end(done[done.size - 1], page[0], all)
     invariant every it in done {

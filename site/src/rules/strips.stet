@@ -141,10 +141,6 @@ pub fn lay_out(needs: [Need]) -> List<Strip> {
     }
 
     invariant every layout in best { keeps_bands_whole(needs, layout.strips) }
-    invariant every layout in best {
-      every strip in layout.strips { not strip.slots.is_empty() }
-    }
-
     invariant are_fewest(needs, best.map(layout => layout.partings))
 
     spec counts = best.map(layout => layout.partings)
@@ -155,10 +151,7 @@ pub fn lay_out(needs: [Need]) -> List<Strip> {
       invariant start <= chosen < end and fits(needs[chosen..end])
       invariant lowest.partings == partings_from(needs, counts, chosen)
       invariant every from in start..end { lowest.partings <= partings_from(needs, counts, from) }
-      invariant lowest.strips.size == best[chosen].strips.size + 1
       invariant lowest.strips[..lowest.strips.size - 1] == best[chosen].strips
-      invariant lowest.strips[lowest.strips.size - 1].slots.map(slot => slot.need)
-        == needs[chosen..end]
 
       prove every from in 0..start {
         if fits(needs[from..end]) { fits(needs[start..end]) }
@@ -174,7 +167,6 @@ pub fn lay_out(needs: [Need]) -> List<Strip> {
       }
     }
 
-    prove is_best_start(needs, counts, chosen)
     proof stays_fewest(needs, counts, chosen)
     proof parting_is_needed(needs, counts, chosen)
     proof one_more_strip(

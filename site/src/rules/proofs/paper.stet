@@ -21,10 +21,6 @@ proof fn heights_around(all: [Row], at: Int) {
   claim height_of(id, all) == height_of(id, all[..at]) + height_of(id, all[at..])
   claim height_of(id, all[at + 1..]) >= 0 and height_of(id, all[..at]) >= 0
   claim all[at].is_continued or height_of(id, all[..at]) == 0
-
-  prove all[at..] == [all[at]] + all[at + 1..]
-  prove all[..at + 1] == all[..at] + [all[at]]
-  prove all == all[..at] + all[at..]
 }
 
 // What's true of the rows is still true once they've been given their headings.

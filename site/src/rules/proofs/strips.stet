@@ -19,13 +19,9 @@ proof fn part_fits(needs: [Need], from: Int, to: Int, inner_from: Int, inner_to:
   require 0 <= from <= inner_from <= inner_to <= to <= needs.size, fits(needs[from..to])
   claim fits(needs[inner_from..inner_to])
 
-  higher_is_narrower(needs[inner_from..inner_to], most_shared_lines, most_lines)
-  prove needs[from..to]
-    == needs[from..inner_from] + needs[inner_from..inner_to] + needs[inner_to..to]
   prove width(needs[inner_from..inner_to], most_lines) <= width(needs[from..to], most_lines)
   prove width(needs[inner_from..inner_to], most_shared_lines)
     <= width(needs[from..to], most_shared_lines)
-  prove if is_one_band(needs[from..to]) { is_one_band(needs[inner_from..inner_to]) }
 }
 
 // `counts[n]` is the number of partings in the best layout of the first n boxes. This is how many
@@ -87,14 +83,7 @@ proof fn band_fits(needs: [Need], from: Int, to: Int, one: Need) {
   require every at in from..to { needs[at].band() == one.band() }
   claim fits(needs[from..to])
 
-  prove is_one_band(needs[from..to])
   prove needs == needs[..from] + needs[from..to] + needs[to..]
-
-  sum_same(
-    needs[from..to],
-    need => need.columns(most_lines),
-    need => if need.band() == one.band() { need.columns(most_lines) } else { 0 },
-  )
 }
 
 proof fn parting_is_needed(needs: [Need], counts: [Int], start: Int) {
@@ -105,13 +94,16 @@ proof fn parting_is_needed(needs: [Need], counts: [Int], start: Int) {
   spec from = band_start(needs, start)
   spec to = band_end(needs, start)
   band_fits(needs, from, to, needs[start])
-  prove counts[from] <= counts[start]
   if counts.size <= to {
     part_fits(needs, from, to, from, counts.size)
+
+    // The strip could have started with the band.
     prove partings_from(needs, counts, from) < partings_from(needs, counts, start)
   } else {
     part_fits(needs, start, counts.size, to, counts.size)
     prove counts[to] <= partings_from(needs, counts, from)
+
+    // The band could have had a strip to itself, and this one could have started after it.
     prove partings_from(needs, counts, to) < partings_from(needs, counts, start)
   }
 }
@@ -123,11 +115,6 @@ proof fn one_more_strip(needs: [Need], strips: [Strip], strip: Strip, start: Int
   require every earlier in strips { not earlier.slots.is_empty() }
   require if is_inside_band(needs, start) { is_band_too_large(needs, needs[start]) }
   claim keeps_bands_whole(needs, strips + [strip])
-
-  last = strips.last() else return
-  prove needs[..start] == needs_in(strips[..strips.size - 1]) + last.slots.map(slot => slot.need)
-  prove last.slots[last.slots.size - 1].need == needs[start - 1]
-  prove strip.slots[0].need == needs[start]
 }
 
 // Bands stay whole when one activity's strips are put after those of others.
@@ -140,11 +127,4 @@ pub proof fn stay_whole(earlier: [Strip], later: [Strip]) {
   }
 
   claim keeps_bands_whole(needs_in(earlier + later), earlier + later)
-
-  prove needs_in(earlier + later) == needs_in(earlier) + needs_in(later)
-  prove every one: Need {
-    if is_band_too_large(needs_in(earlier), one) or is_band_too_large(needs_in(later), one) {
-      is_band_too_large(needs_in(earlier + later), one)
-    }
-  }
 }
