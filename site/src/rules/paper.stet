@@ -12,6 +12,10 @@ part proofs/paper
 pub const page_height = 240
 pub const heading_height = 10
 
+// A band is parted if it's too large for the highest strip, so no page may have room for a higher.
+claim heading_height + strips.labels_height + (strips.most_lines + 1) * strips.cell_side
+  > page_height
+
 // A strip of an activity's boxes. It has its block's heading above it if it starts a block or a
 // page, and it's continued unless it's the activity's first.
 pub data Row {
@@ -164,6 +168,8 @@ spec fn bare(row: Row) -> Row { Row { ..row, has_heading: false } }
 
 // How high the activity's strips are between them, without any heading.
 fn height_of(activity: Id, printed: [Row]) -> Int {
+  claim result == printed.filter(row => row.activity.id == activity).sum(row => row.strip.height())
+
   printed.sum(row => if row.activity.id == activity { row.strip.height() } else { 0 })
 }
 

@@ -27,7 +27,14 @@ pub data Need { box: TallyBox, expected: Marks, cells: Cells, least_columns: Col
 // The boxes of one age band have the same activity and ages.
 pub fn Need.band(self) -> (Id, Ages) { (@box.activity, @box.group.ages) }
 
-fn Need.columns(self, lines: Lines) -> Cells { max(@least_columns, @cells.ceil_div(lines)) }
+// The fewest columns that the box can have on a strip of this many lines.
+fn Need.columns(self, lines: Lines) -> Cells {
+  claim every columns in 1..=page_columns {
+    (columns >= result) == (columns >= @least_columns and columns * lines >= @cells)
+  }
+
+  max(@least_columns, @cells.ceil_div(lines))
+}
 
 fn is_one_band(needs: [Need]) -> Bool { needs.all(need => need.band() == needs[0].band()) }
 
