@@ -61,6 +61,8 @@ These are **proved** for every plan, in site/src/rules. A "total" here is also e
 - **No needless cut.** An activity's ages are split at the edges of the obtainable totals that count it, and nowhere else. No other set of bands covers every age and serves those totals with fewer. Two people of one age have different boxes only if such a total counts one of them and not the other. (`tally.boxes`, `tally.no_fewer_bands_serve`)
 - **No guessing.** No box turns on months, years or sex where its block says that the worker doesn't know them. That its label doesn't ask for them is only tested. (`tally.boxes`)
 - **On paper.** Each box is laid out once, in its own activity's row, under its own block's heading on the same page. No strip is wider than the page, and no page is empty or overfull. (`paper.pages`, `strips.Strip`)
+- **Whole bands.** A strip ends between two boxes of one band only if that band would be too wide even on a strip as high as a page. That a band's boxes come one after another is only tested. (`paper.pages`, `strips.lay_out`)
+- **Whole rows.** A row's strips follow each other, and all but its first are marked as continued. A row is split between pages only if it's too high for any page, and then it has each page but its last to itself. A page ends only where the next row wouldn't fit whole, or the next strip of such a row wouldn't fit. (`paper.pages`)
 - **Room.** A box has squares for the marks that it's expected to get, and the spare room. Between them, an activity's boxes expect at least all of its marks, and a box that takes in all of an estimate's people expects all of that estimate. (`paper.pages`, `sizing.no_mark_is_lost`, `sizing.expected_marks`)
 - **No panic.** Working out the boxes, sums and pages never panics, short of running out of memory or stack. (`tally.tally`, `paper.pages`)
 - **Nothing dangles.** No edit leaves a total or a table without its office or one of its activities, or gives two activities names that differ only in case or in spaces at their ends. (`plan.Plan`)
@@ -85,13 +87,14 @@ These are **only tested**.
 - The edition number. It has six digits, so about one change in a million would leave it the same.
 - The guide code, against what the guide prints for 37 plans, 19 of which have a table. About one change in three million would leave it the same.
 - That what the page saves opens again as the same plan, and that it doesn't once any one key is misspelt.
-- Which totals say "Needs a block", which strips say "continued", and that the list of suggested ages never covers the sentence that explains them.
+- That a row's breaks part the fewest bands, and then are the lowest and the most even. On generated rows, they're compared with every other way to break them. That boxes keep their order on the sheet.
+- Which totals say "Needs a block", and that the list of suggested ages never covers the sentence that explains them.
 - That an estimate which spans several boxes is shared among them by their ages and sexes, with little to spare.
 - The remedies, the diagram of bands, the practice month and Undo.
 - That a tab doesn't undo another's work, even if it was frozen while that was done. If two tabs save the same total, activity or block, the later one wins.
 - All that the page draws and saves. Page tests read it back, and compare each printed page with its layout.
 - That words fit on paper, in a font of Arial's widths. Every shape of label is measured in its narrowest box. Names are measured only by long samples in English capitals.
-- Page breaks. test/print.py prints a large plan to PDF. The sheet has to break as its preview does. In the guide, each page has to name its office, edition and guide code, and a sum may be split only if it's longer than a page. Each page with practice figures has to say that they're made up. test/print_tables.py prints the largest table, forty small ones, and a row that's longer than a page. No other row may split, and each page has to repeat the table's name and column headings.
+- Page breaks. test/print.py prints a large plan to PDF. The sheet has to break as its preview does. In the guide, each page has to name its office, edition and guide code, and a sum may be split only if it's longer than a page. Each page with practice figures has to say that they're made up. test/print_tables.py prints the largest table, forty small ones, and a row that's longer than a page. No other row may split, and each page has to repeat the table's name and column headings. test/print_breaks.py prints sheets with a row that moves to the next page, a band that fills one, and a row that's higher than one.
 
 ## Choices that the brief left open
 
@@ -108,14 +111,14 @@ These are **only tested**.
 - Ages are in completed months, and a range includes both ends: "10–19 years" lasts until the 20th birthday, unless it's in a table whose ending says otherwise. Days and weeks are refused, so a 42-day newborn period needs an activity of its own. So are "up to 5", "above 60" and "6 months to 5", which can be read two ways.
 - A total can ask for a sex too, and then only the bands that it takes in are split. There's always a box for people who are neither female nor male.
 - Marks have no names, so a count of different people is always flagged.
-- An activity can expect up to 1,000 marks a month, which fills a page with the most spare room. A name can have up to 70 characters, in any script, and a run of spaces in it becomes one. The page's own words are in English.
+- An activity can expect up to 1,000 marks a month, which takes a box of 20 squares by 20 with the most spare room. A name can have up to 70 characters, in any script, and a run of spaces in it becomes one. The page's own words are in English.
 - No name in an Indian script has been measured, for lack of fonts, so look at the preview. A row's name made of several very wide words, such as "WWWWW WWWWW …", spills from its place. Sizing a row by its name would cost paper.
 - A saved plan can't be read if it has a key that the page doesn't know, at any depth, or two activities of one name. Nor can one that was edited to have `null` for a list, or `25.0` for 25. A key that's left out takes its default, if it has one.
 - If the plan that the browser kept can't be read, the page says so and shows the example. The next change moves the old text to `plan.unread` in the browser's storage.
 
 ## The code
 
-site/src/rules has plain functions and their claims, with the longest proof in its folder proofs. The files in site/src have the state, and site/src/views has what's drawn. Tests lie beside what they test, apart from the scripts in test/.
+site/src/rules has plain functions and their claims, with the longest proofs in its folder proofs. The files in site/src have the state, and site/src/views has what's drawn. Tests lie beside what they test, apart from the scripts in test/.
 
 The page uses Stet's look, data table, sortable board, divider, undo, file button, icons, dialogs, toasts, tabs, menus, combobox and shortcuts. It leaves these:
 
