@@ -208,7 +208,10 @@ fn paginate(all: [Row]) -> List<List<Row>> {
   for at, row in all {
     invariant page.is_empty() == (at == 0) and page.size <= at and (at > 0 or done.is_empty())
     invariant at == 0 or bare(page[page.size - 1]) == bare(all[at - 1])
-    invariant every it in done { not it.is_empty() }
+    invariant every it in done { not it.is_empty() and is_headed(it) }
+    invariant every it in done { it.sum(one => one.height()) <= page_height }
+    invariant is_headed(page) and page.sum(one => one.height()) <= page_height
+    invariant done.flat_map(it => it).map(bare) + page.map(bare) == all[..at].map(bare)
     invariant done.flat_map(it => it.map(one => one.strip)) + page.map(one => one.strip)
       == all[..at].map(one => one.strip)
     invariant every n in 1..done.size { must_end(done[n - 1], done[n][0], all) }
@@ -257,6 +260,10 @@ pub fn pages(plan: Plan, boxes: [TallyBox]) -> List<List<Row>> {
   all = rows(plan, boxes)
   laid_out = paginate(all)
   proof headings_aside(plan, boxes, all, laid_out.flat_map(page => page))
+  prove every page in laid_out {
+    every row in page { laid_out.flat_map(it => it).has(row) }
+  }
+
   laid_out
 }
 
