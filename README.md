@@ -51,24 +51,29 @@ Every box still has to have room for its marks, on a page that isn't overfull. S
 These are **proved** for every plan, in site/src/rules. A "total" here is also each cell of a table.
 
 - **One box.** For each activity on the sheet, a person of any age and sex belongs in exactly one box. That's so across the whole sheet, and so within each block. (`tally.boxes`)
-- **Exact or flagged.** Every total gets one line, under its own office. It's either a list of the sheet's boxes that hold each thing it counts once and nothing else, or it's flagged. However the month goes, the marks in such boxes add up to the true count. (`tally.tally`, `tally.each_total_is_listed_once`, `tally.each_table_is_listed_once`, `tally.marks_add_up`)
+- **Exact or flagged.** Every total gets one line, under its own office. That line either flags it, or lists boxes that hold each thing it counts once and nothing else. However the month goes, the marks in those boxes add up to the true count. (`tally.tally`, `tally.each_total_is_listed_once`, `tally.each_table_is_listed_once`, `tally.marks_add_up`)
 - **One cell.** Totals aside, everyone within a table's ages and sexes is in exactly one of its cells, and nobody else is in any. (`age_groups.AgeGroups`, `tables.each_person_has_one_cell`)
 - **Across and down.** Where a Total cell is to be added across or down, each cell to be added has a sum. Between them, they count each thing that the Total cell does once, and nothing else. (`adding.adds_each_thing_once`)
 - **One name, one box.** No two boxes have the same name, and each box in a sum is on the paper. (`tally.boxes`, `paper.paper_keeps_the_rules`)
-- **No false flags.** A total is flagged just when it wants different people, or counts an activity that's off the sheet, or separates two people whom the worker can't tell apart in that block. Each reason that's found is true, and no true one is left out. The checks list each flagged total, each office with no totals and each row that no total counts, and none of those wrongly. A table's flagged cells are listed together, once. (`obstacles.obstacles`, `checks.flags_are_complete`, `checks.table_flags_are_complete`, `checks.findings`)
-- **Counting twice.** The rows for that note are found just when a total has a sum and counts two different activities in blocks of visits. They're then all of its activities in such blocks, once each, and no others. (`cautions.counted_twice`)
-- **Unlike things.** The kinds for that warning are found just when a total has a sum and two of its activities' blocks differ in what a mark stands for. They're then all of its kinds and no others, and the checks list each such single total once, and each table that has such a cell once. (`cautions.mixed_kinds`, `checks.findings`)
-- **No needless cut.** An activity's ages are split at the edges of the obtainable totals that count it, and nowhere else. No other set of bands covers every age and serves those totals with fewer. Two people of one age have different boxes only if such a total counts one of them and not the other. (`tally.boxes`, `tally.no_fewer_bands_serve`)
+- **No false flags.** A total is flagged just when it asks how many different people were seen, or counts an activity that's off the sheet, or turns on an age or a sex that the worker doesn't know in that block. It gets every reason that's true, and no other. (`obstacles.obstacles`, `tally.tally`)
+- **Complete checks.** Checks lists each flagged total, each office with no totals and each row that no total counts, and none of those wrongly. A table's flagged cells are listed together, once. (`checks.flags_are_complete`, `checks.table_flags_are_complete`, `checks.findings`)
+- **Counting twice.** A total earns the note that a visit can count twice just when it has a sum and counts two or more activities in blocks of visits. The note's activities are just those, once each. (`cautions.counted_twice`)
+- **Unlike things.** A total earns the warning that it adds unlike things, such as visits and items given, just when it has a sum and its activities' blocks differ in what a mark stands for. The warning's kinds are just those that it adds. Checks lists each such total once, or its table once if it's a cell. (`cautions.mixed_kinds`, `checks.findings`)
+- **No needless cut.** An activity's ages are split where its totals start and stop, and nowhere else, so no fewer bands would do. Two people of one age have different boxes only if one of its totals counts one of them and not the other. Flagged totals have no say in either. (`tally.boxes`, `tally.no_fewer_bands_serve`)
 - **No guessing.** No box turns on months, years or sex where its block says that the worker doesn't know them. That its label doesn't ask for them is only tested. (`tally.boxes`)
 - **On paper.** Each box is laid out once, in its own activity's row, under its own block's heading on the same page. No strip is wider than the page, and no page is empty or overfull. (`paper.pages`, `strips.Strip`)
-- **Whole bands.** A strip ends between two boxes of one band only if that band would be too wide even on a strip as high as a page. That a band's boxes come one after another is only tested. (`paper.pages`, `strips.lay_out`)
-- **Whole rows.** A row's strips follow each other, and all but its first are marked as continued. A row is split between pages only if it's too high for any page, and then it has each page but its last to itself. A page ends only where the next row wouldn't fit whole, or the next strip of such a row wouldn't fit. (`paper.pages`)
-- **Room.** A box has squares for the marks that it's expected to get, and the spare room. Between them, an activity's boxes expect at least all of its marks, and a box that takes in all of an estimate's people expects all of that estimate. (`paper.pages`, `sizing.no_mark_is_lost`, `sizing.expected_marks`)
-- **No panic.** Working out the boxes, sums and pages never panics, short of running out of memory or stack. (`tally.tally`, `paper.pages`)
+- **Whole bands.** A band is parted between strips only if its boxes wouldn't fit side by side even on a strip as high as a page. That a band's boxes come one after another is only tested. (`paper.pages`, `strips.lay_out`)
+- **Whole rows.** A row's strips follow each other, and all but the first are marked as continued. A row is split between pages only if those strips add up to more than a page. It then starts at the top of one. A page ends only where the next row, or the next strip of a split row, wouldn't fit. (`paper.pages`)
+- **Room.** A box has at least enough squares for the marks that it expects, and the spare room. Between them, an activity's boxes expect at least all of its marks. If one box takes in everyone on a line of "Marks to expect", it expects all of that line's marks. (`paper.pages`, `sizing.no_mark_is_lost`, `sizing.expected_marks`)
+- **No crash.** Working out the boxes, sums and pages never crashes, short of running out of memory or stack. (`tally.tally`, `paper.pages`)
 - **Nothing dangles.** No edit leaves a total or a table without its office or one of its activities, or gives two activities names that differ only in case or in spaces at their ends. (`plan.Plan`)
 - **An edit changes only what it's for.** Adding, changing, moving or deleting something leaves the rest of the plan as it was, except that an office takes its own totals and tables with it, and a block leaves its activities off the sheet. That goes for saving the forms for a total, a table and an activity too, so long as the random id of a new activity isn't in use. (`plan.Plan`'s methods, `drafts.TotalDraft.put_in`, `drafts.TableDraft.put_in`, `drafts.ActivityDraft.put_in`)
 
-The proofs stop at the values that those functions return. They know a box by its ages and sexes, and not by the words on it, and a page by the millimetres in `paper` and `strips`, and not by the style sheets. No proof covers which edit a button makes, which activities a form puts in a total, or how the page passes the plan to these functions and draws their answers.
+The proofs stop short in three ways.
+
+- **"Whole bands" and "Whole rows" take the sizes of boxes and strips as given.** That a box asks for no more room than it needs, and that a row is as low as it can be, are only tested. And since a strip of several bands stops at 20 squares, a very busy row can be split although a higher strip would have kept it on one page.
+- **They don't see the paper.** They know a box by its ages and sexes, and not by the words on it. They know a page by the millimetres in `paper` and `strips`, and not by the style sheets.
+- **They don't see the screen or the browser's storage.** No proof covers which edit a button makes, that a form saves the names, activities and marks that were typed, Undo, or how the page keeps the plan, passes it to these functions and draws their answers.
 
 These are **checked as the page runs**.
 
