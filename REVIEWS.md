@@ -34,3 +34,42 @@ No wrong sum or false flag was found. Names in Indian scripts weren't measured.
 2. **Nothing tells a worker to turn over when a row runs on.** With Fever at 400 marks, the usual spare room and a table of "0-4, 5-9, …, 95+" for Female and Male, page 1 stops at A42, and everyone of 70 or more is on page 2. Page 1's foot says only "Page 1 of 2". Should it say that the row continues?
 3. **A page can end inside a band.** Have Iron expect 1,000 marks for females of 15-49, with twice the room, and a table of "under 1, 1-4, 5-9, 10-14, 15-49" for Female and Male. Page 1 ends with "15–49 years, Female" (A13), and the Male box of that age is on page 2. Checks doesn't list a parted band or a split row. Should it?
 4. **The browser's own Print, while a form is open, prints the form over the sheet.** The page's Print button can't be reached then, so this only wastes paper.
+
+## 2027-01-09, a second review, of 95591cc
+
+The code is the same as in the review above, so its findings still stand. This one looked elsewhere.
+
+### What was tried
+
+All of it was on the built page, in Chromium.
+
+- About 2,900 random clicks, forms, drags, Undos and Redos, with names such as "typed", "21", `<b>&"` and "बुखार". Nothing panicked. At 341 points the page's words were compared with a fresh load of the saved plan, and none was stale.
+- Moving rows by mouse, touch and keys, and Undo during a move. Changing a saved table's columns. Typing Hindi through an input method. Odd ages in Practice. Scrolling through 80 totals and 164 practice results.
+- Going Back to a page whose plan has changed, waking a frozen tab, and saving a form whose block another tab deleted. Storage that's blocked or cleared, two unreadable plans in turn, 200 edits, and no network.
+- Printing from a phone's screen, in dark mode, on Letter and Legal paper, with a menu or a toast showing, and after a failed save.
+- Large plans. With 2,520 totals, opening took 3.5 seconds, and other steps about 2 at most. With 3,360 totals and 40,000 marks on 120 pages, Practice took 11 seconds for a mark, which no real plan should meet.
+
+The sums weren't checked again by a separate reader. Names in Indian scripts still weren't measured, for lack of fonts.
+
+### Bugs
+
+Both are small.
+
+**1. A replaced plan is lost for good after 200 edits, though the page promised that Undo would bring it back.** It's the same promise as in bug 1 above, but this needs no second tab.
+
+- Input: press "Start my own", and add an office. Choose More, "Start an empty plan". It says "Undo can bring it back until you close or reload this page." Press "Replace it". Make 200 edits, such as switching the spare room between "None" and "Twice as much". Press Undo until it stops.
+- Right answer: the plan with the office comes back, since the page wasn't closed or reloaded. Or else the question mustn't promise that. Neither the page nor README.md gives a limit.
+- What it did: Undo stops at the empty plan, and the office is nowhere in the browser's storage. Nothing says that it has gone.
+
+**2. Once a save has failed, the sheet prints with a blank page at its end.**
+
+- Input: open the example, fill the site's storage, and add an office. The page rightly says "Your changes couldn't be saved on this device." Press "Dismiss", and print the sheet.
+- Right answer: one page, as the top bar and "Page 1 of 1" say, and as it printed before the failure.
+- What it did: two pages. Sheets of two and three pages gain one too, whether or not the notice was dismissed. It only wastes paper.
+
+### For the owner to decide
+
+1. **A children's activity can get most of its room in the box that no total uses, and still be "ready to print".** Add Weighing, expecting 100 marks, and leave their ages blank. Give it only a table of "under 1, 1-4". The children's two boxes have room for 30 marks each, and "5+ years" has room for 140. So 100 weighings of children won't fit. The activity's form shows this if it's reopened, but Checks finds nothing, and Practice put 93 of its 100 marks in "5+ years". Should Checks say when most of a row's marks are expected where no total counts them?
+2. **Clearing the site's data while the page is open takes the plan off the screen too.** It turns into the example at once, with Undo disabled and no notice, so there's no last chance to save a copy. Is that wanted?
+3. **A long word in capitals is broken with no hyphen.** The row "NON COMMUNICABLE DISEASE SCREENING" is printed as "NON / COMMUNICABL / E DISEASE / SCREENING", and "MAM/SAM MALNOURISHED CHILD FOLLOW-UP" has a line "D CHILD". Should such a name get the smaller type?
+4. **The page can't be opened without a network.** An open tab goes on working, but a reload shows the browser's error, and a copy on disk says that it doesn't run from a file. The kept plan is out of reach until the network is back. Do coordinators need it offline?
