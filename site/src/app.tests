@@ -106,6 +106,30 @@ test "work is replaced only after a question, and the keys undo that" {
   expect summary(tab).starts_with("13 totals")
 }
 
+// Starts a plan that has just an office, and then asks for it to be replaced.
+fn ask_to_replace(way: Str) -> BrowserTab {
+  tab = open_tab("/")
+  tab.click("Start my own")
+  tab.click("Add an office")
+  tab.type("Name of the office", "Clinic")
+  tab.click("Save")
+  if way == "Open a file" {
+    open_file(tab, `{"format": "village-tally-plan", "plan": {}}`)
+  } else {
+    choose(tab, way)
+  }
+
+  tab
+}
+
+test "each way of replacing a plan says how far Undo goes" {
+  tab = ask_to_replace(each("Start an empty plan", "Load the example", "Open a file"))
+  expect tab.texts(css("dialog :is(h2, p)")) == [
+    "Replace your plan?",
+    "Undo can bring it back, but it goes back only 200 steps, and forgets them if you close or reload this page or change the plan in another tab. To keep it for good, save a copy first.",
+  ]
+}
+
 // A browser can freeze a tab that's in the background, which then misses what other tabs save.
 fn miss_new_office(tab: BrowserTab) -> Plan {
   var theirs = example
