@@ -130,6 +130,56 @@ test "each way of replacing a plan says how far Undo goes" {
   ]
 }
 
+// What can happen after a plan is replaced, and the words that would warn of it.
+table Sequel     | warning: Str {
+  edits_199      | "only 199 steps"
+  edits_200      | "only 200 steps"
+  reload         | "reload this page"
+  close          | "close"
+  edit_elsewhere | "change the plan in another tab"
+  look_elsewhere | "open another tab"
+  hide           | "switch tabs"
+  open_bad_file  | "open a file"
+}
+
+test "Undo brings back a replaced plan after anything that the question didn't warn of" {
+  set_time_limit(180s)
+  var tab = ask_to_replace("Start an empty plan")
+  (replaced, question) = (kept_plan(tab), tab.texts(css("dialog p"))[0])
+  tab.click("Replace it")
+
+  sequel = Sequel.all[each(0..Sequel.all.size)]
+  match sequel {
+    :edits_199 => make_edits(tab, 199)
+    :edits_200 => make_edits(tab, 200)
+    :reload => tab.reload()
+    :close => {
+      tab.close()
+      tab = open_tab("/")
+    }
+    :edit_elsewhere => make_edits(open_tab("/"), 1)
+    :look_elsewhere => open_tab("/").click("Checks")
+    :hide => {
+      tab.hide()
+      tab.show()
+    }
+    :open_bad_file => open_file(tab, "nonsense")
+  }
+
+  for _ in 0..200 {
+    if tab.is_enabled("Undo") { tab.click("Undo") }
+  }
+
+  expect (kept_plan(tab) != replaced) == question.contains(sequel.warning)
+}
+
+fn make_edits(tab: BrowserTab, count: Int) {
+  tab.click("Blocks")
+  for at in 0..count {
+    tab.type("Spare room in boxes", if at % 2 == 0 { "None" } else { "Twice as much" })
+  }
+}
+
 // A browser can freeze a tab that's in the background, which then misses what other tabs save.
 fn miss_new_office(tab: BrowserTab) -> Plan {
   var theirs = example
