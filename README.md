@@ -22,6 +22,17 @@ It opens with a made-up example. Change that, or press **Start my own**.
 
 Print the sheet and the guide on A4. Every page of both carries an edition number that's worked out from what the boxes mean (their headings, rows and labels, and what a mark stands for), so that a worker can tell when her guide is for another sheet. Beside each edition, the guide also has its guide code, which tells a corrected guide from the old one.
 
+Printing while a form is open, or while the notice of a failed save is showing, wastes paper. The form is printed over the sheet, and the notice adds a blank page, even once it's dismissed.
+
+## Keeping your work
+
+Press **Save a copy** to keep a plan for good, since the browser can lose it.
+
+- **Undo goes back only 200 steps.** It forgets them if you close or reload the page, or change the plan in another tab. The page says so before it replaces your plan.
+- **A crash or a power cut can lose the last minute's work,** with no notice.
+- **Clearing the site's data loses the plan,** even while the page is open.
+- **Opening the page needs a network.** A tab that's already open goes on working without one.
+
 ## Tables
 
 A table has a name, an office, activities and what the office wants, as a total does, and:
@@ -95,7 +106,7 @@ These are **only tested**.
 - That a row's breaks part the fewest bands, and then are the lowest and the most even. On generated rows, they're compared with every other way to break them. That boxes keep their order on the sheet.
 - Which totals say "Needs a block", and that the list of suggested ages never covers the sentence that explains them.
 - That an estimate which spans several boxes is shared among them by their ages and sexes, with little to spare.
-- The remedies, the diagram of bands, the practice month and Undo.
+- The remedies, the diagram of bands, the practice month and Undo. That Undo brings back a replaced plan, except as the question warns.
 - That a tab doesn't undo another's work, even if it was frozen while that was done. If two tabs save the same total, activity or block, the later one wins.
 - All that the page draws and saves. Page tests read it back, and compare each printed page with its layout.
 - That words fit on paper, in a font of Arial's widths. Every shape of label is measured in its narrowest box. Names are measured only by long samples in English capitals.

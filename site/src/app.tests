@@ -167,7 +167,8 @@ test "Undo brings back a replaced plan after anything that the question didn't w
   }
 
   for _ in 0..200 {
-    if tab.is_enabled("Undo") { tab.click("Undo") }
+    if kept_plan(tab) == replaced or tab.is_disabled("Undo") { break }
+    tab.click("Undo")
   }
 
   expect (kept_plan(tab) != replaced) == question.contains(sequel.warning)

@@ -9,7 +9,9 @@ import ./rules/plan { Id, Plan }
 import ./rules/plan_file
 import ./rules/tally { Grid, Line }
 
-var history = undo.History<Plan>.new(max_steps: 200)
+pub const most_undo_steps = 200
+
+var history = undo.History<Plan>.new(max_steps: most_undo_steps)
 
 // Undo would erase the work of another tab, so that tab's change ends this one's history.
 live saved =

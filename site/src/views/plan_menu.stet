@@ -20,7 +20,7 @@ action switch_to(next: Plan) {
   if has_work {
     is_sure = await dialog.confirm(
       "Replace your plan?",
-      detail: "Undo can bring it back until you close or reload this page. To keep it for good, save a copy first.",
+      detail: "Undo can bring it back, but it goes back only {workbench.most_undo_steps} steps, and forgets them if you close or reload this page or change the plan in another tab. To keep it for good, save a copy first.",
       accept: "Replace it",
       is_destructive: true,
     )
