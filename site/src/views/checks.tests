@@ -1,5 +1,7 @@
 import test_tabs { BrowserTab, css, open_tab }
-import ../rules/plan { Block }
+import ../rules/example { blank }
+import ../rules/people { Ages, Group, no_limit }
+import ../rules/plan { Activity, Block, Estimate, Marks, Office, Plan, Workload }
 import ../rules/samples { fever_cases, with_table }
 import ../rules/tables { Table }
 import ./helpers { add_weighed, cells, move_weighing, open_plan }
@@ -209,4 +211,73 @@ test "a table can have both flagged cells and the warning, once each" {
   tab.click("Checks 4")
   expect tab.texts(css("[aria-label='Fever cases'] p"))
     == ["6 cells can’t be obtained:", "Ages are known only in whole years in “Supplies”.", mixed]
+}
+
+// A plan whose only row is Weighing, and whose only totals are a table of "under 1, 1-4".
+fn weighing(workload: Workload, with_totals: Bool = false) -> Plan {
+  var plan = blank
+  plan.put_office(Office { id: 3, name: "Clinic" })
+  expect plan.put_activity(Activity { id: 22, name: "Weighing", block: 11, workload })
+  expect plan.put_table(Table { ..fever_cases("under 1, 1-4"), columns: :any_sex, with_totals })
+  plan
+}
+
+// What Checks says of the plan, which is either its findings or that it's ready.
+fn verdict(tab: BrowserTab) -> List<Text> {
+  tab.click(css("[role=tab]", showing: "Checks"))
+  tab.texts(css(".editor :is(.finding p, .alert)"))
+}
+
+const ready: Text = "Nothing is missing, and no row is wasted. It’s ready to print."
+
+fn cramped(marks: Str, room: Int) -> Text {
+  "“Weighing” expects {marks} marks for everyone, but the boxes that your totals use have room for {room}. Say whom the marks are for."
+}
+
+test "a row whose marks won't fit in the boxes in use is listed until it says whom they're for" {
+  tab = open_plan(weighing([Estimate { marks: 100 }], with_totals: each(false, true)))
+  expect verdict(tab) == [cramped("100", 60)] and tab.is_visible("Checks 1")
+  expect tab.has_text(css(".sheet footer"), "Edition 844301")
+
+  tab.click("Change the activity")
+  expect tab.value("Name on the sheet") == "Weighing"
+  tab.type("Ages, line 1", "under 5")
+  expect tab.texts(css(".room span"))[..2]
+    == ["20 expected, room for 40", "80 expected, room for 130"]
+  tab.click("Save")
+  expect verdict(tab) == [ready]
+  expect tab.has_text(css(".sheet footer"), "Edition 844301")
+}
+
+test "a row is listed only once its marks are more than the room, as printed" {
+  cases: List<(Marks, Text)> = [
+    (30, ready),
+    (31, cramped("31", 30)),
+    (60, ready),
+    (61, cramped("61", 60)),
+    (1000, cramped("1,000", 100)),
+  ]
+  (marks, words) = cases[each(0..cases.size)]
+  expect verdict(open_plan(weighing([Estimate { marks }]))) == [words]
+}
+
+test "only the lines for all ages and any sex are marks for everyone, and they add up" {
+  young = Estimate { marks: 10, group: Group { ages: Ages { from: 0, until: 60 } } }
+  older = Estimate { marks: 90, group: Group { ages: Ages { from: 60, until: no_limit } } }
+  women = Estimate { marks: 100, group: Group { sexes: :only(:female) } }
+  expect verdict(open_plan(weighing([young, older]))) == [ready]
+  expect verdict(open_plan(weighing([women]))) == [ready]
+  expect verdict(open_plan(weighing([Estimate { marks: 50 }, young, Estimate { marks: 50 }])))
+    == [cramped("100", 60)]
+}
+
+test "a row that no sum uses isn't said to be short of room as well" {
+  var plan = weighing([Estimate { marks: 100 }])
+  plan.remove_table(50)
+  expect verdict(open_plan(plan))
+    == ["“Clinic” has no totals yet.", "No total counts “Weighing”, so its marks would be wasted."]
+
+  expect plan.put_table(Table { ..fever_cases("under 1"), columns: :any_sex, counting: :people })
+  found = verdict(open_plan(plan))
+  expect found.size == 2 and found[0] == "1 cell can’t be obtained:"
 }
