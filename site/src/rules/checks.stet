@@ -2,8 +2,9 @@
 import ./cautions { adds_unlike_things, mixed_kinds, speaking_for }
 import ./names
 import ./obstacles { Obstacle, are_the_reasons, is_obtainable }
-import ./people { Ages }
-import ./plan { Activity, Block, Office, Plan, Total }
+import ./paper { Row }
+import ./people { Ages, all_ages }
+import ./plan { Activity, Block, Id, Office, Plan, Total }
 import ./tables { Table }
 import ./tally { Grid, Line, Tally, TallyBox, is_right }
 
@@ -149,6 +150,43 @@ proof fn flags_follow_lines(plan: Plan, lines: [Line]) {
     == lines.map(line => line.total).filter(total => not is_obtainable(plan, total))
 
   if lines.size > 0 { flags_follow_lines(plan, lines[..lines.size - 1]) }
+}
+
+// The marks on the activity's lines that don't say whom they're for.
+fn marks_for_everyone(activity: Activity) -> Int {
+  activity.workload.sum(line => if line.group.ages == all_ages and line.group.sexes == :everyone {
+    line.marks
+  } else {
+    0
+  })
+}
+
+spec fn is_added_up(worked_out: Tally, box: TallyBox) -> Bool {
+  worked_out.all_lines().any(line => line.answer is :sum(parts) and parts.has(box))
+}
+
+// The room, at five marks to a square, in each of the activity's printed boxes that some sum uses.
+spec fn rooms_in_use(activity: Id, worked_out: Tally, pages: [List<Row>]) -> [Int] {
+  pages
+    .flat_map(page => page)
+    .filter(row => row.activity.id == activity)
+    .flat_map(
+      row => row.strip.slots
+        .filter(slot => is_added_up(worked_out, slot.need.box))
+        .map(slot => slot.columns * row.strip.lines * 5)
+    )
+}
+
+// On a sheet that's ready to print, the boxes in use can take all of a row's marks for everyone.
+pub proof fn ready_means_room(plan: Plan, activity: Activity) {
+  require tally.rows(plan).has(activity)
+
+  spec worked_out = tally.tally(plan)
+  spec pages = paper.pages(plan, worked_out.boxes)
+  spec rooms = rooms_in_use(activity.id, worked_out, pages)
+  claim if findings(plan, worked_out).size() == 0 {
+    rooms.is_empty() or rooms.sum() >= marks_for_everyone(activity)
+  }
 }
 
 // A block as it would have to be, and the words on the button that makes it so.
