@@ -17,7 +17,7 @@ It opens with a made-up example. Change that, or press **Start my own**.
 1. **Totals.** Add each office, and the totals on its form. Enter takes an activity's name just as it's typed, and longer names can be picked from the list. Type ages as the form does: `under 5`, `6-59 months`, `10-19`, `60+`. The page says exactly whom that takes in, and what it does to the sheet. Where the form has a table of ages by sex, press **Add a table** and copy it in one go.
 2. **Blocks.** Drag activities into blocks for visits, meetings and supplies. Say what the worker knows in each block, and how many marks to expect.
 3. **Age bands** shows which total needs each cut.
-4. **Checks** lists the totals that can't be obtained, with the reason and any remedy, the totals that add unlike things, the rows that no total uses, and any rows that look alike.
+4. **Checks** lists the totals that can't be obtained, with the reason and any remedy, the totals that add unlike things, the rows that are short of room, the rows that no total uses, and any rows that look alike.
 5. **Practice** puts made-up marks on the sheet and fills in the guide. Printed from there, they're a worked example, and each page says so.
 
 Print the sheet and the guide on A4. Every page of both carries an edition number that's worked out from what the boxes mean (their headings, rows and labels, and what a mark stands for), so that a worker can tell when her guide is for another sheet. Beside each edition, the guide also has its guide code, which tells a corrected guide from the old one.
@@ -46,6 +46,12 @@ Each cell is a total, Total cells too, and is cut, added up, flagged and counted
 
 The guide prints the grid, with its rows headed as they were typed. A Total cell says "Add across", or "Add down" in the Total row, if every cell that it would add has a sum, and is otherwise printed like any other. A row splits only if it's longer than a page, and later pages repeat the table's name and column headings.
 
+## Rows that are short of room
+
+Marks that are expected for everyone, with all ages and any sex, are spread over all of a row's boxes. If they're really for children, most of the room can go to a box that no total uses. So Checks adds up a row's marks for everyone, and the printed room, at five marks a square, in those of its boxes that some sum uses. If there's such a box, and the room is less than the marks, it lists the row and asks whom the marks are for. The plan then isn't called ready to print. No box is resized.
+
+The page can't know whom you meant, so the rule has limits. It ignores lines that give ages or a sex, even wrong ones. It adds the boxes together, so one of them can still fill up. And it lists a row whose marks really are for everyone. To clear that, give them on two lines, such as `under 5` and `5+`.
+
 ## Where the sheet breaks
 
 **A row breaks between its age bands,** so that a band's boxes are side by side on one strip. Of the ways to do that, the sheet takes the lowest, and then the one that shares out the boxes most evenly. Each strip after a row's first says "continued".
@@ -68,6 +74,7 @@ These are **proved** for every plan, in site/src/rules. A "total" here is also e
 - **One name, one box.** No two boxes have the same name, and each box in a sum is on the paper. (`tally.boxes`, `paper.paper_keeps_the_rules`)
 - **No false flags.** A total is flagged just when it asks how many different people were seen, or counts an activity that's off the sheet, or turns on an age or a sex that the worker doesn't know in that block. It gets every reason that's true, and no other. (`obstacles.obstacles`, `tally.tally`)
 - **Complete checks.** Checks lists each flagged total, each office with no totals and each row that no total counts, and none of those wrongly. A table's flagged cells are listed together, once. (`checks.flags_are_complete`, `checks.table_flags_are_complete`, `checks.findings`)
+- **Short of room.** Checks lists a row as short of room just when the rule above says so, once, and with the right two figures. So a plan with no findings has no such row. (`checks.findings`, `checks.ready_means_room`)
 - **Counting twice.** A total earns the note that a visit can count twice just when it has a sum and counts two or more activities in blocks of visits. The note's activities are just those, once each. (`cautions.counted_twice`)
 - **Unlike things.** A total earns the warning that it adds unlike things, such as visits and items given, just when it has a sum and its activities' blocks differ in what a mark stands for. The warning's kinds are just those that it adds. Checks lists each such total once, or its table once if it's a cell. (`cautions.mixed_kinds`, `checks.findings`)
 - **No needless cut.** An activity's ages are split where its totals start and stop, and nowhere else, so no fewer bands would do. Two people of one age have different boxes only if one of its totals counts one of them and not the other. Flagged totals have no say in either. (`tally.boxes`, `tally.no_fewer_bands_serve`)
@@ -104,6 +111,7 @@ These are **only tested**.
 - The guide code, against what the guide prints for 37 plans, 19 of which have a table. About one change in three million would leave it the same.
 - That what the page saves opens again as the same plan, and that it doesn't once any one key is misspelt.
 - That a row's breaks part the fewest bands, and then are the lowest and the most even. On generated rows, they're compared with every other way to break them. That boxes keep their order on the sheet.
+- Which lines of "Marks to expect" are for everyone.
 - Which totals say "Needs a block", and that the list of suggested ages never covers the sentence that explains them.
 - That an estimate which spans several boxes is shared among them by their ages and sexes, with little to spare.
 - The remedies, the diagram of bands, the practice month and Undo. That Undo brings back a replaced plan, except as the question warns.

@@ -21,8 +21,8 @@ pub live plan = @saved.value
 pub live is_unreadable = @saved.is_unreadable
 pub live all_totals = @plan.all_totals()
 pub live worked_out = tally.tally(@plan)
-pub live findings = checks.findings(@plan, @worked_out)
 pub live pages = paper.pages(@plan, @worked_out.boxes)
+pub live findings = checks.findings(@plan, @worked_out, @pages.flatten())
 pub live edition = paper.edition(@pages)
 pub live guide_code = guide.code(@plan, @worked_out, @edition)
 

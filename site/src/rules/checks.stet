@@ -1,10 +1,11 @@
 // What's missing from a plan or wasted in it, and the changes that mend that.
 import ./cautions { adds_unlike_things, mixed_kinds, speaking_for }
+import ./crowding { CrampedRow, is_cramped, marks_for_everyone, rooms_in_use }
 import ./names
 import ./obstacles { Obstacle, are_the_reasons, is_obtainable }
 import ./paper { Row }
-import ./people { Ages, all_ages }
-import ./plan { Activity, Block, Id, Office, Plan, Total }
+import ./people { Ages }
+import ./plan { Activity, Block, Office, Plan, Total }
 import ./tables { Table }
 import ./tally { Grid, Line, Tally, TallyBox, is_right }
 
@@ -21,6 +22,7 @@ pub data Findings {
   idle_offices: List<Office>,
   unused_rows: List<Activity>,
   look_alike_rows: List<Activity>,
+  cramped_rows: List<CrampedRow>,
 }
 
 pub fn Findings.size(self) -> Int {
@@ -31,6 +33,7 @@ pub fn Findings.size(self) -> Int {
     + @idle_offices.size
     + @unused_rows.size
     + @look_alike_rows.size
+    + @cramped_rows.size
 }
 
 // Here each cell counts as a total.
@@ -52,7 +55,7 @@ fn flags_in(grid: Grid) -> FlaggedTable? {
   if cells.is_empty() { none } else { FlaggedTable { table: grid.table, cells } }
 }
 
-pub fn findings(plan: Plan, worked_out: Tally) -> Findings {
+pub fn findings(plan: Plan, worked_out: Tally, printed: [Row]) -> Findings {
   claim result.mixed_totals == plan.totals.filter(total => adds_unlike_things(plan, total))
   claim result.mixed_tables
     == plan.tables.filter(table => table.cells().any(cell => adds_unlike_things(plan, cell)))
@@ -68,6 +71,13 @@ pub fn findings(plan: Plan, worked_out: Tally) -> Findings {
         and every total in plan.wanted() { not total.activities.has(row.id) })
   }
 
+  claim result.cramped_rows.map(row => row.activity)
+    == tally.rows(plan).filter(row => is_cramped(row, worked_out, printed))
+  claim every row in result.cramped_rows {
+    row.marks == marks_for_everyone(row.activity)
+      and row.room == rooms_in_use(row.activity.id, worked_out, printed).sum()
+  }
+
   wanted = plan.all_totals()
   Findings {
     flags: worked_out.lines.filter_map(flag_of),
@@ -78,6 +88,7 @@ pub fn findings(plan: Plan, worked_out: Tally) -> Findings {
     unused_rows: tally.rows(plan)
       .filter(row => not wanted.any(total => total.activities.has(row.id))),
     look_alike_rows: look_alikes(tally.rows(plan)),
+    cramped_rows: crowding.cramped(tally.rows(plan), worked_out, printed),
   }
 }
 
@@ -95,8 +106,8 @@ fn look_alikes(rows: [Activity]) -> List<Activity> {
 }
 
 // The checks list just the totals that can't be obtained, each with all of its reasons.
-pub proof fn flags_are_complete(plan: Plan) {
-  spec flags = findings(plan, tally.tally(plan)).flags
+pub proof fn flags_are_complete(plan: Plan, printed: [Row]) {
+  spec flags = findings(plan, tally.tally(plan), printed).flags
   claim flags.map(flag => flag.total) == plan.totals.filter(total => not is_obtainable(plan, total))
   claim every flag in flags { are_the_reasons(plan, flag.total, flag.obstacles) }
 
@@ -111,13 +122,13 @@ spec fn is_complete(plan: Plan, flagged: FlaggedTable) -> Bool {
 }
 
 // A table's flags are one finding, which is there just if it has a cell that can't be obtained.
-pub proof fn table_flags_are_complete(plan: Plan) {
+pub proof fn table_flags_are_complete(plan: Plan, printed: [Row]) {
   require tally.tally(plan) returns _
   require every grid in tally.tally(plan).grids {
     grid.lines() returns _ and flags_in(grid) returns _
   }
 
-  spec found = findings(plan, tally.tally(plan)).flagged_tables
+  spec found = findings(plan, tally.tally(plan), printed).flagged_tables
   claim found.map(flagged => flagged.table)
     == plan.tables.filter(table => table.cells().any(cell => not is_obtainable(plan, cell)))
   claim every flagged in found { is_complete(plan, flagged) }
@@ -152,39 +163,14 @@ proof fn flags_follow_lines(plan: Plan, lines: [Line]) {
   if lines.size > 0 { flags_follow_lines(plan, lines[..lines.size - 1]) }
 }
 
-// The marks on the activity's lines that don't say whom they're for.
-fn marks_for_everyone(activity: Activity) -> Int {
-  activity.workload.sum(line => if line.group.ages == all_ages and line.group.sexes == :everyone {
-    line.marks
-  } else {
-    0
-  })
-}
-
-spec fn is_added_up(worked_out: Tally, box: TallyBox) -> Bool {
-  worked_out.all_lines().any(line => line.answer is :sum(parts) and parts.has(box))
-}
-
-// The room, at five marks to a square, in each of the activity's printed boxes that some sum uses.
-spec fn rooms_in_use(activity: Id, worked_out: Tally, pages: [List<Row>]) -> [Int] {
-  pages
-    .flat_map(page => page)
-    .filter(row => row.activity.id == activity)
-    .flat_map(
-      row => row.strip.slots
-        .filter(slot => is_added_up(worked_out, slot.need.box))
-        .map(slot => slot.columns * row.strip.lines * 5)
-    )
-}
-
 // On a sheet that's ready to print, the boxes in use can take all of a row's marks for everyone.
 pub proof fn ready_means_room(plan: Plan, activity: Activity) {
   require tally.rows(plan).has(activity)
 
   spec worked_out = tally.tally(plan)
-  spec pages = paper.pages(plan, worked_out.boxes)
-  spec rooms = rooms_in_use(activity.id, worked_out, pages)
-  claim if findings(plan, worked_out).size() == 0 {
+  spec printed = paper.pages(plan, worked_out.boxes).flatten()
+  spec rooms = rooms_in_use(activity.id, worked_out, printed)
+  claim if findings(plan, worked_out, printed).size() == 0 {
     rooms.is_empty() or rooms.sum() >= marks_for_everyone(activity)
   }
 }

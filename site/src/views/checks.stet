@@ -52,6 +52,17 @@ pub view Checks() {
       if cautions.speaking_for(workbench.plan, table) is some(cell) { <MixedWarning total={cell}/> }
     </TableCard>
   }
+  for row in @found.cramped_rows key row.activity.id {
+    <div class="group-card finding">
+      <p>
+        "“{row.activity.name}” expects {row.marks.with_commas()} marks for everyone, but the boxes that your totals use have room for {row.room}. "
+        "Say whom the marks are for."
+      </p>
+      <button class="small" on.click={forms.open(:activity(ActivityDraft.of(row.activity)))}>
+        "Change the activity"
+      </button>
+    </div>
+  }
   for row in @found.look_alike_rows {
     <div class="group-card finding">
       <p>"“{row.name}” looks like another row, so a mark could go in either."</p>
