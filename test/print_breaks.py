@@ -8,6 +8,7 @@ sys.dont_write_bytecode = True
 from printer import Browser
 
 FEVER = 100
+TWENTY_GROUPS = ", ".join([f"{age}-{age + 4}" for age in range(0, 95, 5)] + ["95+"])
 
 
 def plan_of(activities, groups, spare_room=25):
@@ -65,13 +66,25 @@ def check_band_as_high_as_a_page():
 
 def check_largest_table():
     """Its row is higher than a page, so it starts one and runs on, with every band whole."""
-    groups = ", ".join([f"{age}-{age + 4}" for age in range(0, 95, 5)] + ["95+"])
-    plan = plan_of([row(1), fever(workload=[{"marks": 1000}])], groups, 100)
+    plan = plan_of([row(1), fever(workload=[{"marks": 1000}])], TWENTY_GROUPS, 100)
     (first, *later), _ = print_sheet(plan)
     assert first == ["A1"] and len(later) > 1
     strips = [strip.split() for page in later for strip in page]
     assert sum(strips, []) == [f"B{at + 1}" for at in range(60)]
     assert all(len(strip) % 3 == 0 for strip in strips), "a band is parted"
+
+
+def check_busy_row_on_one_page():
+    strips, _ = print_sheet(plan_of([fever(workload=[{"marks": 1000}])], "0-4, 5-59", 100))
+    assert strips == [["A1 A2 A3", "A4 A5 A6 A7"]]
+    strips, _ = print_sheet(plan_of([fever(workload=[{"marks": 900}])], "under 1, 1-4, 5-59", 100))
+    assert strips == [["A1 A2 A3 A4 A5 A6", "A7 A8 A9 A10"]]
+
+
+def check_row_that_runs_on():
+    strips, words = print_sheet(plan_of([fever(workload=[{"marks": 400}])], TWENTY_GROUPS))
+    assert [page[-1].split()[-1] for page in strips] == ["A42", "A60"]
+    assert "The last row continues on page 2." in words[0]
 
 
 # This ends the script by an exception, so that Chromium is stopped too.
@@ -81,3 +94,5 @@ signal.alarm(180)
 check_row_moved_whole()
 check_band_as_high_as_a_page()
 check_largest_table()
+check_busy_row_on_one_page()
+check_row_that_runs_on()

@@ -2,7 +2,7 @@
 import test_tabs { BrowserTab, css, open_tab }
 import ./rules/example { blank }
 import ./rules/people { Group }
-import ./rules/plan { Activity, Estimate, Marks, Office, Plan }
+import ./rules/plan { Activity, Estimate, Marks, Office, Percent, Plan }
 import ./rules/samples { fever_cases, with_table }
 import ./rules/tables { Table }
 import ./views/helpers { open_plan, start_table, summary }
@@ -34,6 +34,14 @@ fn describe(tab: BrowserTab, part: Str) -> Text {
 }
 
 fn feet(tab: BrowserTab) -> List<Text> { tab.texts(css(".sheet footer span:last-child")) }
+
+// What each page's foot says between its warning about names and its edition.
+fn turn_overs(tab: BrowserTab) -> List<Text> {
+  tab.texts(css(".sheet footer")).map(foot => {
+    (_, some(rest)) = foot.cut_text("on this sheet.") else panic("no warning")
+    copy rest.cut_text("Edition").0.trim()
+  })
+}
 
 // Starts a plan with one office, and fills in the form for its table.
 fn start(activity: Str, groups: Str, columns: Str) -> BrowserTab {
@@ -137,6 +145,7 @@ test "a row that would run past the foot starts the next page, and no later row 
     ["Home visits", "K1–K6", "K7–K9 continued", "L1"],
   ]
   expect feet(tab) == ["Edition 851652 · Page 1 of 2", "Edition 851652 · Page 2 of 2"]
+  expect turn_overs(tab) == ["", ""]
 
   tab.click("Practice")
   tab.type("Activity", "Fever")
@@ -195,4 +204,33 @@ test "a very busy band has a whole page before it's parted" {
   tab.click("Blocks")
   expect_marks(tab, "Fever", 1000)
   expect pages(tab) == [["Home visits", "A1, 20 high", "A2–A3 continued"]]
+}
+
+fn busy_fever(marks: Marks, groups: Str, spare_room: Percent) -> BrowserTab {
+  var plan = fever_after([], groups: groups)
+  workload = [Estimate { marks }]
+  expect plan.put_activity(Activity { id: 22, name: "Fever", block: home_visits, workload })
+  plan.spare_room = spare_room
+  open_plan(plan)
+}
+
+test "a strip of several bands is as high as it takes to keep its row on one page" {
+  tab = busy_fever(1000, "0-4, 5-59", 100)
+  expect pages(tab) == [["Home visits", "A1–A3, 2 high", "A4–A7 continued, 23 high"]]
+  expect feet(tab) == ["Edition 473299 · Page 1 of 1"] and turn_overs(tab) == [""]
+
+  other = busy_fever(900, "under 1, 1-4, 5-59", 100)
+  expect pages(other) == [["Home visits", "A1–A6, 3 high", "A7–A10 continued, 21 high"]]
+  expect feet(other) == ["Edition 346854 · Page 1 of 1"] and turn_overs(other) == [""]
+}
+
+test "a page whose last row runs on says where it continues" {
+  groups = List.filled_by(19, at => "{at * 5}-{at * 5 + 4}").join(", ")
+  tab = busy_fever(400, "{groups}, 95+", 25)
+  expect tab.texts(css(".sheet:nth-child(1) .name")).last() == "A42"
+  expect tab.texts(css(".sheet:nth-child(2) .name")) == List.filled_by(18, at => "A{at + 43}")
+  expect feet(tab) == ["Edition 617840 · Page 1 of 2", "Edition 617840 · Page 2 of 2"]
+  expect turn_overs(tab) == ["The last row continues on page 2.", ""]
+  tab.click("Checks")
+  expect tab.has_text(css(".editor"), "ready to print")
 }
