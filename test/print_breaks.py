@@ -47,6 +47,11 @@ def print_sheet(plan):
         strips.append([" ".join(names) for names in lines.values()])
         words.append([piece.text for piece in page.pieces])
         assert words[-1].count("Home visits") == 1, f"page {number}'s heading"
+    for number, page in enumerate(words, 1):
+        # The names of one row's boxes start with the same letter.
+        runs_on = number < len(strips) and strips[number - 1][-1][0] == strips[number][0][0]
+        said = [text for text in page if "continues" in text]
+        assert said == [f"The last row continues on page {number + 1}."] * runs_on, (number, said)
     return strips, words
 
 

@@ -234,3 +234,30 @@ test "a page whose last row runs on says where it continues" {
   tab.click("Checks")
   expect tab.has_text(css(".editor"), "ready to print")
 }
+
+type Years = Int where 1 <= it <= 20
+data DrawnRow { marks: Marks, years: Years }
+type DrawnRows = List<DrawnRow> where it.size <= 3
+
+// The names of one row's boxes start with the same letter.
+test "a page says that its last row continues just if the next page has more of that row" (
+  drawn: DrawnRows,
+) {
+  set_time_limit(120s)
+  var plan = fever_after([])
+  for id, row in drawn {
+    workload = [Estimate { marks: row.marks }]
+    groups = List.filled_by(row.years, at => "{at}").join(", ")
+    expect plan.put_activity(Activity { id, name: "Row {id}", block: home_visits, workload })
+    expect plan.put_table(Table { ..fever_cases(groups), id, activities: [id], with_totals: false })
+  }
+
+  tab = open_plan(plan)
+  said = turn_overs(tab)
+  for at, words in said {
+    last = tab.texts(css(".sheet:nth-child({at + 1}) .name")).last() else panic("an empty page")
+    runs_on =
+      at + 1 < said.size and tab.texts(css(".sheet:nth-child({at + 2}) .name"))[0][0] == last[0]
+    expect words == if runs_on { "The last row continues on page {at + 2}." } else { "" }
+  }
+}

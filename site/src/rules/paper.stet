@@ -2,7 +2,7 @@
 import crc
 import ./plan { Activity, Block, Id, Plan }
 import ./sizing
-import ./strips { Columns, Need, Strip, keeps_bands_whole, needs_in }
+import ./strips { Columns, Need, Strip, keeps_bands_whole, needs_in, takes_at_least }
 import ./tally { TallyBox, has_one_box_each }
 import ./wording
 
@@ -190,6 +190,11 @@ pub spec fn is_too_high(activity: Id, printed: [Row]) -> Bool {
   heading_height + height_of(activity, printed) > page_height
 }
 
+// The boxes on the activity's strips, with the room that each needs.
+pub spec fn needs_of(activity: Id, printed: [Row]) -> [Need] {
+  needs_in(printed.filter(row => row.activity.id == activity).map(row => row.strip))
+}
+
 // An activity's first strip stays on a page only if there's room for its others too. So one that's
 // higher than any page starts at the top of one, and then runs on.
 fn paginate(all: [Row]) -> List<List<Row>> {
@@ -255,6 +260,13 @@ pub fn pages(plan: Plan, boxes: [TallyBox]) -> List<List<Row>> {
   // A worker has to turn over to find the rest of a row only if no page could hold it.
   claim every page in result {
     if page[0].is_continued { is_too_high(page[0].activity.id, printed) }
+  }
+
+  // Nor could a page have held it if it were broken between its bands in any other way.
+  claim every page in result {
+    if page[0].is_continued {
+      takes_at_least(needs_of(page[0].activity.id, printed), page_height - heading_height + 1)
+    }
   }
 
   all = rows(plan, boxes)

@@ -134,11 +134,29 @@ pub spec fn keeps_bands_whole(needs: [Need], strips: [Strip]) -> Bool {
   }
 }
 
+// Whether the strips are a way to lay out these boxes that breaks only between bands. Any Strip has
+// room for its own boxes, however it was made.
+pub spec fn breaks_between_bands(needs: [Need], strips: [Strip]) -> Bool {
+  needs_in(strips) == needs
+    and strips.all(strip => not strip.slots.is_empty())
+    and every at in 1..strips.size {
+      strips[at - 1].slots.last()?.need.band() != strips[at].slots.first()?.need.band()
+    }
+}
+
+// Whether every way of breaking these boxes between their bands is at least this high.
+pub spec fn takes_at_least(needs: [Need], height: Int) -> Bool {
+  every way: List<Strip> {
+    if breaks_between_bands(needs, way) { way.sum(strip => strip.height()) >= height }
+  }
+}
+
 // Breaks the row wherever that costs least. `best[n]` is the best layout of the first n boxes.
 pub fn lay_out(needs: [Need]) -> List<Strip> {
   claim result.flat_map(strip => strip.slots.map(slot => slot.need)) == needs
   claim keeps_bands_whole(needs, result)
   claim every strip in result { not strip.slots.is_empty() }
+  claim takes_at_least(needs, result.sum(strip => strip.height()))
 
   var best: List<Layout> = [Layout {}]
   for end in 1..=needs.size {

@@ -67,10 +67,9 @@ data Sample { cells: Few, is_busy: Bool, width: Width }
 type Band = List<Sample> where 1 <= it.size <= 3
 type Bands = List<Band> where 1 <= it.size <= 4
 
-// The height of a strip of these boxes, or none if no strip can have them.
+// The height of a strip of these boxes, or none if no page could hold one.
 fn plain_height(boxes: [Need]) -> Int? {
-  is_alone = boxes.all(it => it.box.group.ages == boxes[0].box.group.ages)
-  for lines in 1..=(if is_alone { 27 } else { 20 }) {
+  for lines in 1..=(240 - 10 - 14) / 8 {
     if boxes.sum(it => max(Int(it.least_columns), it.cells.ceil_div(lines))) <= 20 {
       return 14 + 8 * lines
     }
