@@ -54,14 +54,14 @@ The page can't know whom you meant, so the rule has limits. It ignores lines tha
 
 ## Where the sheet breaks
 
-**A row breaks between its age bands,** so that a band's boxes are side by side on one strip. Of the ways to do that, the sheet takes the lowest, and then the one that shares out the boxes most evenly. Each strip after a row's first says "continued".
+**A row breaks between its age bands,** so that a band's boxes are side by side on one strip. Of the ways to do that, the sheet takes the lowest, and then the one that shares out the boxes most evenly. Any strip can be as high as a page allows, which is 27 squares. Each strip after a row's first says "continued".
 
 **A row that would run past the foot of a page starts at the top of the next,** under its block's heading. The rest of the earlier page is left blank, and no later row is brought forward. A row that just fits stays where it is.
 
 Every box still has to have room for its marks, on a page that isn't overfull. So there are two exceptions:
 
-- **A band that's too large for any strip** is parted, in as few places as it can be. That takes hundreds of marks for one sex of one age. Before it comes to that, the band gets a strip to itself, which can be as high as a page allows: 27 squares, where a strip of several bands stops at 20.
-- **A row that's higher than a page** starts at the top of one too, and runs on to the next, under its block's heading again. Later rows follow it there if they fit.
+- **A band that's too large for any strip** is parted, in as few places as it can be. That takes hundreds of marks for one sex of one age.
+- **A row that's higher than a page** starts at the top of one too, and runs on to the next, under its block's heading again. Later rows follow it there if they fit. The foot of each page that it runs on from says "The last row continues on page 2.", with the next page's number. Checks doesn't list it.
 
 ## The rules that it keeps
 
@@ -81,7 +81,7 @@ These are **proved** for every plan, in site/src/rules. A "total" here is also e
 - **No guessing.** No box turns on months, years or sex where its block says that the worker doesn't know them. That its label doesn't ask for them is only tested. (`tally.boxes`)
 - **On paper.** Each box is laid out once, in its own activity's row, under its own block's heading on the same page. No strip is wider than the page, and no page is empty or overfull. (`paper.pages`, `strips.Strip`)
 - **Whole bands.** A band is parted between strips only if its boxes wouldn't fit side by side even on a strip as high as a page. That a band's boxes come one after another is only tested. (`paper.pages`, `strips.lay_out`)
-- **Whole rows.** A row's strips follow each other, and all but the first are marked as continued. A row is split between pages only if those strips add up to more than a page. It then starts at the top of one. A page ends only where the next row, or the next strip of a split row, wouldn't fit. (`paper.pages`)
+- **Whole rows.** A row's strips follow each other, and all but the first are marked as continued. No other way of breaking a row between its bands would be lower, and a row is split between pages only if no such way fits on one. It then starts at the top of one. A page ends only where the next row, or the next strip of a split row, wouldn't fit. (`paper.pages`)
 - **Room.** A box has at least enough squares for the marks that it expects, and the spare room. Between them, an activity's boxes expect at least all of its marks. If one box takes in everyone on a line of "Marks to expect", it expects all of that line's marks. (`paper.pages`, `sizing.no_mark_is_lost`, `sizing.expected_marks`)
 - **No crash.** Working out the boxes, sums and pages never crashes, short of running out of memory or stack. (`tally.tally`, `paper.pages`)
 - **Nothing dangles.** No edit leaves a total or a table without its office or one of its activities, or gives two activities names that differ only in case or in spaces at their ends. (`plan.Plan`)
@@ -89,7 +89,7 @@ These are **proved** for every plan, in site/src/rules. A "total" here is also e
 
 The proofs stop short in three ways.
 
-- **"Whole bands" and "Whole rows" take the sizes of boxes and strips as given.** That a box asks for no more room than it needs, and that a row is as low as it can be, are only tested. And since a strip of several bands stops at 20 squares, a very busy row can be split although a higher strip would have kept it on one page.
+- **"Whole bands" and "Whole rows" take the room that each box asks for as given.** That it asks for no more than it needs is only tested.
 - **They don't see the paper.** They know a box by its ages and sexes, and not by the words on it. They know a page by the millimetres in `paper` and `strips`, and not by the style sheets.
 - **They don't see the screen or the browser's storage.** No proof covers which edit a button makes, that a form saves the names, activities and marks that were typed, Undo, or how the page keeps the plan, passes it to these functions and draws their answers.
 
@@ -111,6 +111,7 @@ These are **only tested**.
 - The guide code, against what the guide prints for 37 plans, 19 of which have a table. About one change in three million would leave it the same.
 - That what the page saves opens again as the same plan, and that it doesn't once any one key is misspelt.
 - That a row's breaks part the fewest bands, and then are the lowest and the most even. On generated rows, they're compared with every other way to break them. That boxes keep their order on the sheet.
+- That a page says that its last row continues just when it does, on generated sheets and in print.
 - Which lines of "Marks to expect" are for everyone.
 - Which totals say "Needs a block", and that the list of suggested ages never covers the sentence that explains them.
 - That an estimate which spans several boxes is shared among them by their ages and sexes, with little to spare.
@@ -118,7 +119,7 @@ These are **only tested**.
 - That a tab doesn't undo another's work, even if it was frozen while that was done. If two tabs save the same total, activity or block, the later one wins.
 - All that the page draws and saves. Page tests read it back, and compare each printed page with its layout.
 - That words fit on paper, in a font of Arial's widths. Every shape of label is measured in its narrowest box. Names are measured only by long samples in English capitals.
-- Page breaks. test/print.py prints a large plan to PDF. The sheet has to break as its preview does. In the guide, each page has to name its office, edition and guide code, and a sum may be split only if it's longer than a page. Each page with practice figures has to say that they're made up. test/print_tables.py prints the largest table, forty small ones, and a row that's longer than a page. No other row may split, and each page has to repeat the table's name and column headings. test/print_breaks.py prints sheets with a row that moves to the next page, a band that fills one, and a row that's higher than one.
+- Page breaks. test/print.py prints a large plan to PDF. The sheet has to break as its preview does. In the guide, each page has to name its office, edition and guide code, and a sum may be split only if it's longer than a page. Each page with practice figures has to say that they're made up. test/print_tables.py prints the largest table, forty small ones, and a row that's longer than a page. No other row may split, and each page has to repeat the table's name and column headings. test/print_breaks.py prints sheets with a row that moves to the next page, a band that fills one, a row that only just fits on one, and a row that's higher than one.
 
 ## Choices that the brief left open
 

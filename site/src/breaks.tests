@@ -1,4 +1,5 @@
 // Where the sheet breaks its rows and its pages, as read from the page.
+import random
 import test_tabs { BrowserTab, css, open_tab }
 import ./rules/example { blank }
 import ./rules/people { Group }
@@ -235,19 +236,14 @@ test "a page whose last row runs on says where it continues" {
   expect tab.has_text(css(".editor"), "ready to print")
 }
 
-type Years = Int where 1 <= it <= 20
-data DrawnRow { marks: Marks, years: Years }
-type DrawnRows = List<DrawnRow> where it.size <= 3
-
 // The names of one row's boxes start with the same letter.
-test "a page says that its last row continues just if the next page has more of that row" (
-  drawn: DrawnRows,
-) {
+test "a page says that its last row continues just if the next page has more of that row" {
   set_time_limit(120s)
-  var plan = fever_after([])
-  for id, row in drawn {
-    workload = [Estimate { marks: row.marks }]
-    groups = List.filled_by(row.years, at => "{at}").join(", ")
+  var dice = random.new(u64(each(0..10))), plan = fever_after([])
+  plan.spare_room = 100
+  for id in 0..6 {
+    workload = [Estimate { marks: dice.below(1001) }]
+    groups = List.filled_by(dice.below(20) + 1, at => "{at}").join(", ")
     expect plan.put_activity(Activity { id, name: "Row {id}", block: home_visits, workload })
     expect plan.put_table(Table { ..fever_cases(groups), id, activities: [id], with_totals: false })
   }

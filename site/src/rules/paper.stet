@@ -105,6 +105,7 @@ fn rows_of(plan: Plan, activity: Activity, boxes: [TallyBox]) -> List<Row> {
   }
 
   claim has_whole_bands(result)
+  claim is_lowest(activity.id, result)
 
   block = plan.block_of(activity.id) else panic("every row is in a block")
   needs = boxes.filter(box => box.activity == activity.id).map(box => need_of(plan, activity, box))
@@ -131,6 +132,7 @@ pub fn rows(plan: Plan, boxes: [TallyBox]) -> List<Row> {
   claim every row in result { is_true_to(plan, row) }
   claim has_whole_bands(result)
   claim is_in_runs(result)
+  claim every row in result { is_lowest(row.activity.id, result) }
 
   listed = tally.rows(plan)
   var all = List<Row>()
@@ -147,10 +149,12 @@ pub fn rows(plan: Plan, boxes: [TallyBox]) -> List<Row> {
     invariant every row in all { is_true_to(plan, row) and not row.strip.slots.is_empty() }
     invariant every row in all { listed[..at].count(it => it.id == row.activity.id) > 0 }
     invariant has_whole_bands(all)
+    invariant every row in all { is_lowest(row.activity.id, all) }
 
     more = rows_of(plan, activity, boxes)
     prove listed[..at].count(it => it.id == activity.id) == 0
     proof strips.stay_whole(all.map(row => row.strip), more.map(row => row.strip))
+    proof stay_lowest(all, more, activity.id)
     all.append(more)
   }
 
@@ -193,6 +197,12 @@ pub spec fn is_too_high(activity: Id, printed: [Row]) -> Bool {
 // The boxes on the activity's strips, with the room that each needs.
 pub spec fn needs_of(activity: Id, printed: [Row]) -> [Need] {
   needs_in(printed.filter(row => row.activity.id == activity).map(row => row.strip))
+}
+
+// Whether no other way of breaking the activity's boxes between their bands would be lower.
+pub spec fn is_lowest(activity: Id, printed: [Row]) -> Bool {
+  own = printed.filter(row => row.activity.id == activity)
+  takes_at_least(needs_of(activity, printed), own.sum(row => row.strip.height()))
 }
 
 // An activity's first strip stays on a page only if there's room for its others too. So one that's
@@ -255,6 +265,7 @@ pub fn pages(plan: Plan, boxes: [TallyBox]) -> List<List<Row>> {
   spec printed = result.flat_map(page => page)
   claim has_whole_bands(printed)
   claim is_in_runs(printed)
+  claim every row in printed { is_lowest(row.activity.id, printed) }
   claim every at in 1..result.size { must_end(result[at - 1], result[at][0], printed) }
 
   // A worker has to turn over to find the rest of a row only if no page could hold it.

@@ -8,9 +8,7 @@ part proofs/strips
 
 pub const page_columns = 20
 
-// The largest box takes 20 lines. Only a band that has a strip to itself can take more, up to a
-// whole page, so that its boxes stay together.
-const most_shared_lines = 20
+// A strip can be as high as a page allows.
 pub const most_lines = 27
 
 // These are in millimetres. A box has its ages above its grid, and its name and count
@@ -36,8 +34,6 @@ fn Need.columns(self, lines: Lines) -> Cells {
   max(@least_columns, @cells.ceil_div(lines))
 }
 
-fn is_one_band(needs: [Need]) -> Bool { needs.all(need => need.band() == needs[0].band()) }
-
 pub data Slot { need: Need, columns: Cells }
 
 pub type Strip { pub readonly slots: List<Slot>, pub readonly lines: Lines }
@@ -54,14 +50,16 @@ pub fn Strip.room_in(self, slot: Slot) -> Int { slot.columns * @lines * marks_pe
 fn fit(needs: [Need]) -> Strip? {
   claim if result is some(strip) { strip.slots.map(slot => slot.need) == needs }
   claim (result is not none) == fits(needs)
+  claim if result is some(strip) {
+    every lines in 1..strip.lines { width(needs, lines) > page_columns }
+  }
 
-  most = if is_one_band(needs) { most_lines } else { most_shared_lines }
-  for lines in 1..=most {
-    invariant lines == 1 or width(needs, lines - 1) > page_columns
+  for lines in 1..=most_lines {
+    invariant every lower in 1..lines { width(needs, lower) > page_columns }
 
     slots = needs.map(need => Slot { need, columns: need.columns(lines) })
     if slots.sum(slot => slot.columns) <= page_columns {
-      proof higher_is_narrower(needs, lines, most)
+      proof higher_is_narrower(needs, lines, most_lines)
       return Strip { slots: widen(slots), lines }
     }
   }
@@ -104,13 +102,11 @@ fn Layout.plus(self, strip: Strip, parts_a_band: Bool) -> Layout {
   Layout { strips: @strips + [strip], partings: @partings + Int(parts_a_band) }
 }
 
+fn Layout.height(self) -> Int { @strips.sum(strip => strip.height()) }
+
 // Keeping bands whole comes first, then being low, and then sharing out the boxes evenly.
 fn Layout.cost(self) -> (Int, Int, Int) {
-  (
-    @partings,
-    @strips.sum(strip => strip.height()),
-    @strips.sum(strip => strip.slots.size * strip.slots.size),
-  )
+  (@partings, @height(), @strips.sum(strip => strip.slots.size * strip.slots.size))
 }
 
 pub spec fn needs_in(strips: [Strip]) -> [Need] {
@@ -167,16 +163,19 @@ pub fn lay_out(needs: [Need]) -> List<Strip> {
 
     invariant every layout in best { keeps_bands_whole(needs, layout.strips) }
     invariant are_fewest(needs, best.map(layout => layout.partings))
+    invariant are_lowest(needs, best)
 
     spec counts = best.map(layout => layout.partings)
     spec var chosen = end - 1
     alone = fit(needs[end - 1..end]) else panic("the largest box fills just one strip")
     var lowest = best[end - 1].plus(alone, is_inside_band(needs, end - 1))
+    prove is_no_worse(lowest, needs, best[end - 1], end - 1, end)
     for start in reverse 0..end - 1 {
       invariant start <= chosen < end and fits(needs[chosen..end])
       invariant lowest.partings == partings_from(needs, counts, chosen)
       invariant every from in start..end { lowest.partings <= partings_from(needs, counts, from) }
       invariant lowest.strips[..lowest.strips.size - 1] == best[chosen].strips
+      invariant every from in start..end { is_no_worse(lowest, needs, best[from], from, end) }
 
       prove every from in 0..start {
         if fits(needs[from..end]) { fits(needs[start..end]) }
@@ -186,12 +185,14 @@ pub fn lay_out(needs: [Need]) -> List<Strip> {
 
       strip = fit(needs[start..end]) else break
       other = best[start].plus(strip, is_inside_band(needs, start))
+      prove is_no_worse(other, needs, best[start], start, end)
       if other.cost() < lowest.cost() {
         lowest = other
         spec chosen = start
       }
     }
 
+    prove every from in 0..end { is_no_worse(lowest, needs, best[from], from, end) }
     proof stays_fewest(needs, counts, chosen)
     proof parting_is_needed(needs, counts, chosen)
     proof one_more_strip(
@@ -203,6 +204,14 @@ pub fn lay_out(needs: [Need]) -> List<Strip> {
     )
 
     best.push(lowest)
+  }
+
+  prove every way: List<Strip> {
+    if breaks_between_bands(needs, way) {
+      way.sum(strip => strip.height()) >= best[needs.size].height()
+    }
+  } by {
+    if breaks_between_bands(needs, way) { none_is_lower(needs, best, way, needs.size) }
   }
 
   best[needs.size].strips

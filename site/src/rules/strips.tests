@@ -48,10 +48,12 @@ test "a band stays whole, though parting it would be lower or more even" {
   expect banded([[1, 1, 1], [1, 1, 60]]) == [(1, [7, 7, 6]), (5, [3, 3, 14])]
 }
 
-test "only a band that's alone on its strip can be more than 20 squares high" {
+test "any strip can be as high as a page allows" {
   expect banded([[400, 1]]) == [(24, [17, 3])]
   expect banded([[378, 1, 1]]) == [(27, [14, 3, 3])]
-  expect banded([[200], [201]]) == [(10, [20]), (11, [20])]
+  expect banded([[200], [201]]) == [(21, [10, 10])]
+  expect banded([[270], [270]]) == [(27, [10, 10])]
+  expect banded([[270], [271]]) == [(14, [20]), (14, [20])]
 }
 
 test "a band that's too large for any strip is parted just once, and the others not at all" {

@@ -15,10 +15,13 @@ header {
 
 footer {
   display: flex;
+  align-items: baseline;
   justify-content: space-between;
   margin-top: auto;
   font-size: calc(2.8 * var(--mm));
 }
+
+footer b { font-size: calc(3.4 * var(--mm)) }
 
 .block-heading {
   display: flex;

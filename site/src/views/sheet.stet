@@ -19,6 +19,9 @@ pub view Sheet() {
       }
       <footer>
         <span>"Write no one’s name on this sheet."</span>
+        if workbench.pages.get(at + 1) is some(next) and next[0].is_continued {
+          <b>"The last row continues on page {at + 2}."</b>
+        }
         <span>"Edition {workbench.edition} · Page {at + 1} of {workbench.pages.size}"</span>
       </footer>
     </article>

@@ -4,9 +4,7 @@ part of strips
 
 spec fn width(needs: [Need], lines: Lines) -> Int { needs.sum(need => need.columns(lines)) }
 
-spec fn fits(needs: [Need]) -> Bool {
-  width(needs, if is_one_band(needs) { most_lines } else { most_shared_lines }) <= page_columns
-}
+spec fn fits(needs: [Need]) -> Bool { width(needs, most_lines) <= page_columns }
 
 proof fn higher_is_narrower(needs: [Need], low: Lines, high: Lines) {
   require low <= high
@@ -20,8 +18,6 @@ proof fn part_fits(needs: [Need], from: Int, to: Int, inner_from: Int, inner_to:
   claim fits(needs[inner_from..inner_to])
 
   prove width(needs[inner_from..inner_to], most_lines) <= width(needs[from..to], most_lines)
-  prove width(needs[inner_from..inner_to], most_shared_lines)
-    <= width(needs[from..to], most_shared_lines)
 }
 
 // `counts[n]` is the number of partings in the best layout of the first n boxes. This is how many
@@ -127,4 +123,52 @@ pub proof fn stay_whole(earlier: [Strip], later: [Strip]) {
   }
 
   claim keeps_bands_whole(needs_in(earlier + later), earlier + later)
+}
+
+// The steps toward `takes_at_least`. Take any other way to break the row. The best layout up to
+// each of its breaks is no higher than it is there, since its next strip was one of those tried.
+
+// Whether the layout is as good as `earlier` with any one strip of the boxes from `start` to `end`.
+spec fn is_no_worse(layout: Layout, needs: [Need], earlier: Layout, start: Int, end: Int) -> Bool {
+  every lines in 1..=most_lines {
+    if fits(needs[start..end])
+        and width(needs[start..end], lines) <= page_columns
+        and not is_inside_band(needs, start) {
+      layout.partings < earlier.partings
+        or (layout.partings == earlier.partings
+          and layout.height() <= earlier.height() + labels_height + lines * cell_side)
+    }
+  }
+}
+
+spec fn are_lowest(needs: [Need], best: [Layout]) -> Bool {
+  best[0] == Layout {} and every end in 0..best.size {
+    best[end].partings >= 0
+      and every start in 0..end { is_no_worse(best[end], needs, best[start], start, end) }
+  }
+}
+
+proof fn none_is_lower(needs: [Need], best: [Layout], way: [Strip], end: Int) {
+  require 0 <= end <= needs.size, best.size == needs.size + 1, are_lowest(needs, best)
+  require breaks_between_bands(needs[..end], way)
+  claim best[end].partings == 0 and best[end].height() <= way.sum(strip => strip.height())
+
+  last = way.last() else return
+  spec rest = way[..way.size - 1]
+  spec start = end - last.slots.size
+  prove needs_in(way) == needs_in(rest) + last.slots.map(slot => slot.need)
+  prove needs_in(rest) == needs[..start]
+  prove needs[start..end] == last.slots.map(slot => slot.need)
+  none_is_lower(needs, best, rest, start)
+  prove not is_inside_band(needs, start)
+  strip_fits(last)
+  prove is_no_worse(best[end], needs, best[start], start, end)
+}
+
+proof fn strip_fits(strip: Strip) {
+  spec needs = strip.slots.map(slot => slot.need)
+  claim width(needs, strip.lines) <= page_columns and fits(needs)
+
+  sum_le(strip.slots, slot => slot.need.columns(strip.lines), slot => slot.columns)
+  higher_is_narrower(needs, strip.lines, most_lines)
 }
