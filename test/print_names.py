@@ -1,7 +1,10 @@
 #!/usr/bin/env python3
 """Prints rows with long words in their names, to see that no word is cut in two."""
+import json
+import random
 import re
 import signal
+import string
 import sys
 
 sys.dont_write_bytecode = True
@@ -9,6 +12,17 @@ from printer import Browser
 
 # These are in millimetres.
 USUAL_TYPE, SMALLER_TYPE = 3.4, 2.5
+USUAL_ROOM = 27
+
+# These include the widest words of 15 letters that were found, and some that only just fit.
+WORDS = """
+    acknowledgement chromatographed unaccommodating noncommunicable recommendations haemoglobin
+    breastfeeding complementary malnourished communicable consultation immunisation counselling
+    participation vaccinations grandmother counsellor’s newborn pregnant lactating anaemia child
+    fever iron and of café
+""".split()
+JOINS = ["{} {}"] * 4 + ["{}/{}", "{}-{}", "{}–{}", "{}, {}", "{},{}", "{} ({})", "{}({})", "{}&{}"]
+JOINS += ["{}+{}", "{}.{}", "{}: {}", "{} “{}”", "{}2{}", "{}_{}"]
 
 # For each strip: the lines of its name, its type's size, and whether all of it is inside its place.
 READ_NAMES = """[...document.querySelectorAll('.sheet h4')].map(place => {
@@ -81,8 +95,46 @@ def check_capitals():
     assert printed.count("continued") == 7
 
 
+def drawn_name(dice):
+    """Ordinary words in any case, with any signs between them."""
+    case = dice.choice([str.upper, str.upper, str.capitalize, str.lower])
+    name = case(dice.choice(WORDS))
+    for _ in range(dice.randrange(4)):
+        name = dice.choice(JOINS).format(name, case(dice.choice(WORDS)))
+    return name
+
+
+def drawn_word(dice):
+    """Any letters at all, about as wide as the usual type has room for."""
+    letters, count = dice.choice([(string.ascii_uppercase, 11), ("AFLOPRTVWY", 11), (string.ascii_letters, 12)])
+    return "".join(dice.choices(letters, k=count + dice.randrange(2)))
+
+
+def check_drawn_names():
+    """A short name has the usual type just if the browser finds that its words fit in that."""
+    dice = random.Random(1)
+    drawn = [draw(dice) for draw in (drawn_name, drawn_word) for _ in range(250)]
+    names = list({name.lower(): name for name in drawn if len(name) <= 70}.values())
+    with Browser() as browser:
+        browser.open(plan_of(names))
+        strips = read_strips(browser)
+        widths = browser.evaluate(f"""{{
+          const pen = document.createElement('canvas').getContext('2d')
+          pen.font = 'bold 1000px ' + getComputedStyle(document.querySelector('.sheet h4')).fontFamily
+          Object.fromEntries({json.dumps(words_of(*names))}.map(it => [it, pen.measureText(it).width]))
+        }}""")
+    assert len(strips) == 4 * len(names)
+    for strip in strips:
+        widest = max(widths[word] for word in words_of(strip["name"])) / 1000 * USUAL_TYPE
+        if len(strip["name"]) > 36 or widest > USUAL_ROOM + 0.1:
+            assert strip["size"] == SMALLER_TYPE, strip
+        elif widest <= USUAL_ROOM:
+            assert strip["size"] == USUAL_TYPE, strip
+
+
 # This ends the script by an exception, so that Chromium is stopped too.
 signal.signal(signal.SIGALRM, lambda *_: sys.exit("Chromium took too long"))
 signal.alarm(180)
 
+check_drawn_names()
 check_capitals()
