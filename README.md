@@ -118,7 +118,7 @@ These are **only tested**.
 - The remedies, the diagram of bands, the practice month and Undo. That Undo brings back a replaced plan, except as the question warns.
 - That a tab doesn't undo another's work, even if it was frozen while that was done. If two tabs save the same total, activity or block, the later one wins.
 - All that the page draws and saves. Page tests read it back, and compare each printed page with its layout.
-- That words fit on paper, in a font of Arial's widths. Every shape of label is measured in its narrowest box. Names are measured only by long samples in English capitals.
+- That words fit on paper, in a font of Arial's widths. Every shape of label is measured in its narrowest box. Names are measured only in English. test/print_names.py draws hundreds of rows' names, and sees that no word is cut and that each name has the right type.
 - Page breaks. test/print.py prints a large plan to PDF. The sheet has to break as its preview does. In the guide, each page has to name its office, edition and guide code, and a sum may be split only if it's longer than a page. Each page with practice figures has to say that they're made up. test/print_tables.py prints the largest table, forty small ones, and a row that's longer than a page. No other row may split, and each page has to repeat the table's name and column headings. test/print_breaks.py prints sheets with a row that moves to the next page, a band that fills one, a row that only just fits on one, and a row that's higher than one.
 
 ## Choices that the brief left open
@@ -137,6 +137,7 @@ These are **only tested**.
 - A total can ask for a sex too, and then only the bands that it takes in are split. There's always a box for people who are neither female nor male.
 - Marks have no names, so a count of different people is always flagged.
 - An activity can expect up to 1,000 marks a month, which takes a box of 20 squares by 20 with the most spare room. A name can have up to 70 characters, in any script, and a run of spaces in it becomes one. The page's own words are in English.
+- In a row's name, an ordinary English word of up to 15 letters stays whole. The name gets the smaller type if it has more than 36 characters, or a word that's too wide for the usual type. Words that are joined by a sign, as in "PREGNANT/LACTATING", are parted there if they don't fit on one line. The limit for other words is 28.5 mm in the smaller type, counting any bracket or quote that opens them: about 16 capitals, 20 small letters or 12 W's. A wider word is cut with no hyphen. So is a word in another script that's too wide for its line, since only Latin letters are measured.
 - No name in an Indian script has been measured, for lack of fonts, so look at the preview. A row's name made of several very wide words, such as "WWWWW WWWWW …", spills from its place. Sizing a row by its name would cost paper.
 - A saved plan can't be read if it has a key that the page doesn't know, at any depth, or two activities of one name. Nor can one that was edited to have `null` for a list, or `25.0` for 25. A key that's left out takes its default, if it has one.
 - If the plan that the browser kept can't be read, the page says so and shows the example. The next change moves the old text to `plan.unread` in the browser's storage.

@@ -64,6 +64,11 @@ def words_of(*lines):
     return re.findall(r"[A-Za-zÉé’]+", " ".join(lines))
 
 
+def opened_words_of(*names):
+    """Each word with the bracket or quote that opens it, which has to stay on its line."""
+    return re.findall(r"[(“]?[A-Za-zÉé’]+", " ".join(names))
+
+
 def read_strips(browser):
     """Checks each name in the preview and in print, and returns all of those strips."""
     strips = []
@@ -121,11 +126,11 @@ def check_drawn_names():
         widths = browser.evaluate(f"""{{
           const pen = document.createElement('canvas').getContext('2d')
           pen.font = 'bold 1000px ' + getComputedStyle(document.querySelector('.sheet h4')).fontFamily
-          Object.fromEntries({json.dumps(words_of(*names))}.map(it => [it, pen.measureText(it).width]))
+          Object.fromEntries({json.dumps(opened_words_of(*names))}.map(it => [it, pen.measureText(it).width]))
         }}""")
     assert len(strips) == 4 * len(names)
     for strip in strips:
-        widest = max(widths[word] for word in words_of(strip["name"])) / 1000 * USUAL_TYPE
+        widest = max(widths[word] for word in opened_words_of(strip["name"])) / 1000 * USUAL_TYPE
         if len(strip["name"]) > 36 or widest > USUAL_ROOM + 0.1:
             assert strip["size"] == SMALLER_TYPE, strip
         elif widest <= USUAL_ROOM:

@@ -48,16 +48,18 @@ footer b { font-size: calc(3.4 * var(--mm)) }
   outline-offset: calc(var(--rule) / -2);
 }
 
+/* The room for a line of the name has to agree with rules/lettering.stet. */
 h4 {
   display: flex;
   flex-direction: column;
   justify-content: center;
   width: calc(30 * var(--mm));
   padding: calc(1.5 * var(--mm));
+  padding-right: calc(1.4 * var(--mm));
   font-size: calc(3.4 * var(--mm));
 }
 
-h4.long { padding-inline: var(--mm); font-size: calc(2.5 * var(--mm)) }
+h4.long { padding-inline: var(--mm) calc(0.4 * var(--mm)); font-size: calc(2.5 * var(--mm)) }
 
 /* The name's lines close up, so that as many of them fit as on a first strip. */
 h4:has(small) span { line-height: 1.07 }

@@ -1,5 +1,6 @@
 // The tally sheet, as it's printed. Its measurements have to agree with those in rules/paper.stet.
 import ../rehearsal
+import ../rules/lettering
 import ../rules/paper { Row }
 import ../rules/plan { Block }
 import ../rules/strips { Slot, cell_side }
@@ -51,9 +52,16 @@ view BlockHeading(block: Block) {
 }
 
 view BoxRow(row: Row) {
+  live name = lettering.fit(row.activity.name)
+
   <div class="strip" style.--height={row.strip.height()}>
-    <h4 class.long={row.activity.name.char_count() > 36}>
-      <span>{row.activity.name}</span>
+    <h4 class.long={@name.is_small}>
+      <span>
+        for at, piece in @name.pieces key at {
+          if at > 0 { <wbr/> }
+          {piece}
+        }
+      </span>
       if row.is_continued { " " <small>"continued"</small> }
     </h4>
     for slot in row.strip.slots key slot.need.box.name {
