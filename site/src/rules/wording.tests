@@ -14,6 +14,15 @@ test "ages are read as forms write them" {
   expect read_ages("18 months and above") == months(18, no_limit)
 }
 
+test "“at least” is read in either of its signs, and the signs like it are still refused" {
+  expect read_ages(each(">=60", ">= 60", "≥60", "≥ 60 years")) == read_ages("60+")
+  expect read_ages("≥6 months") == read_ages("6 months+")
+  expect read_ages(">60") fails Misread.ambiguous
+  expect read_ages(
+    each("<=5", "≤5", "≥", ">=", "≥5-9", "≥60+", "≥≥60", "60≥")
+  ) fails Misread.unknown
+}
+
 test "a range that stops at its second age leaves that age out" {
   expect read_ages("3-6 years", ending: :stops) == months(36, 72)
   expect read_ages("0-6 months", ending: :stops) == months(0, 6)

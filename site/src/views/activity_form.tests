@@ -20,6 +20,15 @@ test "more expected marks make a larger box" {
   expect tab.texts(css(".activity small"))[2] == "About 206 marks a month · in 3 totals"
 }
 
+test "a line's ages can be typed with “≥”" {
+  tab = open_blocks()
+  tab.click("Change Fever")
+  tab.type("Ages, line 3", "≥60")
+  tab.click("Save")
+  tab.click("Change Fever")
+  expect tab.value("Ages, line 3") == "60+ years"
+}
+
 test "removing a line removes that one" {
   tab = open_blocks()
   tab.click("Change Fever")

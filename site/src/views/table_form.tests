@@ -59,6 +59,20 @@ test "groups are listed youngest first, and reopen as they were typed" {
   expect cells(tab) == ["B1 + B2", "B3", "B4"]
 }
 
+test "a table of “<5, ≥5” is that of “under 5, 5+”, and reopens as it was typed" {
+  tab = open_plan(with_table(fever_cases("under 5, 5+")))
+  (sums, sheet) = (cells(tab), tab.texts(css(".sheet")))
+  tab.click("Change Fever cases")
+  tab.type("Age groups", "<5, ≥5")
+  tab.type("Ending", each("3–6 includes 6", "3–6 stops at 6"))
+  tab.click("Save")
+  tab.reload()
+  expect tab.texts(css(".table-entry .ages"))[..2] == ["<5", "≥5"]
+  expect (cells(tab), tab.texts(css(".sheet"))) == (sums, sheet)
+  tab.click("Change Fever cases")
+  expect tab.value("Age groups") == "<5, ≥5"
+}
+
 test "the form says what a table does to the sheet, and each save is one step of Undo" {
   left_out = "Other sexes are left out of this table."
   tab = open_tab("/")

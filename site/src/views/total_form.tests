@@ -17,7 +17,7 @@ fn start_total(tab: BrowserTab, name: Str, activity: Str, ages: Str) {
 
 test "a new age range splits one box, and the other totals follow" {
   tab = open_tab("/")
-  start_total(tab, "Fever in elders", "fever", "60+")
+  start_total(tab, "Fever in elders", "fever", each("60+", ">=60", "≥ 60 years"))
   expect tab.texts(css(".meaning")) == ["From the day they turn 60 years old, with no upper limit."]
   expect tab.texts(css(".forecast")) == ["Adds up from B5. The sheet gains 1 box."]
   tab.click("Save")
