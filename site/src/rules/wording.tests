@@ -74,6 +74,24 @@ test "a range is read only in the units that it was written in" {
   }
 }
 
+// "Over 60" may or may not take in people of 60, and "at most 5" may stop at either birthday.
+test "a sign before an age is read just if it has one meaning, however it's spaced" (
+  ending: Ending,
+) {
+  sign = each("<", ">=", "≥", ">", "<=", "≤")
+  (unit, full_unit) = each(("", "years"), ("y", "years"), ("Years", "years"), ("months", "months"))
+  gap = each("", " ")
+  for number in 1..=oldest_years {
+    typed = "{gap}{sign}{gap}{number}{gap}{unit}"
+    edge = (try span_of("{number}", full_unit)).0
+    match sign {
+      "<" => expect read_ages(typed, ending: ending) == months(0, edge)
+      ">=" | "≥" => expect read_ages(typed, ending: ending) == months(edge, no_limit)
+      else => expect read_ages(typed, ending: ending) fails _
+    }
+  }
+}
+
 test "ranges are worded with both ends included" {
   expect ages_label(months(0, 12)) == "Under 1 year"
   expect ages_label(months(6, 12)) == "6–11 months"
