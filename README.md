@@ -14,7 +14,7 @@ It has no server. The plan is kept in the browser, and can be saved to a file. I
 
 It opens with a made-up example. Change that, or press **Start my own**.
 
-1. **Totals.** Add each office, and the totals on its form. Enter takes an activity's name just as it's typed, and longer names can be picked from the list. Type ages as the form does: `under 5`, `6-59 months`, `10-19`, `60+`. The page says exactly whom that takes in, and what it does to the sheet. Where the form has a table of ages by sex, press **Add a table** and copy it in one go.
+1. **Totals.** Add each office, and the totals on its form. Enter takes an activity's name just as it's typed, and longer names can be picked from the list. Type ages as the form does: `under 5`, `6-59 months`, `10-19`, `60+`. Wherever ages are typed, `>=60` and `≥60` mean `60+`. The page says exactly whom that takes in, and what it does to the sheet. Where the form has a table of ages by sex, press **Add a table** and copy it in one go.
 2. **Blocks.** Drag activities into blocks for visits, meetings and supplies. Say what the worker knows in each block, and how many marks to expect.
 3. **Age bands** shows which total needs each cut.
 4. **Checks** lists the totals that can't be obtained, with the reason and any remedy, the totals that add unlike things, the rows that are short of room, the rows that no total uses, and any rows that look alike.
@@ -133,7 +133,7 @@ These are **only tested**.
 - In the guide, a cell's last blank is headed "Answer", since "Total" heads a row and a column there.
 - Where a block knows no ages, and some of a table's cells need years and others months, Checks offers both remedies, once each.
 - A total that's impossible splits nothing.
-- Ages are in completed months, and a range includes both ends: "10–19 years" lasts until the 20th birthday, unless it's in a table whose ending says otherwise. Days and weeks are refused, so a 42-day newborn period needs an activity of its own. So are "up to 5", "above 60" and "6 months to 5", which can be read two ways.
+- Ages are in completed months, and a range includes both ends: "10–19 years" lasts until the 20th birthday, unless it's in a table whose ending says otherwise. Days and weeks are refused, so a 42-day newborn period needs an activity of its own. So are "up to 5", "<=5", "≤5", "above 60", ">60" and "6 months to 5", which can be read two ways.
 - A total can ask for a sex too, and then only the bands that it takes in are split. There's always a box for people who are neither female nor male.
 - Marks have no names, so a count of different people is always flagged.
 - An activity can expect up to 1,000 marks a month, which takes a box of 20 squares by 20 with the most spare room. A name can have up to 70 characters, in any script, and a run of spaces in it becomes one. The page's own words are in English.

@@ -126,6 +126,10 @@ pub table Ending | label: Str {
 pub fn read_ages(typed: Str, ending: Ending = :includes) -> Ages {
   var text = typed.trim().lower_ascii()
   if text is "" | "all" | "all ages" | "any" | "any age" { return all_ages }
+  if (text.strip_prefix(">=") else text.strip_prefix("≥")) is some(least) {
+    return between(read_amount(least).months(), no_limit)
+  }
+
   if ["up to", "upto", "over", "above", ">"].any(word => text.starts_with(word)) {
     fail Misread.ambiguous
   }
