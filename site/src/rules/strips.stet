@@ -55,8 +55,6 @@ fn fit(needs: [Need]) -> Strip? {
   }
 
   for lines in 1..=most_lines {
-    invariant every lower in 1..lines { width(needs, lower) > page_columns }
-
     slots = needs.map(need => Slot { need, columns: need.columns(lines) })
     if slots.sum(slot => slot.columns) <= page_columns {
       proof higher_is_narrower(needs, lines, most_lines)

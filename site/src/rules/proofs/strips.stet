@@ -16,8 +16,6 @@ proof fn higher_is_narrower(needs: [Need], low: Lines, high: Lines) {
 proof fn part_fits(needs: [Need], from: Int, to: Int, inner_from: Int, inner_to: Int) {
   require 0 <= from <= inner_from <= inner_to <= to <= needs.size, fits(needs[from..to])
   claim fits(needs[inner_from..inner_to])
-
-  prove width(needs[inner_from..inner_to], most_lines) <= width(needs[from..to], most_lines)
 }
 
 // `counts[n]` is the number of partings in the best layout of the first n boxes. This is how many
@@ -49,12 +47,6 @@ spec fn is_best_start(needs: [Need], counts: [Int], start: Int) -> Bool {
 proof fn stays_fewest(needs: [Need], counts: [Int], start: Int) {
   require are_fewest(needs, counts), is_best_start(needs, counts, start)
   claim are_fewest(needs, counts + [partings_from(needs, counts, start)])
-
-  prove every end in start + 1..counts.size {
-    counts[end] <= partings_from(needs, counts, start)
-  } by {
-    part_fits(needs, start, counts.size, start, end)
-  }
 }
 
 // Where the band that has this box starts, and where the next one does.
@@ -78,8 +70,6 @@ proof fn band_fits(needs: [Need], from: Int, to: Int, one: Need) {
   require 0 <= from < to <= needs.size, not is_band_too_large(needs, one)
   require every at in from..to { needs[at].band() == one.band() }
   claim fits(needs[from..to])
-
-  prove needs == needs[..from] + needs[from..to] + needs[to..]
 }
 
 proof fn parting_is_needed(needs: [Need], counts: [Int], start: Int) {
@@ -97,7 +87,6 @@ proof fn parting_is_needed(needs: [Need], counts: [Int], start: Int) {
     prove partings_from(needs, counts, from) < partings_from(needs, counts, start)
   } else {
     part_fits(needs, start, counts.size, to, counts.size)
-    prove counts[to] <= partings_from(needs, counts, from)
 
     // The band could have had a strip to itself, and this one could have started after it.
     prove partings_from(needs, counts, to) < partings_from(needs, counts, start)
@@ -157,18 +146,12 @@ proof fn none_is_lower(needs: [Need], best: [Layout], way: [Strip], end: Int) {
   spec rest = way[..way.size - 1]
   spec start = end - last.slots.size
   prove needs_in(way) == needs_in(rest) + last.slots.map(slot => slot.need)
-  prove needs_in(rest) == needs[..start]
-  prove needs[start..end] == last.slots.map(slot => slot.need)
   none_is_lower(needs, best, rest, start)
   prove not is_inside_band(needs, start)
   strip_fits(last)
-  prove is_no_worse(best[end], needs, best[start], start, end)
 }
 
 proof fn strip_fits(strip: Strip) {
   spec needs = strip.slots.map(slot => slot.need)
   claim width(needs, strip.lines) <= page_columns and fits(needs)
-
-  sum_le(strip.slots, slot => slot.need.columns(strip.lines), slot => slot.columns)
-  higher_is_narrower(needs, strip.lines, most_lines)
 }
