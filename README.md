@@ -61,7 +61,7 @@ The page can't know whom you meant, so the rule has limits. It ignores lines tha
 Every box still has to have room for its marks, on a page that isn't overfull. So there are two exceptions:
 
 - **A band that's too large for any strip** is parted, in as few places as it can be. That takes hundreds of marks for one sex of one age.
-- **A row that's higher than a page** starts at the top of one too, and runs on to the next, under its block's heading again. Later rows follow it there if they fit. The foot of each page that it runs on from says "The last row continues on page 2.", with the next page's number. Checks doesn't list it.
+- **A row that's higher than a page** starts at the top of one too, and runs on to the next, under its block's heading again. Later rows follow it there if they fit. The foot of each page whose last row runs on says "The last row continues on page 2.", with the next page's number. Checks doesn't list it.
 
 ## The rules that it keeps
 
@@ -110,7 +110,7 @@ These are **only tested**.
 - The edition number. It has six digits, so about one change in a million would leave it the same.
 - The guide code, against what the guide prints for 37 plans, 19 of which have a table. About one change in three million would leave it the same.
 - That what the page saves opens again as the same plan, and that it doesn't once any one key is misspelt.
-- That a row's breaks part the fewest bands, and then are the lowest and the most even. On generated rows, they're compared with every other way to break them. That boxes keep their order on the sheet.
+- That a row's breaks part the fewest bands, are the lowest even where they have to part one, and then are the most even. On generated rows, they're compared with every other way to break them. That boxes keep their order on the sheet.
 - That a page says that its last row continues just when it does, on generated sheets and in print.
 - Which lines of "Marks to expect" are for everyone.
 - Which totals say "Needs a block", and that the list of suggested ages never covers the sentence that explains them.
