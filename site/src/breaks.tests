@@ -1,7 +1,7 @@
 // Where the sheet breaks its rows and its pages, as read from the page.
 import random
 import test_tabs { BrowserTab, css, open_tab }
-import ./rules/example { blank }
+import ./rules/example { blank, district, fever, home_visits }
 import ./rules/people { Group }
 import ./rules/plan { Activity, Estimate, Marks, Office, Percent, Plan }
 import ./rules/samples { fever_cases, with_table }
@@ -121,25 +121,23 @@ test "the example keeps its layout, and stays on one page with a table of Fever"
   expect feet(with_fever) == ["Edition 962404 · Page 1 of 1"]
 }
 
-const home_visits = 11
-
 // Home visits has a row that expects each of these numbers of marks, and then Fever with its table.
 fn fever_after(marks: [Marks], groups: Str = "0-4, 5-14, 15+") -> Plan {
   var plan = blank
-  plan.put_office(Office { id: 3, name: "Clinic" })
+  plan.put_office(Office { id: district, name: "Clinic" })
   for id, count in marks {
     workload = [Estimate { marks: count }]
     expect plan.put_activity(Activity { id, name: "Row {id + 1}", block: home_visits, workload })
   }
 
-  expect plan.put_activity(Activity { id: 22, name: "Fever", block: home_visits })
+  expect plan.put_activity(Activity { id: fever, name: "Fever", block: home_visits })
   expect plan.put_table(Table { ..fever_cases(groups), with_totals: false })
   plan
 }
 
 test "a row that would run past the foot starts the next page, and no later row takes its place" {
   var plan = fever_after([20; 9])
-  expect plan.put_activity(Activity { id: 23, name: "Row 10", block: home_visits })
+  expect plan.put_activity(Activity { id: 100, name: "Row 10", block: home_visits })
   tab = open_plan(plan)
   expect pages(tab) == [
     ["Home visits", "A1", "B1", "C1", "D1", "E1", "F1", "G1", "H1", "J1"],
@@ -181,7 +179,7 @@ test "a row that just fits stays, and moves with its heading once it needs one" 
 test "a row that's higher than a page starts at the top of one, and runs on between bands" {
   groups = List.filled_by(20, at => "{at + 1}").join(", ")
   var plan = fever_after([20], groups: groups)
-  expect plan.put_activity(Activity { id: 23, name: "Last", block: home_visits })
+  expect plan.put_activity(Activity { id: 100, name: "Last", block: home_visits })
   [first, second, third] = pages(open_plan(plan)) else panic("not three pages")
   expect first == ["Home visits", "A1"]
   expect second.size == 11
@@ -193,7 +191,7 @@ test "a very busy band has a whole page before it's parted" {
   var plan = fever_after([], groups: "all")
   girls = Group { sexes: :only(:female) }
   workload = [Estimate { marks: 940, group: girls }]
-  expect plan.put_activity(Activity { id: 22, name: "Fever", block: home_visits, workload })
+  expect plan.put_activity(Activity { id: fever, name: "Fever", block: home_visits, workload })
   plan.spare_room = 100
   tab = open_plan(plan)
   expect pages(tab) == [["Home visits", "A1–A3, 27 high"]]
@@ -210,7 +208,7 @@ test "a very busy band has a whole page before it's parted" {
 fn busy_fever(marks: Marks, groups: Str, spare_room: Percent) -> BrowserTab {
   var plan = fever_after([], groups: groups)
   workload = [Estimate { marks }]
-  expect plan.put_activity(Activity { id: 22, name: "Fever", block: home_visits, workload })
+  expect plan.put_activity(Activity { id: fever, name: "Fever", block: home_visits, workload })
   plan.spare_room = spare_room
   open_plan(plan)
 }

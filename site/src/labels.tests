@@ -1,7 +1,7 @@
 // Measures, in print, that what the worker has to read stays inside its own part of the paper.
 import json
 import test_tabs { BoundingBox, BrowserTab, css, open_tab }
-import ./rules/example { blank }
+import ./rules/example { blank, home_visits }
 import ./rules/people { Ages, Group, no_limit }
 import ./rules/plan { Activity, Block, Estimate, Kind, Office, Plan, Total }
 import ./rules/wording
@@ -57,7 +57,7 @@ test "every shape of label fits in the narrowest box that it can get" {
     // The box for males takes all the room that it can, and squeezes the one beside it.
     group = Group { ages, sexes: :only(:male) }
     workload = [Estimate { marks: 100, group }]
-    expect plan.put_activity(Activity { id, name: "Activity {id}", block: 11, workload })
+    expect plan.put_activity(Activity { id, name: "Activity {id}", block: home_visits, workload })
     expect plan.put_total(Total { id, office: 1, name: "Total", activities: [id], group })
   }
 
@@ -84,8 +84,8 @@ test "the longest names stay in their places" {
   )
   var plan = blank
   plan.title = copy name
-  plan.put_block(Block { id: 11, name, kind: each(Kind.visits, Kind.supplies) })
-  expect plan.put_activity(Activity { id: 1, name, block: 11 })
+  plan.put_block(Block { id: home_visits, name, kind: each(Kind.visits, Kind.supplies) })
+  expect plan.put_activity(Activity { id: 1, name, block: home_visits })
 
   tab = print(plan)
   expect tab.texts(css(".sheet :is(h2, h3, h4)")) == [name, name, name]
@@ -105,7 +105,7 @@ test "a long name and “continued” both fit on the lowest strip" {
   )
   var plan = blank
   plan.put_office(Office { id: 1, name: "State office" })
-  expect plan.put_activity(Activity { id: 1, name, block: 11, workload: [] })
+  expect plan.put_activity(Activity { id: 1, name, block: home_visits, workload: [] })
   for id in 0..8 {
     group = Group { ages: Ages { from: id, until: id + 1 } }
     expect plan.put_total(Total { id, office: 1, name: "Month", activities: [1], group })
@@ -124,7 +124,7 @@ test "a long sum wraps inside the guide, clear of its total's name" {
   var plan = blank
   plan.title = copy name
   plan.put_office(Office { id: 1, name })
-  expect plan.put_activity(Activity { id: 1, name, block: 11 })
+  expect plan.put_activity(Activity { id: 1, name, block: home_visits })
   expect plan.put_activity(Activity { id: 2, name: "X".repeat(70) })
   expect plan.put_total(Total { id: 100, office: 1, name, activities: [1] })
   expect plan.put_total(Total { id: 101, office: 1, name, activities: [2] })

@@ -1,6 +1,6 @@
 import json
 import test_tabs { BrowserTab, css, open_tab }
-import ./rules/example { blank }
+import ./rules/example { blank, home_visits, supplies }
 import ./rules/paper
 import ./rules/people { Ages, Group }
 import ./rules/plan { Activity, Estimate, Office, Plan, Total }
@@ -16,7 +16,13 @@ fn large_plan() -> Plan {
   plan.put_office(Office { id: 1, name: "State office" })
   for row in 0..12 {
     workload = [Estimate { marks: if row == 0 { 1000 } else { row * 9 } }]
-    expect plan.put_activity(Activity { id: row, name: "Activity {row}", block: 11, workload })
+    expect plan.put_activity(Activity {
+      id: row,
+      name: "Activity {row}",
+      block: home_visits,
+      workload,
+    })
+
     for year in 0..5 {
       group = Group { ages: Ages { from: year * 12, until: year * 12 + 12 } }
       expect plan.put_total(Total {
@@ -63,7 +69,7 @@ test "on each of several printed pages, the boxes end above the footer" {
 // The proofs stop at `paper.pages`, so this checks that each page draws just what that returns.
 test "each page has the headings, rows, labels and squares that were laid out for it" {
   var plan = large_plan()
-  for row in 6..12 { plan.move_activity(row, 13) }
+  for row in 6..12 { plan.move_activity(row, supplies) }
   tab = open_plan(plan)
   tab.set_printing(true)
   boxes = tally.boxes(plan)
@@ -83,7 +89,7 @@ test "each page has the headings, rows, labels and squares that were laid out fo
 
 test "a page says how to mark a visit for two activities just if it has a block of visits" {
   var plan = large_plan()
-  for row in 4..12 { plan.move_activity(row, 13) }
+  for row in 4..12 { plan.move_activity(row, supplies) }
   tab = open_plan(plan)
   pages = List.filled_by(tab.count(css(".sheet")), at => ".sheet:nth-child({at + 1})")
   has_visits = pages.map(page => tab.texts(css("{page} h3")).has("Home visits"))

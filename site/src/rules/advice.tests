@@ -1,15 +1,17 @@
-import ./example { example }
+import ./example {
+  diarrhoea, example, fever, health_centre, mothers_meeting, ors, pregnancy, youth_meeting,
+}
 import ./people { Ages, Group }
 
 test "each reason names the block or the activity that's at fault" {
   var plan = example
-  plan.move_activity(22, none)
+  plan.move_activity(fever, none)
   baby_girls = Group { ages: Ages { from: 0, until: 6 }, sexes: :only(:female) }
   total = Total {
     id: 50,
-    office: 1,
+    office: health_centre,
     name: "Everything",
-    activities: [21, 22, 24, 25, 26],
+    activities: [diarrhoea, fever, mothers_meeting, youth_meeting, ors],
     group: baby_girls,
     counting: :people,
   }
@@ -24,7 +26,13 @@ test "each reason names the block or the activity that's at fault" {
 }
 
 test "a total can have both the note and the warning, each with all of its names" {
-  total = Total { id: 50, office: 1, name: "Everything", activities: [26, 24, 23, 22, 21] }
+  total = Total {
+    id: 50,
+    office: health_centre,
+    name: "Everything",
+    activities: [ors, mothers_meeting, pregnancy, fever, diarrhoea],
+  }
+
   expect twice_note(example, total)
     == "“Diarrhoea”, “Fever” and “Pregnancy check”: A visit for two of these activities counts twice."
   expect mixed_warning(example, total)

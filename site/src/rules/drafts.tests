@@ -1,11 +1,11 @@
 import unicode
-import ./example { example }
+import ./example { example, fever, health_centre, mothers_meeting, pregnancy }
 import ./samples { fever_cases, with_table }
 
 fn typed(activities: [Str]) -> TotalDraft {
   TotalDraft {
     id: 50,
-    office: 1,
+    office: health_centre,
     name: " Coughs ",
     activities: activities.map(name => Choice { id: none, name }),
   }
@@ -27,7 +27,8 @@ test "a total of a thousand months can be opened and saved again" {
 
 test "a typed name finds the activity that has it, or else adds one off the sheet" {
   plan = typed(["FEVER", "Cough", "cough ", "Fever"]).put_in(example, 100)
-  expect plan.total(50) == Total { id: 50, office: 1, name: "Coughs", activities: [22, 101] }
+  expect plan.total(50)
+    == Total { id: 50, office: health_centre, name: "Coughs", activities: [fever, 101] }
   expect plan.activities.size == example.activities.size + 1
   expect plan.block_of(101) is none
 }
@@ -58,13 +59,13 @@ test "an activity that's opened and saved again is unchanged" {
 test "a name that would be printed just like another activity's is refused" {
   name = each("pregnancy CHECK ", "Pregnancy  check", "Pregnancy\u{a0}check", "Pregnancy\tcheck")
   expect ActivityDraft { id: 50, name }.put_in(example) fails Mistake { .. }
-  expect typed([name]).put_in(example, 100).total(50)?.activities == [23]
+  expect typed([name]).put_in(example, 100).total(50)?.activities == [pregnancy]
 }
 
 test "a name isn't made new by a straight apostrophe, or by what a paste brings with it" {
   name = each("Mothers' meeting", "\u{200e}Mothers’ meeting", "Mothers’ meet\u{ad}ing")
   expect ActivityDraft { id: 50, name }.put_in(example) fails Mistake { .. }
-  expect typed([name]).put_in(example, 100).total(50)?.activities == [24]
+  expect typed([name]).put_in(example, 100).total(50)?.activities == [mothers_meeting]
 }
 
 test "a name with nothing to see is no name" {
@@ -160,13 +161,13 @@ test "a table that's opened and saved again is unchanged" (
 test "a table's draft finds or adds its activities, and says what it lacks" {
   draft = TableDraft {
     id: 50,
-    office: 1,
+    office: health_centre,
     name: "Ill",
     activities: typed(["fever", "Cough"]).activities,
     groups: "0-4",
   }
 
-  expect draft.put_in(example, 100).table(50)?.activities == [22, 101]
+  expect draft.put_in(example, 100).table(50)?.activities == [fever, 101]
   (wrong, message) = each(
     (TableDraft { ..draft, name: " " }, "Give the table a name."),
     (TableDraft { ..draft, activities: [] }, "Choose at least one activity to count."),

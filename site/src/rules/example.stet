@@ -3,21 +3,22 @@ import ./people { Group, Sexes }
 import ./plan { Activity, Block, Counting, Estimate, Id, Marks, Name, Office, Plan, Total }
 import ./wording { read_ages }
 
-const health_centre = 1
-const anganwadi = 2
-const district = 3
+// The ids of its offices, blocks and activities.
+pub const health_centre = 1
+pub const anganwadi = 2
+pub const district = 3
 
-const visits = 11
-const meetings = 12
-const supplies = 13
+pub const home_visits = 11
+pub const meetings = 12
+pub const supplies = 13
 
-const diarrhoea = 21
-const fever = 22
-const pregnancy = 23
-const mothers_meeting = 24
-const youth_meeting = 25
-const ors = 26
-const iron = 27
+pub const diarrhoea = 21
+pub const fever = 22
+pub const pregnancy = 23
+pub const mothers_meeting = 24
+pub const youth_meeting = 25
+pub const ors = 26
+pub const iron = 27
 
 const female = Sexes.only(:female)
 
@@ -28,17 +29,19 @@ const offices = [
 ]
 
 const blocks = [
-  Block { id: visits, name: "Home visits" },
+  Block { id: home_visits, name: "Home visits" },
   Block { id: meetings, name: "Meetings", kind: :meetings, age_detail: :unknown, knows_sex: false },
   Block { id: supplies, name: "Supplies", kind: :supplies, age_detail: :years },
 ]
 
 const activities = [
-  activity(diarrhoea, "Diarrhoea", visits, [
+  activity(diarrhoea, "Diarrhoea", home_visits, [
     about(12, "under 1"), about(36, "1-5"), about(8, "6+"),
   ]),
-  activity(fever, "Fever", visits, [about(35, "under 5"), about(25, "5-14"), about(50, "15+")]),
-  activity(pregnancy, "Pregnancy check", visits, [
+  activity(fever, "Fever", home_visits, [
+    about(35, "under 5"), about(25, "5-14"), about(50, "15+"),
+  ]),
+  activity(pregnancy, "Pregnancy check", home_visits, [
     about(6, "18-19", sexes: female),
     about(34, "20-39", sexes: female),
   ]),

@@ -1,9 +1,9 @@
-import ./example { example }
+import ./example { diarrhoea, example, fever, health_centre }
 
 test "a made-up month has the marks that the plan expects" (seed: u64) {
   month = make_up(example, seed)
   expect month.size == 56 + 110 + 40 + 4 + 2 + 110 + 105
-  expect month.count(event => event.activity == 21 and event.person.age < 12) == 12
+  expect month.count(event => event.activity == diarrhoea and event.person.age < 12) == 12
 }
 
 test "the guide agrees with a register, whatever the offices want" (
@@ -14,9 +14,9 @@ test "the guide agrees with a register, whatever the offices want" (
   for at, group in groups {
     expect plan.put_total(Total {
       id: 100 + at,
-      office: 1,
+      office: health_centre,
       name: "More",
-      activities: [21, 22],
+      activities: [diarrhoea, fever],
       group,
     })
   }

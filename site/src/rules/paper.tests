@@ -1,6 +1,10 @@
-import ./example { blank, example }
+import ./example {
+  blank, example, fever, health_centre, home_visits, iron, meetings, mothers_meeting, supplies,
+  youth_meeting,
+}
 import ./people { Ages, Group }
 import ./plan { Estimate, Kind, Marks, Name, Office, Percent, Total }
+import ./samples { total_named }
 
 fn pages_of(plan: Plan) -> List<List<Row>> { pages(plan, tally.boxes(plan)) }
 
@@ -9,9 +13,9 @@ fn edition_of(plan: Plan) -> Text { edition(pages_of(plan)) }
 fn with_fevers(marks: Marks) -> Plan {
   var plan = example
   expect plan.put_activity(Activity {
-    id: 22,
+    id: fever,
     name: "Fever",
-    block: 11,
+    block: home_visits,
     workload: [Estimate { marks }],
   })
 
@@ -40,9 +44,9 @@ test "every box is printed once, in order, with room for its marks" (
   for at, group in groups {
     expect plan.put_total(Total {
       id: 100 + at,
-      office: 1,
+      office: health_centre,
       name: "More",
-      activities: [22, 27],
+      activities: [fever, iron],
       group,
     })
   }
@@ -62,9 +66,9 @@ test "boxes of one activity and age are side by side on one strip" (groups: List
   for at, group in groups {
     expect plan.put_total(Total {
       id: 100 + at,
-      office: 1,
+      office: health_centre,
       name: "More",
-      activities: [22, 27],
+      activities: [fever, iron],
       group,
     })
   }
@@ -85,7 +89,7 @@ fn plan_of(samples: [Sample]) -> Plan {
   var plan = blank
   plan.put_office(Office { id: 1, name: "Clinic" })
   for id, sample in samples {
-    block = if sample.is_supplied { 13 } else { 11 }
+    block = if sample.is_supplied { supplies } else { home_visits }
     workload = [Estimate { marks: sample.marks }]
     expect plan.put_activity(Activity { id, name: "Row {id}", block, workload })
     for year in 0..sample.years {
@@ -137,24 +141,28 @@ test "pages break as they do when whole rows are put on paper one at a time" (sa
 test "the edition changes with the boxes' meanings, and not with their sizes" {
   expect edition_of(with_fevers(500)) == edition_of(example)
   var plan = example
-  plan.remove_total(41)
+  plan.remove_total(total_named("Fever in adults").id)
   expect edition_of(plan) != edition_of(example)
 }
 
 test "the edition changes when a name passes to another activity, or to another sex" {
   var swapped = example
-  swapped.move_activity(25, 12, before: 24)
+  swapped.move_activity(youth_meeting, meetings, before: mothers_meeting)
   expect edition_of(swapped) != edition_of(example)
 
   var for_boys = example
-  iron = try example.total(38)
-  expect for_boys.put_total(Total { ..iron, group: Group { ..iron.group, sexes: :only(:male) } })
+  for_girls = total_named("Iron for adolescent girls")
+  expect for_boys.put_total(Total {
+    ..for_girls,
+    group: Group { ..for_girls.group, sexes: :only(:male) },
+  })
+
   expect edition_of(for_boys) != edition_of(example)
 }
 
 test "the edition changes when a mark comes to stand for something else" {
   var plan = example
-  plan.put_block(Block { ..try example.block(13), kind: :visits })
+  plan.put_block(Block { ..try example.block(supplies), kind: :visits })
   expect edition_of(plan) != edition_of(example)
 }
 

@@ -1,5 +1,5 @@
 import ./age_groups
-import ./example { example }
+import ./example { example, health_centre }
 import ./people { Group }
 import ./plan { Activity, Block, Counting, Estimate, Name, Total }
 import ./samples { fever_cases, with_table }
@@ -41,7 +41,15 @@ test "whatever the page saves opens as the same plan" (
     workload: [estimate],
   })
 
-  expect plan.put_total(Total { id: 50, office: 1, name, activities: [1 << 47], group, counting })
+  expect plan.put_total(Total {
+    id: 50,
+    office: health_centre,
+    name,
+    activities: [1 << 47],
+    group,
+    counting,
+  })
+
   expect read(write(plan)) == plan
   expect read_kept(json.encode(plan)) == plan
 }

@@ -1,4 +1,4 @@
-import ./example { example }
+import ./example { district, example, fever, health_centre, home_visits, ors }
 import ./plan { AgeDetail, Block }
 import ./samples { fever_cases, with_table }
 import ./tally
@@ -27,11 +27,11 @@ test "there's a Total row only for several groups, and a Total column only for s
 test "a table goes with its office, and its activities can't be deleted until then" {
   var plan = with_table(fever_cases())
   for total in example.totals { plan.remove_total(total.id) }
-  expect not plan.remove_activity(22)
-  plan.remove_office(1)
+  expect not plan.remove_activity(fever)
+  plan.remove_office(health_centre)
   expect plan.tables.size == 1
-  plan.remove_office(3)
-  expect plan.tables.is_empty() and plan.remove_activity(22)
+  plan.remove_office(district)
+  expect plan.tables.is_empty() and plan.remove_activity(fever)
 }
 
 // The people of each cell, worked out from the ticket's words alone.
@@ -65,13 +65,13 @@ test "a table gives the same boxes, sums and flags as its cells entered singly" 
 ) {
   edges = List.filled_by(widths.size + 1, at => (start - 1 + widths[..at].sum()) * 6)
   typed = List.filled_by(widths.size, at => "{edges[at]}-{edges[at + 1] - 1} months").join(",")
-  activities: List<Id> = if counts_packets { [22, 26] } else { [22] }
+  activities: List<Id> = if counts_packets { [fever, ors] } else { [fever] }
   var whole = with_table(Table { ..fever_cases(typed), activities, columns, with_totals, counting })
   var singly = example
   for at, group in cells_by_hand(edges, columns, with_totals) {
     expect singly.put_total(Total {
       id: 100 + at,
-      office: 3,
+      office: district,
       name: "One",
       activities,
       group,
@@ -79,7 +79,7 @@ test "a table gives the same boxes, sums and flags as its cells entered singly" 
     })
   }
 
-  whole.put_block(Block { id: 11, name: "Home visits", age_detail, knows_sex })
+  whole.put_block(Block { id: home_visits, name: "Home visits", age_detail, knows_sex })
   singly.put_block(whole.blocks[0])
   (ours, theirs) = (tally.tally(whole), tally.tally(singly))
   expect ours.boxes == theirs.boxes

@@ -1,4 +1,8 @@
-import ./example { example }
+import ./example {
+  diarrhoea, example, fever, health_centre, iron, mothers_meeting, ors, pregnancy, supplies,
+  youth_meeting,
+}
+import ./samples { total_named }
 import ./wording { group_label }
 
 fn written(answer: Answer) -> Text {
@@ -30,14 +34,21 @@ test "the example's sums are the ones worked out by hand" {
 
 test "rows are lettered down the sheet, block by block" {
   var plan = example
-  plan.shift_block(13, -1)
-  plan.move_activity(22, none)
-  expect rows(plan).map(row => row.id) == [21, 23, 26, 27, 24, 25]
+  plan.shift_block(supplies, -1)
+  plan.move_activity(fever, none)
+  expect rows(plan).map(row => row.id)
+    == [diarrhoea, pregnancy, ors, iron, mothers_meeting, youth_meeting]
 }
 
 test "an activity that a total names twice is still counted once" {
   var plan = example
-  expect plan.put_total(Total { id: 31, office: 1, name: "Twice", activities: [24, 24] })
+  expect plan.put_total(Total {
+    id: total_named("Child diarrhoea visits").id,
+    office: health_centre,
+    name: "Twice",
+    activities: [mothers_meeting, mothers_meeting],
+  })
+
   expect written(tally(plan).lines[0].answer) == "D1"
 }
 

@@ -1,5 +1,7 @@
 import test_tabs { BrowserTab, css, open_tab }
-import ../rules/example { blank }
+import ../rules/example {
+  blank, diarrhoea, district, fever, home_visits, mothers_meeting, ors, youth_meeting,
+}
 import ../rules/people { Ages, Group, no_limit }
 import ../rules/plan { Activity, Block, Estimate, Marks, Office, Plan, Workload }
 import ../rules/samples { fever_cases, with_table }
@@ -160,7 +162,7 @@ test "a table's flagged cells are one finding, and its one remedy mends them all
 test "each remedy that any cell needs is offered once" {
   tab = open_plan(with_table(Table {
     ..fever_cases("0-5 months, 6-11 months, 1-4"),
-    activities: [24, 25],
+    activities: [mothers_meeting, youth_meeting],
   }))
 
   tab.click("Checks 3")
@@ -172,7 +174,7 @@ test "each remedy that any cell needs is offered once" {
 
 test "where sex isn't known, only the Total column of all three sexes has sums" {
   var plan = with_table(Table { ..fever_cases(), columns: :female_male_other })
-  plan.put_block(Block { id: 11, name: "Home visits", knows_sex: false })
+  plan.put_block(Block { id: home_visits, name: "Home visits", knows_sex: false })
   tab = open_plan(plan)
   expect cells(tab).chunks(4).map(row => row[3]) == ["B1 + B2", "B3", "B4", "B1 + B2 + B3 + B4"]
   expect cells(tab).count(it => it == "Impossible") == 12
@@ -194,7 +196,7 @@ test "a table that has all its sums is no finding, unless it adds unlike things"
 
   ill = Table {
     ..fever_cases("under 1, 1-4"),
-    activities: [21, 22, 26],
+    activities: [diarrhoea, fever, ors],
     columns: :any_sex,
     with_totals: false,
   }
@@ -206,7 +208,7 @@ test "a table that has all its sums is no finding, unless it adds unlike things"
 }
 
 test "a table can have both flagged cells and the warning, once each" {
-  ill = Table { ..fever_cases("0-5 months, 6-11 months, 1-4"), activities: [21, 26] }
+  ill = Table { ..fever_cases("0-5 months, 6-11 months, 1-4"), activities: [diarrhoea, ors] }
   tab = open_plan(with_table(ill))
   tab.click("Checks 4")
   expect tab.texts(css("[aria-label='Fever cases'] p"))
@@ -216,8 +218,8 @@ test "a table can have both flagged cells and the warning, once each" {
 // A plan whose only row is Weighing, and whose only totals are a table of "under 1, 1-4".
 fn weighing(workload: Workload, with_totals: Bool = false) -> Plan {
   var plan = blank
-  plan.put_office(Office { id: 3, name: "Clinic" })
-  expect plan.put_activity(Activity { id: 22, name: "Weighing", block: 11, workload })
+  plan.put_office(Office { id: district, name: "Clinic" })
+  expect plan.put_activity(Activity { id: fever, name: "Weighing", block: home_visits, workload })
   expect plan.put_table(Table { ..fever_cases("under 1, 1-4"), columns: :any_sex, with_totals })
   plan
 }

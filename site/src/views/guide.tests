@@ -1,10 +1,13 @@
 import json
 import test_tabs { BrowserTab, css, open_tab }
 import ../rules/age_groups
-import ../rules/example { example }
+import ../rules/example {
+  anganwadi, diarrhoea, example, fever, health_centre, home_visits, iron, mothers_meeting,
+  youth_meeting,
+}
 import ../rules/people { Ages, Group }
 import ../rules/plan { Activity, Block, Office, Plan, Total }
-import ../rules/samples { fever_cases, with_table }
+import ../rules/samples { fever_cases, total_named, with_table }
 import ../rules/tables { Table }
 import ./helpers { add_weighed, move_weighing, open_plan }
 
@@ -112,8 +115,8 @@ fn changed(change: fn(edit Plan)) -> Plan {
   plan
 }
 
-fn with_total(id: Int, change: fn(edit Total)) -> Plan {
-  var total: Total = copy example.total(id) else panic("no such total")
+fn with_total(name: Str, change: fn(edit Total)) -> Plan {
+  var total = total_named(name)
   change(edit total)
   changed(plan => _ = plan.put_total(total))
 }
@@ -124,53 +127,56 @@ fn variations() -> List<Plan> {
     example,
     changed(plan => plan.title = "Another village"),
     changed(plan => plan.put_office(Office { id: 9, name: "An office with no totals" })),
-    changed(plan => plan.put_office(Office { id: 1, name: "Another office" })),
-    changed(plan => plan.put_block(Block { id: 11, name: "Another heading" })),
+    changed(plan => plan.put_office(Office { id: health_centre, name: "Another office" })),
+    changed(plan => plan.put_block(Block { id: home_visits, name: "Another heading" })),
     changed(plan => plan.put_block(Block { id: 19, name: "An empty block" })),
-    changed(plan => _ = plan.put_activity(Activity { id: 22, name: "Fever", block: 11 })),
+    changed(plan => _ =
+      plan.put_activity(Activity { id: fever, name: "Fever", block: home_visits })),
     changed(plan => {
-      plan.remove_total(31)
-      expect plan.put_total(example.totals[0])
+      plan.remove_total(total_named("Child diarrhoea visits").id)
+      expect plan.put_total(total_named("Child diarrhoea visits"))
     }),
     changed(plan => {
-      plan.remove_total(35)
-      expect plan.put_total(example.totals[4])
+      plan.remove_total(total_named("Meetings held").id)
+      expect plan.put_total(total_named("Meetings held"))
     }),
     changed(plan => {
-      plan.remove_office(1)
+      plan.remove_office(health_centre)
       plan.put_office(example.offices[0])
       for total in example.totals[..5] { expect plan.put_total(total) }
     }),
-    with_total(35, total => total.office = 2),
-    with_total(35, total => total.name = "Meetings  held"),
-    with_total(35, total => total.name = "Gatherings"),
-    with_total(35, total => total.activities = [25]),
-    with_total(32, total => total.activities = [22, 21]),
-    with_total(39, total => total.activities = [27]),
-    with_total(39, total => total.counting = :people),
-    with_total(39, total => total.group = Group { ages: Ages { from: 0, until: 3 } }),
+    with_total("Meetings held", total => total.office = anganwadi),
+    with_total("Meetings held", total => total.name = "Meetings  held"),
+    with_total("Meetings held", total => total.name = "Gatherings"),
+    with_total("Meetings held", total => total.activities = [youth_meeting]),
+    with_total("Infant illnesses seen", total => total.activities = [fever, diarrhoea]),
+    with_total("ORS for young babies", total => total.activities = [iron]),
+    with_total("ORS for young babies", total => total.counting = :people),
+    with_total("ORS for young babies", total => total.group = Group {
+      ages: Ages { from: 0, until: 3 },
+    }),
   ]
 }
 
 // All but one of these leave the sheet as it is, so that only the table can change the code.
 fn table_variations() -> List<Plan> {
   plain = Table { ..fever_cases(), columns: :any_sex }
-  flagged_rows = Table { ..plain, activities: [24] }
+  flagged_rows = Table { ..plain, activities: [mothers_meeting] }
   tables = [
     plain,
     Table { ..plain, id: 51, groups: age_groups.read("15+\n0-4,, 5-14", :includes) },
     Table { ..plain, name: "Fevers" },
-    Table { ..plain, office: 2 },
+    Table { ..plain, office: anganwadi },
     Table { ..plain, with_totals: false },
     Table { ..plain, groups: age_groups.read("0-<5, 5-<15, 15+", :includes) },
     Table { ..plain, groups: age_groups.read("0-<5, 5-<15, 15+", :stops) },
     Table { ..plain, groups: age_groups.read("0-1", :stops) },
-    Table { ..plain, groups: age_groups.read("0-1", :stops), activities: [21] },
-    Table { ..plain, groups: age_groups.read("0-1", :stops), activities: [21, 22] },
+    Table { ..plain, groups: age_groups.read("0-1", :stops), activities: [diarrhoea] },
+    Table { ..plain, groups: age_groups.read("0-1", :stops), activities: [diarrhoea, fever] },
     Table { ..plain, counting: :people },
     Table { ..plain, columns: :female_male },
     flagged_rows,
-    Table { ..flagged_rows, activities: [25] },
+    Table { ..flagged_rows, activities: [youth_meeting] },
     Table { ..flagged_rows, columns: :female },
     Table { ..flagged_rows, columns: :male },
     Table { ..flagged_rows, groups: age_groups.read("0-4", :includes) },
@@ -261,7 +267,7 @@ test "rows say where they stop, and a Total lists its boxes if a cell above it i
 
 test "the corner adds down a Total column that lists its boxes" {
   var plan = with_table(Table { ..fever_cases(), columns: :female_male_other })
-  plan.put_block(Block { id: 11, name: "Home visits", knows_sex: false })
+  plan.put_block(Block { id: home_visits, name: "Home visits", knows_sex: false })
   tab = open_guide(plan)
   expect grid(tab) == [
     "0-4", flagged, flagged, flagged, "B1 + B2 = Answer",
@@ -273,7 +279,11 @@ test "the corner adds down a Total column that lists its boxes" {
 }
 
 test "a table of one row adds across, and has the note on counting twice once" {
-  tab = open_guide(with_table(Table { ..fever_cases("9-11 months"), activities: [21, 22] }))
+  tab = open_guide(with_table(Table {
+    ..fever_cases("9-11 months"),
+    activities: [diarrhoea, fever],
+  }))
+
   expect grid(tab) == ["9-11 months", "A3 + B2 = Answer", "A4 + B3 = Answer", "Add across"]
   expect notes(tab) == ["Other sexes are left out of this table.", twice]
 }

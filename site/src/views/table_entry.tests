@@ -1,5 +1,5 @@
 import test_tabs { css }
-import ../rules/example { example }
+import ../rules/example { district, example, fever }
 import ../rules/samples { fever_cases, with_table }
 import ./helpers { cells, open_plan, summary }
 
@@ -56,7 +56,7 @@ test "a table is deleted whole or with its office, and one Undo brings it back" 
 
 test "an activity that only a table counts can't be deleted" {
   var plan = with_table(fever_cases())
-  for total in example.totals_counting(22) { plan.remove_total(total.id) }
+  for total in example.totals_counting(fever) { plan.remove_total(total.id) }
   tab = open_plan(plan)
   tab.click("Blocks")
   tab.click("Delete Fever")
@@ -67,7 +67,10 @@ test "an activity that only a table counts can't be deleted" {
 
 test "an office that has only a table isn't said to have no totals" {
   var plan = with_table(fever_cases())
-  for id in 40..=43 { plan.remove_total(id) }
+  for total in example.totals {
+    if total.office == district { plan.remove_total(total.id) }
+  }
+
   tab = open_plan(plan)
   expect not tab.is_visible("No totals yet.")
   tab.click("Delete Fever cases")

@@ -1,6 +1,6 @@
 import json
 import test_tabs { BrowserTab, css, open_tab, role }
-import ../rules/example { blank }
+import ../rules/example { blank, home_visits }
 import ../rules/plan { Activity, Name, Office, Plan }
 
 with test_tabs
@@ -102,7 +102,9 @@ test "a total counts just the names that were typed, and the plan gains no other
   set_time_limit(120s)
   var plan = blank
   plan.put_office(Office { id: 1, name: "District health office" })
-  for id, name in known_names { expect plan.put_activity(Activity { id, name, block: 11 }) }
+  for id, name in known_names {
+    expect plan.put_activity(Activity { id, name, block: home_visits })
+  }
 
   tab = open_tab("/")
   ending = each(Ending.press_enter, Ending.leave_field, Ending.just_save)
