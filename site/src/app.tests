@@ -3,11 +3,11 @@ import test_tabs { BrowserTab, css, open_tab }
 import ./rules/example { blank, example }
 import ./rules/plan { Office, Plan }
 import ./rules/samples { fever_cases, with_table }
-import ./views/helpers { open_plan }
+import ./views/helpers {
+  kept_plan, kept_text, open_plan, start_own_plan, start_total, summary, sums,
+}
 
 with test_tabs
-
-fn summary(tab: BrowserTab) -> Text { tab.texts(css(".summary"))[0] }
 
 fn choose(tab: BrowserTab, item: Str) {
   tab.click("More")
@@ -17,14 +17,6 @@ fn choose(tab: BrowserTab, item: Str) {
 fn open_file(tab: BrowserTab, text: Str) {
   tab.add_file("plan.json", "application/json", text.bytes)
   tab.type(css("input[type=file]"), "plan.json")
-}
-
-fn start_total(tab: BrowserTab, office: Str, name: Str, activity: Str, ages: Str) {
-  tab.click("Add a total for {office}")
-  tab.type("Name on the office’s form", name)
-  tab.type("Activities to count", activity)
-  tab.press("enter")
-  tab.type("Ages", ages)
 }
 
 test "a coordinator goes from nothing to a sheet and a guide" {
@@ -37,7 +29,7 @@ test "a coordinator goes from nothing to a sheet and a guide" {
     tab.click("Add an office")
     tab.type("Name of the office", office)
     tab.press("enter")
-    start_total(tab, office, "Coughs for the {office}", "Cough", ages)
+    start_total(tab, "Coughs for the {office}", "Cough", ages, office: office)
     tab.click("Save")
   }
 
@@ -52,24 +44,20 @@ test "a coordinator goes from nothing to a sheet and a guide" {
 
 test "new totals need a block, and their row then runs on to a second strip" {
   set_time_limit(120s)
-  tab = open_tab("/")
-  tab.click("Start my own")
-  tab.click("Add an office")
-  tab.type("Name of the office", "Clinic")
-  tab.press("enter")
+  tab = start_own_plan("Clinic")
   for ages in ["0-4", "5-14", "15+"] {
     for sex in ["Male", "Female"] {
-      start_total(tab, "Clinic", "{sex} {ages}", "Fever", ages)
+      start_total(tab, "{sex} {ages}", "Fever", ages, office: "Clinic")
       tab.type("Sex", sex)
       tab.click("Save")
     }
   }
 
   expect tab.is_visible("Checks 6")
-  start_total(tab, "Clinic", "People", "Fever", "")
+  start_total(tab, "People", "Fever", "", office: "Clinic")
   tab.type("The office wants", "How many different people it was done for")
   tab.click("Save")
-  expect tab.texts(css(".editor .sum")).join(", ") == "Needs a block, ".repeat(6) + "Impossible"
+  expect sums(tab).join(", ") == "Needs a block, ".repeat(6) + "Impossible"
 
   tab.click("Checks 7")
   tab.click(css(".flag:first-of-type button", text: "Put it in Home visits"))
@@ -108,11 +96,7 @@ test "work is replaced only after a question, and the keys undo that" {
 
 // Starts a plan that has just an office, and then asks for it to be replaced.
 fn ask_to_replace(way: Str) -> BrowserTab {
-  tab = open_tab("/")
-  tab.click("Start my own")
-  tab.click("Add an office")
-  tab.type("Name of the office", "Clinic")
-  tab.click("Save")
+  tab = start_own_plan("Clinic")
   if way == "Open a file" {
     open_file(tab, `{"format": "village-tally-plan", "plan": {}}`)
   } else {
@@ -187,10 +171,6 @@ fn miss_new_office(tab: BrowserTab) -> Plan {
   theirs.put_office(Office { id: 9, name: "Panchayat" })
   tab.store(:local, "plan", json.encode(theirs), is_heard: false)
   theirs
-}
-
-fn kept_plan(tab: BrowserTab) -> Plan {
-  json.decode<Plan>(tab.stored(:local, "plan") else panic("nothing was kept"))
 }
 
 test "Undo in a tab that was frozen doesn't erase what another tab did meanwhile" {
@@ -295,7 +275,7 @@ test "a kept plan that can't be read is reported" {
 test "a kept plan that has two rows with one name isn't drawn, and isn't thrown away" {
   tab = open_tab("/")
   tab.click("Delete Meetings held")
-  kept = tab.stored(:local, "plan") else panic("nothing was kept")
+  kept = kept_text(tab)
 
   // The second pair is one Hindi word, with its dot typed as part of the letter and after it.
   (one, other) = each(("Fever", "fever "), ("बु\u{959}ार", "बुख\u{93c}ार"))

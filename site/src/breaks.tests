@@ -6,7 +6,7 @@ import ./rules/people { Group }
 import ./rules/plan { Activity, Estimate, Marks, Office, Percent, Plan }
 import ./rules/samples { fever_cases, with_table }
 import ./rules/tables { Table }
-import ./views/helpers { open_plan, start_table, summary }
+import ./views/helpers { open_plan, put_in_block, start_own_plan, start_table, summary }
 
 with test_tabs
 
@@ -46,22 +46,10 @@ fn turn_overs(tab: BrowserTab) -> List<Text> {
 
 // Starts a plan with one office, and fills in the form for its table.
 fn start(activity: Str, groups: Str, columns: Str) -> BrowserTab {
-  tab = open_tab("/")
-  tab.click("Start my own")
-  tab.click("Add an office")
-  tab.type("Name of the office", "Clinic")
-  tab.click("Save")
+  tab = start_own_plan("Clinic")
   start_table(tab, "Cases", [activity], groups)
   tab.type("Columns", columns)
   tab
-}
-
-fn save_in_home_visits(tab: BrowserTab, activity: Str) {
-  tab.click("Save")
-  tab.click("Blocks")
-  tab.click("Change {activity}")
-  tab.type("Block", "Home visits")
-  tab.click("Save")
 }
 
 fn expect_marks(tab: BrowserTab, activity: Str, marks: Int, ages: Str = "") {
@@ -73,7 +61,8 @@ fn expect_marks(tab: BrowserTab, activity: Str, marks: Int, ages: Str = "") {
 
 test "a row of three boxes to a band breaks between its bands" {
   tab = start("Fever", "0-4, 5-14, 15+", "Female and Male")
-  save_in_home_visits(tab, "Fever")
+  tab.click("Save")
+  put_in_block(tab, "Fever", "Home visits")
   expect pages(tab) == [["Home visits", "A1–A6", "A7–A9 continued"]]
   expect feet(tab) == ["Edition 529935 · Page 1 of 1"]
   expect_marks(tab, "Fever", 60, ages: "under 5")
@@ -83,7 +72,8 @@ test "a row of three boxes to a band breaks between its bands" {
 test "a busy last band makes its strip higher, and the break stays between bands" {
   tab = start("Weighing", "0-6 months, 6 months-3 years, 3-6 years", "Female and Male")
   tab.type("Ending", "3–6 stops at 6")
-  save_in_home_visits(tab, "Weighing")
+  tab.click("Save")
+  put_in_block(tab, "Weighing", "Home visits")
   expect pages(tab) == [["Home visits", "A1–A6", "A7–A10 continued"]]
   expect feet(tab) == ["Edition 106644 · Page 1 of 1"]
   expect_marks(tab, "Weighing", 60)
@@ -92,7 +82,8 @@ test "a busy last band makes its strip higher, and the break stays between bands
 
 test "a box for females has the one for everyone else of that age beside it" {
   tab = start("Iron", "10-14, 15-19, 20-49", "Female")
-  save_in_home_visits(tab, "Iron")
+  tab.click("Save")
+  put_in_block(tab, "Iron", "Home visits")
   expect pages(tab) == [["Home visits", "A1–A5", "A6–A8 continued"]]
   expect tab.texts(css(".sheet .who b"))[3..5] == ["15–19 years", "15–19 years"]
   expect tab.texts(css(".sheet .who span"))[2..4] == ["Female", "Male / other"]
@@ -100,7 +91,8 @@ test "a box for females has the one for everyone else of that age beside it" {
 
 test "a row of one box to a band is shared out evenly" {
   tab = start("Fever", "under 1, 1-4, 5-9, 10-14, 15-19, 20-29, 30-59, 60+", "Any sex")
-  save_in_home_visits(tab, "Fever")
+  tab.click("Save")
+  put_in_block(tab, "Fever", "Home visits")
   expect pages(tab) == [["Home visits", "A1–A4", "A5–A8 continued"]]
 }
 
@@ -164,10 +156,7 @@ test "a row that just fits stays, and moves with its heading once it needs one" 
   expect pages(tab) == one_page
   expect summary(tab).ends_with("on 1 page")
 
-  tab.click("Blocks")
-  tab.click("Change Fever")
-  tab.type("Block", "Supplies")
-  tab.click("Save")
+  put_in_block(tab, "Fever", "Supplies")
   expect pages(tab) == [earlier, ["Supplies", "H1–H6", "H7–H9 continued"]]
   expect summary(tab).ends_with("on 2 pages")
 

@@ -1,17 +1,15 @@
 // Measures, in print, that what the worker has to read stays inside its own part of the paper.
-import json
-import test_tabs { BoundingBox, BrowserTab, css, open_tab }
+import test_tabs { BoundingBox, BrowserTab, css }
 import ./rules/example { blank, home_visits }
 import ./rules/people { Ages, Group, no_limit }
 import ./rules/plan { Activity, Block, Estimate, Kind, Office, Plan, Total }
 import ./rules/wording
+import ./views/helpers { in_mm, open_plan }
 
 with test_tabs
 
 fn print(plan: Plan) -> BrowserTab {
-  tab = open_tab("/")
-  tab.store(:local, "plan", json.encode(plan))
-  tab.reload()
+  tab = open_plan(plan)
   tab.set_printing(true)
   tab
 }
@@ -114,7 +112,7 @@ test "a long name and “continued” both fit on the lowest strip" {
   tab = print(plan)
   expect tab.texts(css(".sheet h4")) == [name, "{name} continued"]
   later = ".strip + .strip h4"
-  expect (tab.bounding_box(css(later)).height * 25.4 / 96.0).round() == 22.0
+  expect in_mm(tab.bounding_box(css(later)).height).round() == 22.0
   expect are_inside(tab, "{later} span", later) and are_inside(tab, "{later} small", later)
   expect not tab.overflows_horizontally(css(later))
 }
@@ -133,12 +131,11 @@ test "a long sum wraps inside the guide, clear of its total's name" {
     expect plan.put_total(Total { id: month, office: 1, name: "Month", activities: [1], group })
   }
 
-  tab = print(plan)
-  tab.set_printing(false)
+  tab = open_plan(plan)
   tab.click("Adding-up guide")
   tab.set_printing(true)
   paper = tab.bounding_box(css(".guide"))
-  expect (paper.width * 25.4 / 96.0).round() == 190.0
+  expect in_mm(paper.width).round() == 190.0
   expect not tab.overflows_horizontally(css(".guide, .guide :is(h3, h4, p, .sum)"))
 
   line = ".guide .on-each-page + .line"
@@ -149,5 +146,5 @@ test "a long sum wraps inside the guide, clear of its total's name" {
   expect heading.x + heading.width <= sum.x
 
   // There's room to write a count in each blank.
-  expect tab.bounding_boxes(css("{line} .figure")).all(it => it.width * 25.4 / 96.0 > 12.9)
+  expect tab.bounding_boxes(css("{line} .figure")).all(it => in_mm(it.width) > 12.9)
 }

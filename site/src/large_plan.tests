@@ -1,11 +1,11 @@
-import json
-import test_tabs { BrowserTab, css, open_tab }
+import test_tabs { css }
 import ./rules/example { blank, home_visits, supplies }
 import ./rules/paper
 import ./rules/people { Ages, Group }
 import ./rules/plan { Activity, Estimate, Office, Plan, Total }
 import ./rules/tally
 import ./rules/wording
+import ./views/helpers { in_mm, open_plan, sums }
 
 with test_tabs
 
@@ -38,17 +38,10 @@ fn large_plan() -> Plan {
   plan
 }
 
-fn open_plan(plan: Plan) -> BrowserTab {
-  tab = open_tab("/")
-  tab.store(:local, "plan", json.encode(plan))
-  tab.reload()
-  tab
-}
-
 test "the last of an office's sixty totals can be reached" {
   tab = open_plan(large_plan())
   for _ in 0..3 { tab.scroll_by(css(".editor .pane-body"), 0.0, 5000.0) }
-  expect tab.texts(css(".editor .sum")).last() == "M5"
+  expect sums(tab).last() == "M5"
 }
 
 test "on each of several printed pages, the boxes end above the footer" {
@@ -80,7 +73,7 @@ test "each page has the headings, rows, labels and squares that were laid out fo
     expect tab.texts(css("{page} :is(h3, h4, .who b, .name)"))
       == rows.flat_map(row => words_of(row, boxes))
     expect tab.bounding_boxes(css("{page} svg"))
-        .map(grid => (in_mm(grid.width), in_mm(grid.height)))
+        .map(grid => (in_mm(grid.width).round(), in_mm(grid.height).round()))
       == rows.flat_map(
         row => row.strip.slots.map(slot => (F64(slot.columns * 8), F64(row.strip.lines * 8)))
       )
@@ -109,5 +102,3 @@ fn words_of(row: paper.Row, boxes: [tally.TallyBox]) -> List<Text> {
 
   words
 }
-
-fn in_mm(pixels: F64) -> F64 { (pixels * 25.4 / 96.0).round() }

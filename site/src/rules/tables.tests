@@ -34,7 +34,7 @@ test "a table goes with its office, and its activities can't be deleted until th
   expect plan.tables.is_empty() and plan.remove_activity(fever)
 }
 
-// The people of each cell, worked out from the ticket's words alone.
+// The people of each cell, worked out from README.md's rules, with none of the page's code.
 fn cells_by_hand(edges: [Int], columns: Columns, with_totals: Bool) -> List<Group> {
   var rows = List.filled_by(edges.size - 1, at => Ages { from: edges[at], until: edges[at + 1] })
   if with_totals and rows.size > 1 { rows.push(Ages { from: edges[0], until: edges[rows.size] }) }

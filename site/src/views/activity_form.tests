@@ -1,15 +1,10 @@
-import test_tabs { BrowserTab, css, open_tab, role }
+import test_tabs { css, role }
+import ./helpers { open_step }
 
 with test_tabs
 
-fn open_blocks() -> BrowserTab {
-  tab = open_tab("/")
-  tab.click("Blocks")
-  tab
-}
-
 test "more expected marks make a larger box" {
-  tab = open_blocks()
+  tab = open_step("Blocks")
   tab.click("Change Pregnancy check")
   expect tab.texts(css(".room span")) == ["6 expected, room for 20", "34 expected, room for 80"]
 
@@ -21,7 +16,7 @@ test "more expected marks make a larger box" {
 }
 
 test "a line's ages can be typed with “≥”" {
-  tab = open_blocks()
+  tab = open_step("Blocks")
   tab.click("Change Fever")
   tab.type("Ages, line 3", "≥60")
   tab.click("Save")
@@ -30,7 +25,7 @@ test "a line's ages can be typed with “≥”" {
 }
 
 test "removing a line removes that one" {
-  tab = open_blocks()
+  tab = open_step("Blocks")
   tab.click("Change Fever")
   tab.click("Remove line 2")
   expect (tab.value("Marks, line 2"), tab.value("Ages, line 2")) == ("50", "15+ years")
@@ -40,7 +35,7 @@ test "removing a line removes that one" {
 }
 
 test "a new activity goes at the end of its block, and can't take another's name" {
-  tab = open_blocks()
+  tab = open_step("Blocks")
   tab.click("Add an activity to Home visits")
   tab.type("Name on the sheet", "fever ")
   tab.click("Save")
@@ -53,7 +48,7 @@ test "a new activity goes at the end of its block, and can't take another's name
 }
 
 test "an activity that a total counts can be taken off the sheet, but not deleted" {
-  tab = open_blocks()
+  tab = open_step("Blocks")
   tab.click("Delete Youth meeting")
   expect tab.is_visible(
     "“Meetings held” counts “Youth meeting”. Change or delete that total first."

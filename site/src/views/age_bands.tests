@@ -1,17 +1,11 @@
-import test_tabs { BrowserTab, css, open_tab }
+import test_tabs { css }
 import ../rules/samples { fever_cases, with_table }
-import ./helpers { open_plan }
+import ./helpers { open_plan, open_step }
 
 with test_tabs
 
-fn open_bands() -> BrowserTab {
-  tab = open_tab("/")
-  tab.click("Age bands")
-  tab
-}
-
 test "each activity's cuts are shown, with the boxes between them" {
-  tab = open_bands()
+  tab = open_step("Age bands")
   expect tab.texts(css("[aria-label=Diarrhoea] .tick"))
     == ["birth", "6 mo", "1 yr", "3 yr", "5 yr", "6 yr"]
   expect tab.texts(css("[aria-label='Strip of iron tablets'] .band")) == ["G1", "G2 G3", "G4"]
@@ -20,7 +14,7 @@ test "each activity's cuts are shown, with the boxes between them" {
 }
 
 test "each bar lies over the bands that add up to its total" {
-  tab = open_bands()
+  tab = open_step("Age bands")
   expect tab.texts(css("[aria-label=Diarrhoea] .wanted b")) == [
     "Infant illnesses seen",
     "Child diarrhoea visits",
@@ -36,7 +30,7 @@ test "each bar lies over the bands that add up to its total" {
 }
 
 test "pointing at a bar lights up its boxes, until the step is left" {
-  tab = open_bands()
+  tab = open_step("Age bands")
   tab.hover(css(".wanted b", text: "Diarrhoea in toddlers"))
   expect tab.texts(css(".sheet .lit .name")) == ["A2", "A3"]
   tab.press_in("Age bands", "left")
@@ -44,7 +38,7 @@ test "pointing at a bar lights up its boxes, until the step is left" {
 }
 
 test "each bar has its office's color in the legend" {
-  tab = open_bands()
+  tab = open_step("Age bands")
   expect tab.texts(css(".legend .office-3")) == ["District health office"]
   expect tab.texts(css("[aria-label=Fever] .wanted:has(.office-3) b"))
     == ["Fever in young children", "Fever in adults"]

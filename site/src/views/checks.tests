@@ -6,7 +6,9 @@ import ../rules/people { Ages, Group, no_limit }
 import ../rules/plan { Activity, Block, Estimate, Marks, Office, Plan, Workload }
 import ../rules/samples { fever_cases, with_table }
 import ../rules/tables { Table }
-import ./helpers { add_weighed, cells, move_weighing, open_plan }
+import ./helpers {
+  add_office, cells, count_activity, kept_text, open_plan, put_in_block, start_with_weighed, sums,
+}
 
 with test_tabs
 
@@ -49,9 +51,7 @@ test "a row that no total counts can be taken off, and a total brings it back" {
   expect tab.texts(css(".sheet h4")).last() == "ORS packet"
 
   tab.click("Totals")
-  tab.click("Add an office")
-  tab.type("Name of the office", "School")
-  tab.click("Save")
+  add_office(tab, "School")
   tab.click("Checks 3")
   expect tab.is_visible("“School” has no totals yet.")
   tab.click("Add a total")
@@ -68,7 +68,7 @@ test "a saved plan that has two rows which look alike opens, and the checks say 
   tab = open_tab("/")
   tab.click("Delete ORS for young babies")
   tab.click("Delete Pregnant women reached")
-  kept = tab.stored(:local, "plan") else panic("nothing was kept")
+  kept = kept_text(tab)
   twin = each("Mothers’  meeting", "Mothers' meeting")
   tab.store(:local, "plan", kept.replace("Youth meeting", twin))
   tab.reload()
@@ -85,8 +85,7 @@ const mixed = "This adds visits to items given. Check that the office wants them
 
 fn add_diarrhoea(tab: BrowserTab, total: Str) {
   tab.click("Change {total}")
-  tab.type("Activities to count", "Diarrhoea")
-  tab.press("enter")
+  count_activity(tab, "Diarrhoea")
 }
 
 test "adding visits to packets is warned of, and keeps its sum" {
@@ -96,7 +95,7 @@ test "adding visits to packets is warned of, and keeps its sum" {
   expect tab.texts(css("dialog .alert"))
     == ["Adds up from {sum}. The sheet needs no more boxes.", mixed]
   tab.click("Save")
-  expect tab.texts(css(".editor .sum"))[3] == sum
+  expect sums(tab)[3] == sum
   tab.click("Checks 3")
   expect tab.is_visible("The sheet gives 11 of 13 totals exactly.")
   expect tab.texts(css(".flag:last-child :is(h3, p)")) == ["ORS packets given", mixed]
@@ -129,8 +128,7 @@ fn boxes(tab: BrowserTab) -> Text { tab.texts(css(".sheet :is(.who b, .name)")).
 
 test "a table's flagged cells are one finding, and its one remedy mends them all" {
   by_months = "Under 6 months A1 6–35 months A2 3–5 years A3 6+ years A4"
-  tab = open_tab("/")
-  add_weighed(tab)
+  tab = start_with_weighed()
   tab.click("Weighed (3–5 years) needs a block. See why")
   expect tab.is_visible("Checks 1") and tab.is_visible("The sheet gives 0 of 4 totals exactly.")
   tab.click("Put it in Home visits")
@@ -138,7 +136,7 @@ test "a table's flagged cells are one finding, and its one remedy mends them all
   expect tab.is_visible("The sheet gives 4 of 4 totals exactly.")
   expect tab.has_text(css(".editor"), "ready to print")
 
-  move_weighing(tab, "Supplies")
+  put_in_block(tab, "Weighing", "Supplies")
   expect boxes(tab) == "Under 3 years A1 3–5 years A2 6+ years A3"
   tab.click("Totals")
   expect cells(tab) == ["Impossible", "Impossible", "A2", "A1 + A2"]

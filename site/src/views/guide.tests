@@ -1,4 +1,3 @@
-import json
 import test_tabs { BrowserTab, css, open_tab }
 import ../rules/age_groups
 import ../rules/example {
@@ -9,7 +8,7 @@ import ../rules/people { Ages, Group }
 import ../rules/plan { Activity, Block, Office, Plan, Total }
 import ../rules/samples { fever_cases, total_named, with_table }
 import ../rules/tables { Table }
-import ./helpers { add_weighed, move_weighing, open_plan }
+import ./helpers { keep_plan, open_plan, put_in_block, start_with_weighed }
 
 with test_tabs
 
@@ -202,7 +201,7 @@ fn count_like_first(plans: [Plan]) -> Int {
   tab.click("Adding-up guide")
   var seen = List<(Text, List<Text>)>()
   for plan in plans {
-    tab.store(:local, "plan", json.encode(plan))
+    keep_plan(tab, plan)
     letters: Text = code(tab).strip_prefix("Guide code ") else panic("it has no code")
     expect letters.size == 5 and letters.bytes.all(it => it is 'A'..='Z' and not "AEIOU".has(it))
     words = tab.texts(css(".guide :is(.office > :not(.code), .line, table)"))
@@ -241,9 +240,8 @@ test "a table is printed after its office's totals, with Total cells to add acro
 }
 
 test "rows say where they stop, and a Total lists its boxes if a cell above it is flagged" {
-  tab = open_tab("/")
-  add_weighed(tab)
-  move_weighing(tab, "Home visits")
+  tab = start_with_weighed()
+  put_in_block(tab, "Weighing", "Home visits")
   tab.click("Adding-up guide")
   expect tab.is_enabled("Print guide")
   expect grid(tab) == [
@@ -258,7 +256,7 @@ test "rows say where they stop, and a Total lists its boxes if a cell above it i
   ]
   expect notes(tab) == []
 
-  move_weighing(tab, "Supplies")
+  put_in_block(tab, "Weighing", "Supplies")
   expect grid(tab).chunks(2).map(row => row[1])
     == [flagged, flagged, "A2 = Answer", "A1 + A2 = Answer"]
   expect notes(tab)

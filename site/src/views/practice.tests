@@ -1,14 +1,8 @@
-import test_tabs { BrowserTab, css, open_tab }
+import test_tabs { BrowserTab, css }
 import ../rules/samples { fever_cases, with_table }
-import ./helpers { open_plan }
+import ./helpers { open_plan, open_step }
 
 with test_tabs
-
-fn open_practice() -> BrowserTab {
-  tab = open_tab("/")
-  tab.click("Practice")
-  tab
-}
 
 fn mark(tab: BrowserTab, activity: Str, years: Int, months: Int, sex: Str) {
   tab.type("Activity", activity)
@@ -23,7 +17,7 @@ fn column(tab: BrowserTab, number: Int) -> Text {
 }
 
 test "one mark is said to go in one box, and to feed several totals" {
-  tab = open_practice()
+  tab = open_step("Practice")
   expect tab.texts(css(".verdict p")) == [
     "One mark in A2 counts toward 3 totals: Child diarrhoea visits, Infant illnesses seen, Diarrhoea in toddlers.",
   ]
@@ -34,7 +28,7 @@ test "one mark is said to go in one box, and to feed several totals" {
 }
 
 test "marks on either side of a birthday reach the right boxes and totals" {
-  tab = open_practice()
+  tab = open_step("Practice")
   mark(tab, "Diarrhoea", 0, 11, "Male")
   mark(tab, "Diarrhoea", 4, 11, "Female")
   mark(tab, "Diarrhoea", 5, 0, "Female")
@@ -53,7 +47,7 @@ test "marks on either side of a birthday reach the right boxes and totals" {
 }
 
 test "practice marks are labelled, and stay off the real sheet" {
-  tab = open_practice()
+  tab = open_step("Practice")
   tab.click("Make up a whole month")
   expect tab.texts(css(".results h3")) == ["From 427 marks"]
   expect tab.count(css(".sheet .marks")) == 19
@@ -67,7 +61,7 @@ test "practice marks are labelled, and stay off the real sheet" {
 }
 
 test "a box that overflows is pointed out" {
-  tab = open_practice()
+  tab = open_step("Practice")
   for _ in 0..15 { tab.click("Make the mark") }
   expect tab.count(css(".alert.warning")) == 0
   tab.click("Make the mark")
@@ -75,7 +69,7 @@ test "a box that overflows is pointed out" {
 }
 
 test "a box is drawn with as many strokes as it has marks" {
-  tab = open_practice()
+  tab = open_step("Practice")
   for _ in 0..7 { tab.click("Make the mark") }
   path = tab.attribute(css(".sheet .strip:nth-of-type(2) .box:nth-of-type(2) .marks"), "d") else ""
   expect path.bytes.count(byte => byte == 'M') == 7

@@ -1,4 +1,5 @@
 import test_tabs { css, open_tab }
+import ./helpers { in_mm }
 
 with test_tabs
 
@@ -39,12 +40,11 @@ test "a block that knows only whole years has no box that asks for months" {
 test "in print, a square is 8 mm and the boxes end above the footer" {
   tab = open_tab("/")
   tab.set_printing(true)
-  pixels_per_mm = 96.0 / 25.4
 
   // 110 packets and a quarter more take 28 squares, which is two lines of twenty.
   grid = tab.bounding_boxes(css(".sheet svg"))[14]
-  expect (grid.width / pixels_per_mm).round() == 160.0
-  expect (grid.height / pixels_per_mm).round() == 16.0
+  expect in_mm(grid.width).round() == 160.0
+  expect in_mm(grid.height).round() == 16.0
 
   footer = tab.bounding_box(css(".sheet footer"))
   expect tab.bounding_boxes(css(".sheet .box")).all(box => box.y + box.height <= footer.y)

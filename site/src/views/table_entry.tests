@@ -1,7 +1,7 @@
 import test_tabs { css }
 import ../rules/example { district, example, fever }
 import ../rules/samples { fever_cases, with_table }
-import ./helpers { cells, open_plan, summary }
+import ./helpers { cells, open_plan, summary, sums }
 
 with test_tabs
 
@@ -26,7 +26,7 @@ test "a table is one entry after its office's totals, and each cell is a sum" {
     "B2 + B5 + B8 + B11",
     "B1 + B2 + B4 + B5 + B7 + B8 + B10 + B11",
   ]
-  expect tab.texts(css(".editor .sum"))[9] == "B1 + B2 + B3 + B4 + B5 + B6"
+  expect sums(tab)[9] == "B1 + B2 + B3 + B4 + B5 + B6"
 }
 
 test "pointing at a cell lights up its boxes, and no others" {

@@ -1,19 +1,9 @@
-import json
 import test_tabs { BrowserTab, css, open_tab, role }
 import ../rules/example { blank, home_visits }
-import ../rules/plan { Activity, Name, Office, Plan }
+import ../rules/plan { Activity, Name, Office }
+import ./helpers { count_activity, keep_plan, kept_plan, start_total, sums }
 
 with test_tabs
-
-fn sums(tab: BrowserTab) -> List<Text> { tab.texts(css(".editor .sum")) }
-
-fn start_total(tab: BrowserTab, name: Str, activity: Str, ages: Str) {
-  tab.click("Add a total for District health office")
-  tab.type("Name on the office’s form", name)
-  tab.type("Activities to count", activity)
-  tab.press("enter")
-  tab.type("Ages", ages)
-}
 
 test "a new age range splits one box, and the other totals follow" {
   tab = open_tab("/")
@@ -54,8 +44,7 @@ test "a total for a new activity is flagged until that's on the sheet" {
 test "a total that a block wouldn't mend is still called impossible" {
   tab = open_tab("/")
   tab.click("Change ORS for young babies")
-  tab.type("Activities to count", "Zinc")
-  tab.press("enter")
+  count_activity(tab, "Zinc")
   expect tab.texts(css(".forecast")) == [
     "This will be flagged as impossible. Ages are known only in whole years in “Supplies”. “Zinc” isn’t on the sheet.",
   ]
@@ -96,7 +85,7 @@ test "part of a name finds an activity to pick, and isn't counted as well" {
 const known_names: List<Name> = ["Dry cough", "Cough", "Cough, wet", "Dose; first", "Dose 2"]
 const new_names: List<Name> = ["Dose", "Dry", "Cough, dry", "\"Dry\" cough", "1"]
 
-type Ending = press_enter | leave_field | just_save
+type Finish = press_enter | leave_field | just_save
 
 test "a total counts just the names that were typed, and the plan gains no others" {
   set_time_limit(120s)
@@ -107,12 +96,12 @@ test "a total counts just the names that were typed, and the plan gains no other
   }
 
   tab = open_tab("/")
-  ending = each(Ending.press_enter, Ending.leave_field, Ending.just_save)
+  finish = each(Finish.press_enter, Finish.leave_field, Finish.just_save)
   for name in known_names + new_names {
-    tab.store(:local, "plan", json.encode(plan))
+    keep_plan(tab, plan)
     start_total(tab, "Typed", "Cough", "")
     tab.type("Activities to count", name)
-    match ending {
+    match finish {
       :press_enter => tab.press("enter")
       :leave_field => tab.focus("Name on the office’s form")
       :just_save => {}
@@ -120,7 +109,7 @@ test "a total counts just the names that were typed, and the plan gains no other
 
     tab.click("Save")
     expect last_counted(tab) == if name == "Cough" { "Cough" } else { "Cough + {name}" }
-    saved = json.decode<Plan>(tab.stored(:local, "plan") else panic("nothing was kept"))
+    saved = kept_plan(tab)
     expect saved.activities.map(it => it.name) == known_names + new_names.filter(it => it == name)
   }
 }
@@ -145,34 +134,6 @@ test "a total can be changed, and moved to another office" {
   tab.type("Office", "Primary health centre")
   tab.click("Save")
   expect sums(tab)[5..7] == ["A4", "A2 + A3"]
-}
-
-test "deleting a total joins its bands again, and can be undone" {
-  tab = open_tab("/")
-  tab.click("Delete Fever in adults")
-  expect tab.texts(css(".sheet .who b"))[8] == "5+ years"
-  tab.click("Undo")
-  expect tab.texts(css(".sheet .who b"))[8] == "5–14 years"
-  tab.click("Redo")
-  expect sums(tab).size == 12
-}
-
-test "an office can be added, renamed and deleted" {
-  tab = open_tab("/")
-  tab.click("Add an office")
-  tab.click("Save")
-  expect tab.texts(role(:alert)) == ["Give the office a name."]
-  tab.type("Name of the office", "Panchayat")
-  tab.click("Save")
-  tab.click("More for Panchayat")
-  tab.click("Rename")
-  tab.type("Name of the office", "Gram panchayat")
-  tab.click("Save")
-  tab.click("More for Anganwadi office")
-  tab.click("Delete, with its totals")
-  expect tab.texts(css(".editor h3"))
-    == ["Primary health centre", "District health office", "Gram panchayat"]
-  expect sums(tab).size == 9
 }
 
 test "two tabs keep each other's work, even with a form open" {
