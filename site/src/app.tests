@@ -204,6 +204,12 @@ test "no way of saving the plan loses unheard work, unless the person agrees to 
   expect summary(tab).contains("for 4 offices")
 }
 
+test "a copy's file is named for its edition" {
+  tab = open_tab("/")
+  tab.click("Save a copy")
+  expect tab.downloads()[0].name == "tally-plan-422568.json"
+}
+
 test "a saved file opens in another browser" {
   tab = open_tab("/")
   tab.click("Delete Fever in adults")

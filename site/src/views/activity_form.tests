@@ -15,6 +15,18 @@ test "more expected marks make a larger box" {
   expect tab.texts(css(".activity small"))[2] == "About 206 marks a month · in 3 totals"
 }
 
+test "an activity's lines can add up to 1,000 marks, and no more" {
+  tab = open_step("Blocks")
+  tab.click("Change Fever")
+  tab.type("Marks, line 3", "941")
+  tab.click("Save")
+  expect tab.texts(role(:alert))
+    == ["A sheet has room for 1,000 marks of one activity. For more, use several sheets a month."]
+  tab.type("Marks, line 3", "940")
+  tab.click("Save")
+  expect tab.texts(css(".activity small"))[1] == "About 1,000 marks a month · in 3 totals"
+}
+
 test "a line's ages can be typed with “≥”" {
   tab = open_step("Blocks")
   tab.click("Change Fever")

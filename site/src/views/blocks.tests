@@ -1,4 +1,4 @@
-import test_tabs { BrowserTab, css, open_tab }
+import test_tabs { BrowserTab, css, open_tab, role }
 
 with test_tabs
 
@@ -93,4 +93,14 @@ test "a new block is printed once it has an activity, wherever it's been moved" 
   tab.click("Move down")
   expect tab.texts(css(".sheet h3")) == ["Home visits", "Meetings", "Camps", "Supplies"]
   expect tab.texts(css(".block-heading span"))[2] == "One mark for each meeting"
+}
+
+test "a block's heading can't be blank or too long" {
+  tab = open_blocks()
+  tab.click("Add a block")
+  tab.click("Save")
+  expect tab.texts(role(:alert)) == ["Give the block a name."]
+  tab.type("Heading on the sheet", "a".repeat(71))
+  tab.click("Save")
+  expect tab.texts(role(:alert)) == ["Shorten the name of the block to 70 letters."]
 }

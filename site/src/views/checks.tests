@@ -7,7 +7,8 @@ import ../rules/plan { Activity, Block, Estimate, Marks, Office, Plan, Workload 
 import ../rules/samples { fever_cases, with_table }
 import ../rules/tables { Table }
 import ./helpers {
-  add_office, cells, count_activity, kept_text, open_plan, put_in_block, start_with_weighed, sums,
+  add_office, cells, count_activity, kept_text, open_plan, open_step, put_in_block, start_table,
+  start_with_weighed, sums,
 }
 
 with test_tabs
@@ -62,6 +63,27 @@ test "a row that no total counts can be taken off, and a total brings it back" {
   tab.click("Put it in Supplies")
   expect tab.texts(css(".sheet h4")).last() == "Strip of iron tablets"
   expect tab.is_visible("Checks 2")
+}
+
+test "with no blocks, Checks offers to add one, and then to put the activity in it" {
+  tab = open_step("Blocks")
+  for block in ["Home visits", "Meetings", "Supplies"] {
+    tab.click("More for {block}")
+    tab.click("Delete")
+  }
+
+  tab.click("Checks 13")
+  expect tab.is_visible("The sheet gives 0 of 13 totals exactly.")
+  remedy = css("[aria-label='Child diarrhoea visits'] .finding button")
+  expect tab.texts(remedy) == ["Add a block for it"]
+  tab.click(remedy)
+  tab.type("Heading on the sheet", "Camps")
+  tab.click("Save")
+  expect tab.texts(remedy) == ["Put it in Camps"]
+  tab.click(remedy)
+  expect tab.is_visible("The sheet gives 3 of 13 totals exactly.")
+  expect tab.texts(css(".sheet .who b"))
+    == ["Under 6 months", "6–35 months", "3–4 years", "5 years", "6+ years"]
 }
 
 test "a saved plan that has two rows which look alike opens, and the checks say so" {
@@ -280,4 +302,43 @@ test "a row that no sum uses isn't said to be short of room as well" {
   expect plan.put_table(Table { ..fever_cases("under 1"), columns: :any_sex, counting: :people })
   found = verdict(open_plan(plan))
   expect found.size == 2 and found[0] == "1 cell can’t be obtained:"
+}
+
+test "the findings come in order: flags, warnings, room, idle offices and then unused rows" {
+  set_time_limit(120s)
+  tab = open_tab("/")
+  tab.click("Delete Iron for adolescent girls")
+  add_diarrhoea(tab, "ORS packets given")
+  tab.click("Save")
+  start_table(tab, "Babies", ["ORS packet"], "0-5 months, 6-11 months")
+  tab.click("Save")
+  start_table(tab, "Ill", ["Diarrhoea", "ORS packet"], "all")
+  tab.click("Save")
+  start_table(tab, "Weighed", ["Weighing"], "under 1, 1-4")
+  tab.click("Save")
+  add_office(tab, "School")
+  put_in_block(tab, "Weighing", "Home visits")
+  tab.click("Change Weighing")
+  tab.type("Marks, line 1", "100")
+  tab.click("Save")
+
+  tab.click("Checks 8")
+  expect tab.is_visible("The sheet gives 13 of 17 totals exactly.")
+  only_years = "Ages are known only in whole years in “Supplies”."
+  expect tab.texts(css(".editor :is(.flag h3, .finding p)")) == [
+    "ORS for young babies",
+    only_years,
+    "Pregnant women reached",
+    "Marks have no names, so someone who is seen twice would be counted twice. This needs a register.",
+    "Babies",
+    "2 cells can’t be obtained:",
+    only_years,
+    "ORS packets given",
+    mixed,
+    "Ill",
+    mixed,
+    cramped("100", 60),
+    "“School” has no totals yet.",
+    "No total counts “Strip of iron tablets”, so its marks would be wasted.",
+  ]
 }

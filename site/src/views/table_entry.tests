@@ -1,6 +1,7 @@
 import test_tabs { css }
-import ../rules/example { district, example, fever }
-import ../rules/samples { fever_cases, with_table }
+import ../rules/example { diarrhoea, district, example, fever }
+import ../rules/samples { fever_cases, total_named, with_table }
+import ../rules/tables { Table }
 import ./helpers { cells, open_plan, summary, sums }
 
 with test_tabs
@@ -41,6 +42,23 @@ test "pointing at a cell lights up its boxes, and no others" {
   expect tab.count(css(".lit")) == 0
 }
 
+test "a table that has a total's id is still pointed at and deleted by itself" {
+  tab = open_plan(with_table(Table {
+    ..fever_cases("under 1"),
+    id: total_named("Fever in adults").id,
+    name: "Babies",
+    activities: [diarrhoea],
+    columns: :any_sex,
+  }))
+
+  tab.hover(css(".table-entry .cell"))
+  expect tab.texts(css(".lit .name")) == ["A1", "A2"]
+  tab.hover(css(".titled b", text: "Fever in adults"))
+  expect tab.texts(css(".lit .name")) == ["B4"]
+  tab.click("Delete Babies")
+  expect summary(tab).starts_with("13 totals") and cells(tab).is_empty()
+}
+
 test "a table is deleted whole or with its office, and one Undo brings it back" {
   tab = open_plan(with_table(fever_cases()))
   tab.click("Delete Fever cases")
@@ -63,6 +81,16 @@ test "an activity that only a table counts can't be deleted" {
   expect tab.is_visible("“Fever cases” counts “Fever”. Change or delete that table first.")
   expect tab.is_visible("About 110 marks a month · in 12 totals")
   expect tab.is_disabled("Undo")
+}
+
+test "when an activity can't be deleted, a single total is named before any table" {
+  tab = open_plan(with_table(fever_cases()))
+  tab.click("Blocks")
+  tab.click("Delete Fever")
+  expect tab.is_visible(
+    "“Infant illnesses seen” counts “Fever”. Change or delete that total first."
+  )
+  expect tab.texts(css(".activity b")).has("Fever")
 }
 
 test "an office that has only a table isn't said to have no totals" {

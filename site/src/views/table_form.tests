@@ -40,6 +40,17 @@ test "overlapping groups are refused until the coordinator chooses the other end
   expect tab.is_checked("With totals")
 }
 
+test "a table's mistake is shown only while the form is as it was refused" {
+  tab = open_tab("/")
+  start_table(tab, "", ["Fever"], "0-4")
+  tab.click("Save")
+  expect tab.texts(role(:alert)) == ["Give the table a name."]
+  tab.type("Name on the office’s form", "Fevers")
+  expect tab.texts(role(:alert)) == []
+  tab.type("Name on the office’s form", "")
+  expect tab.texts(role(:alert)) == ["Give the table a name."]
+}
+
 test "groups are listed youngest first, and reopen as they were typed" {
   tab = open_tab("/")
   typed = each("15+, 0-4, 5-14,", "15+\n0-4\n\n5-14")

@@ -125,6 +125,26 @@ test "ages that can't be read keep the form open, and Cancel leaves no trace" {
   expect tab.value("Name on the office’s form") == ""
 }
 
+test "a total's mistake stays while it's being mended" {
+  tab = open_tab("/")
+  start_total(tab, "", "Fever", "")
+  tab.click("Save")
+  expect tab.texts(role(:alert)) == ["Give the total a name."]
+  tab.type("Name on the office’s form", "Fevers")
+  expect tab.texts(role(:alert)) == ["Give the total a name."]
+}
+
+test "a total that will be flagged says nothing of the box that the sheet loses" {
+  tab = open_tab("/")
+  tab.click("Change Fever in adults")
+  tab.type("The office wants", "How many different people it was done for")
+  expect tab.texts(css("dialog .alert")) == [
+    "This will be flagged as impossible. Marks have no names, so someone who is seen twice would be counted twice. This needs a register.",
+  ]
+  tab.click("Save")
+  expect tab.count(css(".sheet .box")) == 18
+}
+
 test "a total can be changed, and moved to another office" {
   tab = open_tab("/")
   tab.click("Change Diarrhoea in pre-schoolers")

@@ -22,6 +22,14 @@ test "pointing at a total lights up its boxes, and no others" {
   expect tab.count(css(".lit")) == 0
 }
 
+test "a total's boxes are lit while the keyboard's focus is on its button" {
+  tab = open_tab("/")
+  tab.focus("Change Infant illnesses seen")
+  expect tab.texts(css(".lit .name")) == ["A1", "A2", "B1"]
+  tab.focus("Add a total for Anganwadi office")
+  expect tab.count(css(".lit")) == 0
+}
+
 test "deleting a total joins its bands again, and can be undone" {
   tab = open_tab("/")
   tab.click("Delete Fever in adults")
