@@ -1,11 +1,10 @@
 #!/usr/bin/env python3
 """Prints a large plan's sheet and guide to PDF, since page tests don't split them into pages."""
 import re
-import signal
 import sys
 
 sys.dont_write_bytecode = True
-from printer import Browser
+from printer import Browser, check_margins, check_room_for_blank, is_box_name, limit_time
 
 # Eight activities are cut at each of 20 birthdays, so each has 21 boxes.
 ROWS, YEARS = "ABCDEFGH", 20
@@ -36,17 +35,11 @@ PLAN = {
     "totals": [{"id": at, **fields} for at, (fields, _) in enumerate(TOTALS)],
 }
 
-MARGIN = 10
-BLANK_HEIGHT = 7
 PRACTICE_NOTE = "Practice only, with made-up numbers"
 
 
 def texts(page):
     return [piece.text for piece in page.pieces]
-
-
-def is_box_name(text):
-    return re.fullmatch(r"[A-Z]\d+", text)
 
 
 def codes_on(page):
@@ -57,9 +50,7 @@ def check_paper(pages):
     assert len(pages) > 1
     for page in pages:
         assert (round(page.width), round(page.height)) == (210, 297), "it isn't A4"
-        for piece in page.pieces:
-            assert MARGIN - 0.5 <= piece.x <= 210 - MARGIN, piece
-            assert MARGIN <= piece.y <= 297 - MARGIN, piece
+        check_margins(page)
 
 
 def check_sheet(pages, previewed, edition):
@@ -89,7 +80,7 @@ def check_guide(pages, edition, code):
                 found[-1]["sum"].append(piece.text)
                 found[-1]["pages"].add(number)
                 if piece.text not in "+=":
-                    assert piece.y + BLANK_HEIGHT <= 297 - MARGIN, f"{piece} has lost its blank"
+                    check_room_for_blank(piece)
         assert texts(page)[-1] not in (edition, code, *OFFICES), f"page {number} ends with a heading"
 
     assert [line["name"] for line in found] == [fields["name"] for fields, _ in TOTALS]
@@ -112,10 +103,7 @@ def reading_order(names):
     return lambda piece: (round(piece.y - (5 if piece.text in names else 0), 1), piece.x)
 
 
-# This ends the script by an exception, so that Chromium is stopped too.
-signal.signal(signal.SIGALRM, lambda *_: sys.exit("Chromium took too long"))
-signal.alarm(180)
-
+limit_time()
 with Browser() as browser:
     browser.open(PLAN)
     previewed = browser.evaluate(

@@ -3,12 +3,12 @@
 import json
 import random
 import re
-import signal
 import string
 import sys
 
 sys.dont_write_bytecode = True
-from printer import Browser
+from plans import clinic_plan
+from printer import Browser, limit_time
 
 # These are in millimetres.
 USUAL_TYPE, SMALLER_TYPE = 3.4, 2.5
@@ -49,15 +49,10 @@ READ_NAMES = """[...document.querySelectorAll('.sheet h4')].map(place => {
 })"""
 
 
-def plan_of(names):
+def rows_named(names):
     """Each row has two strips of the lowest height, and the second says "continued"."""
-    table = {"id": 0, "office": 0, "name": "Cases", "columns": "female_male"}
-    return {
-        "offices": [{"id": 0, "name": "Clinic"}],
-        "blocks": [{"id": 0, "name": "Home visits"}],
-        "activities": [{"id": at, "block": 0, "name": name} for at, name in enumerate(names)],
-        "tables": [{**table, "activities": [*range(len(names))], "groups": {"typed": "0-4, 5-14, 15+"}}],
-    }
+    activities = [{"id": at, "name": name} for at, name in enumerate(names)]
+    return clinic_plan(activities, [*range(len(names))], ["0-4", "5-14", "15+"])
 
 
 def words_of(*lines):
@@ -92,7 +87,7 @@ def check_capitals():
     ]
     usual = ["Fever", "IMMUNISATION"]
     with Browser() as browser:
-        browser.open(plan_of(smaller + usual))
+        browser.open(rows_named(smaller + usual))
         strips, pages = read_strips(browser), browser.print()
     assert [strip["size"] for strip in strips] == ([SMALLER_TYPE] * 10 + [USUAL_TYPE] * 4) * 2
     printed = words_of(*(piece.text for page in pages for piece in page.pieces))
@@ -121,7 +116,7 @@ def check_drawn_names():
     drawn = [draw(dice) for draw in (drawn_name, drawn_word) for _ in range(250)]
     names = list({name.lower(): name for name in drawn if len(name) <= 70}.values())
     with Browser() as browser:
-        browser.open(plan_of(names))
+        browser.open(rows_named(names))
         strips = read_strips(browser)
         widths = browser.evaluate(f"""{{
           const pen = document.createElement('canvas').getContext('2d')
@@ -137,9 +132,6 @@ def check_drawn_names():
             assert strip["size"] == USUAL_TYPE, strip
 
 
-# This ends the script by an exception, so that Chromium is stopped too.
-signal.signal(signal.SIGALRM, lambda *_: sys.exit("Chromium took too long"))
-signal.alarm(180)
-
+limit_time()
 check_drawn_names()
 check_capitals()

@@ -1,25 +1,25 @@
 #!/usr/bin/env python3
 """Prints guides with tables to PDF, and reads each page as a worker would who had only that one."""
 import json
-import re
-import signal
 import sys
 
 sys.dont_write_bytecode = True
-from printer import Browser
+from plans import TWENTY_GROUPS
+from printer import Browser, check_margins, check_room_for_blank, is_box_name, limit_time
 
-MARGIN = 10
-BLANK_HEIGHT = 7
 HEADINGS = ["Ages", "Female", "Male", "Other sex", "Total"]
-TWENTY = [f"{age}-{age + 4}" for age in range(0, 95, 5)] + ["95+"]
 LONG_NAME = "Monthly cases of fever seen at home, by age group and sex, with totals"
 OFFICE = "District health office"
 NOTE = "“Diarrhoea” and “Fever”: A visit for two of these activities counts twice."
 
+# These are the example's ids.
+DISTRICT = 3
+DIARRHOEA, FEVER, PREGNANCY = 21, 22, 23
+
 
 def table(name, activities, groups):
     return {
-        "office": 3,
+        "office": DISTRICT,
         "name": name,
         "activities": activities,
         "groups": {"typed": ", ".join(groups)},
@@ -47,10 +47,6 @@ def print_guide(plan):
         return blank, browser.print()
 
 
-def is_box_name(text):
-    return re.fullmatch(r"[A-Z]\d+", text)
-
-
 def read_rows(pages, names):
     """Each row of each table, with the pages that it's on. Each page has to say whose it is."""
     stamps = [it.text for it in pages[0].pieces if it.text.startswith(("Edition", "Guide code"))]
@@ -59,7 +55,7 @@ def read_rows(pages, names):
         # A line's words are a fraction of a millimetre apart in height.
         pieces = sorted(page.pieces, key=lambda piece: (round(piece.y), piece.x))
         texts = [piece.text for piece in pieces]
-        assert all(MARGIN - 0.5 <= it.x <= 210 - MARGIN and it.y <= 297 - MARGIN for it in pieces)
+        check_margins(page)
         if not rows and not names.intersection(texts):
             continue
         assert {OFFICE, *stamps} <= set(texts), f"page {number}'s office, edition or guide code"
@@ -74,11 +70,11 @@ def read_rows(pages, names):
                 assert texts[at + 1:body_at] == HEADINGS, f"page {number}'s column headings"
             elif name is None or at < body_at:
                 assert name or not (is_answer or rows and is_box_name(piece.text)), piece
-            elif piece.text in TWENTY + ["Total", "all"]:
+            elif piece.text in TWENTY_GROUPS + ["Total", "all"]:
                 rows.append({"table": name, "heading": piece.text, "words": [], "pages": {number}})
             elif is_answer or is_box_name(piece.text):
                 assert rows[-1]["table"] == name, f"page {number}: {piece}"
-                assert piece.y + BLANK_HEIGHT <= 297 - MARGIN, f"{piece} has lost its blank"
+                check_room_for_blank(piece)
                 rows[-1]["words"].append(piece.text)
                 rows[-1]["pages"].add(number)
     return rows
@@ -90,9 +86,9 @@ def boxes_in(row):
 
 def check_largest_table():
     assert len(LONG_NAME) == 70
-    for pages in print_guide(example_with([table(LONG_NAME, [22], TWENTY)])):
+    for pages in print_guide(example_with([table(LONG_NAME, [FEVER], TWENTY_GROUPS)])):
         rows = read_rows(pages, {LONG_NAME})
-        assert [row["heading"] for row in rows] == TWENTY + ["Total"]
+        assert [row["heading"] for row in rows] == TWENTY_GROUPS + ["Total"]
         assert all(len(row["pages"]) == 1 for row in rows), "a row is split"
         assert rows[0]["pages"] != rows[-1]["pages"]
         assert sorted(sum(map(boxes_in, rows), [])) == sorted(f"B{at + 1}" for at in range(63))
@@ -103,7 +99,7 @@ def check_largest_table():
 
 def check_many_tables():
     """Tables of several heights meet the foot of a page at their names, rows and notes."""
-    tables = [table(f"Table {at}", [21, 22], TWENTY[1:2 + at % 5]) for at in range(40)]
+    tables = [table(f"Table {at}", [DIARRHOEA, FEVER], TWENTY_GROUPS[1:2 + at % 5]) for at in range(40)]
     pages, _ = print_guide(example_with(tables))
     rows = read_rows(pages, {it["name"] for it in tables})
     assert all(len(row["pages"]) == 1 for row in rows), "a row is split"
@@ -115,8 +111,8 @@ def check_many_tables():
 
 
 def check_row_longer_than_a_page():
-    visits = [21, 22, 23]
-    tables = [table("By age", visits, TWENTY), table("Everyone", visits, ["all"])]
+    visits = [DIARRHOEA, FEVER, PREGNANCY]
+    tables = [table("By age", visits, TWENTY_GROUPS), table("Everyone", visits, ["all"])]
     pages, _ = print_guide(example_with(tables))
     *short, long = read_rows(pages, {"By age", "Everyone"})
     assert all(len(row["pages"]) == 1 for row in short), "a row is split"
@@ -124,10 +120,7 @@ def check_row_longer_than_a_page():
     assert boxes_in(long) == sorted(sum(map(boxes_in, short), []))
 
 
-# This ends the script by an exception, so that Chromium is stopped too.
-signal.signal(signal.SIGALRM, lambda *_: sys.exit("Chromium took too long"))
-signal.alarm(180)
-
+limit_time()
 check_largest_table()
 check_many_tables()
 check_row_longer_than_a_page()

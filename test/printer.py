@@ -9,6 +9,7 @@ import re
 import shutil
 import signal
 import subprocess
+import sys
 import tempfile
 import threading
 import time
@@ -20,6 +21,30 @@ Piece = namedtuple("Piece", "text x y")
 Page = namedtuple("Page", "width height pieces")
 
 MM_PER_POINT = 25.4 / 72
+
+# These are in millimetres. The guide has a blank to write in below each box's name.
+MARGIN = 10
+BLANK_HEIGHT = 7
+
+
+def limit_time(seconds=180):
+    """Ends a script that runs too long by an exception, so that Chromium is stopped too."""
+    signal.signal(signal.SIGALRM, lambda *_: sys.exit("Chromium took too long"))
+    signal.alarm(seconds)
+
+
+def is_box_name(text):
+    return re.fullmatch(r"[A-Z]\d+", text)
+
+
+def check_margins(page):
+    for piece in page.pieces:
+        assert MARGIN - 0.5 <= piece.x <= 210 - MARGIN, piece
+        assert MARGIN <= piece.y <= 297 - MARGIN, piece
+
+
+def check_room_for_blank(piece):
+    assert piece.y + BLANK_HEIGHT <= 297 - MARGIN, f"{piece} has lost its blank"
 
 
 class QuietFiles(http.server.SimpleHTTPRequestHandler):
