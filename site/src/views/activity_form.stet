@@ -10,21 +10,10 @@ import ./form_parts { AgesField, FormDialog, SexField }
 
 pub view ActivityForm(initial: ActivityDraft, on.close) {
   var draft = initial
-  var mistake = ""
-
-  fn save() {
-    workbench.change(plan => plan = @draft.put_in(copy plan)) catch e {
-      @mistake = e.message
-      return
-    }
-
-    on.close()
-  }
 
   <FormDialog
     title={if initial.name.is_empty() { "Add an activity" } else { "Change an activity" }}
-    mistake={@mistake}
-    on.save={save()}
+    change={plan => plan = @draft.put_in(copy plan)}
     on.close={on.close()}
   >
     <div class="field-pair">

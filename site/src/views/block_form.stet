@@ -8,24 +8,10 @@ import ./form_parts { FormDialog }
 pub view BlockForm(id: Id, on.close) {
   var block = workbench.plan.block(id) else Block { id, name: "Untitled" }
   var name: Text = workbench.plan.block(id)?.name else ""
-  var mistake = ""
-
-  fn save() {
-    workbench.change(plan => plan.put_block(Block {
-      ..@block,
-      name: drafts.read_name(@name, "the block"),
-    })) catch e {
-      @mistake = e.message
-      return
-    }
-
-    on.close()
-  }
 
   <FormDialog
     title={if workbench.plan.block(id) is none { "Add a block" } else { "Change a block" }}
-    mistake={@mistake}
-    on.save={save()}
+    change={plan => plan.put_block(Block { ..@block, name: drafts.read_name(@name, "the block") })}
     on.close={on.close()}
   >
     <div class="field-pair">

@@ -1,18 +1,42 @@
 // The pieces that the forms share.
 import widgets/combobox
 import widgets/dialog
-import ../rules/drafts { GroupDraft }
+import ../rules/drafts { GroupDraft, Mistake }
 import ../rules/people { Sex, Sexes }
+import ../rules/plan { Plan }
 import ../rules/wording
 import ../workbench
 
-// A click outside doesn't close it, since that would throw away what has been typed.
-pub view FormDialog(title: Str, mistake: Str, children: view(), on.save, on.close) {
+// Save makes the `change` as one step of Undo, and closes the form. If the change is refused, the
+// form stays open and shows the mistake. A click outside doesn't close it, since that would throw
+// away what has been typed.
+pub view FormDialog(
+  title: Str,
+  change: fn(edit Plan) fails Mistake,
+  shows_mistake: Bool = true,
+  children: view(),
+  on.refuse,
+  on.close,
+) {
+  var mistake: Text? = none
+
+  fn save() {
+    workbench.change(plan => change(edit plan)) catch e {
+      @mistake = e.message
+      on.refuse()
+      return
+    }
+
+    on.close()
+  }
+
   <dialog.AlertDialog class="form-dialog" aria-label={title} on.close={on.close()}>
-    <form on.submit={on.save()}>
+    <form on.submit={save()}>
       <h2>{title}</h2>
       children()
-      if not mistake.is_empty() { <p class="alert danger" role="alert">{mistake}</p> }
+      if shows_mistake and @mistake is some(message) {
+        <p class="alert danger" role="alert">{message}</p>
+      }
       <footer>
         <button type="button" on.click={on.close()}>"Cancel"</button>
         <button class="primary">"Save"</button>

@@ -12,12 +12,10 @@ import ../workbench
 import ./form_parts { FormDialog }
 import ./total_form { ActivitiesField, Cautions, CountingField, NameAndOffice, growth }
 
-data Refusal { draft: TableDraft, message: Text }
-
 pub view TableForm(initial: TableDraft, on.close) {
   var draft = initial
   var typed = ""
-  var refusal: Refusal? = none
+  var refused: TableDraft? = none
   var first_new_id = workbench.new_id()
 
   // A name that's still in the field is counted too.
@@ -26,26 +24,12 @@ pub view TableForm(initial: TableDraft, on.close) {
     activities: drafts.with_typed(@draft.activities, workbench.plan, @typed),
   }
 
-  // A refusal goes once the draft changes, or it would still say that the other ending fits.
-  live mistake: Text = if @refusal is some(last) and last.draft == @whole {
-    last.message
-  } else {
-    ""
-  }
-
-  fn save() {
-    workbench.change(plan => plan = @whole.put_in(copy plan, @first_new_id)) catch e {
-      @refusal = Refusal { draft: @whole, message: e.message }
-      return
-    }
-
-    on.close()
-  }
-
   <FormDialog
     title={if initial.name.is_empty() { "Add a table" } else { "Change a table" }}
-    mistake={@mistake}
-    on.save={save()}
+    change={plan => plan = @whole.put_in(copy plan, @first_new_id)}
+    // A mistake goes once the draft changes, or it would still say that the other ending fits.
+    shows_mistake={@refused == @whole}
+    on.refuse={@refused = @whole}
     on.close={on.close()}
   >
     <NameAndOffice name={edit @draft.name} office={edit @draft.office}/>

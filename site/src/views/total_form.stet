@@ -13,7 +13,6 @@ import ./form_parts { FormDialog, GroupFields }
 pub view TotalForm(initial: TotalDraft, on.close) {
   var draft = initial
   var typed = ""
-  var mistake = ""
   var first_new_id = workbench.new_id()
 
   // A name that's still in the field is counted too.
@@ -22,19 +21,9 @@ pub view TotalForm(initial: TotalDraft, on.close) {
     activities: drafts.with_typed(@draft.activities, workbench.plan, @typed),
   }
 
-  fn save() {
-    workbench.change(plan => plan = @whole.put_in(copy plan, @first_new_id)) catch e {
-      @mistake = e.message
-      return
-    }
-
-    on.close()
-  }
-
   <FormDialog
     title={if initial.name.is_empty() { "Add a total" } else { "Change a total" }}
-    mistake={@mistake}
-    on.save={save()}
+    change={plan => plan = @whole.put_in(copy plan, @first_new_id)}
     on.close={on.close()}
   >
     <NameAndOffice name={edit @draft.name} office={edit @draft.office}/>
