@@ -85,7 +85,7 @@ These are **proved** for every plan, in site/src/rules. A "total" here is also e
 - **Room.** A box has at least enough squares for the marks that it expects, and the spare room. Between them, an activity's boxes expect at least all of its marks. If one box takes in everyone on a line of "Marks to expect", it expects all of that line's marks. (`paper.pages`, `sizing.no_mark_is_lost`, `sizing.expected_marks`)
 - **No crash.** Working out the boxes, sums and pages never crashes, short of running out of memory or stack. (`tally.tally`, `paper.pages`)
 - **Nothing dangles.** No edit leaves a total or a table without its office or one of its activities, or gives two activities names that differ only in case or in spaces at their ends. (`plan.Plan`)
-- **An edit changes only what it's for.** Adding, changing, moving or deleting something leaves the rest of the plan as it was, except that an office takes its own totals and tables with it, and a block leaves its activities off the sheet. That goes for saving the forms for a total, a table and an activity too, so long as the random id of a new activity isn't in use. (`plan.Plan`'s methods, `drafts.TotalDraft.put_in`, `drafts.TableDraft.put_in`, `drafts.ActivityDraft.put_in`)
+- **An edit changes only what it's for.** Adding, changing, moving or deleting something leaves the rest of the plan as it was, except that an office takes its own totals and tables with it, and a block leaves its activities off the sheet. That goes for saving the forms for a total, a table and an activity too, so long as the random id of a new activity isn't in use. (`plan.Plan`'s methods, `drafts.put_total`, `drafts.put_table`, `drafts.ActivityDraft.put_in`)
 
 The proofs stop short in three ways.
 

@@ -57,121 +57,134 @@ pub fn with_typed(chosen: [Choice], plan: Plan, typed: Str) -> List<Choice> {
   chosen + [choice]
 }
 
-pub data TotalDraft {
+// What an office asks for. A single total and a table differ only in how they say `who` is counted.
+pub data Request<Who> {
   id: Id,
   office: Id,
   name: Text = "",
   activities: List<Choice> = [],
-  group: GroupDraft = GroupDraft {},
   counting: Counting = :times,
+  who: Who,
 }
 
-pub fn TotalDraft.of(plan: Plan, total: Total) -> TotalDraft {
-  TotalDraft {
+pub type TotalDraft = Request<GroupDraft>
+
+pub fn of_total(plan: Plan, total: Total) -> TotalDraft {
+  Request {
     id: total.id,
     office: total.office,
     name: total.name,
     activities: choices_of(plan, total.activities),
-    group: GroupDraft.of(total.group),
     counting: total.counting,
+    who: GroupDraft.of(total.group),
   }
 }
 
 // Returns the plan with this total in it. A name that the plan doesn't have becomes a new activity,
 // off the sheet, and those get their ids by counting up from `first_new_id`.
-pub fn TotalDraft.put_in(self, take plan: Plan, first_new_id: Id) -> Plan {
+pub fn put_total(draft: TotalDraft, take plan: Plan, first_new_id: Id) -> Plan {
   claim if succeeds { changes_only_totals_and_activities(old plan, result) }
   claim if succeeds {
-    result.totals.filter(it => it.id != @id) == (old plan).totals.filter(it => it.id != @id)
+    result.totals.filter(it => it.id != draft.id)
+      == (old plan).totals.filter(it => it.id != draft.id)
   }
 
   claim if succeeds {
     any saved in result.totals {
-      saved.id == @id
-        and saved.office == @office
-        and saved.counting == @counting
-        and saved.group == @group.read()
+      saved.id == draft.id
+        and saved.office == draft.office
+        and saved.counting == draft.counting
+        and saved.group == draft.who.read()
     }
   }
 
-  claim if succeeds and are_free(old plan, first_new_id, first_new_id + @activities.size) {
+  claim if succeeds and are_free(old plan, first_new_id, first_new_id + draft.activities.size) {
     (old plan).activities.is_prefix_of(result.activities)
   }
 
-  name = read_name(@name, "the total")
-  activities = find_or_add_all(edit plan, @activities, first_new_id)
-  group = @group.read()
-  total = Total { id: @id, office: @office, name, activities, group, counting: @counting }
+  name = read_name(draft.name, "the total")
+  activities = find_or_add_all(edit plan, draft.activities, first_new_id)
+  group = draft.who.read()
+  total = Total {
+    id: draft.id,
+    office: draft.office,
+    name,
+    activities,
+    group,
+    counting: draft.counting,
+  }
+
   if not plan.put_total(total) { fail Mistake { message: office_has_gone } }
   plan
 }
 
 const office_has_gone = "That office has been deleted. Choose another."
 
-pub data TableDraft {
-  id: Id,
-  office: Id,
-  name: Text = "",
-  activities: List<Choice> = [],
+// Whom a table's cells count.
+pub data CellsDraft {
   groups: Text = "",
   ending: Ending = :includes,
   columns: Columns = :any_sex,
   with_totals: Bool = false,
-  counting: Counting = :times,
 }
 
-pub fn TableDraft.of(plan: Plan, table: Table) -> TableDraft {
-  TableDraft {
-    id: table.id,
-    office: table.office,
-    name: table.name,
-    activities: choices_of(plan, table.activities),
-    groups: table.groups.typed,
-    ending: table.groups.ending,
-    columns: table.columns,
-    with_totals: table.with_totals,
-    counting: table.counting,
-  }
-}
-
-pub fn TableDraft.read_groups(self) -> AgeGroups {
+pub fn CellsDraft.read_groups(self) -> AgeGroups {
   age_groups.read(@groups, @ending) catch misfit {
     fail Mistake { message: age_groups.refusal(@groups, misfit) }
   }
 }
 
+pub type TableDraft = Request<CellsDraft>
+
+pub fn of_table(plan: Plan, table: Table) -> TableDraft {
+  Request {
+    id: table.id,
+    office: table.office,
+    name: table.name,
+    activities: choices_of(plan, table.activities),
+    counting: table.counting,
+    who: CellsDraft {
+      groups: table.groups.typed,
+      ending: table.groups.ending,
+      columns: table.columns,
+      with_totals: table.with_totals,
+    },
+  }
+}
+
 // Returns the plan with this table in it, and any new activities, as for a total.
-pub fn TableDraft.put_in(self, take plan: Plan, first_new_id: Id) -> Plan {
+pub fn put_table(draft: TableDraft, take plan: Plan, first_new_id: Id) -> Plan {
   claim if succeeds {
     keeps_settings_offices_and_blocks(old plan, result) and result.totals == (old plan).totals
   }
 
   claim if succeeds {
-    result.tables.filter(it => it.id != @id) == (old plan).tables.filter(it => it.id != @id)
+    result.tables.filter(it => it.id != draft.id)
+      == (old plan).tables.filter(it => it.id != draft.id)
   }
 
   // The groups are kept as they were typed, and the ending is never chosen for the coordinator.
   claim if succeeds {
     any saved in result.tables {
-      (saved.id, saved.office, saved.counting) == (@id, @office, @counting)
-        and (saved.columns, saved.with_totals) == (@columns, @with_totals)
-        and (saved.groups.typed, saved.groups.ending) == (@groups, @ending)
+      (saved.id, saved.office, saved.counting) == (draft.id, draft.office, draft.counting)
+        and (saved.columns, saved.with_totals) == (draft.who.columns, draft.who.with_totals)
+        and (saved.groups.typed, saved.groups.ending) == (draft.who.groups, draft.who.ending)
     }
   }
 
-  claim if succeeds and are_free(old plan, first_new_id, first_new_id + @activities.size) {
+  claim if succeeds and are_free(old plan, first_new_id, first_new_id + draft.activities.size) {
     (old plan).activities.is_prefix_of(result.activities)
   }
 
   table = Table {
-    id: @id,
-    office: @office,
-    name: read_name(@name, "the table"),
-    activities: find_or_add_all(edit plan, @activities, first_new_id),
-    groups: @read_groups(),
-    columns: @columns,
-    with_totals: @with_totals,
-    counting: @counting,
+    id: draft.id,
+    office: draft.office,
+    name: read_name(draft.name, "the table"),
+    activities: find_or_add_all(edit plan, draft.activities, first_new_id),
+    groups: draft.who.read_groups(),
+    columns: draft.who.columns,
+    with_totals: draft.who.with_totals,
+    counting: draft.counting,
   }
 
   if not plan.put_table(table) { fail Mistake { message: office_has_gone } }

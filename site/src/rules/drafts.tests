@@ -8,25 +8,24 @@ fn typed(activities: [Str]) -> TotalDraft {
     office: health_centre,
     name: " Coughs ",
     activities: activities.map(name => Choice { id: none, name }),
+    who: GroupDraft {},
   }
 }
 
 test "a total that's opened and saved again is unchanged" {
   for total in example.totals {
-    expect TotalDraft.of(example, total).put_in(example, 100) == example
+    expect put_total(of_total(example, total), example, 100) == example
   }
 }
 
 test "a total of a thousand months can be opened and saved again" {
-  plan = TotalDraft { ..typed(["Fever"]), group: GroupDraft { ages: "under 1000 months" } }.put_in(
-    example,
-    100,
-  )
-  expect TotalDraft.of(plan, try plan.total(50)).put_in(plan, 100) == plan
+  draft = TotalDraft { ..typed(["Fever"]), who: GroupDraft { ages: "under 1000 months" } }
+  plan = put_total(draft, example, 100)
+  expect put_total(of_total(plan, try plan.total(50)), plan, 100) == plan
 }
 
 test "a typed name finds the activity that has it, or else adds one off the sheet" {
-  plan = typed(["FEVER", "Cough", "cough ", "Fever"]).put_in(example, 100)
+  plan = put_total(typed(["FEVER", "Cough", "cough ", "Fever"]), example, 100)
   expect plan.total(50)
     == Total { id: 50, office: health_centre, name: "Coughs", activities: [fever, 101] }
   expect plan.activities.size == example.activities.size + 1
@@ -34,15 +33,15 @@ test "a typed name finds the activity that has it, or else adds one off the shee
 }
 
 test "a draft that's incomplete says what it lacks" {
-  expect typed([]).put_in(example, 100) fails Mistake {
+  expect put_total(typed([]), example, 100) fails Mistake {
     message: "Choose at least one activity to count.",
   }
 
-  expect TotalDraft { ..typed(["Fever"]), name: " " }.put_in(example, 100) fails Mistake {
+  expect put_total(TotalDraft { ..typed(["Fever"]), name: " " }, example, 100) fails Mistake {
     message: "Give the total a name.",
   }
 
-  expect TotalDraft { ..typed(["Fever"]), office: 9 }.put_in(example, 100) fails Mistake { .. }
+  expect put_total(TotalDraft { ..typed(["Fever"]), office: 9 }, example, 100) fails Mistake { .. }
 }
 
 test "a name is measured in letters, whatever its script" {
@@ -59,13 +58,13 @@ test "an activity that's opened and saved again is unchanged" {
 test "a name that would be printed just like another activity's is refused" {
   name = each("pregnancy CHECK ", "Pregnancy  check", "Pregnancy\u{a0}check", "Pregnancy\tcheck")
   expect ActivityDraft { id: 50, name }.put_in(example) fails Mistake { .. }
-  expect typed([name]).put_in(example, 100).total(50)?.activities == [pregnancy]
+  expect put_total(typed([name]), example, 100).total(50)?.activities == [pregnancy]
 }
 
 test "a name isn't made new by a straight apostrophe, or by what a paste brings with it" {
   name = each("Mothers' meeting", "\u{200e}Mothers’ meeting", "Mothers’ meet\u{ad}ing")
   expect ActivityDraft { id: 50, name }.put_in(example) fails Mistake { .. }
-  expect typed([name]).put_in(example, 100).total(50)?.activities == [mothers_meeting]
+  expect put_total(typed([name]), example, 100).total(50)?.activities == [mothers_meeting]
 }
 
 test "a name with nothing to see is no name" {
@@ -127,7 +126,7 @@ test "a name that was saved with a run of spaces is still found" {
   var plan = example
   expect plan.put_activity(Activity { id: 50, name: "Dry  cough" })
   expect ActivityDraft { id: 51, name: "Dry cough" }.put_in(copy plan) fails Mistake { .. }
-  expect typed(["Dry cough"]).put_in(plan, 100).total(50)?.activities == [50]
+  expect put_total(typed(["Dry cough"]), plan, 100).total(50)?.activities == [50]
 }
 
 test "a letter is the same whether its dot is typed as part of it or after it" {
@@ -155,7 +154,7 @@ test "a table that's opened and saved again is unchanged" (
 ) {
   groups = age_groups.read("5+,\n under 5, ", ending)
   table = Table { ..fever_cases(), groups, columns, with_totals, counting }
-  expect TableDraft.of(example, table).put_in(with_table(table), 100) == with_table(table)
+  expect put_table(of_table(example, table), with_table(table), 100) == with_table(table)
 }
 
 test "a table's draft finds or adds its activities, and says what it lacks" {
@@ -164,15 +163,15 @@ test "a table's draft finds or adds its activities, and says what it lacks" {
     office: health_centre,
     name: "Ill",
     activities: typed(["fever", "Cough"]).activities,
-    groups: "0-4",
+    who: CellsDraft { groups: "0-4" },
   }
 
-  expect draft.put_in(example, 100).table(50)?.activities == [fever, 101]
+  expect put_table(draft, example, 100).table(50)?.activities == [fever, 101]
   (wrong, message) = each(
     (TableDraft { ..draft, name: " " }, "Give the table a name."),
     (TableDraft { ..draft, activities: [] }, "Choose at least one activity to count."),
-    (TableDraft { ..draft, groups: "," }, "Enter at least one age group."),
+    (TableDraft { ..draft, who: CellsDraft { groups: "," } }, "Enter at least one age group."),
     (TableDraft { ..draft, office: 9 }, "That office has been deleted. Choose another."),
   )
-  expect (wrong.put_in(example, 100).title catch mistake { mistake.message }) == message
+  expect (put_table(wrong, example, 100).title catch mistake { mistake.message }) == message
 }

@@ -1,7 +1,7 @@
 // The pieces that the forms share.
 import widgets/combobox
 import widgets/dialog
-import ../rules/drafts { GroupDraft, Mistake }
+import ../rules/drafts { Mistake }
 import ../rules/people { Sex, Sexes }
 import ../rules/plan { Plan }
 import ../rules/wording
@@ -94,16 +94,4 @@ pub view AgesField(edit ages: Text, meaning: Str? = none, ...input) {
   <combobox.Listbox list={@list} anchor={:element(".field:has(> [aria-controls='{@list.id}'])")}>
     view row(option) { {option} }
   </combobox.Listbox>
-}
-
-pub view GroupFields(edit group: GroupDraft) {
-  live meaning = wording.spell_out(wording.read_ages(@group.ages)) catch misread { misread.advice }
-
-  <div class="field-pair">
-    <div class="field">
-      <label for="ages">"Ages"</label>
-      <AgesField id="ages" ages={edit @group.ages} meaning={@meaning}/>
-    </div>
-    <label>"Sex" <SexField sexes={edit @group.sexes}/></label>
-  </div>
 }

@@ -1,5 +1,5 @@
 // Which form is open, if any.
-import ../rules/drafts { ActivityDraft, TableDraft, TotalDraft }
+import ../rules/drafts { ActivityDraft, CellsDraft, GroupDraft, TableDraft, TotalDraft }
 import ../rules/plan { Id }
 import ../workbench
 import ./activity_form { ActivityForm }
@@ -19,18 +19,22 @@ var current: Form? = none
 
 pub fn open(form: Form) { @current = form }
 
-pub fn add_total(office: Id) { open(:total(TotalDraft { id: workbench.new_id(), office })) }
+pub fn add_total(office: Id) {
+  open(:total(TotalDraft { id: workbench.new_id(), office, who: GroupDraft {} }))
+}
 
 pub fn change_total(id: Id) {
   total = workbench.plan.total(id) else return
-  open(:total(TotalDraft.of(workbench.plan, total)))
+  open(:total(drafts.of_total(workbench.plan, total)))
 }
 
-pub fn add_table(office: Id) { open(:table(TableDraft { id: workbench.new_id(), office })) }
+pub fn add_table(office: Id) {
+  open(:table(TableDraft { id: workbench.new_id(), office, who: CellsDraft {} }))
+}
 
 pub fn change_table(id: Id) {
   table = workbench.plan.table(id) else return
-  open(:table(TableDraft.of(workbench.plan, table)))
+  open(:table(drafts.of_table(workbench.plan, table)))
 }
 
 fn close() { @current = none }
