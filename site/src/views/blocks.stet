@@ -8,6 +8,7 @@ import ../rules/drafts { ActivityDraft }
 import ../rules/plan { Activity, Block, Id }
 import ../workbench
 import ./forms
+import ./row_buttons { RowButtons }
 
 // There's a list for each block, and a last one for what's off the sheet.
 live lists = workbench.plan.blocks.map(block => activities_in(block.id)) + [activities_in(none)]
@@ -129,22 +130,11 @@ view ActivityRow(activity: Activity) {
     <b>{activity.name}</b>
     <small>"About {@marks} a month · in {@totals}"</small>
   </div>
-  <div class="row-buttons">
-    <button
-      class="ghost icon small"
-      aria-label="Change {activity.name}"
-      on.click={forms.open(:activity(ActivityDraft.of(activity)))}
-    >
-      <Icon name={icons.pencil}/>
-    </button>
-    <button
-      class="ghost icon small"
-      aria-label="Delete {activity.name}"
-      on.click={delete_activity(activity)}
-    >
-      <Icon name={icons.trash_2}/>
-    </button>
-  </div>
+  <RowButtons
+    name={activity.name}
+    on.change={forms.open(:activity(ActivityDraft.of(activity)))}
+    on.delete={delete_activity(activity)}
+  />
 }
 
 view SheetSettings() {

@@ -1,16 +1,15 @@
 // A table among its office's totals, as a grid of sums.
 import fields
-import icons { Icon }
 import extra/data_table
 import widgets/toasts
 import ../rules/advice
-import ../rules/obstacles { needs_only_a_block }
 import ../rules/tables { Table }
 import ../rules/tally { Grid, Line }
 import ../spotlight
 import ../workbench
 import ./forms
-import ./totals { SumOrFlag }
+import ./row_buttons { RowButtons }
+import ./sum_or_flag { SumOrFlag }
 
 pub data GridRow { at: Int, heading: Text, note: Text? }
 pub GridRow is fields.Fields
@@ -48,22 +47,11 @@ pub view TableEntry(grid: Grid) {
       <div class="titled">
         <b>{@name}</b><small>{advice.counted_names(workbench.plan, grid.table.activities)}</small>
       </div>
-      <div class="row-buttons">
-        <button
-          class="ghost icon small"
-          aria-label="Change {@name}"
-          on.click={forms.change_table(grid.table.id)}
-        >
-          <Icon name={icons.pencil}/>
-        </button>
-        <button
-          class="ghost icon small"
-          aria-label="Delete {@name}"
-          on.click={delete_table(grid.table)}
-        >
-          <Icon name={icons.trash_2}/>
-        </button>
-      </div>
+      <RowButtons
+        name={@name}
+        on.change={forms.change_table(grid.table.id)}
+        on.delete={delete_table(grid.table)}
+      />
     </header>
     <data_table.Table table={@sums} label={@name}>
       view cell(row, field) {
@@ -86,10 +74,6 @@ view GridCell(line: Line) {
     on.pointerenter={spotlight.point_at(line.total.id, cell: line.total.group)}
     on.pointerleave={spotlight.point_at(none)}
   >
-    <SumOrFlag
-      name={advice.cell_name(line.total)}
-      sum={if line.answer is :sum(parts) { advice.sum_text(parts) } else { "" }}
-      needs_block={line.answer is :impossible(found) and needs_only_a_block(found)}
-    />
+    <SumOrFlag name={advice.cell_name(line.total)} answer={line.answer}/>
   </div>
 }

@@ -1,4 +1,4 @@
-.group, .sum { white-space: normal }
+.group { white-space: normal }
 
 .singles :global(td:last-child) { padding-inline: 0 }
 .singles :global(tbody tr:hover) { --row-background: color-mix(in srgb, var(--marigold) 25%, var(--card)) }

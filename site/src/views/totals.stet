@@ -5,43 +5,36 @@ import extra/data_table
 import widgets/menus
 import widgets/toasts
 import ../rules/advice
-import ../rules/obstacles { needs_only_a_block }
-import ../rules/plan { Id, Office }
+import ../rules/plan { Id, Office, Total }
 import ../rules/tally { Line }
 import ../rules/wording
 import ../spotlight
-import ../steps
 import ../workbench
 import ./forms
 import ./plan_menu { Welcome }
+import ./row_buttons { RowButtons }
+import ./sum_or_flag { SumOrFlag }
 import ./table_entry { TableEntry }
 
-// `sum` is empty if the total is flagged.
-pub data TotalRow { id: Id, name: Text, counts: Text, group: Text, sum: Text, needs_block: Bool }
+// `at` is the total's place among its office's lines, from which its cells are drawn.
+pub data TotalRow { at: Int, id: Id, name: Text }
 pub TotalRow is fields.Fields
 
 const columns = [
   data_table.column("name", "Total", sortable: false),
-  data_table.column("group", "Who", sortable: false, width: 130),
-  data_table.column("sum", "Add up", sortable: false, width: 150),
+  data_table.column("group", "Who", width: 130, has_data: false),
+  data_table.column("sum", "Add up", width: 150, has_data: false),
   data_table.actions_column("Actions", width: 64),
 ]
 
-fn row_of(line: Line) -> TotalRow {
-  TotalRow {
-    id: line.total.id,
-    name: line.total.name,
-    counts: advice.counted_names(workbench.plan, line.total.activities),
-    group: wording.group_label(line.total.group),
-    sum: if line.answer is :sum(parts) { advice.sum_text(parts) } else { "" },
-    needs_block: line.answer is :impossible(found) and needs_only_a_block(found),
-  }
+fn row_of(lines: [Line], at: Int) -> TotalRow {
+  TotalRow { at, id: lines[at].total.id, name: lines[at].total.name }
 }
 
-fn delete_total(row: TotalRow) {
-  toasts.show("Deleted “{row.name}”. Undo brings it back.")
+fn delete_total(total: Total) {
+  toasts.show("Deleted “{total.name}”. Undo brings it back.")
   spotlight.point_at(none)
-  workbench.change(plan => plan.remove_total(row.id))
+  workbench.change(plan => plan.remove_total(total.id))
 }
 
 fn delete_office(office: Office) {
@@ -72,7 +65,8 @@ pub view Totals() {
 }
 
 view OfficeTotals(office: Office) {
-  live rows = workbench.lines_for(office.id).map(row_of)
+  live lines = workbench.lines_for(office.id)
+  live rows = List.filled_by(@lines.size, at => row_of(@lines, at))
   live table = data_table.table(@rows, row => "{row.id}", columns, is_paged: false)
   live grids = workbench.grids_for(office.id)
 
@@ -113,12 +107,15 @@ view OfficeTotals(office: Office) {
             table={@table}
             index={index}
             row={row}
-            cell={TotalCell}
             on.pointerenter={spotlight.point_at(row.record.id)}
             on.pointerleave={spotlight.point_at(none)}
             on.focusin={spotlight.point_at(row.record.id)}
             on.focusout={spotlight.point_at(none)}
-          />
+          >
+            view cell(record, field) {
+              if @lines.get(record.at) is some(line) { <TotalCell line={line} field={field}/> }
+            }
+          </data_table.TableRow>
         }
       </data_table.Table>
     }
@@ -126,39 +123,19 @@ view OfficeTotals(office: Office) {
   </section>
 }
 
-view TotalCell(row: TotalRow, field: Text) {
-  match field {
-    "name" => <div class="titled"><b>{row.name}</b><small>{row.counts}</small></div>
-    "group" => <span class="group">{row.group}</span>
-    "actions" => <div class="row-buttons">
-      <button
-        class="ghost icon small"
-        aria-label="Change {row.name}"
-        on.click={forms.change_total(row.id)}
-      >
-        <Icon name={icons.pencil}/>
-      </button>
-      <button class="ghost icon small" aria-label="Delete {row.name}" on.click={delete_total(row)}>
-        <Icon name={icons.trash_2}/>
-      </button>
-    </div>
-    else => <SumOrFlag name={row.name} sum={row.sum} needs_block={row.needs_block}/>
-  }
-}
+view TotalCell(line: Line, field: Str) {
+  total = line.total
 
-// `sum` is empty if the total is flagged.
-pub view SumOrFlag(name: Str, sum: Str, needs_block: Bool) {
-  if sum.is_empty() {
-    <button
-      class="plain"
-      aria-label="{name} {if needs_block { "needs a block" } else { "is impossible" }}. See why"
-      on.click={steps.go_to(:checks)}
-    >
-      <span class="sum badge warning">
-        if needs_block { "Needs a block" } else { "Impossible" }
-      </span>
-    </button>
-  } else {
-    <span class="sum box-names">{sum}</span>
+  match field {
+    "name" => <div class="titled">
+      <b>{total.name}</b><small>{advice.counted_names(workbench.plan, total.activities)}</small>
+    </div>
+    "group" => <span class="group">{wording.group_label(total.group)}</span>
+    "actions" => <RowButtons
+      name={total.name}
+      on.change={forms.change_total(total.id)}
+      on.delete={delete_total(total)}
+    />
+    else => <SumOrFlag name={total.name} answer={line.answer}/>
   }
 }

@@ -1,0 +1,1 @@
+.sum { white-space: normal }
