@@ -1,16 +1,25 @@
-// A short code that tells a corrected guide from the old one. It's in letters so that it isn't
-// taken for an edition, and has no vowels so that it spells nothing.
+// What the adding-up guide prints in a table's cells, and the code that follows all that it prints.
 import crc
-import ./adding { adding }
+import ./adding { Adding, adding }
 import ./advice
 import ./names { as_printed }
 import ./plan { Plan }
-import ./tally { Grid, Line, Tally }
+import ./tally { Grid, Line, Tally, TallyBox }
 import ./wording
+
+// A cell says to add up other cells, or names its boxes, or says that it can't be obtained.
+pub type PrintedCell = add(way: Adding, parts: [TallyBox]) | boxes([TallyBox]) | flagged
+
+pub fn printed_cell(grid: Grid, row: Int, column: Int) -> PrintedCell {
+  :sum(parts) = grid.rows[row][column].answer else return :flagged
+  if adding(grid, row, column) is some(way) { :add(way, parts) } else { :boxes(parts) }
+}
 
 const consonants = "BCDFGHJKLMNPQRSTVWXZ"
 const letters = 5
 
+// A short code that tells a corrected guide from the old one. It's in letters so that it isn't
+// taken for an edition, and has no vowels so that it spells nothing.
 pub fn code(plan: Plan, worked_out: Tally, edition: Str) -> Text {
   var printed: List<Text> = [edition]
   for office in plan.offices {
@@ -49,11 +58,11 @@ fn table_words(plan: Plan, grid: Grid) -> Text {
   for row, cells in grid.rows {
     heading = grid.table.row_heading(row)
     parts.append([heading.text, heading.note else ""])
-    for column, cell in cells {
-      parts.push(match (adding(grid, row, column), cell.answer) {
-        (some(way), :sum(_)) => way.label
-        (none, :sum(boxes)) => advice.sum_text(boxes)
-        (_, :impossible(_)) => ""
+    for column in 0..cells.size {
+      parts.push(match printed_cell(grid, row, column) {
+        :add(way, _) => way.label
+        :boxes(boxes) => advice.sum_text(boxes)
+        :flagged => ""
       })
     }
   }

@@ -1,7 +1,7 @@
 // The adding-up guide, as it's printed.
 import ../rehearsal
-import ../rules/adding { adding }
 import ../rules/advice
+import ../rules/guide { printed_cell }
 import ../rules/plan { Office }
 import ../rules/tally { Grid, Line, TallyBox }
 import ../rules/wording
@@ -83,14 +83,14 @@ view GuideTable(grid: Grid) {
             {heading.text}
             if heading.note is some(note) { " " <small>{note}</small> }
           </th>
-          for column, cell in cells key column {
+          for column in 0..cells.size {
             <td>
-              match (adding(grid, row, column), cell.answer) {
-                (some(way), :sum(parts)) => <div class="sum">
+              match printed_cell(grid, row, column) {
+                :add(way, parts) => <div class="sum">
                   <Answer parts={parts} label={way.label}/>
                 </div>
-                (none, :sum(parts)) => <Sum parts={parts} label="Answer"/>
-                (_, :impossible(_)) => <p class="impossible">"Can’t be obtained"</p>
+                :boxes(parts) => <Sum parts={parts} label="Answer"/>
+                :flagged => <p class="impossible">"Can’t be obtained"</p>
               }
             </td>
           }
