@@ -90,7 +90,7 @@
   .pane-bar, .pane-body { padding-inline: 1rem }
 }
 
-.blank-paper {
+.empty-paper {
   display: grid;
   place-content: center;
   aspect-ratio: 210 / 297;

@@ -83,7 +83,10 @@ pub fn of_total(plan: Plan, total: Total) -> TotalDraft {
 // Returns the plan with this total in it. A name that the plan doesn't have becomes a new activity,
 // off the sheet, and those get their ids by counting up from `first_new_id`.
 pub fn put_total(draft: TotalDraft, take plan: Plan, first_new_id: Id) -> Plan {
-  claim if succeeds { changes_only_totals_and_activities(old plan, result) }
+  claim if succeeds {
+    keeps_settings_offices_and_blocks(old plan, result) and result.tables == (old plan).tables
+  }
+
   claim if succeeds {
     result.totals.filter(it => it.id != draft.id)
       == (old plan).totals.filter(it => it.id != draft.id)
@@ -191,10 +194,6 @@ pub fn put_table(draft: TableDraft, take plan: Plan, first_new_id: Id) -> Plan {
   plan
 }
 
-spec fn changes_only_totals_and_activities(before: Plan, after: Plan) -> Bool {
-  keeps_settings_offices_and_blocks(before, after) and after.tables == before.tables
-}
-
 spec fn keeps_settings_offices_and_blocks(before: Plan, after: Plan) -> Bool {
   (after.title, after.spare_room) == (before.title, before.spare_room)
     and after.offices == before.offices
@@ -259,7 +258,9 @@ pub fn ActivityDraft.of(activity: Activity) -> ActivityDraft {
 
 pub fn ActivityDraft.put_in(self, take plan: Plan) -> Plan {
   claim if succeeds {
-    changes_only_totals_and_activities(old plan, result) and result.totals == (old plan).totals
+    keeps_settings_offices_and_blocks(old plan, result)
+      and result.totals == (old plan).totals
+      and result.tables == (old plan).tables
   }
 
   claim if succeeds {

@@ -10,7 +10,7 @@ pub type Obstacle =
   | no_sex(block: Id)
 
 // Whether these two people are the same, for all that the worker knows in this block.
-pub spec fn look_alike(block: Block, one: Person, other: Person) -> Bool {
+pub spec fn seem_the_same(block: Block, one: Person, other: Person) -> Bool {
   same_age = match block.age_detail {
     :months => one.age == other.age
     :years => one.age / 12 == other.age / 12
@@ -24,7 +24,7 @@ pub spec fn look_alike(block: Block, one: Person, other: Person) -> Bool {
 pub spec fn can_tell(block: Block, group: Group) -> Bool {
   every one: Person {
     every other: Person {
-      if look_alike(block, one, other) { group.has(one) == group.has(other) }
+      if seem_the_same(block, one, other) { group.has(one) == group.has(other) }
     }
   }
 }
@@ -107,7 +107,7 @@ fn obstacles_to(plan: Plan, activity: Id, group: Group) -> List<Obstacle> {
   obstacles_in(plan.block_of(activity) else return [:off_sheet(activity)], group)
 }
 
-// Each obstacle stands for two people who look alike, though just one of them counts. They're a
+// Each obstacle stands for two people who seem the same, though just one of them counts. They're a
 // month apart across an edge, or of one age and different sexes.
 pub proof fn no_obstacle_is_false(block: Block, group: Group) {
   claim if can_tell(block, group) { asks_only_what_is_known(block, group) }
@@ -118,7 +118,7 @@ pub proof fn no_obstacle_is_false(block: Block, group: Group) {
   edge_is_known(block, group, group.ages.until, inside)
   if Sex.all.first_where(sex => not group.sexes.has(sex)) is some(outside) {
     age = group.ages.from
-    prove not look_alike(block, Person { age, sex: inside }, Person { age, sex: outside })
+    prove not seem_the_same(block, Person { age, sex: inside }, Person { age, sex: outside })
   }
 }
 
@@ -138,6 +138,6 @@ spec fn knows_edge(block: Block, edge: Int) -> Bool {
 proof fn edge_is_known(block: Block, group: Group, edge: Edge, sex: Sex) {
   require can_tell(block, group), group.sexes.has(sex)
   claim if 0 < edge < no_limit and group.ages.has_edge(edge) {
-    not look_alike(block, Person { age: edge - 1, sex }, Person { age: edge, sex })
+    not seem_the_same(block, Person { age: edge - 1, sex }, Person { age: edge, sex })
   }
 }

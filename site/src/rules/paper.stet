@@ -2,7 +2,7 @@
 import crc
 import ./plan { Activity, Block, Id, Plan }
 import ./sizing
-import ./strips { Columns, Need, Strip, keeps_bands_whole, needs_in, takes_at_least }
+import ./strips { Width, Need, Strip, keeps_bands_whole, needs_in, takes_at_least }
 import ./tally { TallyBox, has_one_box_each }
 import ./wording
 
@@ -13,7 +13,7 @@ pub const page_height = 240
 pub const heading_height = 10
 
 // A band is parted if it's too large for the highest strip, so no page may have room for a higher.
-claim heading_height + strips.labels_height + (strips.most_lines + 1) * strips.cell_side
+claim heading_height + strips.labels_height + (strips.most_lines + 1) * strips.square_side
   > page_height
 
 // A strip of an activity's boxes. It has its block's heading above it if it starts a block or a
@@ -31,7 +31,7 @@ fn Row.height(self) -> Int {
 }
 
 // How many columns a label needs, by its number of letters. labels.tests measures that they fit.
-table columns_for(letters: Size) -> Columns {
+table columns_for(letters: Size) -> Width {
   0..=14  => 3
   15..=20 => 4
   else    => 5
@@ -40,7 +40,7 @@ table columns_for(letters: Size) -> Columns {
 // At five marks to a square, there's room for the box's expected marks, and the spare room.
 pub spec fn is_enough(plan: Plan, activity: Activity, need: Need) -> Bool {
   need.expected == sizing.expected_marks(activity.workload, need.box.group)
-    and need.cells * 5 * 100 >= need.expected * (100 + plan.spare_room)
+    and need.squares * 5 * 100 >= need.expected * (100 + plan.spare_room)
 }
 
 fn need_of(plan: Plan, activity: Activity, box: TallyBox) -> Need {
@@ -50,7 +50,7 @@ fn need_of(plan: Plan, activity: Activity, box: TallyBox) -> Need {
   Need {
     box,
     expected,
-    cells: sizing.cells_for(expected, plan.spare_room),
+    squares: sizing.squares_for(expected, plan.spare_room),
     least_columns: columns_for(wording.ages_label(box.group.ages).char_count()),
   }
 }
@@ -75,7 +75,7 @@ pub spec fn is_true_to(plan: Plan, row: Row) -> Bool {
     and every slot in row.strip.slots {
       slot.need.box.activity == row.activity.id
         and is_enough(plan, row.activity, slot.need)
-        and slot.columns * row.strip.lines >= slot.need.cells
+        and slot.columns * row.strip.lines >= slot.need.squares
     }
 }
 

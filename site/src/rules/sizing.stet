@@ -4,10 +4,10 @@ import ./plan { Estimate, Marks, Percent, Workload }
 
 part proofs/sizing
 
-// A cell of the printed grid holds four strokes and one across them.
-pub const marks_per_cell = 5
+// A square of the printed grid holds four strokes and one across them.
+pub const marks_per_square = 5
 
-pub type Cells = Int where 1 <= it <= 400
+pub type Squares = Int where 1 <= it <= 400
 
 // A range with no upper end is taken to stop at 80, or else ten years after it starts.
 pub fn likely_ages(ages: Ages) -> Ages {
@@ -76,8 +76,8 @@ pub proof fn no_mark_is_lost(workload: Workload, boxes: [Group]) {
   }
 }
 
-pub fn cells_for(expected: Marks, spare_room: Percent) -> Cells {
-  claim result * marks_per_cell * 100 >= expected * (100 + spare_room)
+pub fn squares_for(expected: Marks, spare_room: Percent) -> Squares {
+  claim result * marks_per_square * 100 >= expected * (100 + spare_room)
 
-  max(1, (expected * (100 + spare_room)).ceil_div(100 * marks_per_cell))
+  max(1, (expected * (100 + spare_room)).ceil_div(100 * marks_per_square))
 }

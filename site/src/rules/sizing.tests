@@ -23,9 +23,9 @@ test "no expected mark is left without a box" (marks: Marks, group: Group, wante
   expect marks <= shared <= marks + boxes.size
 }
 
-test "spare room is added before rounding up to whole cells" {
-  expect cells_for(0, 25) == 1
-  expect cells_for(20, 25) == 5
-  expect cells_for(21, 25) == 6
-  expect cells_for(1000, 100) == 400
+test "spare room is added before rounding up to whole squares" {
+  expect squares_for(0, 25) == 1
+  expect squares_for(20, 25) == 5
+  expect squares_for(21, 25) == 6
+  expect squares_for(1000, 100) == 400
 }

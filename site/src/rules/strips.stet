@@ -1,7 +1,7 @@
 // Lays an activity's boxes side by side, in strips that run across the page.
 import ./people { Ages }
 import ./plan { Id, Marks }
-import ./sizing { Cells, marks_per_cell }
+import ./sizing { Squares, marks_per_square }
 import ./tally { TallyBox }
 
 part proofs/strips
@@ -13,38 +13,39 @@ pub const most_lines = 27
 
 // These are in millimetres. A box has its ages above its grid, and its name and count
 // below.
-pub const cell_side = 8
+pub const square_side = 8
 pub const labels_height = 14
 
-pub type Columns = Int where 1 <= it <= page_columns
+// A box's width and a strip's lines are counted in squares.
+pub type Width = Int where 1 <= it <= page_columns
 pub type Lines = Int where 1 <= it <= most_lines
 
 // A box, and the least room that its marks and its label need.
-pub data Need { box: TallyBox, expected: Marks, cells: Cells, least_columns: Columns }
+pub data Need { box: TallyBox, expected: Marks, squares: Squares, least_columns: Width }
 
 // The boxes of one age band have the same activity and ages.
 pub fn Need.band(self) -> (Id, Ages) { (@box.activity, @box.group.ages) }
 
 // The fewest columns that the box can have on a strip of this many lines.
-fn Need.columns(self, lines: Lines) -> Cells {
+fn Need.columns(self, lines: Lines) -> Squares {
   claim every columns in 1..=page_columns {
-    (columns >= result) == (columns >= @least_columns and columns * lines >= @cells)
+    (columns >= result) == (columns >= @least_columns and columns * lines >= @squares)
   }
 
-  max(@least_columns, @cells.ceil_div(lines))
+  max(@least_columns, @squares.ceil_div(lines))
 }
 
-pub data Slot { need: Need, columns: Cells }
+pub data Slot { need: Need, columns: Squares }
 
 pub type Strip { pub readonly slots: List<Slot>, pub readonly lines: Lines }
   claim @slots.sum(slot => slot.columns) <= page_columns
   claim @slots.size <= page_columns
-  claim every slot in @slots { slot.columns * @lines >= slot.need.cells }
+  claim every slot in @slots { slot.columns * @lines >= slot.need.squares }
   claim every slot in @slots { slot.columns >= slot.need.least_columns }
 
-pub fn Strip.height(self) -> Int { labels_height + @lines * cell_side }
+pub fn Strip.height(self) -> Int { labels_height + @lines * square_side }
 
-pub fn Strip.room_in(self, slot: Slot) -> Int { slot.columns * @lines * marks_per_cell }
+pub fn Strip.room_in(self, slot: Slot) -> Int { slot.columns * @lines * marks_per_square }
 
 // The lowest strip that has room for all of these, if there is one.
 fn fit(needs: [Need]) -> Strip? {
@@ -77,7 +78,7 @@ fn widen(take slots: List<Slot>) -> List<Slot> {
   while slots.sum(slot => slot.columns) < page_columns and not slots.is_empty() {
     var crowded = 0
     for at, slot in slots {
-      if slot.need.cells * slots[crowded].columns > slots[crowded].need.cells * slot.columns {
+      if slot.need.squares * slots[crowded].columns > slots[crowded].need.squares * slot.columns {
         crowded = at
       }
     }

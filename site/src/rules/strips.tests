@@ -1,27 +1,27 @@
 import ./people { Group }
 
-// Each inner list is a band, and has the number of cells that each of its boxes needs.
-fn needs(bands: [List<Cells>]) -> List<Need> {
+// Each inner list is a band, and has the number of squares that each of its boxes needs.
+fn needs(bands: [List<Squares>]) -> List<Need> {
   var all = List<Need>()
-  for from, cells in bands {
+  for from, squares in bands {
     box = TallyBox {
       name: "A1",
       activity: 1,
       group: Group { ages: Ages { from, until: from + 1 } },
     }
 
-    all.append(cells.map(count => Need { box, expected: 0, cells: count, least_columns: 3 }))
+    all.append(squares.map(count => Need { box, expected: 0, squares: count, least_columns: 3 }))
   }
 
   all
 }
 
-fn banded(bands: [List<Cells>]) -> List<(Int, List<Int>)> {
+fn banded(bands: [List<Squares>]) -> List<(Int, List<Int>)> {
   lay_out(needs(bands)).map(strip => (Int(strip.lines), strip.slots.map(slot => slot.columns)))
 }
 
 // Here each box is a band of its own.
-fn shape(cells: [Cells]) -> List<(Int, List<Int>)> { banded(cells.map(count => [count])) }
+fn shape(squares: [Squares]) -> List<(Int, List<Int>)> { banded(squares.map(count => [count])) }
 
 test "a busier box is wider" {
   expect shape([2, 8]) == [(1, [4, 16])]
@@ -39,8 +39,8 @@ test "a row that has to break doesn't leave one box by itself" {
 
 test "the largest boxes get a strip each" { expect shape([400, 400]) == [(20, [20]), (20, [20])] }
 
-test "every strip fills the page's width" (cells: List<Cells>) {
-  expect shape(cells).all(((_, columns)) => columns.sum() == page_columns)
+test "every strip fills the page's width" (squares: List<Squares>) {
+  expect shape(squares).all(((_, columns)) => columns.sum() == page_columns)
 }
 
 test "a band stays whole, though parting it would be lower or more even" {
@@ -64,15 +64,15 @@ test "a band that's too large for any strip is parted just once, and the others 
 }
 
 type Few = Int where 1 <= it <= 20
-type Width = Int where 3 <= it <= 5
-data Sample { cells: Few, is_busy: Bool, width: Width }
+type LabelWidth = Int where 3 <= it <= 5
+data Sample { squares: Few, is_busy: Bool, width: LabelWidth }
 type Band = List<Sample> where 1 <= it.size <= 3
 type Bands = List<Band> where 1 <= it.size <= 4
 
 // The height of a strip of these boxes, or none if no page could hold one.
 fn plain_height(boxes: [Need]) -> Int? {
   for lines in 1..=(240 - 10 - 14) / 8 {
-    if boxes.sum(it => max(Int(it.least_columns), it.cells.ceil_div(lines))) <= 20 {
+    if boxes.sum(it => max(Int(it.least_columns), it.squares.ceil_div(lines))) <= 20 {
       return 14 + 8 * lines
     }
   }
@@ -82,24 +82,24 @@ fn plain_height(boxes: [Need]) -> Int? {
 
 // What it costs to end a strip before each of these boxes.
 fn plain_cost(boxes: [Need], ends: [Int]) -> (Int, Int, Int)? {
-  var start = 0, parted = 0, height = 0, squares = 0
+  var start = 0, parted = 0, height = 0, unevenness = 0
   for end in ends {
     if end < boxes.size and boxes[end - 1].box.group.ages == boxes[end].box.group.ages {
       parted += 1
     }
 
     height += try plain_height(boxes[start..end])
-    squares += (end - start) * (end - start)
+    unevenness += (end - start) * (end - start)
     start = end
   }
 
-  (parted, height, squares)
+  (parted, height, unevenness)
 }
 
 test "no other way to break a row parts fewer bands, or else is lower, or else more even" (
   bands: Bands,
 ) {
-  var boxes = needs(bands.map(band => band.map(it => it.cells * if it.is_busy { 20 } else { 1 })))
+  var boxes = needs(bands.map(band => band.map(it => it.squares * if it.is_busy { 20 } else { 1 })))
   for at, sample in bands.flatten() { boxes[at].least_columns = sample.width }
 
   laid_out = lay_out(boxes)

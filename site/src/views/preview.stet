@@ -12,7 +12,7 @@ table Document | label: Str        | print: Str {
 
 var shown = Document.sheet
 
-live is_blank = match @shown {
+live is_empty = match @shown {
   :sheet => workbench.pages.is_empty()
   :guide => workbench.all_totals.is_empty()
 }
@@ -29,19 +29,19 @@ pub view Preview() {
       >
         view label(document) { {document.label} }
       </tabs.Tabs>
-      <button class="primary" disabled={@is_blank} on.click={Window.print()}>
+      <button class="primary" disabled={@is_empty} on.click={Window.print()}>
         <Icon name={icons.printer}/>{@shown.print}
       </button>
     </div>
     <tabs.Panel id="documents" class="pane-body">
       <div class="papers">
         match @shown {
-          :sheet if @is_blank => <Blank>
+          :sheet if @is_empty => <EmptyPaper>
             "The sheet appears here once an activity is in a block."
-          </Blank>
-          :guide if @is_blank => <Blank>
+          </EmptyPaper>
+          :guide if @is_empty => <EmptyPaper>
             "The guide appears here once an office wants a total."
-          </Blank>
+          </EmptyPaper>
           :sheet => <Sheet/>
           :guide => <Guide/>
         }
@@ -50,6 +50,6 @@ pub view Preview() {
   </section>
 }
 
-view Blank(children: view()) {
-  <p class="blank-paper">children()</p>
+view EmptyPaper(children: view()) {
+  <p class="empty-paper">children()</p>
 }

@@ -3,7 +3,7 @@ import ../rehearsal
 import ../rules/lettering
 import ../rules/paper { Row }
 import ../rules/plan { Block }
-import ../rules/strips { Slot, cell_side }
+import ../rules/strips { Slot, square_side }
 import ../rules/wording
 import ../spotlight
 import ../workbench
@@ -79,7 +79,7 @@ view PrintedBox(slot: Slot, lines: Int) {
       <b>{wording.ages_label(@box.group.ages)}</b>
       if @box.group.sexes != :everyone { <span>{wording.sexes_label(@box.group.sexes)}</span> }
     </div>
-    <svg viewBox="0 0 {slot.columns * cell_side} {lines * cell_side}" aria-hidden="true">
+    <svg viewBox="0 0 {slot.columns * square_side} {lines * square_side}" aria-hidden="true">
       <path class="grid" d={strokes.grid(slot.columns, lines)}/>
       if @count is some(count) {
         <path class="marks" d={strokes.marks(count, slot.columns, lines)}/>

@@ -1,20 +1,22 @@
 // The SVG paths inside a box, in millimetres.
-import ../rules/sizing { marks_per_cell }
-import ../rules/strips { cell_side }
+import ../rules/sizing { marks_per_square }
+import ../rules/strips { square_side }
 
 pub fn grid(columns: Int, lines: Int) -> Text {
   var path = ""
-  for column in 1..columns { path.add("M{column * cell_side} 0v{lines * cell_side}") }
-  for line in 0..=lines { path.add("M0 {line * cell_side}h{columns * cell_side}") }
+  for column in 1..columns { path.add("M{column * square_side} 0v{lines * square_side}") }
+  for line in 0..=lines { path.add("M0 {line * square_side}h{columns * square_side}") }
   path
 }
 
 // Each square gets four upright strokes and then one across. Marks that don't fit are left out.
 pub fn marks(count: Int, columns: Int, lines: Int) -> Text {
   var path = ""
-  for mark in 0..min(count, columns * lines * marks_per_cell) {
-    (cell, stroke) = (mark / marks_per_cell, mark % marks_per_cell)
-    path.add("M{cell % columns * cell_side} {cell / columns * cell_side}{stroke_path(stroke)}")
+  for mark in 0..min(count, columns * lines * marks_per_square) {
+    (square, stroke) = (mark / marks_per_square, mark % marks_per_square)
+    path.add(
+      "M{square % columns * square_side} {square / columns * square_side}{stroke_path(stroke)}"
+    )
   }
 
   path

@@ -125,7 +125,7 @@ spec fn is_no_worse(layout: Layout, needs: [Need], earlier: Layout, start: Int, 
         and not is_inside_band(needs, start) {
       layout.partings < earlier.partings
         or (layout.partings == earlier.partings
-          and layout.height() <= earlier.height() + labels_height + lines * cell_side)
+          and layout.height() <= earlier.height() + labels_height + lines * square_side)
     }
   }
 }
