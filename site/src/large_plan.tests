@@ -68,14 +68,16 @@ test "each page has the headings, rows, labels and squares that were laid out fo
   boxes = tally.boxes(plan)
   laid_out = paper.pages(plan, boxes)
   expect tab.count(css(".sheet")) == laid_out.size
-  for at, rows in laid_out {
+  for at, strips in laid_out {
     page = ".sheet:nth-child({at + 1})"
     expect tab.texts(css("{page} :is(h3, h4, .who b, .name)"))
-      == rows.flat_map(row => words_of(row, boxes))
+      == strips.flat_map(placed => words_of(placed, boxes))
     expect tab.bounding_boxes(css("{page} svg"))
         .map(grid => (in_mm(grid.width).round(), in_mm(grid.height).round()))
-      == rows.flat_map(
-        row => row.strip.slots.map(slot => (F64(slot.columns * 8), F64(row.strip.lines * 8)))
+      == strips.flat_map(
+        placed => placed.strip.slots.map(
+          slot => (F64(slot.columns * 8), F64(placed.strip.lines * 8))
+        )
       )
   }
 }
@@ -90,13 +92,13 @@ test "a page says how to mark a visit for two activities just if it has a block 
   expect pages.map(page => tab.has_text(css(page), "gets a mark in each row")) == has_visits
 }
 
-fn words_of(row: paper.Row, boxes: [tally.TallyBox]) -> List<Text> {
+fn words_of(placed: paper.PlacedStrip, boxes: [tally.TallyBox]) -> List<Text> {
   var words = List<Text>()
-  if row.has_heading { words.push(row.block.name) }
+  if placed.has_heading { words.push(placed.block.name) }
   is_first =
-    boxes.first_where(box => box.activity == row.activity.id) == row.strip.slots[0].need.box
-  words.push("{row.activity.name}{if is_first { "" } else { " continued" }}")
-  for slot in row.strip.slots {
+    boxes.first_where(box => box.activity == placed.activity.id) == placed.strip.slots[0].need.box
+  words.push("{placed.activity.name}{if is_first { "" } else { " continued" }}")
+  for slot in placed.strip.slots {
     words.append([wording.ages_label(slot.need.box.group.ages), slot.need.box.name])
   }
 

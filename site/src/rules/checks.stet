@@ -3,7 +3,7 @@ import ./cautions { adds_unlike_things, mixed_kinds, speaking_for }
 import ./crowding { CrampedRow, is_cramped, marks_for_everyone, rooms_in_use }
 import ./names
 import ./obstacles { Obstacle, are_the_reasons, is_obtainable }
-import ./paper { Row }
+import ./paper { PlacedStrip }
 import ./people { Ages }
 import ./plan { Activity, Block, Office, Plan, Total }
 import ./tables { Table }
@@ -55,7 +55,7 @@ fn flags_in(grid: Grid) -> FlaggedTable? {
   if cells.is_empty() { none } else { FlaggedTable { table: grid.table, cells } }
 }
 
-pub fn findings(plan: Plan, worked_out: Tally, printed: [Row]) -> Findings {
+pub fn findings(plan: Plan, worked_out: Tally, printed: [PlacedStrip]) -> Findings {
   claim result.mixed_totals == plan.totals.filter(total => adds_unlike_things(plan, total))
   claim result.mixed_tables
     == plan.tables.filter(table => table.cells().any(cell => adds_unlike_things(plan, cell)))
@@ -106,7 +106,7 @@ fn look_alikes(rows: [Activity]) -> List<Activity> {
 }
 
 // The checks list just the totals that can't be obtained, each with all of its reasons.
-pub proof fn flags_are_complete(plan: Plan, printed: [Row]) {
+pub proof fn flags_are_complete(plan: Plan, printed: [PlacedStrip]) {
   spec flags = findings(plan, tally.tally(plan), printed).flags
   claim flags.map(flag => flag.total) == plan.totals.filter(total => not is_obtainable(plan, total))
   claim every flag in flags { are_the_reasons(plan, flag.total, flag.obstacles) }
@@ -122,7 +122,7 @@ spec fn is_complete(plan: Plan, flagged: FlaggedTable) -> Bool {
 }
 
 // A table's flags are one finding, which is there just if it has a cell that can't be obtained.
-pub proof fn table_flags_are_complete(plan: Plan, printed: [Row]) {
+pub proof fn table_flags_are_complete(plan: Plan, printed: [PlacedStrip]) {
   require tally.tally(plan) returns _
   require every grid in tally.tally(plan).grids {
     grid.lines() returns _ and flags_in(grid) returns _

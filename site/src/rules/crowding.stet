@@ -1,6 +1,6 @@
 // Finds the rows whose marks may not fit. Marks that don't say whom they're for are spread over all
 // of a row's boxes, though they may all be meant for the few that the totals use.
-import ./paper { Row }
+import ./paper { PlacedStrip }
 import ./people { all_ages }
 import ./plan { Activity, Id }
 import ./strips { Slot }
@@ -21,17 +21,17 @@ spec fn is_added_up(worked_out: Tally, box: TallyBox) -> Bool {
 }
 
 // The room, at five marks to a square, in each of the activity's printed boxes that some sum uses.
-pub spec fn rooms_in_use(activity: Id, worked_out: Tally, printed: [Row]) -> [Int] {
-  printed.flat_map(row => rooms_on(row, activity, worked_out, row.strip.slots))
+pub spec fn rooms_in_use(activity: Id, worked_out: Tally, printed: [PlacedStrip]) -> [Int] {
+  printed.flat_map(placed => rooms_on(placed, activity, worked_out, placed.strip.slots))
 }
 
-spec fn rooms_on(row: Row, activity: Id, worked_out: Tally, slots: [Slot]) -> [Int] {
+spec fn rooms_on(placed: PlacedStrip, activity: Id, worked_out: Tally, slots: [Slot]) -> [Int] {
   slots
-    .filter(slot => row.activity.id == activity and is_added_up(worked_out, slot.need.box))
-    .map(slot => slot.columns * row.strip.lines * 5)
+    .filter(slot => placed.activity.id == activity and is_added_up(worked_out, slot.need.box))
+    .map(slot => slot.columns * placed.strip.lines * 5)
 }
 
-pub spec fn is_cramped(activity: Activity, worked_out: Tally, printed: [Row]) -> Bool {
+pub spec fn is_cramped(activity: Activity, worked_out: Tally, printed: [PlacedStrip]) -> Bool {
   rooms = rooms_in_use(activity.id, worked_out, printed)
   not rooms.is_empty() and rooms.sum() < marks_for_everyone(activity)
 }
@@ -48,28 +48,28 @@ spec fn total_of(rooms: [Int]) -> Int? {
 }
 
 // An activity is left out if no sum uses any of its boxes.
-fn room_by_activity(worked_out: Tally, printed: [Row]) -> Map<Id, Int> {
+fn room_by_activity(worked_out: Tally, printed: [PlacedStrip]) -> Map<Id, Int> {
   claim every id: Id {
     result.get(id) == total_of(rooms_in_use(id, worked_out, printed))
   }
 
   used = boxes_in_use(worked_out)
   var room = Map<Id, Int>()
-  for at, row in printed {
+  for at, placed in printed {
     invariant every id: Id {
       room.get(id) == total_of(rooms_in_use(id, worked_out, printed[..at]))
     }
 
-    for place, slot in row.strip.slots {
+    for place, slot in placed.strip.slots {
       invariant every id: Id {
         room.get(id) == total_of(
           rooms_in_use(id, worked_out, printed[..at])
-            + rooms_on(row, id, worked_out, row.strip.slots[..place])
+            + rooms_on(placed, id, worked_out, placed.strip.slots[..place])
         )
       }
 
       if used.has(slot.need.box) {
-        room.get_or_insert(row.activity.id, 0) += row.strip.room_in(slot)
+        room.get_or_insert(placed.activity.id, 0) += placed.strip.room_in(slot)
       }
     }
   }
@@ -77,7 +77,11 @@ fn room_by_activity(worked_out: Tally, printed: [Row]) -> Map<Id, Int> {
   room
 }
 
-pub fn cramped(activities: [Activity], worked_out: Tally, printed: [Row]) -> List<CrampedRow> {
+pub fn cramped(
+  activities: [Activity],
+  worked_out: Tally,
+  printed: [PlacedStrip],
+) -> List<CrampedRow> {
   claim result.map(row => row.activity)
     == activities.filter(row => is_cramped(row, worked_out, printed))
   claim every row in result {

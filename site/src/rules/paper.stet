@@ -16,9 +16,9 @@ pub const heading_height = 10
 claim heading_height + strips.labels_height + (strips.most_lines + 1) * strips.square_side
   > page_height
 
-// A strip of an activity's boxes. It has its block's heading above it if it starts a block or a
-// page, and it's continued unless it's the activity's first.
-pub data Row {
+// A strip in its place on the sheet. An activity's row takes one or more of them, and all but the
+// first are continued. It has its block's heading above it if it starts a block or a page.
+pub data PlacedStrip {
   block: Block,
   activity: Activity,
   strip: Strip,
@@ -26,7 +26,7 @@ pub data Row {
   has_heading: Bool = false,
 }
 
-fn Row.height(self) -> Int {
+fn PlacedStrip.height(self) -> Int {
   @strip.height() + if @has_heading { heading_height } else { 0 }
 }
 
@@ -55,53 +55,57 @@ fn need_of(plan: Plan, activity: Activity, box: TallyBox) -> Need {
   }
 }
 
-// The boxes that these rows print, in order.
-pub spec fn boxes_on(printed: [Row]) -> [TallyBox] {
-  printed.flat_map(row => row.strip.slots.map(slot => slot.need.box))
+// The boxes that these strips print, in order.
+pub spec fn boxes_on(printed: [PlacedStrip]) -> [TallyBox] {
+  printed.flat_map(placed => placed.strip.slots.map(slot => slot.need.box))
 }
 
 // Whether each of the boxes is printed once if its activity is on the sheet, and nothing else is.
-pub spec fn prints_each(plan: Plan, boxes: [TallyBox], printed: [Row]) -> Bool {
+pub spec fn prints_each(plan: Plan, boxes: [TallyBox], printed: [PlacedStrip]) -> Bool {
   every box: TallyBox {
     boxes_on(printed).count_of(box)
       == if plan.block_of(box.activity) is none { 0 } else { boxes.count_of(box) }
   }
 }
 
-// Whether the row names its boxes' own activity and block, and has room for their marks.
-pub spec fn is_true_to(plan: Plan, row: Row) -> Bool {
-  plan.activities.has(row.activity)
-    and plan.block_of(row.activity.id) == row.block
-    and every slot in row.strip.slots {
-      slot.need.box.activity == row.activity.id
-        and is_enough(plan, row.activity, slot.need)
-        and slot.columns * row.strip.lines >= slot.need.squares
+// Whether the strip names its boxes' own activity and block, and has room for their marks.
+pub spec fn is_true_to(plan: Plan, placed: PlacedStrip) -> Bool {
+  plan.activities.has(placed.activity)
+    and plan.block_of(placed.activity.id) == placed.block
+    and every slot in placed.strip.slots {
+      slot.need.box.activity == placed.activity.id
+        and is_enough(plan, placed.activity, slot.need)
+        and slot.columns * placed.strip.lines >= slot.need.squares
     }
 }
 
 // Whether a strip ends between two boxes of one band only if no strip could hold that band.
-pub spec fn has_whole_bands(printed: [Row]) -> Bool {
-  laid_out = printed.map(row => row.strip)
+pub spec fn has_whole_bands(printed: [PlacedStrip]) -> Bool {
+  laid_out = printed.map(placed => placed.strip)
   keeps_bands_whole(needs_in(laid_out), laid_out)
 }
 
 // Whether an activity's strips follow each other, and all but its first are continued.
-pub spec fn is_in_runs(printed: [Row]) -> Bool {
-  every at, row in printed {
-    if row.is_continued {
-      at > 0 and printed[at - 1].activity == row.activity and printed[at - 1].block == row.block
+pub spec fn is_in_runs(printed: [PlacedStrip]) -> Bool {
+  every at, placed in printed {
+    if placed.is_continued {
+      at > 0
+        and printed[at - 1].activity == placed.activity
+        and printed[at - 1].block == placed.block
     } else {
-      printed[..at].all(earlier => earlier.activity.id != row.activity.id)
+      printed[..at].all(earlier => earlier.activity.id != placed.activity.id)
     }
   }
 }
 
-fn rows_of(plan: Plan, activity: Activity, boxes: [TallyBox]) -> List<Row> {
+fn strips_of(plan: Plan, activity: Activity, boxes: [TallyBox]) -> List<PlacedStrip> {
   proved require plan.activities.has(activity)
   claim boxes_on(result) == boxes.filter(box => box.activity == activity.id)
-  claim every row in result { is_true_to(plan, row) }
-  claim every at, row in result {
-    row.activity == activity and row.is_continued == (at > 0) and not row.strip.slots.is_empty()
+  claim every placed in result { is_true_to(plan, placed) }
+  claim every at, placed in result {
+    placed.activity == activity
+      and placed.is_continued == (at > 0)
+      and not placed.strip.slots.is_empty()
   }
 
   claim has_whole_bands(result)
@@ -115,27 +119,27 @@ fn rows_of(plan: Plan, activity: Activity, boxes: [TallyBox]) -> List<Row> {
     every slot in strip.slots { needs.has(slot.need) }
   }
 
-  var printed = List<Row>()
+  var printed = List<PlacedStrip>()
   for at, strip in laid_out {
     invariant boxes_on(printed)
       == laid_out[..at].flat_map(it => it.slots.map(slot => slot.need)).map(need => need.box)
-    invariant printed.map(row => row.strip) == laid_out[..at]
+    invariant printed.map(placed => placed.strip) == laid_out[..at]
 
-    printed.push(Row { block, activity, strip, is_continued: at > 0 })
+    printed.push(PlacedStrip { block, activity, strip, is_continued: at > 0 })
   }
 
   printed
 }
 
-pub fn rows(plan: Plan, boxes: [TallyBox]) -> List<Row> {
+pub fn place_strips(plan: Plan, boxes: [TallyBox]) -> List<PlacedStrip> {
   claim prints_each(plan, boxes, result)
-  claim every row in result { is_true_to(plan, row) }
+  claim every placed in result { is_true_to(plan, placed) }
   claim has_whole_bands(result)
   claim is_in_runs(result)
-  claim every row in result { is_lowest(row.activity.id, result) }
+  claim every placed in result { is_lowest(placed.activity.id, result) }
 
   listed = tally.rows(plan)
-  var all = List<Row>()
+  var all = List<PlacedStrip>()
   for at, activity in listed {
     invariant every box: TallyBox {
       boxes_on(all).count_of(box)
@@ -146,14 +150,17 @@ pub fn rows(plan: Plan, boxes: [TallyBox]) -> List<Row> {
         }
     }
 
-    invariant every row in all { is_true_to(plan, row) and not row.strip.slots.is_empty() }
-    invariant every row in all { listed[..at].count(it => it.id == row.activity.id) > 0 }
-    invariant has_whole_bands(all)
-    invariant every row in all { is_lowest(row.activity.id, all) }
+    invariant every placed in all {
+      is_true_to(plan, placed) and not placed.strip.slots.is_empty()
+    }
 
-    more = rows_of(plan, activity, boxes)
+    invariant every placed in all { listed[..at].count(it => it.id == placed.activity.id) > 0 }
+    invariant has_whole_bands(all)
+    invariant every placed in all { is_lowest(placed.activity.id, all) }
+
+    more = strips_of(plan, activity, boxes)
     prove listed[..at].count(it => it.id == activity.id) == 0
-    proof strips.stay_whole(all.map(row => row.strip), more.map(row => row.strip))
+    proof strips.stay_whole(all.map(placed => placed.strip), more.map(placed => placed.strip))
     proof stay_lowest(all, more, activity.id)
     all.append(more)
   }
@@ -161,28 +168,29 @@ pub fn rows(plan: Plan, boxes: [TallyBox]) -> List<Row> {
   all
 }
 
-// Whether the nearest heading above each row is its own block's, on the same page.
-pub spec fn is_headed(page: [Row]) -> Bool {
-  every at, row in page {
-    row.has_heading == (at == 0 or page[at - 1].block.id != row.block.id)
+// Whether the nearest heading above each strip is its own block's, on the same page.
+pub spec fn is_headed(page: [PlacedStrip]) -> Bool {
+  every at, placed in page {
+    placed.has_heading == (at == 0 or page[at - 1].block.id != placed.block.id)
   }
 }
 
-spec fn bare(row: Row) -> Row { Row { ..row, has_heading: false } }
+spec fn bare(placed: PlacedStrip) -> PlacedStrip { PlacedStrip { ..placed, has_heading: false } }
 
 // How high the activity's strips are between them, without any heading.
-fn height_of(activity: Id, printed: [Row]) -> Int {
-  claim result == printed.filter(row => row.activity.id == activity).sum(row => row.strip.height())
+fn height_of(activity: Id, printed: [PlacedStrip]) -> Int {
+  claim result
+    == printed.filter(placed => placed.activity.id == activity).sum(placed => placed.strip.height())
 
-  printed.sum(row => if row.activity.id == activity { row.strip.height() } else { 0 })
+  printed.sum(placed => if placed.activity.id == activity { placed.strip.height() } else { 0 })
 }
 
 // Whether the page has to end where it does, before the strip `next`. Between activities, that's if
 // the next one wouldn't fit whole. Inside one, that's if it has filled the page by itself.
-pub spec fn must_end(page: [Row], next: Row, printed: [Row]) -> Bool {
-  left = page_height - page.sum(row => row.height())
+pub spec fn must_end(page: [PlacedStrip], next: PlacedStrip, printed: [PlacedStrip]) -> Bool {
+  left = page_height - page.sum(placed => placed.height())
   if next.is_continued {
-    page.all(row => row.activity == next.activity) and next.strip.height() > left
+    page.all(placed => placed.activity == next.activity) and next.strip.height() > left
   } else {
     heading = if page.last()?.block.id == next.block.id { 0 } else { heading_height }
     heading + height_of(next.activity.id, printed) > left
@@ -190,37 +198,37 @@ pub spec fn must_end(page: [Row], next: Row, printed: [Row]) -> Bool {
 }
 
 // Whether the activity's strips and one heading are too high for any page.
-pub spec fn is_too_high(activity: Id, printed: [Row]) -> Bool {
+pub spec fn is_too_high(activity: Id, printed: [PlacedStrip]) -> Bool {
   heading_height + height_of(activity, printed) > page_height
 }
 
 // The boxes on the activity's strips, with the room that each needs.
-pub spec fn needs_of(activity: Id, printed: [Row]) -> [Need] {
-  needs_in(printed.filter(row => row.activity.id == activity).map(row => row.strip))
+pub spec fn needs_of(activity: Id, printed: [PlacedStrip]) -> [Need] {
+  needs_in(printed.filter(placed => placed.activity.id == activity).map(placed => placed.strip))
 }
 
 // Whether no other way of breaking the activity's boxes between their bands would be lower.
-pub spec fn is_lowest(activity: Id, printed: [Row]) -> Bool {
-  own = printed.filter(row => row.activity.id == activity)
-  takes_at_least(needs_of(activity, printed), own.sum(row => row.strip.height()))
+pub spec fn is_lowest(activity: Id, printed: [PlacedStrip]) -> Bool {
+  own = printed.filter(placed => placed.activity.id == activity)
+  takes_at_least(needs_of(activity, printed), own.sum(placed => placed.strip.height()))
 }
 
 // An activity's first strip stays on a page only if there's room for its others too. So one that's
 // higher than any page starts at the top of one, and then runs on.
-fn paginate(all: [Row]) -> List<List<Row>> {
+fn paginate(all: [PlacedStrip]) -> List<List<PlacedStrip>> {
   proved require is_in_runs(all)
   claim every at in 1..result.size { must_end(result[at - 1], result[at][0], all) }
   claim every page in result {
     if page[0].is_continued { is_too_high(page[0].activity.id, all) }
   }
 
-  claim every page in result { page.sum(row => row.height()) <= page_height }
-  claim result.flat_map(page => page.map(row => row.strip)) == all.map(row => row.strip)
+  claim every page in result { page.sum(placed => placed.height()) <= page_height }
+  claim result.flat_map(page => page.map(placed => placed.strip)) == all.map(placed => placed.strip)
   claim result.flat_map(page => page).map(bare) == all.map(bare)
   claim every page in result { not page.is_empty() and is_headed(page) }
 
-  var done = List<List<Row>>(), page = List<Row>()
-  for at, row in all {
+  var done = List<List<PlacedStrip>>(), page = List<PlacedStrip>()
+  for at, placed in all {
     invariant page.is_empty() == (at == 0) and page.size <= at and (at > 0 or done.is_empty())
     invariant at == 0 or bare(page[page.size - 1]) == bare(all[at - 1])
     invariant every it in done { not it.is_empty() and is_headed(it) }
@@ -239,12 +247,12 @@ fn paginate(all: [Row]) -> List<List<Row>> {
     invariant at == 0 or is_under_way(page, all, at)
 
     proof heights_around(all, at)
-    next = Row { ..row, has_heading: page.last()?.block.id != row.block.id }
-    below = if row.is_continued { 0 } else { height_of(row.activity.id, all[at + 1..]) }
+    next = PlacedStrip { ..placed, has_heading: page.last()?.block.id != placed.block.id }
+    below = if placed.is_continued { 0 } else { height_of(placed.activity.id, all[at + 1..]) }
     if page.is_empty() or page.sum(it => it.height()) + next.height() + below <= page_height {
       page.push(next)
     } else {
-      done.push(replace(edit page, [Row { ..row, has_heading: true }]))
+      done.push(replace(edit page, [PlacedStrip { ..placed, has_heading: true }]))
     }
   }
 
@@ -252,20 +260,20 @@ fn paginate(all: [Row]) -> List<List<Row>> {
   done
 }
 
-pub fn pages(plan: Plan, boxes: [TallyBox]) -> List<List<Row>> {
+pub fn pages(plan: Plan, boxes: [TallyBox]) -> List<List<PlacedStrip>> {
   claim never panics
   claim prints_each(plan, boxes, result.flat_map(page => page))
   claim every page in result {
-    every row in page { is_true_to(plan, row) }
+    every placed in page { is_true_to(plan, placed) }
   }
 
   claim every page in result { not page.is_empty() and is_headed(page) }
-  claim every page in result { page.sum(row => row.height()) <= page_height }
+  claim every page in result { page.sum(placed => placed.height()) <= page_height }
 
   spec printed = result.flat_map(page => page)
   claim has_whole_bands(printed)
   claim is_in_runs(printed)
-  claim every row in printed { is_lowest(row.activity.id, printed) }
+  claim every placed in printed { is_lowest(placed.activity.id, printed) }
   claim every at in 1..result.size { must_end(result[at - 1], result[at][0], printed) }
 
   // A worker has to turn over to find the rest of a row only if no page could hold it.
@@ -280,11 +288,11 @@ pub fn pages(plan: Plan, boxes: [TallyBox]) -> List<List<Row>> {
     }
   }
 
-  all = rows(plan, boxes)
+  all = place_strips(plan, boxes)
   laid_out = paginate(all)
   proof headings_aside(plan, boxes, all, laid_out.flat_map(page => page))
   prove every page in laid_out {
-    every row in page { laid_out.flat_map(it => it).has(row) }
+    every placed in page { laid_out.flat_map(it => it).has(placed) }
   }
 
   laid_out
@@ -307,13 +315,13 @@ pub proof fn paper_keeps_the_rules(plan: Plan) {
 
 // A short code that's printed on both the sheet and the guide. It changes when a box's name comes
 // to mean something else, so that nobody adds up last month's sheet by this month's guide.
-pub fn edition(laid_out: [List<Row>]) -> Text {
+pub fn edition(laid_out: [List<PlacedStrip>]) -> Text {
   meanings = laid_out
     .flat_map(page => page)
-    .flat_map(row => row.strip.slots.map(slot => meaning(row, slot.need.box)))
+    .flat_map(placed => placed.strip.slots.map(slot => meaning(placed, slot.need.box)))
   (Int(crc.crc32(0, meanings.join("\n"))) % 1_000_000).zero_pad(6)
 }
 
-fn meaning(row: Row, box: TallyBox) -> Text {
-  "{box.name}\t{row.block.name}\t{row.block.kind.name}\t{row.activity.name}\t{wording.group_label(box.group)}"
+fn meaning(placed: PlacedStrip, box: TallyBox) -> Text {
+  "{box.name}\t{placed.block.name}\t{placed.block.kind.name}\t{placed.activity.name}\t{wording.group_label(box.group)}"
 }

@@ -6,7 +6,7 @@ import ./people { Ages, Group }
 import ./plan { Estimate, Kind, Marks, Name, Office, Percent, Total }
 import ./samples { total_named }
 
-fn pages_of(plan: Plan) -> List<List<Row>> { pages(plan, tally.boxes(plan)) }
+fn pages_of(plan: Plan) -> List<List<PlacedStrip>> { pages(plan, tally.boxes(plan)) }
 
 fn edition_of(plan: Plan) -> Text { edition(pages_of(plan)) }
 
@@ -24,7 +24,7 @@ fn with_fevers(marks: Marks) -> Plan {
 
 test "the example fits on one page, with a heading for each block" {
   [page] = pages_of(example) else panic("not one page")
-  expect page.filter(row => row.has_heading).map(row => row.activity.name)
+  expect page.filter(placed => placed.has_heading).map(placed => placed.activity.name)
     == ["Diarrhoea", "Mothers’ meeting", "ORS packet"]
 }
 
@@ -51,7 +51,7 @@ test "every box is printed once, in order, with room for its marks" (
     })
   }
 
-  printed = pages_of(plan).flat_map(page => page.map(row => row.strip))
+  printed = pages_of(plan).flat_map(page => page.map(placed => placed.strip))
   expect printed.flat_map(strip => strip.slots.map(slot => slot.need.box)) == tally.boxes(plan)
   for strip in printed {
     for slot in strip.slots {
@@ -73,7 +73,7 @@ test "boxes of one activity and age are side by side on one strip" (groups: List
     })
   }
 
-  laid_out = pages_of(plan).flatten().map(row => row.strip.slots.map(slot => slot.need.box))
+  laid_out = pages_of(plan).flatten().map(placed => placed.strip.slots.map(slot => slot.need.box))
   runs = laid_out.flat_map(
     boxes => boxes.chunks_by(box => (box.activity, box.group.ages)).map(run => copy run[0])
   )
@@ -112,10 +112,10 @@ fn plan_of(samples: [Sample]) -> Plan {
 }
 
 // How many strips each page gets, when whole rows are put on paper one at a time.
-fn plain_pages(printed: [Row]) -> List<Int> {
+fn plain_pages(printed: [PlacedStrip]) -> List<Int> {
   var counts = List<Int>(), left = 0, block = -1
-  for whole in printed.chunks_by(row => row.activity.id) {
-    heights = whole.map(row => 14 + 8 * row.strip.lines)
+  for whole in printed.chunks_by(placed => placed.activity.id) {
+    heights = whole.map(placed => 14 + 8 * placed.strip.lines)
     if whole[0].block.id != block { left -= 10 }
     block = whole[0].block.id
     if heights.sum() > left { left = 0 }
@@ -135,7 +135,8 @@ fn plain_pages(printed: [Row]) -> List<Int> {
 
 test "pages break as they do when whole rows are put on paper one at a time" (samples: Samples) {
   plan = plan_of(samples)
-  expect pages_of(plan).map(page => Int(page.size)) == plain_pages(rows(plan, tally.boxes(plan)))
+  expect pages_of(plan).map(page => Int(page.size))
+    == plain_pages(place_strips(plan, tally.boxes(plan)))
 }
 
 test "the edition changes with the boxes' meanings, and not with their sizes" {
@@ -211,10 +212,10 @@ fn edited(plan: Plan, change: Edit) -> Plan {
 data Meaning { heading: Text, kind: Kind, row: Text, group: Group, name: Text }
 
 fn meanings_on_paper(plan: Plan) -> List<Meaning> {
-  pages_of(plan).flat_map(page => page).flat_map(row => row.strip.slots.map(slot => Meaning {
-    heading: row.block.name,
-    kind: row.block.kind,
-    row: row.activity.name,
+  pages_of(plan).flat_map(page => page).flat_map(placed => placed.strip.slots.map(slot => Meaning {
+    heading: placed.block.name,
+    kind: placed.block.kind,
+    row: placed.activity.name,
     group: slot.need.box.group,
     name: slot.need.box.name,
   }))

@@ -68,13 +68,14 @@ view Room(draft: ActivityDraft) {
   live trial: Plan? = some(draft.put_in(workbench.plan)) catch _ { none }
 
   if @trial is some(plan) {
-    rows = paper.rows(plan, tally.boxes(plan)).filter(row => row.activity.id == draft.id)
+    own = paper.place_strips(plan, tally.boxes(plan))
+      .filter(placed => placed.activity.id == draft.id)
     <ul class="room" aria-label="Room in each box">
-      for at, row in rows key at {
-        for slot in row.strip.slots key slot.need.box.name {
+      for at, placed in own key at {
+        for slot in placed.strip.slots key slot.need.box.name {
           <li>
             <b>{wording.group_label(slot.need.box.group)}</b>
-            <span>"{slot.need.expected} expected, room for {row.strip.room_in(slot)}"</span>
+            <span>"{slot.need.expected} expected, room for {placed.strip.room_in(slot)}"</span>
           </li>
         }
       }

@@ -105,8 +105,10 @@ view Overflows() {
   live full = workbench.pages
     .flat_map(page => page)
     .flat_map(
-      row => row.strip.slots
-        .filter(slot => month.marks_in(rehearsal.events, slot.need.box) > row.strip.room_in(slot))
+      placed => placed.strip.slots
+        .filter(
+          slot => month.marks_in(rehearsal.events, slot.need.box) > placed.strip.room_in(slot)
+        )
         .map(slot => slot.need.box.name)
     )
 

@@ -1,7 +1,7 @@
 // The tally sheet, as it's printed. Its measurements have to agree with those in rules/paper.stet.
 import ../rehearsal
 import ../rules/lettering
-import ../rules/paper { Row }
+import ../rules/paper { PlacedStrip }
 import ../rules/plan { Block }
 import ../rules/strips { Slot, square_side }
 import ../rules/wording
@@ -11,12 +11,12 @@ import ./blanks { Blank, WhereAndWhen }
 import ./strokes
 
 pub view Sheet() {
-  for at, rows in workbench.pages key at {
+  for at, page in workbench.pages key at {
     <article class="paper sheet" aria-label="Tally sheet, page {at + 1}">
-      <Masthead has_visits={rows.any(row => row.block.kind == :visits)}/>
-      for line, row in rows key line {
-        if row.has_heading { <BlockHeading block={row.block}/> }
-        <BoxRow row={row}/>
+      <Masthead has_visits={page.any(placed => placed.block.kind == :visits)}/>
+      for line, placed in page key line {
+        if placed.has_heading { <BlockHeading block={placed.block}/> }
+        <PrintedStrip placed={placed}/>
       }
       <footer>
         <span>"Write no one’s name on this sheet."</span>
@@ -51,10 +51,10 @@ view BlockHeading(block: Block) {
   </div>
 }
 
-view BoxRow(row: Row) {
-  live name = lettering.fit(row.activity.name)
+view PrintedStrip(placed: PlacedStrip) {
+  live name = lettering.fit(placed.activity.name)
 
-  <div class="strip" style.--height={row.strip.height()}>
+  <div class="strip" style.--height={placed.strip.height()}>
     <h4 class.long={@name.is_small}>
       <span>
         for at, piece in @name.pieces key at {
@@ -62,10 +62,10 @@ view BoxRow(row: Row) {
           {piece}
         }
       </span>
-      if row.is_continued { " " <small>"continued"</small> }
+      if placed.is_continued { " " <small>"continued"</small> }
     </h4>
-    for slot in row.strip.slots key slot.need.box.name {
-      <PrintedBox slot={slot} lines={row.strip.lines}/>
+    for slot in placed.strip.slots key slot.need.box.name {
+      <PrintedBox slot={slot} lines={placed.strip.lines}/>
     }
   </div>
 }
