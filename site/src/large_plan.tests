@@ -2,6 +2,7 @@ import test_tabs { css }
 import ./rules/example { blank, home_visits, supplies }
 import ./rules/paper
 import ./rules/people { Ages, Group }
+import ./rules/placing { PlacedStrip }
 import ./rules/plan { Activity, Estimate, Office, Plan, Total }
 import ./rules/tally
 import ./rules/wording
@@ -92,7 +93,7 @@ test "a page says how to mark a visit for two activities just if it has a block 
   expect pages.map(page => tab.has_text(css(page), "gets a mark in each row")) == has_visits
 }
 
-fn words_of(placed: paper.PlacedStrip, boxes: [tally.TallyBox]) -> List<Text> {
+fn words_of(placed: PlacedStrip, boxes: [tally.TallyBox]) -> List<Text> {
   var words = List<Text>()
   if placed.has_heading { words.push(placed.block.name) }
   is_first =

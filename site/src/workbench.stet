@@ -2,6 +2,7 @@
 import storage
 import extra/undo
 import ./rules/checks
+import ./rules/edition
 import ./rules/example { example }
 import ./rules/guide
 import ./rules/paper
@@ -23,7 +24,7 @@ pub live all_totals = @plan.all_totals()
 pub live worked_out = tally.tally(@plan)
 pub live pages = paper.pages(@plan, @worked_out.boxes)
 pub live findings = checks.findings(@plan, @worked_out, @pages.flatten())
-pub live edition = paper.edition(@pages)
+pub live edition = edition.number(@pages)
 pub live guide_code = guide.code(@plan, @worked_out, @edition)
 
 pub live can_undo = @history.can_undo()

@@ -3,8 +3,9 @@ import ./cautions { adds_unlike_things, mixed_kinds, speaking_for }
 import ./crowding { CrampedRow, is_cramped, marks_for_everyone, rooms_in_use }
 import ./names
 import ./obstacles { Obstacle, are_the_reasons, is_obtainable }
-import ./paper { PlacedStrip }
+import ./paper
 import ./people { Ages }
+import ./placing { PlacedStrip }
 import ./plan { Activity, Block, Office, Plan, Total }
 import ./tables { Table }
 import ./tally { Grid, Line, Tally, TallyBox, is_right }

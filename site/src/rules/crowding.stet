@@ -1,7 +1,7 @@
 // Finds the rows whose marks may not fit. Marks that don't say whom they're for are spread over all
 // of a row's boxes, though they may all be meant for the few that the totals use.
-import ./paper { PlacedStrip }
 import ./people { all_ages }
+import ./placing { PlacedStrip }
 import ./plan { Activity, Id }
 import ./strips { Slot }
 import ./tally { Tally, TallyBox }

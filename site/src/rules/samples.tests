@@ -1,8 +1,11 @@
-// What the tests take from the example, and tables for them to add to it.
+// The example's parts and variations, which several files of tests share.
 import ./age_groups
-import ./example { district, example, fever }
-import ./plan { Plan, Total }
+import ./example { district, example, fever, home_visits }
+import ./paper
+import ./placing { PlacedStrip }
+import ./plan { Activity, Estimate, Marks, Plan, Total }
 import ./tables { Table }
+import ./tally
 
 pub fn total_named(name: Str) -> Total {
   example.totals.first_where(total => total.name == name) else panic("no such total")
@@ -26,3 +29,17 @@ pub fn with_table(table: Table) -> Plan {
   expect plan.put_table(table)
   plan
 }
+
+pub fn with_fevers(marks: Marks) -> Plan {
+  var plan = example
+  expect plan.put_activity(Activity {
+    id: fever,
+    name: "Fever",
+    block: home_visits,
+    workload: [Estimate { marks }],
+  })
+
+  plan
+}
+
+pub fn pages_of(plan: Plan) -> List<List<PlacedStrip>> { paper.pages(plan, tally.boxes(plan)) }

@@ -1,7 +1,7 @@
 // The form that adds or changes an activity, and says how many marks to expect for it.
 import icons { Icon }
 import ../rules/drafts { ActivityDraft, EstimateDraft }
-import ../rules/paper
+import ../rules/placing
 import ../rules/plan { Plan }
 import ../rules/tally
 import ../rules/wording
@@ -68,7 +68,7 @@ view Room(draft: ActivityDraft) {
   live trial: Plan? = some(draft.put_in(workbench.plan)) catch _ { none }
 
   if @trial is some(plan) {
-    own = paper.place_strips(plan, tally.boxes(plan))
+    own = placing.place_strips(plan, tally.boxes(plan))
       .filter(placed => placed.activity.id == draft.id)
     <ul class="room" aria-label="Room in each box">
       for at, placed in own key at {

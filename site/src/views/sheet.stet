@@ -1,7 +1,8 @@
-// The tally sheet, as it's printed. Its measurements have to agree with those in rules/paper.stet.
+// The tally sheet, as it's printed. Its measurements have to agree with those in the rules' modules
+// strips, placing and paper.
 import ../rehearsal
 import ../rules/lettering
-import ../rules/paper { PlacedStrip }
+import ../rules/placing { PlacedStrip }
 import ../rules/plan { Block }
 import ../rules/strips { Slot, square_side }
 import ../rules/wording

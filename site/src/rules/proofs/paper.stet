@@ -1,5 +1,8 @@
-// The steps toward the claims of `paginate` and `pages` on where a page ends.
+// The steps toward the claims of `paginate` on where a page ends, and toward those of `pages` that
+// breaking the strips into pages, and giving them headings, spoils nothing that was true of them.
 part of paper
+
+spec fn bare(placed: PlacedStrip) -> PlacedStrip { PlacedStrip { ..placed, has_heading: false } }
 
 // The activity that ends the page either has room for the rest of its strips, or has the page to
 // itself.
@@ -70,22 +73,5 @@ proof fn same_needs(activity: Id, one: [PlacedStrip], other: [PlacedStrip]) {
 
   if one.size > 0 {
     same_needs(activity, one[..one.size - 1], other[..other.size - 1])
-  }
-}
-
-// Rows stay as low as they can be when one activity's strips are put after those of others.
-proof fn stay_lowest(earlier: [PlacedStrip], later: [PlacedStrip], activity: Id) {
-  require every placed in earlier {
-    placed.activity.id != activity and is_lowest(placed.activity.id, earlier)
-  }
-
-  require later.all(placed => placed.activity.id == activity), is_lowest(activity, later)
-  claim every placed in earlier + later { is_lowest(placed.activity.id, earlier + later) }
-
-  prove (earlier + later).filter(placed => placed.activity.id == activity)
-    == later.filter(placed => placed.activity.id == activity)
-  prove every one in earlier {
-    (earlier + later).filter(placed => placed.activity.id == one.activity.id)
-      == earlier.filter(placed => placed.activity.id == one.activity.id)
   }
 }
