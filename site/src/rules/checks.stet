@@ -10,6 +10,8 @@ import ./plan { Activity, Block, Office, Plan, Total }
 import ./tables { Table }
 import ./tally { Grid, Line, Tally, TallyBox, is_right }
 
+part proofs/checks
+
 pub data Flag { total: Total, obstacles: List<Obstacle> }
 
 // The flagged cells of one table, which are one finding between them.
@@ -106,76 +108,6 @@ fn look_alikes(rows: [Activity]) -> List<Activity> {
   rows.filter(row => counts.get(names.key(row.name)) != 1)
 }
 
-// The checks list just the totals that can't be obtained, each with all of its reasons.
-pub proof fn flags_are_complete(plan: Plan, printed: [PlacedStrip]) {
-  spec flags = findings(plan, tally.tally(plan), printed).flags
-  claim flags.map(flag => flag.total) == plan.totals.filter(total => not is_obtainable(plan, total))
-  claim every flag in flags { are_the_reasons(plan, flag.total, flag.obstacles) }
-
-  flags_follow_lines(plan, tally.tally(plan).lines)
-}
-
-// Whether it lists just the cells that can't be obtained, each with all of its reasons.
-spec fn is_complete(plan: Plan, flagged: FlaggedTable) -> Bool {
-  flagged.cells.map(flag => flag.total)
-      == flagged.table.cells().filter(cell => not is_obtainable(plan, cell))
-    and every flag in flagged.cells { are_the_reasons(plan, flag.total, flag.obstacles) }
-}
-
-// A table's flags are one finding, which is there just if it has a cell that can't be obtained.
-pub proof fn table_flags_are_complete(plan: Plan, printed: [PlacedStrip]) {
-  require tally.tally(plan) returns _
-  require every grid in tally.tally(plan).grids {
-    grid.lines() returns _ and flags_in(grid) returns _
-  }
-
-  spec found = findings(plan, tally.tally(plan), printed).flagged_tables
-  claim found.map(flagged => flagged.table)
-    == plan.tables.filter(table => table.cells().any(cell => not is_obtainable(plan, cell)))
-  claim every flagged in found { is_complete(plan, flagged) }
-
-  flags_follow_grids(plan, tally.tally(plan).boxes, tally.tally(plan).grids)
-}
-
-proof fn flags_follow_grids(plan: Plan, boxes: [TallyBox], grids: [Grid]) {
-  require every grid in grids { flags_in(grid) returns _ }
-  require every grid in grids {
-    every line in grid.lines() { is_right(plan, boxes, line) }
-  }
-
-  claim grids.filter_map(flags_in).map(flagged => flagged.table)
-    == grids
-      .map(grid => grid.table)
-      .filter(table => table.cells().any(cell => not is_obtainable(plan, cell)))
-  claim every flagged in grids.filter_map(flags_in) { is_complete(plan, flagged) }
-
-  last = grids.last() else return
-  flags_follow_grids(plan, boxes, grids[..grids.size - 1])
-  flags_follow_lines(plan, last.lines())
-  prove (flags_in(last) is none) == last.table.cells().all(cell => is_obtainable(plan, cell))
-  prove if flags_in(last) is some(flagged) { is_complete(plan, flagged) }
-}
-
-proof fn flags_follow_lines(plan: Plan, lines: [Line]) {
-  require every line in lines { (line.answer is :sum(_)) == is_obtainable(plan, line.total) }
-  claim lines.filter_map(flag_of).map(flag => flag.total)
-    == lines.map(line => line.total).filter(total => not is_obtainable(plan, total))
-
-  if lines.size > 0 { flags_follow_lines(plan, lines[..lines.size - 1]) }
-}
-
-// On a sheet that's ready to print, the boxes in use can take all of a row's marks for everyone.
-pub proof fn ready_means_room(plan: Plan, activity: Activity) {
-  require tally.rows(plan).has(activity)
-
-  spec worked_out = tally.tally(plan)
-  spec printed = paper.pages(plan, worked_out.boxes).flatten()
-  spec rooms = rooms_in_use(activity.id, worked_out, printed)
-  claim if findings(plan, worked_out, printed).size() == 0 {
-    rooms.is_empty() or rooms.sum() >= marks_for_everyone(activity)
-  }
-}
-
 // A block as it would have to be, and the words on the button that makes it so.
 pub data Remedy { label: Text, block: Block }
 
@@ -202,5 +134,50 @@ fn ask_age(block: Block, ages: Ages) -> Remedy {
     Remedy { label: "Ask for age in years", block: Block { ..block, age_detail: :years } }
   } else {
     Remedy { label: "Ask for age in months", block: Block { ..block, age_detail: :months } }
+  }
+}
+
+// The rest of this file states what else is proved of the findings.
+
+// The checks list just the totals that can't be obtained, each with all of its reasons.
+pub proof fn flags_are_complete(plan: Plan, printed: [PlacedStrip]) {
+  spec flags = findings(plan, tally.tally(plan), printed).flags
+  claim flags.map(flag => flag.total) == plan.totals.filter(total => not is_obtainable(plan, total))
+  claim every flag in flags { are_the_reasons(plan, flag.total, flag.obstacles) }
+
+  flags_follow_lines(plan, tally.tally(plan).lines)
+}
+
+// A table's flags are one finding, which is there just if it has a cell that can't be obtained.
+pub proof fn table_flags_are_complete(plan: Plan, printed: [PlacedStrip]) {
+  require tally.tally(plan) returns _
+  require every grid in tally.tally(plan).grids {
+    grid.lines() returns _ and flags_in(grid) returns _
+  }
+
+  spec found = findings(plan, tally.tally(plan), printed).flagged_tables
+  claim found.map(flagged => flagged.table)
+    == plan.tables.filter(table => table.cells().any(cell => not is_obtainable(plan, cell)))
+  claim every flagged in found { is_complete(plan, flagged) }
+
+  flags_follow_grids(plan, tally.tally(plan).boxes, tally.tally(plan).grids)
+}
+
+// Whether it lists just the cells that can't be obtained, each with all of its reasons.
+spec fn is_complete(plan: Plan, flagged: FlaggedTable) -> Bool {
+  flagged.cells.map(flag => flag.total)
+      == flagged.table.cells().filter(cell => not is_obtainable(plan, cell))
+    and every flag in flagged.cells { are_the_reasons(plan, flag.total, flag.obstacles) }
+}
+
+// On a sheet that's ready to print, the boxes in use can take all of a row's marks for everyone.
+pub proof fn ready_means_room(plan: Plan, activity: Activity) {
+  require tally.rows(plan).has(activity)
+
+  spec worked_out = tally.tally(plan)
+  spec printed = paper.pages(plan, worked_out.boxes).flatten()
+  spec rooms = rooms_in_use(activity.id, worked_out, printed)
+  claim if findings(plan, worked_out, printed).size() == 0 {
+    rooms.is_empty() or rooms.sum() >= marks_for_everyone(activity)
   }
 }
