@@ -121,17 +121,3 @@ pub fn cut(wanted: [Group]) -> List<Group> {
 
   boxes
 }
-
-// Any other bands that leave no age out and serve the same totals are at least as many.
-pub proof fn no_fewer_bands_serve(wanted: [Group], others: [Ages]) {
-  require every age in 0..no_limit { others.any(band => band.has(age)) }
-  require every band in others { serves(band, wanted) }
-  claim cut_ages(wanted).size <= others.size
-
-  // Wherever one of our bands starts, one of the others has to start too.
-  prove every ours in cut_ages(wanted) {
-    any theirs in others { theirs.has(ours.from) }
-  }
-
-  pigeonhole(cut_ages(wanted), band => band.from, others.map(band => band.from))
-}

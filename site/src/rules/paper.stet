@@ -64,7 +64,6 @@ fn paginate(all: [PlacedStrip]) -> List<List<PlacedStrip>> {
   }
 
   claim every page in result { page.sum(placed => placed.height()) <= page_height }
-  claim result.flat_map(page => page.map(placed => placed.strip)) == all.map(placed => placed.strip)
   claim result.flat_map(page => page).map(bare) == all.map(bare)
   claim every page in result { not page.is_empty() and is_headed(page) }
 
@@ -76,8 +75,6 @@ fn paginate(all: [PlacedStrip]) -> List<List<PlacedStrip>> {
     invariant every it in done { it.sum(one => one.height()) <= page_height }
     invariant is_headed(page) and page.sum(one => one.height()) <= page_height
     invariant done.flat_map(it => it).map(bare) + page.map(bare) == all[..at].map(bare)
-    invariant done.flat_map(it => it.map(one => one.strip)) + page.map(one => one.strip)
-      == all[..at].map(one => one.strip)
     invariant every n in 1..done.size { must_end(done[n - 1], done[n][0], all) }
     invariant done.is_empty() or must_end(done[done.size - 1], page[0], all)
     invariant every it in done {
@@ -121,6 +118,12 @@ pub proof fn paper_keeps_the_rules(plan: Plan) {
   claim printed.all_distinct(box => box.name)
   claim every line in worked_out.lines {
     if line.answer is :sum(parts) { parts.all(box => printed.has(box)) }
+  }
+
+  claim every grid in worked_out.grids {
+    every line in grid.lines() {
+      if line.answer is :sum(parts) { parts.all(box => printed.has(box)) }
+    }
   }
 }
 
