@@ -47,6 +47,77 @@ pub fn Strip.height(self) -> Int { labels_height + @lines * square_side }
 
 pub fn Strip.room_in(self, slot: Slot) -> Int { slot.columns * @lines * marks_per_square }
 
+// `partings` counts the breaks that fall inside a band.
+data Layout { strips: List<Strip> = [], partings: Int = 0 }
+
+fn Layout.plus(self, strip: Strip, parts_a_band: Bool) -> Layout {
+  Layout { strips: @strips + [strip], partings: @partings + Int(parts_a_band) }
+}
+
+fn Layout.height(self) -> Int { @strips.sum(strip => strip.height()) }
+
+// Keeping bands whole comes first, then being low, and then sharing out the boxes evenly.
+fn Layout.cost(self) -> (Int, Int, Int) {
+  (@partings, @height(), @strips.sum(strip => strip.slots.size * strip.slots.size))
+}
+
+// Breaks the row wherever that costs least. `best[n]` is the best layout of the first n boxes.
+pub fn lay_out(needs: [Need]) -> List<Strip> {
+  claim result.flat_map(strip => strip.slots.map(slot => slot.need)) == needs
+  claim keeps_bands_whole(needs, result)
+  claim every strip in result { not strip.slots.is_empty() }
+  claim takes_at_least(needs, result.sum(strip => strip.height()))
+
+  var best: List<Layout> = [Layout {}]
+  for end in 1..=needs.size {
+    invariant best.size == end and are_best(needs, best)
+
+    next = cheapest_next(needs, best)
+    proof stay_best(needs, best, next)
+    best.push(next)
+  }
+
+  proof last_is_lowest(needs, best)
+  best[needs.size].strips
+}
+
+// The best layout of one box more. Its last strip is tried with one box, then with two, and so on
+// for as long as they fit.
+fn cheapest_next(needs: [Need], best: [Layout]) -> Layout {
+  proved require 1 <= best.size <= needs.size, are_best(needs, best)
+  claim is_cheapest(needs, best, result, 0)
+
+  end = best.size
+  var cheapest =
+    with_last_strip(needs, best, end - 1) else panic("the largest box fills just one strip")
+  for start in reverse 0..end - 1 {
+    invariant is_cheapest(needs, best, cheapest, start)
+
+    proof no_more_would_fit(needs, start, end)
+    other = with_last_strip(needs, best, start) else break
+    if other.cost() < cheapest.cost() { cheapest = other }
+  }
+
+  cheapest
+}
+
+// The layout of one box more whose last strip begins at `start`, if those boxes fit on one.
+fn with_last_strip(needs: [Need], best: [Layout], start: Int) -> Layout? {
+  proved require 0 <= start < best.size <= needs.size, best[start].partings <= start
+  claim (result is not none) == fits(needs[start..best.size])
+  claim if result is some(layout) {
+    ends_from(needs, best, layout, start)
+      and is_no_worse(layout, needs, best[start], start, best.size)
+  }
+
+  best[start].plus(try fit(needs[start..best.size]), is_inside_band(needs, start))
+}
+
+// Whether a strip that started at this box would part it from the one before, in the same band.
+fn is_inside_band(needs: [Need], at: Int) -> Bool {
+  0 < at < needs.size and needs[at - 1].band() == needs[at].band()
+}
+
 // The lowest strip that has room for all of these, if there is one.
 fn fit(needs: [Need]) -> Strip? {
   claim if result is some(strip) { strip.slots.map(slot => slot.need) == needs }
@@ -89,24 +160,7 @@ fn widen(take slots: List<Slot>) -> List<Slot> {
   slots
 }
 
-// Whether a strip that started at this box would part it from the one before, in the same band.
-fn is_inside_band(needs: [Need], at: Int) -> Bool {
-  0 < at < needs.size and needs[at - 1].band() == needs[at].band()
-}
-
-// `partings` counts the breaks that fall inside a band.
-data Layout { strips: List<Strip> = [], partings: Int = 0 }
-
-fn Layout.plus(self, strip: Strip, parts_a_band: Bool) -> Layout {
-  Layout { strips: @strips + [strip], partings: @partings + Int(parts_a_band) }
-}
-
-fn Layout.height(self) -> Int { @strips.sum(strip => strip.height()) }
-
-// Keeping bands whole comes first, then being low, and then sharing out the boxes evenly.
-fn Layout.cost(self) -> (Int, Int, Int) {
-  (@partings, @height(), @strips.sum(strip => strip.slots.size * strip.slots.size))
-}
+// The rest of this file defines the words that the claims use.
 
 pub spec fn needs_in(strips: [Strip]) -> [Need] {
   strips.flat_map(strip => strip.slots.map(slot => slot.need))
@@ -144,74 +198,4 @@ pub spec fn takes_at_least(needs: [Need], height: Int) -> Bool {
   every way: List<Strip> {
     if breaks_between_bands(needs, way) { way.sum(strip => strip.height()) >= height }
   }
-}
-
-// Breaks the row wherever that costs least. `best[n]` is the best layout of the first n boxes.
-pub fn lay_out(needs: [Need]) -> List<Strip> {
-  claim result.flat_map(strip => strip.slots.map(slot => slot.need)) == needs
-  claim keeps_bands_whole(needs, result)
-  claim every strip in result { not strip.slots.is_empty() }
-  claim takes_at_least(needs, result.sum(strip => strip.height()))
-
-  var best: List<Layout> = [Layout {}]
-  for end in 1..=needs.size {
-    invariant best.size == end
-    invariant every n, layout in best {
-      layout.strips.flat_map(strip => strip.slots.map(slot => slot.need)) == needs[..n]
-    }
-
-    invariant every layout in best { keeps_bands_whole(needs, layout.strips) }
-    invariant are_fewest(needs, best.map(layout => layout.partings))
-    invariant are_lowest(needs, best)
-
-    spec counts = best.map(layout => layout.partings)
-    spec var chosen = end - 1
-    alone = fit(needs[end - 1..end]) else panic("the largest box fills just one strip")
-    var lowest = best[end - 1].plus(alone, is_inside_band(needs, end - 1))
-    prove is_no_worse(lowest, needs, best[end - 1], end - 1, end)
-    for start in reverse 0..end - 1 {
-      invariant start <= chosen < end and fits(needs[chosen..end])
-      invariant lowest.partings == partings_from(needs, counts, chosen)
-      invariant every from in start..end { lowest.partings <= partings_from(needs, counts, from) }
-      invariant lowest.strips[..lowest.strips.size - 1] == best[chosen].strips
-      invariant every from in start..end { is_no_worse(lowest, needs, best[from], from, end) }
-
-      prove every from in 0..start {
-        if fits(needs[from..end]) { fits(needs[start..end]) }
-      } by {
-        part_fits(needs, from, end, start, end)
-      }
-
-      strip = fit(needs[start..end]) else break
-      other = best[start].plus(strip, is_inside_band(needs, start))
-      prove is_no_worse(other, needs, best[start], start, end)
-      if other.cost() < lowest.cost() {
-        lowest = other
-        spec chosen = start
-      }
-    }
-
-    prove every from in 0..end { is_no_worse(lowest, needs, best[from], from, end) }
-    proof stays_fewest(needs, counts, chosen)
-    proof parting_is_needed(needs, counts, chosen)
-    proof one_more_strip(
-      needs,
-      best[chosen].strips,
-      lowest.strips[lowest.strips.size - 1],
-      chosen,
-      end,
-    )
-
-    best.push(lowest)
-  }
-
-  prove every way: List<Strip> {
-    if breaks_between_bands(needs, way) {
-      way.sum(strip => strip.height()) >= best[needs.size].height()
-    }
-  } by {
-    if breaks_between_bands(needs, way) { none_is_lower(needs, best, way, needs.size) }
-  }
-
-  best[needs.size].strips
 }

@@ -1,6 +1,8 @@
-// The steps toward `keeps_bands_whole`. If a strip started inside a band that fits on one, then
-// starting it at an end of that band would part one band fewer, and so would have cost less.
+// The steps toward the claims of `fit` and `lay_out`, in four parts: which boxes fit on one strip,
+// what the search knows as it goes, that bands stay whole, and that no other way is lower.
 part of strips
+
+// 1. Which boxes fit on one strip.
 
 spec fn width(needs: [Need], lines: Lines) -> Int { needs.sum(need => need.columns(lines)) }
 
@@ -17,6 +19,68 @@ proof fn part_fits(needs: [Need], from: Int, to: Int, inner_from: Int, inner_to:
   require 0 <= from <= inner_from <= inner_to <= to <= needs.size, fits(needs[from..to])
   claim fits(needs[inner_from..inner_to])
 }
+
+proof fn no_more_would_fit(needs: [Need], start: Int, end: Int) {
+  require 0 <= start <= end <= needs.size
+  claim every from in 0..start {
+    if fits(needs[from..end]) { fits(needs[start..end]) }
+  }
+
+  prove every from in 0..start {
+    if fits(needs[from..end]) { fits(needs[start..end]) }
+  } by {
+    part_fits(needs, from, end, start, end)
+  }
+}
+
+// 2. What the search knows as it goes.
+
+spec fn are_best(needs: [Need], best: [Layout]) -> Bool {
+  are_fewest(needs, best.map(layout => layout.partings))
+    and are_lowest(needs, best)
+    and every n, layout in best {
+      needs_in(layout.strips) == needs[..n]
+        and layout.partings <= n
+        and layout.strips.all(strip => not strip.slots.is_empty())
+        and keeps_bands_whole(needs, layout.strips)
+    }
+}
+
+// Whether the layout is `best[start]` and then one strip, which takes it one box past `best`.
+spec fn ends_from(needs: [Need], best: [Layout], layout: Layout, start: Int) -> Bool {
+  layout.strips.last() is some(last)
+    and layout.strips == best[start].strips + [last]
+    and last.slots.map(slot => slot.need) == needs[start..best.size]
+    and fits(needs[start..best.size])
+    and layout.partings == best[start].partings + Int(is_inside_band(needs, start))
+}
+
+// Whether the layout is the cheapest of those whose last strip begins at `first` or later.
+spec fn is_cheapest(needs: [Need], best: [Layout], layout: Layout, first: Int) -> Bool {
+  (any start in first..best.size { ends_from(needs, best, layout, start) })
+    and every start in first..best.size {
+      is_no_worse(layout, needs, best[start], start, best.size)
+        and (not fits(needs[start..best.size])
+          or layout.partings <= best[start].partings + Int(is_inside_band(needs, start)))
+    }
+}
+
+proof fn stay_best(needs: [Need], best: [Layout], next: Layout) {
+  require 1 <= best.size <= needs.size, are_best(needs, best), is_cheapest(needs, best, next, 0)
+  claim are_best(needs, best + [next])
+
+  spec counts = best.map(layout => layout.partings)
+  spec last = next.strips[next.strips.size - 1]
+  spec start = best.size - last.slots.size
+  prove 0 <= start < best.size and ends_from(needs, best, next, start)
+  stays_fewest(needs, counts, start)
+  parting_is_needed(needs, counts, start)
+  one_more_strip(needs, best[start].strips, last, start, best.size)
+}
+
+// 3. Bands stay whole. If a strip started inside a band that fits on one, then starting it at an
+//    end
+// of that band would part one band fewer, and so would have cost less.
 
 // `counts[n]` is the number of partings in the best layout of the first n boxes. This is how many
 // there are once another strip follows that layout.
@@ -114,7 +178,7 @@ pub proof fn stay_whole(earlier: [Strip], later: [Strip]) {
   claim keeps_bands_whole(needs_in(earlier + later), earlier + later)
 }
 
-// The steps toward `takes_at_least`. Take any other way to break the row. The best layout up to
+// 4. No other way is lower. Take any other way to break the row. The best layout up to
 // each of its breaks is no higher than it is there, since its next strip was one of those tried.
 
 // Whether the layout is as good as `earlier` with any one strip of the boxes from `start` to `end`.
@@ -134,6 +198,19 @@ spec fn are_lowest(needs: [Need], best: [Layout]) -> Bool {
   best[0] == Layout {} and every end in 0..best.size {
     best[end].partings >= 0
       and every start in 0..end { is_no_worse(best[end], needs, best[start], start, end) }
+  }
+}
+
+proof fn last_is_lowest(needs: [Need], best: [Layout]) {
+  require best.size == needs.size + 1, are_lowest(needs, best)
+  claim takes_at_least(needs, best[needs.size].height())
+
+  prove every way: List<Strip> {
+    if breaks_between_bands(needs, way) {
+      way.sum(strip => strip.height()) >= best[needs.size].height()
+    }
+  } by {
+    if breaks_between_bands(needs, way) { none_is_lower(needs, best, way, needs.size) }
   }
 }
 
