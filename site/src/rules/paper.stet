@@ -69,19 +69,9 @@ fn paginate(all: [PlacedStrip]) -> List<List<PlacedStrip>> {
 
   var done = List<List<PlacedStrip>>(), page = List<PlacedStrip>()
   for at, placed in all {
-    invariant page.is_empty() == (at == 0) and page.size <= at and (at > 0 or done.is_empty())
-    invariant at == 0 or bare(page[page.size - 1]) == bare(all[at - 1])
-    invariant every it in done { not it.is_empty() and is_headed(it) }
-    invariant every it in done { it.sum(one => one.height()) <= page_height }
-    invariant is_headed(page) and page.sum(one => one.height()) <= page_height
-    invariant done.flat_map(it => it).map(bare) + page.map(bare) == all[..at].map(bare)
-    invariant every n in 1..done.size { must_end(done[n - 1], done[n][0], all) }
-    invariant done.is_empty() or must_end(done[done.size - 1], page[0], all)
-    invariant every it in done {
-      if it[0].is_continued { is_too_high(it[0].activity.id, all) }
-    }
-
-    invariant at == 0 or not page[0].is_continued or is_too_high(page[0].activity.id, all)
+    invariant has_taken(done, page, all, at)
+    invariant done.all(it => is_sound(it, all)) and (at == 0 or is_sound(page, all))
+    invariant had_to_end(done, page, all)
     invariant at == 0 or is_under_way(page, all, at)
 
     proof heights_around(all, at)

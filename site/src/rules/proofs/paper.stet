@@ -4,6 +4,35 @@ part of paper
 
 spec fn bare(placed: PlacedStrip) -> PlacedStrip { PlacedStrip { ..placed, has_heading: false } }
 
+// Whether the pages that are done, and the one that's being filled, have just the first `at`
+// strips.
+spec fn has_taken(
+  done: [List<PlacedStrip>],
+  page: [PlacedStrip],
+  all: [PlacedStrip],
+  at: Int,
+) -> Bool {
+  page.is_empty() == (at == 0)
+    and page.size <= at
+    and (at > 0 or done.is_empty())
+    and (at == 0 or bare(page[page.size - 1]) == bare(all[at - 1]))
+    and done.flat_map(it => it).map(bare) + page.map(bare) == all[..at].map(bare)
+}
+
+// All that `paginate` claims of a page by itself.
+spec fn is_sound(page: [PlacedStrip], all: [PlacedStrip]) -> Bool {
+  not page.is_empty()
+    and is_headed(page)
+    and page.sum(placed => placed.height()) <= page_height
+    and (not page[0].is_continued or is_too_high(page[0].activity.id, all))
+}
+
+// Whether each page that's done had to end where it does.
+spec fn had_to_end(done: [List<PlacedStrip>], page: [PlacedStrip], all: [PlacedStrip]) -> Bool {
+  (done.is_empty() or must_end(done[done.size - 1], page[0], all))
+    and every n in 1..done.size { must_end(done[n - 1], done[n][0], all) }
+}
+
 // The activity that ends the page either has room for the rest of its strips, or has the page to
 // itself.
 spec fn is_under_way(page: [PlacedStrip], all: [PlacedStrip], at: Int) -> Bool {
