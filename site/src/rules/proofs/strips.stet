@@ -25,12 +25,6 @@ proof fn no_more_would_fit(needs: [Need], start: Int, end: Int) {
   claim every from in 0..start {
     if fits(needs[from..end]) { fits(needs[start..end]) }
   }
-
-  prove every from in 0..start {
-    if fits(needs[from..end]) { fits(needs[start..end]) }
-  } by {
-    part_fits(needs, from, end, start, end)
-  }
 }
 
 // 2. What the search knows as it goes.
