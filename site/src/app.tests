@@ -19,6 +19,7 @@ fn open_file(tab: BrowserTab, text: Str) {
   tab.type(css("input[type=file]"), "plan.json")
 }
 
+// This is the example in README.md.
 test "a coordinator goes from nothing to a sheet and a guide" {
   tab = open_tab("/")
   tab.click("Start my own")
@@ -33,11 +34,15 @@ test "a coordinator goes from nothing to a sheet and a guide" {
     tab.click("Save")
   }
 
+  expect sums(tab) == ["Needs a block", "Needs a block"]
   tab.click("Checks 2")
   tab.click(css(".flag:first-of-type button", text: "Put it in Home visits"))
   expect tab.texts(css(".sheet .who b"))
     == ["Under 3 years", "3–4 years", "5–14 years", "15+ years"]
+  expect tab.texts(css(".sheet :is(h4, .name)")) == ["Cough", "A1", "A2", "A3", "A4"]
+  expect tab.has_text(css(".editor"), "ready to print")
   tab.click("Adding-up guide")
+  expect tab.texts(css(".guide h4")) == ["Coughs for the Clinic", "Coughs for the School"]
   expect tab.texts(css(".guide .sum")) == ["A1 + A2 = Total", "A2 + A3 = Total"]
   expect tab.is_enabled("Print guide")
 }
