@@ -48,7 +48,7 @@ The forms refuse an activity's name if it differs from another's only in case, s
 On the sheet, a row's name gets the smaller type if it has more than 36 characters, or a word that's too wide for the usual type. An ordinary English word of up to 15 letters stays whole, and joined words such as "PREGNANT/LACTATING" part at the sign if they don't fit on one line. There are three limits:
 
 - A word that's wider than 28.5 mm in the smaller type, counting any bracket or quote that opens it, is cut with no hyphen. That's about 16 capitals, 20 small letters or 12 W's.
-- Only Latin letters are measured, so a word in another script is cut if it's too wide for its line. No name in an Indian script has been tried, for lack of fonts, so look at the preview.
+- Only Latin letters are measured, so a word in another script is cut if it's too wide for its line. No name in an Indian script has been measured, for lack of fonts, so look at the preview.
 - A name of several very wide words, such as "WWWWW WWWWW …", spills from its place, since sizing a row by its name would cost paper.
 
 ### Tables
@@ -73,7 +73,7 @@ The guide prints the grid, with its rows headed as they were typed. A heading ad
 - **No needless cut.** An activity's ages are split where its totals start and stop, and nowhere else, so no fewer bands would do. Two people of one age have different boxes only if one of its totals counts one of them and not the other. Flagged totals have no say in either.
 - **No guessing.** No box turns on months, years or sex where its block says that the worker doesn't know them.
 
-So a cut that only diarrhoea needs doesn't split fever, and people who are neither female nor male always have a box. A band is an unbroken run of ages, and is cut for every sex alike. The bands are made fewest first, and then the boxes in each band, so totals for females of 10–19 and 20–49 also give two "Male / other" boxes.
+So a cut that only diarrhoea needs doesn't split fever, and a total for one sex splits only the bands that it takes in. People who are neither female nor male always have a box. A band is an unbroken run of ages, and is cut for every sex alike. The bands are made fewest first, and then the boxes in each band, so totals for females of 10–19 and 20–49 also give two "Male / other" boxes.
 
 ### Flags and warnings
 
@@ -88,12 +88,12 @@ A total that adds unlike things keeps its sum and its cuts, and its form has the
 
 ### Room for marks
 
-A square holds five marks. An activity can expect up to 1,000 marks a month, which takes a box of 20 squares by 20 with the most spare room.
+A square holds five marks. An activity can expect up to 1,000 marks a month, which takes a box of 20 squares by 20 with the most spare room. A line of marks that spans several boxes is shared among them by their ages and sexes, with little to spare.
 
 - **Room.** A box has at least enough squares for the marks that it expects, and the spare room. Between them, an activity's boxes expect at least all of its marks. If one box takes in everyone on a line of "Marks to expect", it expects all of that line's marks.
 - **Short of room.** Checks lists a row as short of room just when sums use some of its boxes, and the printed room in those is less than the row's marks for everyone. It lists the row once, with those two figures.
 
-Marks for everyone are those with all ages and any sex, and are spread over all of a row's boxes. If they're really for children, most of the room can go to a box that no total uses, so Checks asks whom they're for. It resizes no box, and since it can't know whom you meant, it has limits. It ignores lines that give ages or a sex, even wrong ones. It adds the boxes together, so one of them can still fill up. And it lists a row whose marks really are for everyone, which you can clear by giving them on two lines, such as `under 5` and `5+`.
+Marks for everyone are those with all ages and any sex. If they're really for children, most of the room can go to a box that no total uses, so Checks asks whom they're for. It resizes no box, and since it can't know whom you meant, it has limits. It ignores lines that give ages or a sex, even wrong ones. It adds the boxes together, so one of them can still fill up. And it lists a row whose marks really are for everyone, which you can clear by giving them on two lines, such as `under 5` and `5+`.
 
 ### Where the sheet breaks
 
@@ -119,7 +119,7 @@ Printing while a form is open prints the form over the sheet. The notice of a fa
 
 The plan is kept in the browser, which can lose it. Press "Save a copy" to keep it for good in a file.
 
-- Undo goes back only 200 steps. It forgets them if you close or reload the page, or change the plan in another tab. The page says so before it replaces your plan.
+- Undo can bring back even a replaced plan, but it goes back only 200 steps. It forgets them if you close or reload the page, or change the plan in another tab. The page says so before it replaces your plan.
 - A crash or a power cut can lose the last minute's work, with no notice.
 - Clearing the site's data loses the plan, even while the page is open.
 - Opening the page needs a network, though a tab that's already open goes on working without one.
@@ -160,8 +160,8 @@ A key that's left out takes its default, if it has one. A plan whose names look 
 
 The proofs stop short in three ways:
 
-- They take some things as given. It's only tested that a box asks for no more room than it needs, that a band's boxes come one after another, and which lines of marks are for everyone.
-- They don't see the paper. They know a box by its ages and sexes, and not by its label. They know a page by the millimetres in `strips`, `placing` and `paper`, and not by the style sheets.
+- They take some things as given. It's only tested that a box asks for no more room than it needs, that boxes keep their order (so a band's come one after another), and which lines of marks are for everyone.
+- They don't see the paper. They know a box by its ages and sexes, so it's only tested that its label says whom it's for, and asks for nothing that the worker doesn't know. They know a page by the millimetres in `strips`, `placing` and `paper`, and not by the style sheets.
 - They don't see the screen or the browser's storage. No proof covers which edit a button makes, that a form saves the names, activities and marks that were typed, Undo, or how the page keeps the plan, passes it to these functions and draws their answers.
 
 The refusals of names that look alike, and of saved plans, are checked each time as the page runs. All the other rules are only tested, in these ways:
